@@ -1,0 +1,15 @@
+// Rectangles of pixels. x counts from the left and y from the top.
+
+// Far more than any screen has, and small enough that no area or distance can overflow.
+pub const max_side = 1_000_000
+
+pub type Side = Int where 1 <= it <= max_side
+pub type Offset = Int where 0 <= it <= max_side
+
+pub data Rect { x: Offset, y: Offset, width: Side, height: Side }
+
+// The first column to the right of the rectangle.
+pub fn Rect.right(self) -> Int { @x + @width }
+
+// The first row below the rectangle.
+pub fn Rect.bottom(self) -> Int { @y + @height }
