@@ -7,3 +7,66 @@ pub data Picture { width: Side, height: Side, pixels: List<u8> }
   where pixels.size == width * height * channels
 
 pub fn Picture.bounds(self) -> Rect { Rect { x: 0, y: 0, width: @width, height: @height } }
+
+// Where a pixel's first byte is.
+fn Picture.offset(self, x: Int, y: Int) -> Int { (y * @width + x) * channels }
+
+// The old pixels, along one side, that a new pixel is the average of.
+data Span { start: Size, end: Size }
+
+// Shrinking shares out all the old pixels. Enlarging repeats each one.
+fn span(index: Int, old_size: Side, new_size: Side) -> Span {
+  start = index * old_size / new_size
+  Span { start, end: max((index + 1) * old_size / new_size, start + 1) }
+}
+
+// Adds a row's bytes to the totals of their columns. Most of a run's pixels pass through here. A
+// column has at most `max_side` bytes, so its total never wraps.
+simd fn add_row(edit totals: [u32], row: [u8]) {
+  require totals.size == row.size
+
+  for i in 0..row.size { totals[i] +%= u32(row[i]) }
+}
+
+// Returns one area of the picture, scaled to a new size.
+pub fn Picture.scaled(self, area: Rect, width: Side, height: Side) -> Picture {
+  require @bounds().encloses(area)
+
+  var pixels = List<u8>(), totals = List.filled(area.width * channels, u32(0))
+  pixels.reserve(width * height * channels)
+  column_spans = List.filled_by(width, x => span(x, area.width, width))
+  for y in 0..height {
+    rows = span(y, area.height, height)
+    totals.fill(0)
+    for row in rows.start..rows.end {
+      start = @offset(area.x, area.y + row)
+      add_row(edit totals, @pixels[start..start + totals.size])
+    }
+
+    for columns in column_spans {
+      var sums = [0; channels]
+      for column in columns.start..columns.end {
+        for channel in 0..channels { sums[channel] += totals[column * channels + channel] }
+      }
+
+      count = (columns.end - columns.start) * (rows.end - rows.start)
+      for sum in sums { pixels.push(u8((sum + count / 2) / count)) }
+    }
+  }
+
+  Picture { width, height, pixels }
+}
+
+// Scales the picture to fill a screen, and trims equally from the two sides that stick out.
+pub fn Picture.fitted(self, width: Side, height: Side) -> Picture {
+  kept_width = min(@width, (@height * width).ceil_div(height))
+  kept_height = min(@height, (@width * height).ceil_div(width))
+  kept = Rect {
+    x: (@width - kept_width) / 2,
+    y: (@height - kept_height) / 2,
+    width: kept_width,
+    height: kept_height,
+  }
+
+  @scaled(kept, width, height)
+}
