@@ -17,3 +17,19 @@ pub fn Rect.bottom(self) -> Int { @y + @height }
 pub fn Rect.encloses(self, inner: Rect) -> Bool {
   @x <= inner.x and inner.right() <= @right() and @y <= inner.y and inner.bottom() <= @bottom()
 }
+
+pub fn Rect.has_pixel(self, x: Int, y: Int) -> Bool { @x <= x < @right() and @y <= y < @bottom() }
+
+// The top left, top right, bottom left and bottom right parts.
+pub fn Rect.quarters(self) -> [Rect; 4] {
+  require @width >= 2, @height >= 2
+
+  (left, top) = (@width / 2, @height / 2)
+  (right, bottom) = (@width - left, @height - top)
+  [
+    Rect { x: @x, y: @y, width: left, height: top },
+    Rect { x: @x + left, y: @y, width: right, height: top },
+    Rect { x: @x, y: @y + top, width: left, height: bottom },
+    Rect { x: @x + left, y: @y + top, width: right, height: bottom },
+  ]
+}

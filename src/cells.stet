@@ -1,0 +1,54 @@
+// Divides the target into cells, which are large where it's calm and small where it has detail.
+import ./geometry { Rect, Side }
+import ./picture { Picture }
+import ./thumbnail { Detail, Thumbnail }
+
+pub data Settings {
+  tile: Side,    // about how wide and high the largest cells are
+  splits: Size,  // how many times a cell may be quartered
+  calm: Detail,  // the most detail that a cell can have and stay whole
+}
+
+pub data Cell { area: Rect, thumbnail: Thumbnail, detail: Detail }
+
+// How much a poor match would show. Edges carry the picture, and a large tile draws the eye, but
+// even a flat cell has to be the right color.
+pub fn Cell.importance(self) -> Int { (@detail + 8) * (@area.width + @area.height) }
+
+// The number of equal parts whose size comes nearest to `tile`.
+fn part_count(length: Side, tile: Side) -> Side {
+  require tile <= length
+
+  (length + tile / 2) / tile
+}
+
+// Adds the area as one cell, or else divides each of its quarters.
+fn add_cells(edit cells: List<Cell>, target: Picture, area: Rect, splits: Size, calm: Detail) {
+  small = thumbnail.of(target, area)
+  detail = thumbnail.detail(small)
+  if detail <= calm or splits == 0 or area.width < 2 or area.height < 2 {
+    cells.push(Cell { area, thumbnail: small, detail })
+    return
+  }
+
+  for quarter in area.quarters() { add_cells(edit cells, target, quarter, splits - 1, calm) }
+}
+
+// If the tile size doesn't go into the screen's, all the cells share the difference, so that there
+// are no slivers along the edges.
+pub fn divide(target: Picture, settings: Settings) -> List<Cell> {
+  tile = min(settings.tile, min(target.width, target.height))
+  (columns, rows) = (part_count(target.width, tile), part_count(target.height, tile))
+  var cells = List<Cell>()
+  for row in 0..rows {
+    y = row * target.height / rows
+    height = (row + 1) * target.height / rows - y
+    for column in 0..columns {
+      x = column * target.width / columns
+      width = (column + 1) * target.width / columns - x
+      add_cells(edit cells, target, Rect { x, y, width, height }, settings.splits, settings.calm)
+    }
+  }
+
+  cells
+}

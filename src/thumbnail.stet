@@ -1,0 +1,30 @@
+// Cells and crops of any size are compared by their thumbnails.
+import ./geometry { Rect }
+import ./picture { Picture, channels }
+
+const side = 8
+const pixel_count = side * side
+pub const byte_count = pixel_count * channels
+
+// The bytes of a picture that's 8 pixels square.
+pub type Thumbnail = [u8; byte_count]
+
+pub fn of(picture: Picture, area: Rect) -> Thumbnail {
+  var thumbnail = [u8(0); byte_count]
+  thumbnail.copy_from(picture.scaled(area, side, side).pixels)
+  thumbnail
+}
+
+pub type Detail = Int where 0 <= it <= 255
+
+// How far a byte is from its channel's average, on average. Grain that's finer than a thumbnail
+// doesn't count, since smaller tiles couldn't show it either.
+pub fn detail(thumbnail: Thumbnail) -> Detail {
+  var sums = [0; channels], spread = 0
+  for i, byte in thumbnail { sums[i % channels] += byte }
+  for i, byte in thumbnail {
+    spread += (Int(byte) * pixel_count - sums[i % channels]).abs()
+  }
+
+  spread / (pixel_count * byte_count)
+}
