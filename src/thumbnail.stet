@@ -28,3 +28,17 @@ pub fn detail(thumbnail: Thumbnail) -> Detail {
 
   spread / (pixel_count * byte_count)
 }
+
+// How badly two thumbnails match, from 0 if they're the same.
+pub type Score = Int where 0 <= it <= byte_count * 255 * 255
+
+// The sum of the squared differences, so that one glaring spot counts for more than a slight tint.
+pub fn score(a: Thumbnail, b: Thumbnail) -> Score {
+  var total = 0
+  for i in 0..byte_count {
+    difference = Int(a[i]) - Int(b[i])
+    total += difference * difference
+  }
+
+  total
+}

@@ -1,0 +1,51 @@
+// What's kept of a screenshot for matching. Thousands of whole ones wouldn't fit in memory.
+import arrays
+import ./geometry { Rect, Side }
+import ./picture { Picture }
+import ./thumbnail { Thumbnail }
+
+pub const crop_count = 8
+
+// A square's side, in percent of the screenshot's shorter one, and how far along it lies in each
+// direction, in percent of the room that it has to move.
+data Framing { size: Int, across: Int, down: Int }
+
+// Three squares that are as large as possible, a closer one in the middle, and four toward the
+// corners, which tend to be all sky or all ground. The first three suit an upright picture too.
+const framings: [Framing; crop_count] = [
+  Framing { size: 100, across: 50, down: 50 },
+  Framing { size: 100, across: 0, down: 0 },
+  Framing { size: 100, across: 100, down: 100 },
+  Framing { size: 60, across: 50, down: 50 },
+  Framing { size: 60, across: 15, down: 0 },
+  Framing { size: 60, across: 85, down: 0 },
+  Framing { size: 60, across: 15, down: 100 },
+  Framing { size: 60, across: 85, down: 100 },
+]
+
+fn Framing.area(self, width: Side, height: Side) -> Rect {
+  side = (min(width, height) * @size).ceil_div(100)
+  Rect {
+    x: (width - side) * @across / 100,
+    y: (height - side) * @down / 100,
+    width: side,
+    height: side,
+  }
+}
+
+pub data Crop { area: Rect, thumbnail: Thumbnail }
+pub data Screenshot { crops: [Crop; crop_count] }
+
+pub fn Screenshot.of(picture: Picture) -> Screenshot {
+  crops = arrays.map(framings, framing => {
+    area = framing.area(picture.width, picture.height)
+    Crop { area, thumbnail: thumbnail.of(picture, area) }
+  })
+
+  Screenshot { crops }
+}
+
+// The crop that matches a cell best, or the first such crop if there's a tie.
+pub fn Screenshot.best_crop(self, cell: Thumbnail) -> Crop {
+  @crops.min_by(crop => thumbnail.score(cell, crop.thumbnail)) else panic("there are crops")
+}
