@@ -33,3 +33,11 @@ pub fn Rect.quarters(self) -> [Rect; 4] {
     Rect { x: @x + left, y: @y + top, width: right, height: bottom },
   ]
 }
+
+// Whether some pixel of one rectangle is at most `distance` from some pixel of the other, in a
+// straight line. Rectangles that share an edge are 1 apart.
+pub fn Rect.is_within(self, distance: Offset, other: Rect) -> Bool {
+  across = max(0, max(@x - other.right(), other.x - @right()) + 1)
+  down = max(0, max(@y - other.bottom(), other.y - @bottom()) + 1)
+  across * across + down * down <= distance * distance
+}

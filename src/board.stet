@@ -1,0 +1,47 @@
+// Which screenshot is in which cell. Every change goes through `put` and `clear`, so the searches
+// that use a board can't break its limits, whatever they try.
+import ./geometry { Offset, Rect }
+
+pub type Uses = Int where it >= 1
+
+pub data Limits {
+  max_uses: Uses,
+  distance: Offset,  // two tiles of one screenshot have to be more than this many pixels apart
+}
+
+pub type Board {
+  pub readonly areas: List<Rect>,
+  pub readonly limits: Limits,
+  pub readonly shots: List<Size?>,         // each cell's screenshot
+  pub readonly holders: List<List<Size>>,  // each screenshot's cells
+}
+
+pub fn Board.new(take areas: List<Rect>, shot_count: Size, limits: Limits) -> Board {
+  shots = List<Size?>.filled(areas.size, none)
+  Board { areas, limits, shots, holders: List.filled(shot_count, List<Size>()) }
+}
+
+// Whether two cells are too close to show the same screenshot.
+pub fn Board.are_close(self, a: Size, b: Size) -> Bool {
+  @areas[a].is_within(@limits.distance, @areas[b])
+}
+
+pub fn Board.is_used_up(self, shot: Size) -> Bool { @holders[shot].size >= @limits.max_uses }
+
+// Whether the screenshot may be used once more, in this cell.
+pub fn Board.allows(self, cell: Size, shot: Size) -> Bool {
+  not @is_used_up(shot) and @holders[shot].all(holder => not @are_close(cell, holder))
+}
+
+pub fn Board.put(edit self, cell: Size, shot: Size) {
+  require @shots[cell] is none, @allows(cell, shot)
+
+  @shots[cell] = shot
+  @holders[shot].push(cell)
+}
+
+pub fn Board.clear(edit self, cell: Size) {
+  shot = @shots[cell] else return
+  @shots[cell] = none
+  @holders[shot].retain(holder => holder != cell)
+}
