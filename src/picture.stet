@@ -70,3 +70,18 @@ pub fn Picture.fitted(self, width: Side, height: Side) -> Picture {
 
   @scaled(kept, width, height)
 }
+
+pub fn Picture.black(width: Side, height: Side) -> Picture {
+  Picture { width, height, pixels: List.filled(width * height * channels, 0) }
+}
+
+// Replaces an area with a picture of the same size.
+pub fn Picture.paste(edit self, area: Rect, patch: Picture) {
+  require @bounds().encloses(area), patch.width == area.width, patch.height == area.height
+
+  row_size = patch.width * channels
+  for y in 0..patch.height {
+    start = @offset(area.x, area.y + y)
+    @pixels[start..start + row_size].copy_from(patch.pixels.chunk(y, row_size))
+  }
+}

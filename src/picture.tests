@@ -38,3 +38,9 @@ test "fitting keeps the middle, and doesn't stretch it" {
 test "any picture fits any screen" (from: (Small, Small), to: (Small, Small)) {
   expect gray(from.0, from.1, (_, _) => 7).fitted(to.0, to.1) == gray(to.0, to.1, (_, _) => 7)
 }
+
+test "pasting changes just its own area" {
+  var picture = Picture.black(5, 4)
+  picture.paste(Rect { x: 2, y: 1, width: 3, height: 2 }, gray(3, 2, (x, y) => 10 * y + x + 1))
+  expect picture == gray(5, 4, (x, y) => if x >= 2 and 1 <= y < 3 { 10 * y + x - 11 } else { 0 })
+}

@@ -1,0 +1,49 @@
+// The finished arrangement. The mosaic and its key are both made from this one list.
+import csv
+import ./board { Board }
+import ./cells { Cell }
+import ./geometry { Rect }
+import ./picture { Picture }
+import ./scores
+import ./screenshot { Screenshot }
+
+pub data Tile { area: Rect, shot: Size, crop: Rect, score: Int }
+
+// Lists a full board's tiles in reading order.
+pub fn list(
+  board: Board,
+  cells: [Cell],
+  screenshots: [Screenshot],
+  table: scores.Table,
+) -> List<Tile> {
+  tiles = List.filled_by(cells.size, index => {
+    cell = cells[index]
+    shot = board.shots[index] else panic("the board is full")
+    crop = screenshots[shot].best_crop(cell.thumbnail)
+    Tile { area: cell.area, shot, crop: crop.area, score: table.get(index, shot) }
+  })
+
+  tiles.sorted_by(tile => (tile.area.y, tile.area.x))
+}
+
+pub fn Tile.draw(self, screenshot: Picture) -> Picture {
+  screenshot.scaled(@crop, @area.width, @area.height)
+}
+
+const key_columns: List<Text> = [
+  "x", "y", "width", "height", "screenshot", "crop_x", "crop_y", "crop_size", "score",
+]
+
+// A CSV file with a row for each tile. `names` has the screenshots' file names.
+pub fn key(tiles: [Tile], names: [Text]) -> Text {
+  var writer = csv.Writer.for_programs(',', line_ending: :lf)
+  writer.write_row(key_columns)
+  for Tile { area, shot, crop, score } in tiles {
+    for number in [area.x, area.y, area.width, area.height] { writer.write_cell("{number}") }
+    writer.write_cell(names[shot])
+    for number in [crop.x, crop.y, crop.width, score] { writer.write_cell("{number}") }
+    writer.end_row()
+  }
+
+  writer.take_text()
+}
