@@ -2,7 +2,7 @@
 import ./board { Board }
 import ./puzzle { Puzzle }
 
-pub type NoFit = too_few_screenshots | repeats_too_close
+pub type NoFit = too_many_favorites | too_few_screenshots | repeats_too_close
 
 // The best-matching screenshot that the limits allow in a cell, or the first of them in a tie.
 fn best_allowed(board: Board, cell: Size, scores: [i32]) -> Size? {
@@ -14,15 +14,27 @@ fn best_allowed(board: Board, cell: Size, scores: [i32]) -> Size? {
   best
 }
 
-// Gives every cell a screenshot. The most important cells choose first.
+// Puts each favorite in the free cell that it matches best. No limit can forbid a first use.
+fn place_favorites(edit board: Board, puzzle: Puzzle) {
+  var free = puzzle.cells_by_importance()
+  for shot in puzzle.favorites.keys().sorted() {
+    at = free.find_min_by(cell => puzzle.scores.get(cell, shot)) else panic("the favorites fit")
+    board.put(free.remove(at), shot)
+  }
+}
+
+// Gives every cell a screenshot. After the favorites, the most important cells choose first.
 pub fn fill(puzzle: Puzzle) -> Board {
+  if puzzle.favorites.size > puzzle.areas.size { fail NoFit.too_many_favorites }
   shot_count = puzzle.scores.shot_count
   if shot_count < puzzle.areas.size.ceil_div(puzzle.limits.max_uses) {
     fail NoFit.too_few_screenshots
   }
 
   var board = Board.new(puzzle.areas, shot_count, puzzle.limits)
+  place_favorites(edit board, puzzle)
   for cell in puzzle.cells_by_importance() {
+    if board.shots[cell] is not none { continue }
     shot = best_allowed(board, cell, puzzle.scores.row(cell)) else fail NoFit.repeats_too_close
     board.put(cell, shot)
   }

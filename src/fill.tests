@@ -1,4 +1,4 @@
-import ./model { any_puzzle, grid, keeps_limits, shots_of }
+import ./model { any_puzzle, grid, keeps_rules, shots_of }
 
 test "the more important cell gets the screenshot that both want" {
   puzzle = grid(2, [[5, 6], [0, 9]], 1, 0)
@@ -15,8 +15,20 @@ test "the best screenshot is repeated as often and as near as the limits allow" 
   expect fill(grid(6, scores, 6, 3)) fails :repeats_too_close
 }
 
-test "a filled board keeps the limits" (_run: u16) {
+test "a favorite appears however badly it matches, where it matches least badly" {
+  puzzle = grid(3, [[0, 900, 800], [0, 700, 700], [0, 800, 900]], 3, 0)
+  expect shots_of(fill(Puzzle { ..puzzle, favorites: Set.of([1]) })) == [0, 1, 0]
+  expect shots_of(fill(Puzzle { ..puzzle, favorites: Set.of([2, 1]) })) == [2, 1, 0]
+}
+
+test "favorites can take every cell, but no more" {
+  puzzle = grid(2, [[0, 1, 2], [0, 1, 2]], 2, 0)
+  expect shots_of(fill(Puzzle { ..puzzle, favorites: Set.of([1, 2]) })) == [1, 2]
+  expect fill(Puzzle { ..puzzle, favorites: Set.of([0, 1, 2]) }) fails :too_many_favorites
+}
+
+test "a filled board keeps the rules" (_run: u16) {
   puzzle = any_puzzle()
   board = fill(puzzle) catch _ { return }
-  expect keeps_limits(puzzle, shots_of(board))
+  expect keeps_rules(puzzle, shots_of(board))
 }

@@ -22,6 +22,7 @@ data Options {
   folder: cli.File,
   out: cli.File,           // where to save the mosaic, as a PPM
   key: cli.File,           // where to save the list of tiles, as a CSV
+  favorites: List<Text>,   // the file name of a screenshot that has to appear
   width: Side = 5120,      // the screen's width in pixels
   height: Side = 1440,     // the screen's height in pixels
   tile: Side = 160,        // about how wide the largest tiles are, in pixels
@@ -32,7 +33,11 @@ data Options {
 }
 
 Options is cli.Cli {
-  target as "TARGET", folder as "FOLDER", out as "-o --out", key as "-k --key"
+  target as "TARGET",
+  folder as "FOLDER",
+  out as "-o --out",
+  key as "-k --key",
+  favorites as "-f --favorite NAME"
 }
 
 table Trouble | exit_code: u8 {
@@ -57,12 +62,26 @@ fn check_outputs(target: Path, folder: Path, out: Path, key: Path) {
   }
 }
 
+fn find_favorites(wanted: [Text], names: [Text]) -> Set<Size> {
+  var favorites = Set<Size>()
+  for name in wanted {
+    shot = names.find(name) else fail bad_input("the favorite {name} isn't among the screenshots")
+    favorites.add(shot)
+  }
+
+  favorites
+}
+
+fn count_tiles(count: Int) -> Text { count.with_noun("tile", "tiles") }
+
 fn explain(reason: NoFit, puzzle: Puzzle) -> Failure {
   cell_count = puzzle.areas.size
   message = match reason {
+    :too_many_favorites =>
+      "{puzzle.favorites.size} favorites can't fit in {count_tiles(cell_count)}"
     :too_few_screenshots => {
       needed = cell_count.ceil_div(puzzle.scores.shot_count)
-      "too few screenshots for {cell_count} tiles: raise --max-uses to {needed}, or use larger tiles"
+      "too few screenshots for {count_tiles(cell_count)}: raise --max-uses to {needed}, or use larger tiles"
     }
     :repeats_too_close =>
       "found no way to keep repeats apart: lower --distance, or raise --max-uses"
@@ -87,6 +106,7 @@ fn run(options: Options) {
   check_outputs(options.target.path(), folder, options.out.path(), options.key.path())
   names = gallery.list_names(folder)
   if names.is_empty() { fail bad_input("{options.folder} has no PPM or PGM files") }
+  favorites = find_favorites(options.favorites, names)
 
   target = gallery.read_picture(options.target.path(), "{options.target}")
   settings = cells.Settings { tile: options.tile, splits: options.splits, calm: options.calm }
@@ -97,6 +117,7 @@ fn run(options: Options) {
     importance: all_cells.map(cell => cell.importance()),
     scores: scores.compare(all_cells.map(cell => cell.thumbnail), screenshots),
     limits: Limits { max_uses: options.max_uses, distance: options.distance },
+    favorites,
   }
 
   board = fill.fill(puzzle) catch reason { fail explain(reason, puzzle) }
@@ -105,9 +126,7 @@ fn run(options: Options) {
   save(options.out.path(), mosaic, options.key.path(), tiles.key(all_tiles, names))
 
   used = board.holders.count(holders => not holders.is_empty())
-  Console.print(
-    "{all_tiles.size.with_noun("tile", "tiles")} from {used} of {names.size} screenshots"
-  )
+  Console.print("{count_tiles(all_tiles.size)} from {used} of {names.size} screenshots")
 }
 
 fn main() -> u8 {

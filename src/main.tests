@@ -85,3 +85,14 @@ test "if one output's folder is missing, the other isn't saved" with scenarios {
     expect read_file("a") is none and read_file("b") is none
   })
 }
+
+test "a favorite appears, or the command says why it can't" with scenarios {
+  with_pictures(() => {
+    expect mosaic("--splits 0 -f war.ppm -f war.ppm").exit_code == 0
+    expect read_file("key.csv") is some(key) and key.count("war.ppm") == 1
+    expect mosaic("--splits 0 -f war.ppm -f cave.pgm --favorite snow.pnm")
+      == failure(1, "3 favorites can't fit in 2 tiles")
+    expect mosaic("-f notes.txt")
+      == failure(2, "the favorite notes.txt isn't among the screenshots")
+  })
+}

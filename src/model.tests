@@ -19,6 +19,7 @@ pub fn grid(columns: Int, rows_of_scores: [List<i32>], max_uses: Int, distance: 
       scores: rows_of_scores.flat_map(row => row),
     },
     limits: Limits { max_uses, distance },
+    favorites: Set(),
   }
 }
 
@@ -27,7 +28,8 @@ pub fn any_puzzle() -> Puzzle {
   (columns, shot_count) = (1 + Sim.below(4), 1 + Sim.below(6))
   rows = List.filled_by(1 + Sim.below(9), _ => List.filled_by(shot_count, _ => i32(Sim.below(9))))
   importance = rows.map(_ => 1 + Sim.below(4))
-  Puzzle { ..grid(columns, rows, 1 + Sim.below(5), Sim.below(3)), importance }
+  favorites = Set.of(List<Size>.filled_by(Sim.below(4), _ => Sim.below(shot_count)))
+  Puzzle { ..grid(columns, rows, 1 + Sim.below(5), Sim.below(3)), importance, favorites }
 }
 
 pub fn shots_of(board: Board) -> List<Int> {
@@ -46,4 +48,8 @@ pub fn keeps_limits(puzzle: Puzzle, shots: [Int]) -> Bool {
   }
 
   true
+}
+
+pub fn keeps_rules(puzzle: Puzzle, shots: [Int]) -> Bool {
+  keeps_limits(puzzle, shots) and puzzle.favorites.all(favorite => shots.has(favorite))
 }

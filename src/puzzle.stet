@@ -8,6 +8,7 @@ pub data Puzzle {
   importance: List<Int>,  // what each cell's score is multiplied by
   scores: scores.Table,
   limits: Limits,
+  favorites: Set<Size>,  // screenshots that have to appear
 }
 
 // The most important come first, and equal ones keep their order.
