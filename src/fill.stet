@@ -1,6 +1,7 @@
 // Finds a first arrangement.
 import ./board { Board }
 import ./puzzle { Puzzle }
+import ./repair
 
 pub type NoFit = too_many_favorites | too_few_screenshots | repeats_too_close
 
@@ -35,9 +36,9 @@ pub fn fill(puzzle: Puzzle) -> Board {
   place_favorites(edit board, puzzle)
   for cell in puzzle.cells_by_importance() {
     if board.shots[cell] is not none { continue }
-    shot = best_allowed(board, cell, puzzle.scores.row(cell)) else fail NoFit.repeats_too_close
-    board.put(cell, shot)
+    if best_allowed(board, cell, puzzle.scores.row(cell)) is some(shot) { board.put(cell, shot) }
   }
 
+  if not repair.fill_gaps(edit board) { fail NoFit.repeats_too_close }
   board
 }

@@ -1,4 +1,4 @@
-import ./model { any_puzzle, grid, keeps_rules, shots_of }
+import ./model { any_puzzle, can_finish, grid, keeps_rules, shots_of }
 
 test "the more important cell gets the screenshot that both want" {
   puzzle = grid(2, [[5, 6], [0, 9]], 1, 0)
@@ -27,8 +27,24 @@ test "favorites can take every cell, but no more" {
   expect fill(Puzzle { ..puzzle, favorites: Set.of([0, 1, 2]) }) fails :too_many_favorites
 }
 
-test "a filled board keeps the rules" (_run: u16) {
+test "a cell that's left with no allowed screenshot gets one by moving others" {
+  // The two ends choose first and differently, which leaves nothing for the middle.
+  puzzle = Puzzle { ..grid(3, [[0, 9], [0, 0], [9, 0]], 2, 1), importance: [3, 1, 2] }
+  expect keeps_rules(puzzle, shots_of(fill(puzzle)))
+}
+
+test "a board is filled when it takes every use of every screenshot" {
+  scores = List.filled_by(200, cell => List.filled_by(50, shot => i32((cell / 4 - shot).abs())))
+  puzzle = Puzzle { ..grid(20, scores, 4, 4), favorites: Set.of([0, 49]) }
+  expect keeps_rules(puzzle, shots_of(fill(puzzle)))
+}
+
+test "a small board is filled by the rules whenever that can be done" (_run: u16) {
   puzzle = any_puzzle()
-  board = fill(puzzle) catch _ { return }
+  board = fill(puzzle) catch _ {
+    expect not can_finish(puzzle, [])
+    return
+  }
+
   expect keeps_rules(puzzle, shots_of(board))
 }

@@ -53,3 +53,14 @@ pub fn keeps_limits(puzzle: Puzzle, shots: [Int]) -> Bool {
 pub fn keeps_rules(puzzle: Puzzle, shots: [Int]) -> Bool {
   keeps_limits(puzzle, shots) and puzzle.favorites.all(favorite => shots.has(favorite))
 }
+
+// Tries every way to finish an arrangement that starts with `shots`.
+pub fn can_finish(puzzle: Puzzle, shots: [Int]) -> Bool {
+  if shots.size == puzzle.areas.size { return keeps_rules(puzzle, shots) }
+  if not keeps_limits(puzzle, shots) { return false }
+  for shot in 0..puzzle.scores.shot_count {
+    if can_finish(puzzle, shots + [shot]) { return true }
+  }
+
+  false
+}

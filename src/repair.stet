@@ -1,0 +1,69 @@
+// Fills the cells that were left with no allowed screenshot, by moving other tiles out of the way.
+//
+// Whether that can be done at all is a graph coloring problem, so this is a local search that may
+// give up. It puts a screenshot in an empty cell, clears the tiles that forbid it, and goes on with
+// those. A tile is only cleared for another of the same screenshot, so no favorite is lost.
+import random
+import ./board { Board }
+
+// The search gives up after this many moves in a row that don't get it further than it has been.
+const patience = 50_000
+
+// A move that leaves more cells empty is made once in this many tries, to get out of a dead end.
+const setback_odds = 200
+
+// The cells to clear so that the screenshot is allowed in an empty one.
+fn blockers(board: Board, cell: Size, shot: Size, edit rng: random.Rng) -> List<Size> {
+  holders = board.holders[shot]
+  close = holders.filter(holder => board.are_close(cell, holder))
+  if close.is_empty() and board.is_used_up(shot) {
+    [holders[rng.below(holders.size)]]
+  } else {
+    close
+  }
+}
+
+// One of the screenshots with the fewest blockers in an empty cell.
+fn least_blocked(board: Board, cell: Size, edit rng: random.Rng) -> Size {
+  var fewest = Int.max_value(), choices = List<Size>()
+  for shot, holders in board.holders {
+    close = holders.count(holder => board.are_close(cell, holder))
+    count = max(close, Int(board.is_used_up(shot)))
+    if count < fewest {
+      fewest = count
+      choices.clear()
+    }
+
+    if count == fewest { choices.push(shot) }
+  }
+
+  rng.choice(choices) else panic("there are screenshots")
+}
+
+// Returns whether it filled the board.
+pub fn fill_gaps(edit board: Board) -> Bool {
+  var rng = random.new(0)  // The same pictures always make the same mosaic.
+  var gaps = List<Size>.filled_by(board.shots.size, cell => cell)
+  gaps.retain(cell => board.shots[cell] is none)
+  var fewest_gaps = gaps.size, moves_left = patience
+  while not gaps.is_empty() and moves_left > 0 {
+    moves_left -= 1
+    at = rng.below(gaps.size)
+    is_bold = rng.below(setback_odds) == 0
+    shot = if is_bold {
+      rng.below(board.holders.size)
+    } else {
+      least_blocked(board, gaps[at], edit rng)
+    }
+
+    cleared = blockers(board, gaps[at], shot, edit rng)
+    if cleared.size > 1 and not is_bold { continue }
+
+    for cell in cleared { board.clear(cell) }
+    board.put(gaps.swap_remove(at), shot)
+    gaps.extend(cleared)
+    if gaps.size < fewest_gaps { (fewest_gaps, moves_left) = (gaps.size, patience) }
+  }
+
+  gaps.is_empty()
+}
