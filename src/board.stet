@@ -21,6 +21,9 @@ pub fn Board.new(take areas: List<Rect>, shot_count: Size, limits: Limits) -> Bo
   Board { areas, limits, shots, holders: List.filled(shot_count, List<Size>()) }
 }
 
+// The screenshot in a cell that's known to have one.
+pub fn Board.shot_in(self, cell: Size) -> Size { @shots[cell] else panic("the cell is filled") }
+
 // Whether two cells are too close to show the same screenshot.
 pub fn Board.are_close(self, a: Size, b: Size) -> Bool {
   @areas[a].is_within(@limits.distance, @areas[b])

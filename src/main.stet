@@ -9,6 +9,7 @@ import ./cells
 import ./fill { NoFit }
 import ./gallery { Unreadable }
 import ./geometry { Offset, Side }
+import ./improve
 import ./netpbm
 import ./picture { Picture }
 import ./puzzle { Puzzle }
@@ -120,13 +121,14 @@ fn run(options: Options) {
     favorites,
   }
 
-  board = fill.fill(puzzle) catch reason { fail explain(reason, puzzle) }
+  var board = fill.fill(puzzle) catch reason { fail explain(reason, puzzle) }
+  swaps = improve.improve(edit board, puzzle)
   all_tiles = tiles.list(board, all_cells, screenshots, puzzle.scores)
   mosaic = gallery.draw_mosaic(folder, names, screenshots, all_tiles, options.width, options.height)
   save(options.out.path(), mosaic, options.key.path(), tiles.key(all_tiles, names))
 
   used = board.holders.count(holders => not holders.is_empty())
-  Console.print("{count_tiles(all_tiles.size)} from {used} of {names.size} screenshots")
+  Console.print("tiles: {all_tiles.size}, screenshots used: {used} of {names.size}, swaps: {swaps}")
 }
 
 fn main() -> u8 {

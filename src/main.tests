@@ -26,7 +26,8 @@ fn failure(exit_code: u8, message: Str) -> CommandResult {
 
 test "it saves a mosaic and its key" with scenarios {
   with_pictures(() => {
-    expect mosaic("--distance 1") == CommandResult { stdout: "5 tiles from 3 of 4 screenshots\n" }
+    expect mosaic("--distance 1")
+      == CommandResult { stdout: "tiles: 5, screenshots used: 3 of 4, swaps: 0\n" }
     expect read_file("key.csv") == """
       x,y,width,height,screenshot,crop_x,crop_y,crop_size,score
       0,0,2,2,cave.pgm,0,0,1,192

@@ -18,7 +18,7 @@ pub fn list(
 ) -> List<Tile> {
   tiles = List.filled_by(cells.size, index => {
     cell = cells[index]
-    shot = board.shots[index] else panic("the board is full")
+    shot = board.shot_in(index)
     crop = screenshots[shot].best_crop(cell.thumbnail)
     Tile { area: cell.area, shot, crop: crop.area, score: table.get(index, shot) }
   })
