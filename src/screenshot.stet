@@ -11,16 +11,17 @@ pub const crop_count = 8
 data Framing { size: Int, across: Int, down: Int }
 
 // Three squares that are as large as possible, a closer one in the middle, and four toward the
-// corners, which tend to be all sky or all ground. The first three suit an upright picture too.
+// corners, which have more sky or more ground. The first three suit an upright picture too.
+// Closer crops would match better, but calm cells would get bare sky that nobody could recognize.
 const framings: [Framing; crop_count] = [
   Framing { size: 100, across: 50, down: 50 },
   Framing { size: 100, across: 0, down: 0 },
   Framing { size: 100, across: 100, down: 100 },
-  Framing { size: 60, across: 50, down: 50 },
-  Framing { size: 60, across: 15, down: 0 },
-  Framing { size: 60, across: 85, down: 0 },
-  Framing { size: 60, across: 15, down: 100 },
-  Framing { size: 60, across: 85, down: 100 },
+  Framing { size: 80, across: 50, down: 50 },
+  Framing { size: 80, across: 15, down: 0 },
+  Framing { size: 80, across: 85, down: 0 },
+  Framing { size: 80, across: 15, down: 100 },
+  Framing { size: 80, across: 85, down: 100 },
 ]
 
 fn Framing.area(self, width: Side, height: Side) -> Rect {
