@@ -1,9 +1,9 @@
 import ./fill { fill }
 import ./model { any_puzzle, grid, keeps_rules, shots_of }
 
-fn improved(puzzle: Puzzle) -> List<Int> {
+fn improved(puzzle: Puzzle, rounds: Size = 1000) -> List<Int> {
   var board = fill(puzzle)
-  _ = improve(edit board, puzzle)
+  _ = improve(edit board, puzzle, rounds)
   shots_of(board)
 }
 
@@ -37,6 +37,10 @@ fn neighbors(puzzle: Puzzle, shots: [Int]) -> List<List<Int>> {
 test "a cell gives up its screenshot to one that needs it more" {
   expect improved(grid(2, [[5, 6], [0, 9]], 1, 0)) == [1, 0]
   expect improved(grid(2, [[5, 10], [0, 9]], 1, 0)) == [0, 1]
+}
+
+test "with no rounds, the first arrangement stays" {
+  expect improved(grid(2, [[5, 6], [0, 9]], 1, 0), rounds: 0) == [0, 1]
 }
 
 test "a favorite can move, but isn't swapped out" {

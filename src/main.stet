@@ -31,6 +31,7 @@ data Options {
   calm: Detail = 6,        // tiles with more detail than this are quartered
   max_uses: Uses = 3,      // how often one screenshot may appear
   distance: Offset = 320,  // repeats are more than this many pixels apart
+  rounds: Size = 20,       // the most rounds of swaps to make
 }
 
 Options is cli.Cli {
@@ -122,7 +123,7 @@ fn run(options: Options) {
   }
 
   var board = fill.fill(puzzle) catch reason { fail explain(reason, puzzle) }
-  swaps = improve.improve(edit board, puzzle)
+  swaps = improve.improve(edit board, puzzle, options.rounds)
   all_tiles = tiles.list(board, all_cells, screenshots, puzzle.scores)
   mosaic = gallery.draw_mosaic(folder, names, screenshots, all_tiles, options.width, options.height)
   save(options.out.path(), mosaic, options.key.path(), tiles.key(all_tiles, names))
