@@ -15,6 +15,22 @@ pub type Board {
   pub readonly shots: List<Size?>,         // each cell's screenshot
   pub readonly holders: List<List<Size>>,  // each screenshot's cells
 }
+  claim @shots.size == @areas.size
+  // No screenshot is used too often.
+  claim every shot in 0..@holders.size { @shots.count(each => each == shot) <= @limits.max_uses }
+  // No screenshot repeats within the distance.
+  claim every a in 0..@shots.size {
+    every b in 0..@shots.size {
+      if a != b and @shots[a] is not none and @shots[a] == @shots[b] {
+        not @areas[a].is_within(@limits.distance, @areas[b])
+      }
+    }
+  }
+  // The lists of holders agree with the cells.
+  claim every cell, shot in @shots {
+    if shot is some(n) { n < @holders.size and @holders[n].has(cell) }
+  }
+  claim every shot, cells in @holders { cells.size == @shots.count(each => each == shot) }
 
 pub fn Board.new(take areas: List<Rect>, shot_count: Size, limits: Limits) -> Board {
   shots = List<Size?>.filled(areas.size, none)
@@ -46,5 +62,6 @@ pub fn Board.put(edit self, cell: Size, shot: Size) {
 pub fn Board.clear(edit self, cell: Size) {
   shot = @shots[cell] else return
   @shots[cell] = none
-  @holders[shot].retain(holder => holder != cell)
+  at = @holders[shot].find(cell) else panic("a filled cell is among its screenshot's holders")
+  _ = @holders[shot].remove(at)
 }

@@ -22,8 +22,16 @@ fn part_count(length: Side, tile: Side) -> Side {
   (length + tile / 2) / tile
 }
 
+spec fn cover_count(cells: [Cell], x: Int, y: Int) -> Int {
+  cells.count(cell => cell.area.has_pixel(x, y))
+}
+
 // Adds the area as one cell, or else divides each of its quarters.
 fn add_cells(edit cells: List<Cell>, target: Picture, area: Rect, splits: Size, calm: Detail) {
+  claim every x: Int, y: Int {
+    cover_count(cells, x, y) == cover_count(old cells, x, y) + Int(area.has_pixel(x, y))
+  }
+
   small = thumbnail.of(target, area)
   detail = thumbnail.detail(small)
   if detail <= calm or splits == 0 or area.width < 2 or area.height < 2 {
@@ -37,13 +45,29 @@ fn add_cells(edit cells: List<Cell>, target: Picture, area: Rect, splits: Size, 
 // If the tile size doesn't go into the screen's, all the cells share the difference, so that there
 // are no slivers along the edges.
 pub fn divide(target: Picture, settings: Settings) -> List<Cell> {
+  // Each of the target's pixels is in exactly one cell, and no cell reaches outside it.
+  claim every x: Int, y: Int {
+    cover_count(result, x, y) == Int(0 <= x < target.width and 0 <= y < target.height)
+  }
+
   tile = min(settings.tile, min(target.width, target.height))
   (columns, rows) = (part_count(target.width, tile), part_count(target.height, tile))
   var cells = List<Cell>()
   for row in 0..rows {
+    invariant every px: Int, py: Int {
+      cover_count(cells, px, py)
+        == Int(0 <= px < target.width and 0 <= py < row * target.height / rows)
+    }
+
     y = row * target.height / rows
     height = (row + 1) * target.height / rows - y
     for column in 0..columns {
+      invariant every px: Int, py: Int {
+        cover_count(cells, px, py)
+          == Int(0 <= px < target.width and 0 <= py < y)
+            + Int(0 <= px < column * target.width / columns and y <= py < y + height)
+      }
+
       x = column * target.width / columns
       width = (column + 1) * target.width / columns - x
       add_cells(edit cells, target, Rect { x, y, width, height }, settings.splits, settings.calm)

@@ -34,10 +34,29 @@ pub fn Rect.quarters(self) -> [Rect; 4] {
   ]
 }
 
+// How far apart the nearest members of two ranges are. Neither includes its end.
+fn gap(start: Int, end: Int, other_start: Int, other_end: Int) -> Int {
+  max(0, max(start - other_end, other_start - end) + 1)
+}
+
 // Whether some pixel of one rectangle is at most `distance` from some pixel of the other, in a
 // straight line. Rectangles that share an edge are 1 apart.
 pub fn Rect.is_within(self, distance: Offset, other: Rect) -> Bool {
-  across = max(0, max(@x - other.right(), other.x - @right()) + 1)
-  down = max(0, max(@y - other.bottom(), other.y - @bottom()) + 1)
+  across = gap(@x, @right(), other.x, other.right())
+  down = gap(@y, @bottom(), other.y, other.bottom())
   across * across + down * down <= distance * distance
+}
+
+// No pixels of two rectangles are closer than `is_within` says.
+pub proof fn far_apart(a: Rect, b: Rect, distance: Offset, p: (Int, Int), q: (Int, Int)) {
+  require a.has_pixel(p.0, p.1), b.has_pixel(q.0, q.1), not a.is_within(distance, b)
+  claim (p.0 - q.0) * (p.0 - q.0) + (p.1 - q.1) * (p.1 - q.1) > distance * distance
+
+  squares_grow(gap(a.x, a.right(), b.x, b.right()), p.0 - q.0)
+  squares_grow(gap(a.y, a.bottom(), b.y, b.bottom()), p.1 - q.1)
+}
+
+proof fn squares_grow(low: Int, n: Int) {
+  require 0 <= low, low <= n or low <= -n
+  claim low * low <= n * n
 }
