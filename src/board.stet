@@ -31,6 +31,14 @@ pub type Board {
     if shot is some(n) { n < @holders.size and @holders[n].has(cell) }
   }
   claim every shot, cells in @holders { cells.size == @shots.count(each => each == shot) }
+  claim every shot, cells in @holders {
+    every i, cell in cells {
+      cell < @shots.size and @shots[cell] == shot and every j in 0..i { cells[j] != cell }
+    }
+  }
+
+// Whether some cell has the screenshot.
+pub spec fn Board.shows(self, shot: Int) -> Bool { @shots.count(each => each == shot) > 0 }
 
 pub fn Board.new(take areas: List<Rect>, shot_count: Size, limits: Limits) -> Board {
   shots = List<Size?>.filled(areas.size, none)

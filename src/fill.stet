@@ -17,6 +17,8 @@ fn best_allowed(board: Board, cell: Size, scores: [i32]) -> Size? {
 
 // Puts each favorite in the free cell that it matches best. No limit can forbid a first use.
 fn place_favorites(edit board: Board, puzzle: Puzzle) {
+  claim every shot in puzzle.favorites { board.shows(shot) }
+
   var free = puzzle.cells_by_importance()
   for shot in puzzle.favorites.keys().sorted() {
     at = free.find_min_by(cell => puzzle.scores.get(cell, shot)) else panic("the favorites fit")
@@ -26,6 +28,16 @@ fn place_favorites(edit board: Board, puzzle: Puzzle) {
 
 // Gives every cell a screenshot. After the favorites, the most important cells choose first.
 pub fn fill(puzzle: Puzzle) -> Board {
+  claim if succeeds {
+    every shot in puzzle.favorites { result.shows(shot) }
+  }
+
+  claim if succeeds {
+    result.areas == puzzle.areas and result.limits == puzzle.limits
+  }
+
+  claim (fails NoFit.too_many_favorites) == (puzzle.favorites.size > puzzle.areas.size)
+
   if puzzle.favorites.size > puzzle.areas.size { fail NoFit.too_many_favorites }
   shot_count = puzzle.scores.shot_count
   if shot_count < puzzle.areas.size.ceil_div(puzzle.limits.max_uses) {

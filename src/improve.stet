@@ -34,9 +34,21 @@ fn can_move(board: Board, shot: Size, from: Size, to: Size) -> Bool {
   board.holders[shot].all(holder => holder == from or not board.are_close(to, holder))
 }
 
+// The cell's screenshot goes to the partner, or isn't a favorite, or has another tile.
+spec fn keeps_favorites(swap: Swap, board: Board, puzzle: Puzzle, cell: Size) -> Bool {
+  own = board.shots[cell] else return false
+  if swap.partner is some(partner) {
+    return board.shots.get(partner) is some(held) and held == swap.shot
+  }
+
+  not puzzle.favorites.has(own) or board.shots.count(each => each == own) > 1
+}
+
 // Only tries screenshots that suit this cell better than its own. That misses nothing, since any
 // other good swap suits the partner, which gets its turn too.
 fn Search.best_swap(self, board: Board, puzzle: Puzzle, cell: Size) -> Swap? {
+  claim if result is some(swap) { keeps_favorites(swap, board, puzzle, cell) }
+
   own = board.shot_in(cell)
   own_score = @own_scores[cell]
   is_needed = puzzle.favorites.has(own) and board.holders[own].size == 1
@@ -45,6 +57,8 @@ fn Search.best_swap(self, board: Board, puzzle: Puzzle, cell: Size) -> Swap? {
   since = if @moved_at[own] > @searched_at[cell] { -1 } else { @searched_at[cell] }
   var best: Swap? = none, best_gain = 0
   for shot, score in puzzle.scores.row(cell) {
+    invariant if best is some(swap) { keeps_favorites(swap, board, puzzle, cell) }
+
     if (score >= own_score) | (@moved_at[shot] <= since) { continue }
 
     own_gain = @gain(puzzle, cell, shot)
@@ -53,6 +67,8 @@ fn Search.best_swap(self, board: Board, puzzle: Puzzle, cell: Size) -> Swap? {
     }
 
     for partner in board.holders[shot] {
+      invariant if best is some(swap) { keeps_favorites(swap, board, puzzle, cell) }
+
       total = own_gain + @gain(puzzle, partner, own)
       if total <= best_gain { continue }
       if can_move(board, shot, partner, cell) and can_move(board, own, cell, partner) {
@@ -65,6 +81,10 @@ fn Search.best_swap(self, board: Board, puzzle: Puzzle, cell: Size) -> Swap? {
 }
 
 fn Search.improve_cell(edit self, edit board: Board, puzzle: Puzzle, cell: Size) {
+  claim every shot in puzzle.favorites {
+    if (old board).shows(shot) { board.shows(shot) }
+  }
+
   found = @best_swap(board, puzzle, cell)
   @searched_at[cell] = @swaps
   swap = found else return
@@ -87,6 +107,12 @@ fn Search.improve_cell(edit self, edit board: Board, puzzle: Puzzle, cell: Size)
 // Gives each cell a turn in each round, and returns the number of swaps. It stops early once no
 // swap helps, but with many small tiles that can take a hundred rounds of gains too small to see.
 pub fn improve(edit board: Board, puzzle: Puzzle, rounds: Size) -> Int {
+  claim every shot in puzzle.favorites {
+    if (old board).shows(shot) { board.shows(shot) }
+  }
+
+  claim board.areas == old board.areas and board.limits == old board.limits
+
   order = puzzle.cells_by_importance()
   var search = Search.new(board, puzzle)
   for _ in 0..rounds {

@@ -14,6 +14,8 @@ const setback_odds = 200
 
 // The cells to clear so that the screenshot is allowed in an empty one.
 fn blockers(board: Board, cell: Size, shot: Size, edit rng: random.Rng) -> List<Size> {
+  claim every blocker in result { board.holders[shot].has(blocker) }
+
   holders = board.holders[shot]
   close = holders.filter(holder => board.are_close(cell, holder))
   if close.is_empty() and board.is_used_up(shot) {
@@ -40,13 +42,45 @@ fn least_blocked(board: Board, cell: Size, edit rng: random.Rng) -> Size {
   rng.choice(choices) else panic("there are screenshots")
 }
 
+// Takes a screenshot out of some of its cells, and puts it in an empty one.
+fn displace(edit board: Board, from: [Size], to: Size, shot: Size) {
+  proved require every cell in from { cell < board.shots.size and board.shots[cell] == shot }
+  claim every other: Size {
+    if (old board).shows(other) { board.shows(other) }
+  }
+
+  for cell in from {
+    invariant board.shots.size == old board.shots.size
+    invariant every i in 0..board.shots.size {
+      board.shots[i] == (old board).shots[i]
+        or (board.shots[i] is none and (old board).shots[i] == shot)
+    }
+
+    invariant every other: Size {
+      if other != shot and (old board).shows(other) { board.shows(other) }
+    }
+
+    board.clear(cell)
+  }
+
+  board.put(to, shot)
+}
+
 // Returns whether it filled the board.
 pub fn fill_gaps(edit board: Board) -> Bool {
+  claim every shot: Size {
+    if (old board).shows(shot) { board.shows(shot) }
+  }
+
   var rng = random.new(0)  // The same pictures always make the same mosaic.
   var gaps = List<Size>.filled_by(board.shots.size, cell => cell)
   gaps.retain(cell => board.shots[cell] is none)
   var fewest_gaps = gaps.size, moves_left = patience
   while not gaps.is_empty() and moves_left > 0 {
+    invariant every shot: Size {
+      if (old board).shows(shot) { board.shows(shot) }
+    }
+
     moves_left -= 1
     at = rng.below(gaps.size)
     is_bold = rng.below(setback_odds) == 0
@@ -59,8 +93,7 @@ pub fn fill_gaps(edit board: Board) -> Bool {
     cleared = blockers(board, gaps[at], shot, edit rng)
     if cleared.size > 1 and not is_bold { continue }
 
-    for cell in cleared { board.clear(cell) }
-    board.put(gaps.swap_remove(at), shot)
+    displace(edit board, cleared, gaps.swap_remove(at), shot)
     gaps.extend(cleared)
     if gaps.size < fewest_gaps { (fewest_gaps, moves_left) = (gaps.size, patience) }
   }
