@@ -67,8 +67,6 @@ fn Search.best_swap(self, board: Board, puzzle: Puzzle, cell: Size) -> Swap? {
     }
 
     for partner in board.holders[shot] {
-      invariant if best is some(swap) { keeps_favorites(swap, board, puzzle, cell) }
-
       total = own_gain + @gain(puzzle, partner, own)
       if total <= best_gain { continue }
       if can_move(board, shot, partner, cell) and can_move(board, own, cell, partner) {

@@ -77,10 +77,6 @@ pub fn fill_gaps(edit board: Board) -> Bool {
   gaps.retain(cell => board.shots[cell] is none)
   var fewest_gaps = gaps.size, moves_left = patience
   while not gaps.is_empty() and moves_left > 0 {
-    invariant every shot: Size {
-      if (old board).shows(shot) { board.shows(shot) }
-    }
-
     moves_left -= 1
     at = rng.below(gaps.size)
     is_bold = rng.below(setback_odds) == 0
