@@ -1,5 +1,4 @@
 // What's kept of a screenshot for matching. Thousands of whole ones wouldn't fit in memory.
-import arrays
 import ./geometry { Rect, Side }
 import ./picture { Picture }
 import ./thumbnail { Thumbnail }
@@ -37,12 +36,14 @@ fn Framing.area(self, width: Side, height: Side) -> Rect {
 pub data Crop { area: Rect, thumbnail: Thumbnail }
 pub data Screenshot { crops: [Crop; crop_count] }
 
-pub fn Screenshot.of(picture: Picture) -> Screenshot {
-  crops = arrays.map(framings, framing => {
-    area = framing.area(picture.width, picture.height)
-    Crop { area, thumbnail: thumbnail.of(picture, area) }
-  })
+fn Crop.of(picture: Picture, framing: Framing) -> Crop {
+  area = framing.area(picture.width, picture.height)
+  Crop { area, thumbnail: thumbnail.of(picture, area) }
+}
 
+pub fn Screenshot.of(picture: Picture) -> Screenshot {
+  var crops = [Crop.of(picture, framings[0]); crop_count]
+  for i in 1..crop_count { crops[i] = Crop.of(picture, framings[i]) }
   Screenshot { crops }
 }
 
