@@ -52,9 +52,16 @@ data Failure { trouble: Trouble, message: Text }
 
 fn bad_input(message: Str) -> Failure { Failure { trouble: :bad_input, message } }
 
+// This compares where the paths lead, since the files may not exist yet.
+fn check_distinct(out: Path, key: Path) {
+  if io.is_within(out, key) and io.is_within(key, out) {
+    fail bad_input("--out and --key are the same file")
+  }
+}
+
 // An output among the screenshots could replace one, or be taken for one by the next run.
 fn check_outputs(target: Path, folder: Path, out: Path, key: Path) {
-  if io.is_within(out, key) { fail bad_input("--out and --key are the same file") }
+  check_distinct(out, key)
   if io.is_same_file(out, target) or io.is_same_file(key, target) {
     fail bad_input("an output would overwrite the target")
   }
@@ -98,7 +105,8 @@ fn save(out: Path, mosaic: Picture, key: Path, key_text: Str) {
   io.save_with(out, add => {
     add(netpbm.encode(mosaic))
     io.save(key, key_text)
-  }) catch e {
+    check_distinct(out, key)  // A link that led nowhere may lead to the key now.
+  }) catch io.Error(e) {
     fail Failure { trouble: :lost_output, message: e.unquoted() }
   }
 }

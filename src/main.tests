@@ -79,10 +79,11 @@ test "an output can't replace an input or the other output" with scenarios {
   })
 }
 
-test "if one output's folder is missing, the other isn't saved" with scenarios {
+test "if one output's path is wrong, the other isn't saved" with scenarios {
   with_pictures(() => {
     expect mosaic("--distance 0", "-o no/a -k b") == failure(3, "no/a: no such file or folder")
     expect mosaic("--distance 0", "-o a -k no/b") == failure(3, "no/b: no such file or folder")
+    expect mosaic("--distance 0", "-o a -k .").exit_code == 3
     expect read_file("a") is none and read_file("b") is none
   })
 }

@@ -37,5 +37,10 @@ expect_text err "screenshots' folder"
 expect_exit 2 "$PROGRAM" target.pgm shots -o wall.ppm -k target-link
 expect_text err 'overwrite the target'
 
+# The mosaic doesn't replace its key by way of a link that led nowhere at first.
+ln -s new.ppm key-link
+expect_exit 2 "$PROGRAM" target.pgm shots -o new.ppm -k key-link --width 2 --height 1
+expect_text err 'the same file'
+
 expect_exit 0 "$PROGRAM" --help
 expect_text out usage
