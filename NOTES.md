@@ -14,3 +14,25 @@
 5. The fast match scores are exactly those of a plain version.
 6. The key says what is really in each tile.
 7. My screenshots and my target picture are never overwritten.
+
+## Other rules
+- The screenshots are the files directly in the folder that end in .ppm, .pgm or .pnm, in any case.
+  Hidden files and other files are passed over. A link that leads out of the folder is refused.
+- One damaged screenshot stops the run, with its name. So does one that's in the mosaic, if its crops
+  look different when it's read again to be drawn.
+- A screenshot is known by its file name, so a copy under another name counts as another screenshot.
+- A favorite's name has to match exactly. A favorite may get a tile of any size, and keeps to the
+  same limits as the others.
+- The cells depend only on the target and the options. They aren't split to make room for favorites,
+  or merged when screenshots run short.
+- If `--tile` doesn't go into the screen's size, the cells share the difference, and the square crops
+  are stretched to fit. A `--tile` beyond the screen's shorter side counts as that side.
+- A cell's importance is its detail plus 8, times its width plus its height. Swaps lower the total
+  of importance times score.
+- With a very tight distance, the search can give up although an arrangement exists. It then says
+  that it found no way, and never bends a limit.
+- The same files and options always give the same mosaic, on any number of cores.
+- Neither output may be in the screenshots' folder. Each is saved whole, the key first, so a crash or
+  a full disk just then can leave a new key beside the old mosaic.
+- The key has file names as they are, with no guard against a spreadsheet reading one as a formula.
+- No side of a picture or a screen may be over 1,000,000 pixels.
