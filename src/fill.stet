@@ -22,6 +22,8 @@ fn place_favorites(edit board: Board, puzzle: Puzzle) {
   var free = puzzle.cells_by_importance()
   for shot in puzzle.favorites.keys().sorted() {
     at = free.find_min_by(cell => puzzle.scores.get(cell, shot)) else panic("the favorites fit")
+
+    // allow(slow-guard): put rechecks the limits, which costs far less than the choice did.
     board.put(free.remove(at), shot)
   }
 }
@@ -48,6 +50,8 @@ pub fn fill(puzzle: Puzzle) -> Board {
   place_favorites(edit board, puzzle)
   for cell in puzzle.cells_by_importance() {
     if board.shots[cell] is not none { continue }
+
+    // allow(slow-guard): put rechecks the limits, which costs far less than the choice did.
     if best_allowed(board, cell, puzzle.scores.row(cell)) is some(shot) { board.put(cell, shot) }
   }
 

@@ -91,10 +91,13 @@ fn Search.improve_cell(edit self, edit board: Board, puzzle: Puzzle, cell: Size)
   board.clear(cell)
   if swap.partner is some(partner) {
     board.clear(partner)
+
+    // allow(slow-guard): put rechecks the limits, which costs far less than the choice did.
     board.put(partner, own)
     @own_scores[partner] = puzzle.scores.get(partner, own)
   }
 
+  // allow(slow-guard): put rechecks the limits, which costs far less than the choice did.
   board.put(cell, swap.shot)
   @own_scores[cell] = puzzle.scores.get(cell, swap.shot)
   @swaps += 1

@@ -63,6 +63,7 @@ fn displace(edit board: Board, from: [Size], to: Size, shot: Size) {
     board.clear(cell)
   }
 
+  // allow(slow-guard): put rechecks the limits, which costs far less than the choice did.
   board.put(to, shot)
 }
 
