@@ -1,0 +1,247 @@
+// Scales several areas of a picture in one pass over its rows, which needn't all be in memory.
+//
+// The total of a box of pixels comes from its four corners, where a corner's value is the total of
+// all the pixels above it and to its left. So each pixel is added just once, however many areas
+// it's in. Corners wrap around in a large picture, but their differences are right if a box's total
+// fits.
+import ./geometry { Rect, Side }
+import ./picture { Picture, channels }
+
+// An area of a picture, and the size to scale it to.
+pub data View { area: Rect, width: Side, height: Side }
+
+// A box is averaged by multiplying by 2^55 / its size, which is exact up to this many pixels.
+const reciprocal_bits = 55
+const max_box_size = 1 << 23
+
+// Whether a Scaler can make this view. Only one that shrinks some 3,000 times is beyond it.
+pub fn View.has_small_boxes(self) -> Bool {
+  @area.width.ceil_div(@width) * @area.height.ceil_div(@height) <= max_box_size
+}
+
+// Totals run along a row in steps of 16 pixels, so that each lane keeps to one channel.
+const stride = 16 * channels
+
+// This many bytes of each row are added up at once, in registers.
+const strip = 4 * stride
+
+// The most rows whose bytes add up to a u16.
+const max_band = 257
+
+inline fn add_strip(edit totals: [[u16; 32]; strip / 32], bytes: [u8]) {
+  require bytes.size == strip
+
+  for part in 0..strip / 32 {
+    for lane in 0..32 { totals[part][lane] +%= u16(bytes[32 * part + lane]) }
+  }
+}
+
+// Adds the first `count` rows to a Scaler's sums. A row's last strip may run on into the next row,
+// which only spoils sums that no corner reads.
+simd fn add_band(edit sums: [u32], rows: [u8], row_size: u32, count: u16) {
+  require count <= max_band
+
+  var running = [[u32(0); 16]; channels], padded = [u8(0); strip]
+  for left in 0..Int(row_size) by strip {
+    var totals = [[u16(0); 32]; strip / 32], at = left
+    end = left + Int(count) * row_size
+    whole_end = min(end, rows.size - strip + 1)
+    while at < whole_end {
+      add_strip(edit totals, rows[at..at + strip])
+      at += row_size
+    }
+
+    while at < end {
+      for i, byte in rows[at..] { padded[i] = byte }
+      add_strip(edit totals, padded)
+      at += row_size
+    }
+
+    edit out = sums[stride + left..stride + left + strip]
+    for part in 0..strip / 16 {
+      for lane in 0..16 {
+        running[part % channels][lane] +%= u32(totals[part / 2][part % 2 * 16 + lane])
+      }
+
+      for lane in 0..16 { out[16 * part + lane] +%= running[part % channels][lane] }
+    }
+  }
+}
+
+// A total for each channel. The fourth lane only rounds it up to a vector.
+type Totals = [u32; 4]
+
+// The total of the pixels so far that are to the left of column `x`.
+inline fn corner(sums: [u32], x: u32) -> Totals {
+  window = sums[Int(x) * channels..Int(x) * channels + stride + 4]
+  var wide = [u32(0); 16], totals = [u32(0); 4]
+  for lane in 0..16 {
+    wide[lane] = window[lane] +% window[12 + lane] +% window[24 + lane] +% window[36 + lane]
+  }
+
+  for lane in 0..4 {
+    totals[lane] = wide[lane] +% wide[3 + lane] +% wide[6 + lane] +% wide[9 + lane]
+  }
+
+  totals
+}
+
+// Divides by one number of pixels, rounding to the nearest.
+type Averager { half: u64, reciprocal: u64 }
+
+fn Averager.new(count: Int) -> Averager {
+  Averager { half: u64(count / 2), reciprocal: u64((1 << reciprocal_bits).ceil_div(count)) }
+}
+
+inline fn Averager.average(self, total: u32) -> u8 {
+  u8(((u64(total) + @half) * @reciprocal) >> reciprocal_bits)
+}
+
+// A column of boxes, with its total down to the last edge between two rows of them.
+type Column { right: u32, above: Totals = [0; 4] }
+
+// A view that's being made. A side that has to grow keeps its old size until the end.
+type Draft {
+  view: View,
+  height: Side,
+  columns: List<Column>,
+  pixels: List<u8>,
+  edges_passed: Size = 0,
+  next_edge: Int,  // the row where its next boxes start or end
+}
+
+fn Draft.new(view: View) -> Draft {
+  area = view.area
+  (width, height) = (min(view.width, area.width), min(view.height, area.height))
+  Draft {
+    view,
+    height,
+    columns: List.filled_by(width, x => Column {
+      right: u32(area.x + (x + 1) * area.width / width),
+    }),
+    pixels: List.filled(width * height * channels, 0),
+    next_edge: area.y,
+  }
+}
+
+// Averages a row of boxes that are `height` high. Each is `narrow` wide, or one more.
+simd fn average_boxes(
+  sums: [u32],
+  first_left: u32,
+  narrow: Side,
+  height: Side,
+  edit columns: [Column],
+  edit pixels: [u8],
+) {
+  require pixels.size == columns.size * channels
+
+  averagers = [Averager.new(narrow * height), Averager.new((narrow + 1) * height)]
+  var left = first_left, left_corner = corner(sums, first_left)
+  for x in 0..columns.size {
+    edit column = columns[x]
+    right_corner = corner(sums, column.right)
+    var below = [u32(0); 4], box = [u32(0); 4]
+    for lane in 0..4 { below[lane] = right_corner[lane] -% left_corner[lane] }
+    for lane in 0..4 { box[lane] = below[lane] -% column.above[lane] }
+    averager = averagers[Int(Int(column.right) - left > narrow)]
+    for channel in 0..channels {
+      pixels[x * channels + channel] = averager.average(box[channel])
+    }
+
+    column.above = below
+    (left, left_corner) = (column.right, right_corner)
+  }
+}
+
+// Notes what's above an area, which its first row of boxes has to leave out.
+simd fn start_columns(sums: [u32], first_left: u32, edit columns: [Column]) {
+  var left_corner = corner(sums, first_left)
+  for edit column in columns {
+    right_corner = corner(sums, column.right)
+    for lane in 0..4 { column.above[lane] = right_corner[lane] -% left_corner[lane] }
+    left_corner = right_corner
+  }
+}
+
+fn Draft.edge(self, index: Int) -> Int { @view.area.y + index * @view.area.height / @height }
+
+fn Draft.pass_edge(edit self, sums: [u32]) {
+  area = @view.area
+  if @edges_passed == 0 {
+    start_columns(sums, u32(area.x), edit @columns)
+  } else {
+    y = @edges_passed - 1
+    (narrow, height) = (area.width / @columns.size, @next_edge - @edge(y))
+    edit row = @pixels.chunk(y, @columns.size * channels)
+    average_boxes(sums, u32(area.x), narrow, height, edit @columns, edit row)
+  }
+
+  @edges_passed += 1
+  @next_edge = if @edges_passed > @height { Int.max_value() } else { @edge(@edges_passed) }
+}
+
+fn Draft.finish(take self) -> Picture {
+  require @edges_passed > @height
+
+  shrunk = Picture { width: @columns.size, height: @height, pixels: take @pixels }
+  if shrunk.width == @view.width and shrunk.height == @view.height { return shrunk }
+  shrunk.scaled(shrunk.bounds(), @view.width, @view.height)
+}
+
+pub type Scaler {
+  row_size: u32,
+  rows_added: Size = 0,
+
+  // After `stride` zeros, this has a sum for each byte of a row: that of its column so far, and of
+  // every column that's a multiple of `stride` to its left.
+  sums: List<u32>,
+  drafts: List<Draft>,
+}
+
+pub fn Scaler.new(width: Side, views: [View]) -> Scaler {
+  require views.all(view => view.has_small_boxes() and view.area.right() <= width)
+
+  row_size = width * channels
+  Scaler {
+    row_size: u32(row_size),
+    sums: List.filled(stride + row_size.round_up(strip) + 4, 0),
+    drafts: views.map(view => Draft.new(view)),
+  }
+}
+
+// Takes the picture's next rows.
+pub fn Scaler.add_rows(edit self, rows: [u8]) {
+  require rows.size % @row_size == 0
+
+  var at: Size = 0
+  loop {
+    var count = min((rows.size - at) / @row_size, max_band)
+    for edit draft in @drafts {
+      if draft.next_edge == @rows_added { draft.pass_edge(@sums) }
+      count = min(count, draft.next_edge - @rows_added)
+    }
+
+    if count == 0 { return }
+    add_band(edit @sums, rows[at..], @row_size, u16(count))
+    at += count * @row_size
+    @rows_added += count
+  }
+}
+
+// Returns a picture for each view, once all their rows have been added.
+pub fn Scaler.finish(take self) -> List<Picture> {
+  var pictures = List<Picture>()
+  for draft in take @drafts { pictures.push(draft.finish()) }
+  pictures
+}
+
+// Makes views of a picture that's all in memory.
+pub fn scale(picture: Picture, views: [View]) -> List<Picture> {
+  if not views.all(view => view.has_small_boxes()) {
+    return views.map(view => picture.scaled(view.area, view.width, view.height))
+  }
+
+  var scaler = Scaler.new(picture.width, views)
+  scaler.add_rows(picture.pixels)
+  scaler.finish()
+}
