@@ -3,18 +3,13 @@
 import cores
 import io
 import ./geometry { Side }
-import ./netpbm
 import ./picture { Picture }
+import ./reader { Reader, Unreadable }
 import ./screenshot { Screenshot }
 import ./tiles { Tile }
 
-pub data Unreadable { message: Text }
-
-// Reads a picture. `name` is what to call it in a message.
-pub fn read_picture(path: Path, name: Str) -> Picture {
-  file = io.read(path) catch e { fail Unreadable { message: e.unquoted() } }
-  netpbm.decode(file) catch problem { fail Unreadable { message: "{name}: {problem.message}" } }
-}
+// A core takes this many files at a time, and reads them all into one buffer.
+const files_at_once = 8
 
 // Hidden files are left out, since a Mac puts a ._NAME.ppm that's no picture beside each one.
 fn is_picture_name(name: Str) -> Bool {
@@ -29,17 +24,36 @@ pub fn list_names(folder: Path) -> List<Text> {
 }
 
 pub fn read_screenshots(folder: Path, names: [Text]) -> List<Screenshot> {
-  cores.map(names, name => Screenshot.of(read_picture("{folder}/{name}", name)))
+  cores
+    .map(names.chunks(files_at_once).list(), some_names => {
+      var reader = Reader.new()
+      some_names.map(name => {
+        seen = reader.read_views("{folder}/{name}", name, screenshot.crop_views)
+        Screenshot.from_views(seen.views, seen.pictures)
+      })
+    })
+    .flatten()
 }
 
 // Draws tiles that all show one screenshot, which has to be as it was when it was matched.
-fn draw_tiles(folder: Path, name: Str, matched: Screenshot, tiles: [Tile]) -> List<Picture> {
-  picture = read_picture("{folder}/{name}", name)
-  if Screenshot.of(picture) != matched {
+fn draw_tiles(
+  edit reader: Reader,
+  folder: Path,
+  name: Str,
+  matched: Screenshot,
+  tiles: [Tile],
+) -> List<Picture> {
+  var seen = reader.read_views("{folder}/{name}", name, (width, height) => {
+    views = screenshot.crop_views(width, height)
+    has_same_crops = views.map(view => view.area) == matched.crops.map(crop => crop.area)
+    if has_same_crops { views + tiles.map(tile => tile.view()) } else { views }
+  })
+
+  if Screenshot.from_views(seen.views, seen.pictures) != matched {
     fail Unreadable { message: "{name}: it changed while the mosaic was being made" }
   }
 
-  tiles.map(tile => tile.draw(picture))
+  seen.pictures.split_off(screenshot.crop_count)
 }
 
 pub fn draw_mosaic(
@@ -51,9 +65,14 @@ pub fn draw_mosaic(
   height: Side,
 ) -> Picture {
   groups = tiles.group_by(tile => tile.shot).entry_list()
-  patches = cores.map(groups, group => {
-    draw_tiles(folder, names[group.key], screenshots[group.key], group.value)
-  })
+  patches = cores
+    .map(groups.chunks(files_at_once).list(), some_groups => {
+      var reader = Reader.new()
+      some_groups.map(group => {
+        draw_tiles(edit reader, folder, names[group.key], screenshots[group.key], group.value)
+      })
+    })
+    .flatten()
 
   var mosaic = Picture.black(width, height)
   for index, group in groups {

@@ -7,12 +7,13 @@ import system
 import ./board { Limits, Uses }
 import ./cells
 import ./fill { NoFit }
-import ./gallery { Unreadable }
+import ./gallery
 import ./geometry { Offset, Side }
 import ./improve
 import ./netpbm
 import ./picture { Picture }
 import ./puzzle { Puzzle }
+import ./reader { Unreadable }
 import ./scores
 import ./thumbnail { Detail }
 import ./tiles
@@ -118,7 +119,7 @@ fn run(options: Options) {
   if names.is_empty() { fail bad_input("{options.folder} has no PPM or PGM files") }
   favorites = find_favorites(options.favorites, names)
 
-  target = gallery.read_picture(options.target.path(), "{options.target}")
+  target = reader.read_picture(options.target.path(), "{options.target}")
   settings = cells.Settings { tile: options.tile, splits: options.splits, calm: options.calm }
   all_cells = cells.divide(target.fitted(options.width, options.height), settings)
   screenshots = gallery.read_screenshots(folder, names)

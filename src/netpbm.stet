@@ -82,8 +82,21 @@ fn binary_samples(take raster: List<u8>, count: Size, depth: Depth) -> List<u8> 
   raster
 }
 
-// Reads a file's first picture. The usual kind of file keeps its memory, to save a large copy.
-pub fn decode(take file: List<u8>) -> Picture {
+pub type Header {
+  pub width: Side,
+  pub height: Side,
+  pub size: Size,  // how many bytes come before the pixels
+  format: Format,
+  depth: Depth,
+}
+
+// Whether the file has its pixels just as a Picture does, which is the usual kind of file.
+pub fn Header.is_raw(self) -> Bool { @format == :binary_color and @depth == 255 }
+
+// `file` may be only the file's start. If this succeeds, the rest couldn't have changed its result.
+pub fn read_header(file: [u8]) -> Header {
+  claim if succeeds { result.size <= file.size }
+
   format =
     Format.all.first_where(each => file.starts_with(each.magic)) else fail Problem.unknown_format
   var at: Size = 2
@@ -95,7 +108,13 @@ pub fn decode(take file: List<u8>) -> Picture {
   at = skip_comment(file, at)
   separator = file.get(at) else fail Problem.cut_short
   if not whitespace.has(separator) { fail Problem.bad_depth }
-  file.remove_range(0, at + 1)
+  Header { width, height, size: at + 1, format, depth }
+}
+
+// Reads a file's first picture. The usual kind of file keeps its memory, to save a large copy.
+pub fn decode(take file: List<u8>) -> Picture {
+  Header { width, height, size, format, depth } = read_header(file)
+  file.remove_range(0, size)
 
   // No memory is set aside for more pixels than the file could hold.
   count = width * height * if format.is_gray { 1 } else { channels }

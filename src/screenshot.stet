@@ -1,6 +1,7 @@
 // What's kept of a screenshot for matching. Thousands of whole ones wouldn't fit in memory.
 import ./geometry { Rect, Side }
 import ./picture { Picture }
+import ./scaler { View }
 import ./thumbnail { Thumbnail }
 
 pub const crop_count = 8
@@ -36,14 +37,21 @@ fn Framing.area(self, width: Side, height: Side) -> Rect {
 pub data Crop { area: Rect, thumbnail: Thumbnail }
 pub data Screenshot { crops: [Crop; crop_count] }
 
-fn Crop.of(picture: Picture, framing: Framing) -> Crop {
-  area = framing.area(picture.width, picture.height)
-  Crop { area, thumbnail: thumbnail.of(picture, area) }
+// The views that make the thumbnails of a screenshot's crops.
+pub fn crop_views(width: Side, height: Side) -> List<View> {
+  framings.map(framing => {
+    View { area: framing.area(width, height), width: thumbnail.side, height: thumbnail.side }
+  })
 }
 
-pub fn Screenshot.of(picture: Picture) -> Screenshot {
-  var crops = [Crop.of(picture, framings[0]); crop_count]
-  for i in 1..crop_count { crops[i] = Crop.of(picture, framings[i]) }
+// `views` starts with those of `crop_views`, and `pictures` has what each of them shows.
+pub fn Screenshot.from_views(views: [View], pictures: [Picture]) -> Screenshot {
+  var crops = [Crop { area: views[0].area, thumbnail: [0; thumbnail.byte_count] }; crop_count]
+  for i in 0..crop_count {
+    crops[i].area = views[i].area
+    crops[i].thumbnail.copy_from(pictures[i].pixels)
+  }
+
   Screenshot { crops }
 }
 

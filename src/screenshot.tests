@@ -1,4 +1,4 @@
-import ./samples { gray }
+import ./samples { gray, plain_screenshot }
 
 test "crops are squares inside the screenshot" (width: Side, height: Side) {
   for framing in framings {
@@ -8,8 +8,8 @@ test "crops are squares inside the screenshot" (width: Side, height: Side) {
 }
 
 test "the full crops show the middle and both ends, whichever way the screenshot is turned" {
-  wide = Screenshot.of(gray(24, 8, (x, _) => x / 8))
-  upright = Screenshot.of(gray(8, 24, (_, y) => y / 8))
+  wide = plain_screenshot(gray(24, 8, (x, _) => x / 8))
+  upright = plain_screenshot(gray(8, 24, (_, y) => y / 8))
   for screenshot in [wide, upright] {
     expect screenshot.crops[..3].map(crop => crop.thumbnail) == [[1; 192], [0; 192], [2; 192]]
   }
@@ -20,7 +20,7 @@ test "no two crops of a usual screenshot are the same" {
 }
 
 test "the best crop is the nearest in color" {
-  screenshot = Screenshot.of(gray(24, 8, (x, _) => x / 8 * 100))
+  screenshot = plain_screenshot(gray(24, 8, (x, _) => x / 8 * 100))
   expect screenshot.best_crop([255; 192]).area == Rect { x: 16, y: 0, width: 8, height: 8 }
   expect screenshot.best_crop([90; 192]).area == Rect { x: 8, y: 0, width: 8, height: 8 }
 }

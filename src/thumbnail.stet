@@ -2,7 +2,7 @@
 import ./geometry { Rect }
 import ./picture { Picture, channels }
 
-const side = 8
+pub const side = 8
 const pixel_count = side * side
 pub const byte_count = pixel_count * channels
 

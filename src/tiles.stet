@@ -3,7 +3,7 @@ import csv
 import ./board { Board }
 import ./cells { Cell }
 import ./geometry { Rect }
-import ./picture { Picture }
+import ./scaler { View }
 import ./scores
 import ./screenshot { Screenshot }
 
@@ -26,8 +26,9 @@ pub fn list(
   tiles.sorted_by(tile => (tile.area.y, tile.area.x))
 }
 
-pub fn Tile.draw(self, screenshot: Picture) -> Picture {
-  screenshot.scaled(@crop, @area.width, @area.height)
+// What the tile shows of its screenshot.
+pub fn Tile.view(self) -> View {
+  View { area: @crop, width: @area.width, height: @area.height }
 }
 
 const key_columns: List<Text> = [

@@ -1,8 +1,8 @@
 import ./board { Limits }
-import ./samples { gray }
+import ./samples { gray, plain_screenshot }
 
 test "tiles are in reading order, each with its best crop and that crop's score" {
-  screenshots = [Screenshot.of(gray(24, 8, (x, _) => x / 8 * 100))]
+  screenshots = [plain_screenshot(gray(24, 8, (x, _) => x / 8 * 100))]
   cells = [
     Cell { area: Rect { x: 0, y: 2, width: 2, height: 2 }, thumbnail: [201; 192], detail: 0 },
     Cell { area: Rect { x: 2, y: 0, width: 2, height: 2 }, thumbnail: [0; 192], detail: 0 },
@@ -21,5 +21,6 @@ test "tiles are in reading order, each with its best crop and that crop's score"
 test "a tile is its crop, scaled to its area" {
   crop = Rect { x: 4, y: 0, width: 4, height: 4 }
   tile = Tile { area: Rect { x: 9, y: 9, width: 2, height: 1 }, shot: 0, crop, score: 0 }
-  expect tile.draw(gray(8, 4, (x, _) => 10 * x)) == gray(2, 1, (x, _) => 45 + 20 * x)
+  expect scaler.scale(gray(8, 4, (x, _) => 10 * x), [tile.view()])
+    == [gray(2, 1, (x, _) => 45 + 20 * x)]
 }

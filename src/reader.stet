@@ -1,0 +1,87 @@
+// Reads picture files. The usual kind is scaled a piece at a time, while that piece is still in the
+// processor's cache.
+import io
+import ./geometry { Side }
+import ./netpbm
+import ./picture { Picture, channels }
+import ./scaler { Scaler, View }
+
+// Large enough to make few system calls, and small enough for a second-level cache.
+const usual_piece_size = 512 * 1024
+
+// A file with a longer header is read whole.
+const max_header_size = 1024
+
+pub data Unreadable { message: Text }
+
+fn unreadable(error: io.Error) -> Unreadable { Unreadable { message: error.unquoted() } }
+
+fn decode(take file: List<u8>, name: Str) -> Picture {
+  netpbm.decode(file) catch problem { fail Unreadable { message: "{name}: {problem.message}" } }
+}
+
+// Reads a whole picture. `name` is what to call it in a message.
+pub fn read_picture(path: Path, name: Str) -> Picture {
+  file = io.read(path) catch e { fail unreadable(e) }
+  decode(file, name)
+}
+
+// Some views of a file, and what each of them shows.
+pub data Seen { views: List<View>, pictures: List<Picture> }
+
+// Keeps its buffer from one file to the next.
+pub type Reader { piece_size: Size, buffer: List<u8> }
+
+pub fn Reader.new(piece_size: Size = usual_piece_size) -> Reader {
+  Reader { piece_size, buffer: [] }
+}
+
+// Returns none if the file is of an unusual kind, is damaged or changes meanwhile.
+fn Reader.read_in_pieces(
+  edit self,
+  file: io.File,
+  choose_views: fn(Side, Side) -> List<View>,
+) -> Seen? {
+  stat = file.stat()
+  if stat.kind is not :file { return none }
+
+  var start = [u8(0); max_header_size]
+  start_size = file.read_at(0, edit start)
+  header = netpbm.read_header(start[..start_size]) catch _ { return none }
+  row_size = header.width * channels
+  end = header.size + header.height * row_size
+  if not header.is_raw() or stat.size < end { return none }
+
+  views = choose_views(header.width, header.height)
+  if not views.all(view => view.has_small_boxes()) { return none }
+
+  piece_size = (@piece_size / row_size).clamp(1, header.height) * row_size
+  @buffer.grow_to(piece_size, 0)
+  var scaler = Scaler.new(header.width, views), at: Int = header.size
+  while at < end {
+    edit piece = @buffer[..min(piece_size, end - at)]
+    if file.read_at(at, edit piece) < piece.size { return none }
+    scaler.add_rows(piece)
+    at += piece.size
+  }
+
+  if file.stat() != stat { return none }
+  Seen { views, pictures: scaler.finish() }
+}
+
+// Makes the views that `choose_views` asks for, once it's told the picture's width and height.
+pub fn Reader.read_views(
+  edit self,
+  path: Path,
+  name: Str,
+  choose_views: fn(Side, Side) -> List<View>,
+) -> Seen {
+  file = io.open(path) catch e { fail unreadable(e) }
+  in_pieces = @read_in_pieces(file, choose_views) catch e { fail unreadable(e) }
+  if take in_pieces is some(seen) { return seen }
+
+  bytes = file.read_all() catch e { fail unreadable(e) }
+  picture = decode(bytes, name)
+  views = choose_views(picture.width, picture.height)
+  Seen { pictures: scaler.scale(picture, views), views }
+}
