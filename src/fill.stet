@@ -1,27 +1,72 @@
 // Finds a first arrangement.
+import parallel
 import ./board { Board }
 import ./puzzle { Puzzle }
 import ./repair
+import ./scores { Scores, Table }
+import ./shortlist { Match, Shortlist }
 
 pub type NoFit = too_many_favorites | too_few_screenshots | repeats_too_close
 
-// The best-matching screenshot that the limits allow in a cell, or the first of them in a tie.
-fn best_allowed(board: Board, cell: Size, scores: [i32]) -> Size? {
-  var best: Size? = none, best_score = i32.max_value()
-  for shot, score in scores {
-    if score < best_score and board.allows(cell, shot) { (best, best_score) = (shot, score) }
+// A cell picks this many screenshots, since others in its batch may take the best ones first.
+const pick_count = 8
+
+// `picks` has the best matches that the limits allowed in a cell. The best comes first, and equal
+// ones keep their order.
+data Choice { picks: List<Match>, shortlist: Shortlist }
+
+simd fn choose(board: Board, cell: Size, table: Table, row: Size) -> Choice {
+  var picks = List<Match>(), seen = List<Match>(), limit = i32.max_value()
+  seen.reserve(256)
+  table.each_below(row, i32.max_value(), (shot, score) => {
+    found = Match { shot: u32(shot), score }
+    seen.push(found)
+    if board.allows(cell, shot) {
+      picks.truncate(pick_count - 1)
+      picks.insert(picks.count(pick => pick.score <= score), found)
+      if picks.size == pick_count { limit = picks[pick_count - 1].score }
+    }
+
+    limit
+  })
+
+  seen.retain(each => each.score < limit)
+  Choice { picks, shortlist: Shortlist.new(seen, limit) }
+}
+
+fn Choice.best_allowed(self, board: Board, cell: Size) -> Size? {
+  pick = try @picks.first_where(each => board.allows(cell, each.shot))
+  Size(pick.shot)
+}
+
+// Gives each of these empty cells in turn the best screenshot that's allowed, if there is one.
+fn place_best(edit board: Board, cells: [Size], table: Table, edit shortlists: [Shortlist]) {
+  tested claim every shot: Size {
+    if (old board).shows(shot) { board.shows(shot) }
   }
 
-  best
+  var choices = parallel.filled_by(cells.size, row => choose(board, cells[row], table, row))
+  for row, cell in cells {
+    // Filling a cell never allows more, so the first pick that's still allowed is the best of all.
+    edit choice = choices[row]
+    if choice.picks.size == pick_count and choice.best_allowed(board, cell) is none {
+      choice = choose(board, cell, table, row)
+    }
+
+    // allow(slow-guard): put rechecks the limits, which costs far less than the choice did.
+    if choice.best_allowed(board, cell) is some(shot) { board.put(cell, shot) }
+    swap(edit shortlists[cell], edit choice.shortlist)
+  }
 }
 
 // Puts each favorite in the free cell that it matches best. No limit can forbid a first use.
-fn place_favorites(edit board: Board, puzzle: Puzzle) {
+fn place_favorites<S: Scores>(edit board: Board, puzzle: Puzzle<S>) {
   claim every shot in puzzle.favorites { board.shows(shot) }
 
   var free = puzzle.cells_by_importance()
   for shot in puzzle.favorites.keys().sorted() {
-    at = free.find_min_by(cell => puzzle.scores.get(cell, shot)) else panic("the favorites fit")
+    at = puzzle.scores.of_shot(shot, free).find_min_by(score => score)
+      else panic("the favorites fit")
 
     // allow(slow-guard): put rechecks the limits, which costs far less than the choice did.
     board.put(free.remove(at), shot)
@@ -29,7 +74,8 @@ fn place_favorites(edit board: Board, puzzle: Puzzle) {
 }
 
 // Gives every cell a screenshot. After the favorites, the most important cells choose first.
-pub fn fill(puzzle: Puzzle) -> Board {
+// It notes their shortlists on the way, so that the swaps needn't score those cells again.
+pub fn fill<S: Scores>(puzzle: Puzzle<S>, edit shortlists: [Shortlist]) -> Board {
   claim if succeeds {
     every shot in puzzle.favorites { result.shows(shot) }
   }
@@ -41,18 +87,18 @@ pub fn fill(puzzle: Puzzle) -> Board {
   claim (fails NoFit.too_many_favorites) == (puzzle.favorites.size > puzzle.areas.size)
 
   if puzzle.favorites.size > puzzle.areas.size { fail NoFit.too_many_favorites }
-  shot_count = puzzle.scores.shot_count
+  shot_count = puzzle.scores.shot_count()
   if shot_count < puzzle.areas.size.ceil_div(puzzle.limits.max_uses) {
     fail NoFit.too_few_screenshots
   }
 
   var board = Board.new(puzzle.areas, shot_count, puzzle.limits)
   place_favorites(edit board, puzzle)
-  for cell in puzzle.cells_by_importance() {
-    if board.shots[cell] is not none { continue }
-
-    // allow(slow-guard): put rechecks the limits, which costs far less than the choice did.
-    if best_allowed(board, cell, puzzle.scores.row(cell)) is some(shot) { board.put(cell, shot) }
+  free = puzzle.cells_by_importance().filter(cell => board.shots[cell] is none)
+  var table = Table.new()
+  for cells in free.chunks(puzzle.batch_size) {
+    puzzle.scores.tabulate(cells, edit table)
+    place_best(edit board, cells, table, edit shortlists)
   }
 
   if not repair.fill_gaps(edit board) { fail NoFit.repeats_too_close }

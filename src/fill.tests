@@ -1,47 +1,52 @@
-import ./model { any_puzzle, can_finish, grid, keeps_rules, shots_of }
+import ./model { Given, any_puzzle, can_finish, empty_shortlists, grid, keeps_rules, shots_of }
+
+fn filled(puzzle: Puzzle<Given>) -> Board {
+  var shortlists = empty_shortlists(puzzle)
+  fill(puzzle, edit shortlists)
+}
 
 test "the more important cell gets the screenshot that both want" {
   puzzle = grid(2, [[5, 6], [0, 9]], 1, 0)
-  expect shots_of(fill(puzzle)) == [0, 1]
-  expect shots_of(fill(Puzzle { ..puzzle, importance: [1, 2] })) == [1, 0]
+  expect shots_of(filled(puzzle)) == [0, 1]
+  expect shots_of(filled(Puzzle { ..puzzle, importance: [1, 2] })) == [1, 0]
 }
 
 test "the best screenshot is repeated as often and as near as the limits allow" {
   scores = List<List<i32>>.filled(6, [3, 2, 1])
-  expect shots_of(fill(grid(6, scores, 6, 0))) == [2, 2, 2, 2, 2, 2]
-  expect shots_of(fill(grid(6, scores, 4, 0))) == [2, 2, 2, 2, 1, 1]
-  expect shots_of(fill(grid(6, scores, 6, 2))) == [2, 1, 0, 2, 1, 0]
-  expect fill(grid(6, scores, 1, 0)) fails :too_few_screenshots
-  expect fill(grid(6, scores, 6, 3)) fails :repeats_too_close
+  expect shots_of(filled(grid(6, scores, 6, 0))) == [2, 2, 2, 2, 2, 2]
+  expect shots_of(filled(grid(6, scores, 4, 0))) == [2, 2, 2, 2, 1, 1]
+  expect shots_of(filled(grid(6, scores, 6, 2))) == [2, 1, 0, 2, 1, 0]
+  expect filled(grid(6, scores, 1, 0)) fails :too_few_screenshots
+  expect filled(grid(6, scores, 6, 3)) fails :repeats_too_close
 }
 
 test "a favorite appears however badly it matches, where it matches least badly" {
   puzzle = grid(3, [[0, 900, 800], [0, 700, 700], [0, 800, 900]], 3, 0)
-  expect shots_of(fill(Puzzle { ..puzzle, favorites: Set.of([1]) })) == [0, 1, 0]
-  expect shots_of(fill(Puzzle { ..puzzle, favorites: Set.of([2, 1]) })) == [2, 1, 0]
+  expect shots_of(filled(Puzzle { ..puzzle, favorites: Set.of([1]) })) == [0, 1, 0]
+  expect shots_of(filled(Puzzle { ..puzzle, favorites: Set.of([2, 1]) })) == [2, 1, 0]
 }
 
 test "favorites can take every cell, but no more" {
   puzzle = grid(2, [[0, 1, 2], [0, 1, 2]], 2, 0)
-  expect shots_of(fill(Puzzle { ..puzzle, favorites: Set.of([1, 2]) })) == [1, 2]
-  expect fill(Puzzle { ..puzzle, favorites: Set.of([0, 1, 2]) }) fails :too_many_favorites
+  expect shots_of(filled(Puzzle { ..puzzle, favorites: Set.of([1, 2]) })) == [1, 2]
+  expect filled(Puzzle { ..puzzle, favorites: Set.of([0, 1, 2]) }) fails :too_many_favorites
 }
 
 test "a cell that's left with no allowed screenshot gets one by moving others" {
   // The two ends choose first and differently, which leaves nothing for the middle.
   puzzle = Puzzle { ..grid(3, [[0, 9], [0, 0], [9, 0]], 2, 1), importance: [3, 1, 2] }
-  expect keeps_rules(puzzle, shots_of(fill(puzzle)))
+  expect keeps_rules(puzzle, shots_of(filled(puzzle)))
 }
 
 test "a board is filled when it takes every use of every screenshot" {
   scores = List.filled_by(200, cell => List.filled_by(50, shot => i32((cell / 4 - shot).abs())))
   puzzle = Puzzle { ..grid(20, scores, 4, 4), favorites: Set.of([0, 49]) }
-  expect keeps_rules(puzzle, shots_of(fill(puzzle)))
+  expect keeps_rules(puzzle, shots_of(filled(puzzle)))
 }
 
 test "a small board is filled by the rules whenever that can be done" (_run: u16) {
   puzzle = any_puzzle()
-  board = fill(puzzle) catch _ {
+  board = filled(puzzle) catch _ {
     expect not can_finish(puzzle, [])
     return
   }

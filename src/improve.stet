@@ -1,32 +1,143 @@
 // Improves a full board by swaps. Each lowers the total of the cells' scores times their
 // importance.
+import parallel
 import ./board { Board }
 import ./puzzle { Puzzle }
+import ./scores { Scores, Table }
+import ./shortlist { Match, Shortlist }
 
 // A cell takes `shot`, and gives its own screenshot to `partner`, which had `shot`. With no partner
 // it takes one of that screenshot's spare uses.
 data Swap { shot: Size, partner: Size? }
 
+// A swap that lowers the total by `gain`, and that the limits on its `shot` allow. That stays so
+// until the cell changes or that screenshot moves. The scores are those after the swap.
+data Offer { swap: Swap, gain: Int, score: i32, partner_score: i32 = 0 }
+
 // What's remembered between swaps. Times are counts of the swaps made so far.
 type Search {
-  own_scores: List<Int>,   // each cell's score now, which is slow to look up in the large table
-  searched_at: List<Int>,  // when each cell last looked for a swap
-  moved_at: List<Int>,     // when each screenshot's tiles last changed
-  swaps: Int = 0,
+  own_scores: List<i32>,
+  shortlists: List<Shortlist>,
+  offers: List<List<Offer>>,
+  searched_at: List<Int>,       // when each cell's offers were right, or -1 if it has changed since
+  moved_at: List<Int>,          // when each screenshot's tiles last changed
+  moves: List<[Size; 2]> = [],  // the screenshots that each swap moved
+  table: Table = Table.new(),   // scratch space
 }
 
-fn Search.new(board: Board, puzzle: Puzzle) -> Search {
+fn Search.new<S: Scores>(
+  board: Board,
+  puzzle: Puzzle<S>,
+  take shortlists: List<Shortlist>,
+) -> Search {
   cell_count = board.shots.size
+  var own_scores = List.filled(cell_count, i32(0))
+  for shot, cells in board.holders {
+    for i, score in puzzle.scores.of_shot(shot, cells) { own_scores[cells[i]] = score }
+  }
+
   Search {
-    own_scores: List.filled_by(cell_count, cell => puzzle.scores.get(cell, board.shot_in(cell))),
+    own_scores,
+    shortlists,
+    offers: List.filled(cell_count, List<Offer>()),
     searched_at: List.filled(cell_count, -1),
     moved_at: List.filled(board.holders.size, 0),
   }
 }
 
-// How much better a cell gets with another screenshot.
-fn Search.gain(self, puzzle: Puzzle, cell: Size, shot: Size) -> Int {
-  puzzle.importance[cell] * (@own_scores[cell] - puzzle.scores.get(cell, shot))
+// Whether a cell's score has got so bad that its shortlist may lack a better screenshot.
+fn Search.has_outgrown(self, cell: Size) -> Bool { @own_scores[cell] > @shortlists[cell].limit }
+
+// Makes sure that these cells' shortlists are long enough. If one isn't, all that aren't are made
+// again, since scoring many cells takes little longer than scoring one.
+fn Search.extend_shortlists<S: Scores>(edit self, puzzle: Puzzle<S>, needed: [Size]) {
+  if not needed.any(cell => @has_outgrown(cell)) { return }
+
+  var outgrown = List<Size>()
+  for cell in 0..@own_scores.size {
+    if @has_outgrown(cell) { outgrown.push(cell) }
+  }
+
+  for cells in outgrown.chunks(puzzle.batch_size) {
+    puzzle.scores.tabulate(cells, edit @table)
+    var longer =
+      parallel.filled_by(cells.size, row => { Shortlist.of(@table, row, @own_scores[cells[row]]) })
+
+    for row, cell in cells { swap(edit @shortlists[cell], edit longer[row]) }
+  }
+}
+
+// The screenshots that suit a cell better than its own, and have moved since it last looked. That
+// misses nothing, since any other good swap suits the partner, which gets its turn too.
+fn Search.new_matches(self, cell: Size) -> List<Match> {
+  (shortlist, own_score, since) = (@shortlists[cell], @own_scores[cell], @searched_at[cell])
+
+  // Looking up a move's two screenshots takes about as long as passing over 16 others.
+  if since < 0 or (@moves.size - since) * 16 > shortlist.count() {
+    return shortlist.filter(each => (each.score < own_score) & (@moved_at[each.shot] > since))
+  }
+
+  var matches = List<Match>()
+  for time in since..@moves.size {
+    for shot in @moves[time] {
+      if @moved_at[shot] > time + 1 { continue }  // It comes up again.
+      if shortlist.find(shot) is some(found) and found.score < own_score { matches.push(found) }
+    }
+  }
+
+  matches
+}
+
+fn Search.new_offers<S: Scores>(self, board: Board, puzzle: Puzzle<S>, cell: Size) -> List<Offer> {
+  matches = @new_matches(cell)
+  if matches.is_empty() { return [] }
+
+  var partners = List<Size>.filled(matches.sum(each => board.holders[each.shot].size), 0)
+  var next: Size = 0
+  for found in matches {
+    for partner in board.holders[found.shot] {
+      partners[next] = partner
+      next += 1
+    }
+  }
+
+  partner_scores = puzzle.scores.of_shot(board.shot_in(cell), partners)
+  (importance, own_scores) = (puzzle.importance[..], @own_scores[..])
+  var offers = List<Offer>(), start: Size = 0
+  for Match { shot, score } in matches {
+    own_gain = importance[cell] * (Int(own_scores[cell]) - score)
+    if board.allows(cell, shot) {
+      offers.push(Offer { swap: Swap { shot, partner: none }, gain: own_gain, score })
+    }
+
+    end = start + board.holders[shot].size
+    for i in start..end {
+      (partner, partner_score) = (partners[i], partner_scores[i])
+      gain = own_gain + importance[partner] * (Int(own_scores[partner]) - partner_score)
+      if gain > 0 and can_move(board, shot, partner, cell) {
+        offers.push(Offer { swap: Swap { shot, partner }, gain, score, partner_score })
+      }
+    }
+
+    start = end
+  }
+
+  offers
+}
+
+// Replaces the offers that are out of date with the result of `new_offers`.
+fn Search.update_offers(edit self, cell: Size, new_offers: [Offer]) {
+  since = @searched_at[cell]
+  @offers[cell].retain(offer => @moved_at[offer.swap.shot] <= since)
+  @offers[cell].extend(new_offers)
+  @searched_at[cell] = @moves.size
+}
+
+// Does most of the work of these cells' turns ahead of time, on all cores.
+fn Search.prepare<S: Scores>(edit self, board: Board, puzzle: Puzzle<S>, cells: [Size]) {
+  @extend_shortlists(puzzle, cells)
+  found = parallel.map(cells, cell => @new_offers(board, puzzle, cell))
+  for i, cell in cells { @update_offers(cell, found[i]) }
 }
 
 // Whether a screenshot's tile can move from one cell to another, and stay clear of its repeats.
@@ -35,79 +146,87 @@ fn can_move(board: Board, shot: Size, from: Size, to: Size) -> Bool {
 }
 
 // The cell's screenshot goes to the partner, or isn't a favorite, or has another tile.
-spec fn keeps_favorites(swap: Swap, board: Board, puzzle: Puzzle, cell: Size) -> Bool {
+spec fn keeps_favorites(swap: Swap, board: Board, favorites: Set<Size>, cell: Size) -> Bool {
   own = board.shots[cell] else return false
   if swap.partner is some(partner) {
     return board.shots.get(partner) is some(held) and held == swap.shot
   }
 
-  not puzzle.favorites.has(own) or board.shots.count(each => each == own) > 1
+  not favorites.has(own) or board.shots.count(each => each == own) > 1
 }
 
-// Only tries screenshots that suit this cell better than its own. That misses nothing, since any
-// other good swap suits the partner, which gets its turn too.
-fn Search.best_swap(self, board: Board, puzzle: Puzzle, cell: Size) -> Swap? {
-  claim if result is some(swap) { keeps_favorites(swap, board, puzzle, cell) }
+// The best offer that the cell's own screenshot can go along with. In a tie, it's the first offer
+// of the first screenshot.
+fn best_offer(offers: [Offer], board: Board, favorites: Set<Size>, cell: Size) -> Offer? {
+  tested claim if result is some(offer) { keeps_favorites(offer.swap, board, favorites, cell) }
+
+  if offers.is_empty() { return none }
 
   own = board.shot_in(cell)
-  own_score = @own_scores[cell]
-  is_needed = puzzle.favorites.has(own) and board.holders[own].size == 1
+  is_needed = favorites.has(own) and board.holders[own].size == 1
+  var best: Offer? = none, best_rank = (0, 0)
+  for offer in offers {
+    invariant if best is some(chosen) { keeps_favorites(chosen.swap, board, favorites, cell) }
 
-  // A swap that was no good last time still isn't, unless one of its two screenshots has moved.
-  since = if @moved_at[own] > @searched_at[cell] { -1 } else { @searched_at[cell] }
-  var best: Swap? = none, best_gain = 0
-  for shot, score in puzzle.scores.row(cell) {
-    invariant if best is some(swap) { keeps_favorites(swap, board, puzzle, cell) }
+    rank = (offer.gain, -offer.swap.shot)
+    if rank <= best_rank { continue }
 
-    if (score >= own_score) | (@moved_at[shot] <= since) { continue }
-
-    own_gain = @gain(puzzle, cell, shot)
-    if own_gain > best_gain and not is_needed and board.allows(cell, shot) {
-      (best, best_gain) = (Swap { shot, partner: none }, own_gain)
+    if offer.swap.partner is some(partner) {
+      if board.shots[partner] != offer.swap.shot { panic("offers are up to date") }
+      if not can_move(board, own, cell, partner) { continue }
+    } else if is_needed {
+      continue
     }
 
-    for partner in board.holders[shot] {
-      total = own_gain + @gain(puzzle, partner, own)
-      if total <= best_gain { continue }
-      if can_move(board, shot, partner, cell) and can_move(board, own, cell, partner) {
-        (best, best_gain) = (Swap { shot, partner }, total)
-      }
-    }
+    (best, best_rank) = (offer, rank)
   }
 
   best
 }
 
-fn Search.improve_cell(edit self, edit board: Board, puzzle: Puzzle, cell: Size) {
-  claim every shot in puzzle.favorites {
+fn Search.improve_cell<S: Scores>(edit self, edit board: Board, puzzle: Puzzle<S>, cell: Size) {
+  tested claim every shot in puzzle.favorites {
     if (old board).shows(shot) { board.shows(shot) }
   }
 
-  found = @best_swap(board, puzzle, cell)
-  @searched_at[cell] = @swaps
-  swap = found else return
+  if @searched_at[cell] < @moves.size {
+    @extend_shortlists(puzzle, [cell])
+    @update_offers(cell, @new_offers(board, puzzle, cell))
+  }
 
-  own = board.shot_in(cell)
+  offer = best_offer(@offers[cell], board, puzzle.favorites, cell) else return
+  (own, shot) = (board.shot_in(cell), offer.swap.shot)
   board.clear(cell)
-  if swap.partner is some(partner) {
+  if offer.swap.partner is some(partner) {
     board.clear(partner)
 
     // allow(slow-guard): put rechecks the limits, which costs far less than the choice did.
     board.put(partner, own)
-    @own_scores[partner] = puzzle.scores.get(partner, own)
+    @note_change(partner, offer.partner_score)
   }
 
   // allow(slow-guard): put rechecks the limits, which costs far less than the choice did.
-  board.put(cell, swap.shot)
-  @own_scores[cell] = puzzle.scores.get(cell, swap.shot)
-  @swaps += 1
-  @moved_at[own] = @swaps
-  @moved_at[swap.shot] = @swaps
+  board.put(cell, shot)
+  @note_change(cell, offer.score)
+  @moves.push([own, shot])
+  @moved_at[own] = @moves.size
+  @moved_at[shot] = @moves.size
+}
+
+fn Search.note_change(edit self, cell: Size, score: i32) {
+  @own_scores[cell] = score
+  @offers[cell] = []
+  @searched_at[cell] = -1
 }
 
 // Gives each cell a turn in each round, and returns the number of swaps. It stops early once no
 // swap helps, but with many small tiles that can take a hundred rounds of gains too small to see.
-pub fn improve(edit board: Board, puzzle: Puzzle, rounds: Size) -> Int {
+pub fn improve<S: Scores>(
+  edit board: Board,
+  puzzle: Puzzle<S>,
+  take shortlists: List<Shortlist>,
+  rounds: Size,
+) -> Int {
   claim every shot in puzzle.favorites {
     if (old board).shows(shot) { board.shows(shot) }
   }
@@ -115,12 +234,16 @@ pub fn improve(edit board: Board, puzzle: Puzzle, rounds: Size) -> Int {
   claim board.areas == old board.areas and board.limits == old board.limits
 
   order = puzzle.cells_by_importance()
-  var search = Search.new(board, puzzle)
+  var search = Search.new(board, puzzle, shortlists)
   for _ in 0..rounds {
-    swaps_before = search.swaps
-    for cell in order { search.improve_cell(edit board, puzzle, cell) }
-    if search.swaps == swaps_before { break }
+    swaps_before = search.moves.size
+    for cells in order.chunks(puzzle.batch_size) {
+      search.prepare(board, puzzle, cells)
+      for cell in cells { search.improve_cell(edit board, puzzle, cell) }
+    }
+
+    if search.moves.size == swaps_before { break }
   }
 
-  search.swaps
+  search.moves.size
 }

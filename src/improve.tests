@@ -1,13 +1,17 @@
+import random
+import sim
 import ./fill { fill }
-import ./model { any_puzzle, grid, keeps_rules, shots_of }
+import ./model { Given, any_puzzle, empty_shortlists, grid, keeps_rules, shots_of }
+import ./plain_search { plain_fill, plain_improve }
 
-fn improved(puzzle: Puzzle, rounds: Size = 1000) -> List<Int> {
-  var board = fill(puzzle)
-  _ = improve(edit board, puzzle, rounds)
+fn improved(puzzle: Puzzle<Given>, rounds: Size = 1000) -> List<Int> {
+  var shortlists = empty_shortlists(puzzle)
+  var board = fill(puzzle, edit shortlists)
+  _ = improve(edit board, puzzle, shortlists, rounds)
   shots_of(board)
 }
 
-fn cost(puzzle: Puzzle, shots: [Int]) -> Int {
+fn cost(puzzle: Puzzle<Given>, shots: [Int]) -> Int {
   var total = 0
   for cell, shot in shots {
     total += puzzle.importance[cell] * puzzle.scores.get(cell, shot)
@@ -17,10 +21,10 @@ fn cost(puzzle: Puzzle, shots: [Int]) -> Int {
 }
 
 // Every arrangement that differs by one cell's screenshot, or by two cells trading theirs.
-fn neighbors(puzzle: Puzzle, shots: [Int]) -> List<List<Int>> {
+fn neighbors(puzzle: Puzzle<Given>, shots: [Int]) -> List<List<Int>> {
   var found = List<List<Int>>()
   for cell in 0..shots.size {
-    for shot in 0..puzzle.scores.shot_count {
+    for shot in 0..puzzle.scores.shot_count() {
       found.push(shots[..cell] + [shot] + shots[cell + 1..])
     }
 
@@ -50,10 +54,40 @@ test "a favorite can move, but isn't swapped out" {
 
 test "swaps keep the rules, do no harm, and go on until none is left that helps" (_run: u16) {
   puzzle = any_puzzle()
-  first = shots_of(fill(puzzle)) catch _ { return }
+  first = improved(puzzle, rounds: 0) catch _ { return }
   last = improved(puzzle)
   expect keeps_rules(puzzle, last) and cost(puzzle, last) <= cost(puzzle, first)
   for other in neighbors(puzzle, last) {
     if keeps_rules(puzzle, other) { expect cost(puzzle, other) >= cost(puzzle, last) }
   }
+}
+
+// Its cells mostly want the same screenshots, so picks run out and shortlists get long.
+fn crowded_puzzle(seed: Int) -> Puzzle<Given> {
+  var rng = random.new(seed)
+  (shot_count, max_uses) = (1 + Sim.below(90), 1 + Sim.below(3))
+  (spread, cell_count) = (sim.one_of([2, 10, 60]), 1 + Sim.below(min(90, shot_count * max_uses)))
+  flaws = List.filled_by(shot_count, _ => rng.below(40))
+  rows = List.filled_by(cell_count, _ => flaws.map(flaw => i32(flaw + rng.below(spread))))
+  Puzzle {
+    ..grid(1 + Sim.below(12), rows, max_uses, Sim.below(1 + min(3, shot_count / 15))),
+    importance: rows.map(_ => 1 + rng.below(4)),
+    favorites: Set.of(List<Size>.filled_by(Sim.below(4), _ => rng.below(shot_count))),
+    batch_size: sim.one_of([1, 7, 128]),
+  }
+}
+
+test "the search makes the same moves as a plain one" (seed: u16) {
+  (puzzle, rounds) = (crowded_puzzle(seed), sim.one_of([1, 2, 1000]))
+  var shortlists = empty_shortlists(puzzle)
+  var board = fill(puzzle, edit shortlists) catch _ {
+    expect plain_fill(puzzle) is none
+    return
+  }
+
+  var expected = plain_fill(puzzle) else panic("only the plain search failed")
+  expect board.holders == expected.holders
+  swaps = improve(edit board, puzzle, shortlists, rounds)
+  expect plain_improve(edit expected, puzzle, rounds) == swaps
+  expect board.holders == expected.holders
 }

@@ -4,8 +4,8 @@
 import cli
 import io
 import system
-import ./board { Limits, Uses }
-import ./cells
+import ./board { Board, Limits, Uses }
+import ./cells { Cell }
 import ./fill { NoFit }
 import ./gallery
 import ./geometry { Offset, Side }
@@ -14,7 +14,9 @@ import ./netpbm
 import ./picture { Picture }
 import ./puzzle { Puzzle }
 import ./reader { Unreadable }
-import ./scores
+import ./scores { Matcher }
+import ./screenshot { Screenshot }
+import ./shortlist { Shortlist }
 import ./thumbnail { Detail }
 import ./tiles
 
@@ -84,13 +86,13 @@ fn find_favorites(wanted: [Text], names: [Text]) -> Set<Size> {
 
 fn count_tiles(count: Int) -> Text { count.with_noun("tile", "tiles") }
 
-fn explain(reason: NoFit, puzzle: Puzzle) -> Failure {
+fn explain(reason: NoFit, puzzle: Puzzle<Matcher>) -> Failure {
   cell_count = puzzle.areas.size
   message = match reason {
     :too_many_favorites =>
       "{puzzle.favorites.size} favorites can't fit in {count_tiles(cell_count)}"
     :too_few_screenshots => {
-      needed = cell_count.ceil_div(puzzle.scores.shot_count)
+      needed = cell_count.ceil_div(puzzle.scores.shot_count())
       "too few screenshots for {count_tiles(cell_count)}: raise --max-uses to {needed}, or use larger tiles"
     }
     :repeats_too_close =>
@@ -112,6 +114,27 @@ fn save(out: Path, mosaic: Picture, key: Path, key_text: Str) {
   }
 }
 
+// Returns a full board, and how many swaps it took.
+fn arrange(
+  all_cells: [Cell],
+  screenshots: [Screenshot],
+  favorites: Set<Size>,
+  options: Options,
+) -> (Board, Int) {
+  puzzle = Puzzle {
+    areas: all_cells.map(cell => cell.area),
+    importance: all_cells.map(cell => cell.importance()),
+    scores: Matcher.new(all_cells.map(cell => cell.thumbnail), screenshots),
+    limits: Limits { max_uses: options.max_uses, distance: options.distance },
+    favorites,
+  }
+
+  var shortlists = List.filled(all_cells.size, Shortlist.empty())
+  var board = fill.fill(puzzle, edit shortlists) catch reason { fail explain(reason, puzzle) }
+  swaps = improve.improve(edit board, puzzle, shortlists, options.rounds)
+  (board, swaps)
+}
+
 fn run(options: Options) {
   folder = options.folder.path()
   check_outputs(options.target.path(), folder, options.out.path(), options.key.path())
@@ -123,17 +146,8 @@ fn run(options: Options) {
   settings = cells.Settings { tile: options.tile, splits: options.splits, calm: options.calm }
   all_cells = cells.divide(target.fitted(options.width, options.height), settings)
   screenshots = gallery.read_screenshots(folder, names)
-  puzzle = Puzzle {
-    areas: all_cells.map(cell => cell.area),
-    importance: all_cells.map(cell => cell.importance()),
-    scores: scores.compare(all_cells.map(cell => cell.thumbnail), screenshots),
-    limits: Limits { max_uses: options.max_uses, distance: options.distance },
-    favorites,
-  }
-
-  var board = fill.fill(puzzle) catch reason { fail explain(reason, puzzle) }
-  swaps = improve.improve(edit board, puzzle, options.rounds)
-  all_tiles = tiles.list(board, all_cells, screenshots, puzzle.scores)
+  (board, swaps) = arrange(all_cells, screenshots, favorites, options)
+  all_tiles = tiles.list(board, all_cells, screenshots)
   mosaic = gallery.draw_mosaic(folder, names, screenshots, all_tiles, options.width, options.height)
   save(options.out.path(), mosaic, options.key.path(), tiles.key(all_tiles, names))
 

@@ -3,33 +3,55 @@ import sim
 import ./board { Board, Limits }
 import ./geometry { Rect }
 import ./puzzle { Puzzle }
-import ./scores
+import ./scores { Scores, Table }
+import ./shortlist { Shortlist }
+
+// Scores that a test chose, with a row for each cell.
+pub data Given { rows: List<List<i32>> }
+
+pub fn Given.get(self, cell: Size, shot: Size) -> Int { @rows[cell][shot] }
+
+pub Given is Scores {
+  fn shot_count(self) -> Size { @rows[0].size }
+
+  fn tabulate(self, cells: [Size], edit table: Table) {
+    table = Table.filled_by(cells.size, @rows[0].size, (row, shot) => @rows[cells[row]][shot])
+  }
+
+  fn of_shot(self, shot: Size, cells: [Size]) -> List<i32> { cells.map(cell => @rows[cell][shot]) }
+}
+
+pub fn empty_shortlists(puzzle: Puzzle<Given>) -> List<Shortlist> {
+  List.filled(puzzle.areas.size, Shortlist.empty())
+}
 
 // A grid of single pixels, with a list of scores for each. Earlier cells are more important.
-pub fn grid(columns: Int, rows_of_scores: [List<i32>], max_uses: Int, distance: Int) -> Puzzle {
+pub fn grid(
+  columns: Int,
+  rows_of_scores: [List<i32>],
+  max_uses: Int,
+  distance: Int,
+) -> Puzzle<Given> {
   cell_count = rows_of_scores.size
   Puzzle {
     areas: List.filled_by(cell_count, i => {
       Rect { x: i % columns, y: i / columns, width: 1, height: 1 }
     }),
     importance: List.filled_by(cell_count, i => cell_count - i),
-    scores: scores.Table {
-      cell_count,
-      shot_count: rows_of_scores[0].size,
-      scores: rows_of_scores.flat_map(row => row),
-    },
+    scores: Given { rows: rows_of_scores },
     limits: Limits { max_uses, distance },
     favorites: Set(),
   }
 }
 
 // Up to 9 cells and 6 screenshots, with many ties and limits that are often tight.
-pub fn any_puzzle() -> Puzzle {
+pub fn any_puzzle() -> Puzzle<Given> {
   (columns, shot_count) = (1 + Sim.below(4), 1 + Sim.below(6))
   rows = List.filled_by(1 + Sim.below(9), _ => List.filled_by(shot_count, _ => i32(Sim.below(9))))
   importance = rows.map(_ => 1 + Sim.below(4))
   favorites = Set.of(List<Size>.filled_by(Sim.below(4), _ => Sim.below(shot_count)))
-  Puzzle { ..grid(columns, rows, 1 + Sim.below(5), Sim.below(3)), importance, favorites }
+  puzzle = grid(columns, rows, 1 + Sim.below(5), Sim.below(3))
+  Puzzle { ..puzzle, importance, favorites, batch_size: 1 + Sim.below(9) }
 }
 
 pub fn shots_of(board: Board) -> List<Int> {
@@ -37,7 +59,7 @@ pub fn shots_of(board: Board) -> List<Int> {
 }
 
 // `shots` has a screenshot for each of a grid's first cells.
-pub fn keeps_limits(puzzle: Puzzle, shots: [Int]) -> Bool {
+pub fn keeps_limits(puzzle: Puzzle<Given>, shots: [Int]) -> Bool {
   for a, shot in shots {
     if shots.count(other => other == shot) > puzzle.limits.max_uses { return false }
     for b in 0..a {
@@ -50,15 +72,15 @@ pub fn keeps_limits(puzzle: Puzzle, shots: [Int]) -> Bool {
   true
 }
 
-pub fn keeps_rules(puzzle: Puzzle, shots: [Int]) -> Bool {
+pub fn keeps_rules(puzzle: Puzzle<Given>, shots: [Int]) -> Bool {
   keeps_limits(puzzle, shots) and puzzle.favorites.all(favorite => shots.has(favorite))
 }
 
 // Tries every way to finish an arrangement that starts with `shots`.
-pub fn can_finish(puzzle: Puzzle, shots: [Int]) -> Bool {
+pub fn can_finish(puzzle: Puzzle<Given>, shots: [Int]) -> Bool {
   if shots.size == puzzle.areas.size { return keeps_rules(puzzle, shots) }
   if not keeps_limits(puzzle, shots) { return false }
-  for shot in 0..puzzle.scores.shot_count {
+  for shot in 0..puzzle.scores.shot_count() {
     if can_finish(puzzle, shots + [shot]) { return true }
   }
 

@@ -1,14 +1,19 @@
 // All that the searches know about a mosaic. Cells and screenshots are just numbers here.
 import ./board { Limits }
 import ./geometry { Rect }
-import ./scores
+import ./scores { Scores }
 
-pub data Puzzle {
+// The searches prepare this many cells at a time on all cores, and then give them their turns in
+// order. The number makes no difference to the mosaic.
+pub type BatchSize = Int where 1 <= it <= 1024
+
+pub data Puzzle<S: Scores> {
   areas: List<Rect>,
   importance: List<Int>,  // what each cell's score is multiplied by
-  scores: scores.Table,
+  scores: S,
   limits: Limits,
   favorites: Set<Size>,  // screenshots that have to appear
+  batch_size: BatchSize = 128,
 }
 
 // The most important come first, and equal ones keep their order.

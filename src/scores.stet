@@ -1,4 +1,5 @@
-// Scores every cell against every crop of every screenshot.
+// Scores cells against every crop of the screenshots. A screenshot's score is that of its best
+// crop.
 //
 // For a cell's bytes c and a crop's bytes s, the sum of (c - s)² is exactly
 //
@@ -6,134 +7,250 @@
 //
 // The first two sums belong to one side each, and are worked out once. The third multiplies
 // unsigned bytes by signed ones, which recent processors do for a whole vector in one instruction.
-// Each lane has a different screenshot, so nothing is ever added or compared across lanes.
+// The wrapping operators only spare the guards: no sum here gets beyond 2^24 in either direction.
+import masks
 import parallel
 import ./screenshot { Screenshot, crop_count }
 import ./thumbnail { Thumbnail, byte_count }
 
 const lanes = 16
 
+// A core scores this many screenshots at a time. An odd number of vectors keeps a table's rows from
+// competing for the same places in the cache.
+const page_width = 13 * lanes
+
+// Every screenshot's score for a few cells. It's kept as pages, each with a row for every cell.
+// Places beyond the last screenshot have the worst score that there is.
+pub type Table { row_count: Size = 0, scores: List<i32> = [] }
+
+pub fn Table.new() -> Table { Table {} }
+
+// Builds a table one score at a time, from its row and its screenshot.
+pub fn Table.filled_by(row_count: Size, shot_count: Size, score: fn(Size, Size) -> i32) -> Table {
+  scores = List.filled_by(row_count * shot_count.round_up(page_width), i => {
+    shot = i / page_width / row_count * page_width + i % page_width
+    if shot < shot_count { score(i / page_width % row_count, shot) } else { i32.max_value() }
+  })
+
+  Table { row_count, scores }
+}
+
+// Passes `visit` each screenshot of a row that scores below a limit, in order, with that score.
+// `visit` returns the limit to go on with, which mustn't be higher.
+pub inline fn Table.each_below(self, row: Size, first_limit: i32, visit: fn(Size, i32) -> i32) {
+  var limit = first_limit
+  for page in 0..@scores.size / (@row_count * page_width) {
+    start = (page * @row_count + row) * page_width
+    scores = @scores[start..start + page_width]
+    for at in 0..page_width by lanes {
+      @scores.prefetch(start + 2 * @row_count * page_width + at)
+      var below = u64(masks.bitmask_x16(lane => scores[at + lane] < limit))
+      while below != 0 {
+        i = at + masks.first_set_bit(below)
+        if scores[i] < limit { limit = visit(page * page_width + i, scores[i]) }
+        below = masks.clear_first_set_bit(below)
+      }
+    }
+  }
+}
+
+// Where the searches get their scores. A table of them all would take hundreds of megabytes, and
+// looking one up in it would be no faster than working it out again.
+pub trait Scores {
+  pure shot_count(self) -> Size
+
+  // Replaces `table` with one that has a row for each of these cells, and reuses its memory.
+  pure tabulate(self, cells: [Size], edit table: Table)
+
+  // One screenshot's score in each of these cells.
+  pure of_shot(self, shot: Size, cells: [Size]) -> List<i32>
+}
+
+// A cell's side of the sums. Its bytes stand for signed ones, so that they can be moved as words.
+type Probe { centered: [u8; byte_count], own_sum: i32 }
+
+simd fn Probe.of(cell: Thumbnail) -> Probe {
+  var centered = [u8(0); byte_count], own_sum = i32(0)
+  for i, byte in cell {
+    centered[i] = byte -% 128
+    own_sum +%= i32(byte) * i32(byte)
+  }
+
+  Probe { centered, own_sum }
+}
+
+// A screenshot's side of the sums, for each crop.
+type CropSums = [i32; crop_count]
+
+simd fn crop_sums(screenshot: Screenshot) -> CropSums {
+  var sums = [i32(0); crop_count]
+  for index, crop in screenshot.crops {
+    var sum = i32(0)
+    for byte in crop.thumbnail { sum +%= i32(byte) * (i32(byte) - 256) }
+    sums[index] = sum
+  }
+
+  sums
+}
+
 // A lane takes four bytes of its thumbnail in each step.
 const steps = byte_count / 4
 
-// Enough separate sums to keep the multipliers busy, and few enough for AVX2's registers.
-const crops_at_once = 4
+// With a sum for each crop, two vectors of cells are enough to keep the multipliers busy.
+const vectors = 2
+const group_size = vectors * lanes
 
-// A block stays in the first-level cache while this many cells are scored against it.
-const cells_at_once = 32
+// Up to 32 cells, side by side. Each lane has a different one, so nothing is ever added or compared
+// across lanes. Lanes without a cell have zeros, and their scores are dropped.
+type Group { centered: [[u8; 4 * lanes]; steps * vectors], own_sums: [i32; group_size] }
 
-// For each cell, the score of each screenshot's best crop.
-pub data Table { cell_count: Size, shot_count: Size, scores: List<i32> }
-  where scores.size == cell_count * shot_count
+fn Group.of(probes: [Probe], cells: [Size]) -> Group {
+  require cells.size <= group_size
 
-pub fn Table.row(self, cell: Size) -> [i32] { @scores.chunk(cell, @shot_count) }
-
-pub fn Table.get(self, cell: Size, shot: Size) -> Int { @row(cell)[shot] }
-
-// Up to 16 screenshots, side by side. Lanes without one have zeros, and their scores are dropped.
-type Block { bytes: [[u8; 4 * lanes]; crop_count * steps], own_sums: [[i32; lanes]; crop_count] }
-
-fn Block.of(screenshots: [Screenshot]) -> Block {
-  require screenshots.size <= lanes
-
-  var block = Block {
-    bytes: [[0; 4 * lanes]; crop_count * steps],
-    own_sums: [[0; lanes]; crop_count],
-  }
-
-  for lane, screenshot in screenshots {
-    for index, crop in screenshot.crops {
-      for i, byte in crop.thumbnail {
-        block.bytes[index * steps + i / 4][4 * lane + i % 4] = byte
-        block.own_sums[index][lane] += i32(byte) * (i32(byte) - 256)
-      }
-    }
-  }
-
-  block
-}
-
-// A cell's side of the sums.
-type Probe { centered: [i8; byte_count], own_sum: i32 }
-
-fn Probe.of(cell: Thumbnail) -> Probe {
-  var probe = Probe { centered: [0; byte_count], own_sum: 0 }
-  for i, byte in cell {
-    probe.centered[i] = i8(Int(byte) - 128)
-    probe.own_sum += i32(byte) * i32(byte)
-  }
-
-  probe
-}
-
-inline fn add_products(edit sums: [i32; lanes], bytes: [u8; 4 * lanes], probe: Probe, step: Size) {
-  require step < steps
-
-  for lane in 0..lanes {
-    sums[lane] +%= i32(bytes[4 * lane]) * i32(probe.centered[4 * step])
-      + i32(bytes[4 * lane + 1]) * i32(probe.centered[4 * step + 1])
-      + i32(bytes[4 * lane + 2]) * i32(probe.centered[4 * step + 2])
-      + i32(bytes[4 * lane + 3]) * i32(probe.centered[4 * step + 3])
-  }
-}
-
-// Returns each screenshot's best score. The wrapping operators only spare the guards: no sum here
-// gets beyond 2^24 in either direction.
-simd fn Block.best_scores(self, probe: Probe) -> [i32; lanes] {
-  var best = [i32.max_value(); lanes]
-  for group in 0..crop_count / crops_at_once {
-    first = group * crops_at_once
-    var sums = [[i32(0); lanes]; crops_at_once]
+  var group = Group { centered: [[0; 4 * lanes]; steps * vectors], own_sums: [0; group_size] }
+  for index, cell in cells {
+    probe = probes[cell]
+    group.own_sums[index] = probe.own_sum
     for step in 0..steps {
-      for crop in 0..crops_at_once {
-        add_products(edit sums[crop], @bytes[(first + crop) * steps + step], probe, step)
+      edit vector = group.centered[step * vectors + index / lanes]
+      vector.chunk(index % lanes, 4).copy_from(probe.centered.chunk(step, 4))
+    }
+  }
+
+  group
+}
+
+inline fn add_products(edit sums: [i32; lanes], crops: [u8; 4 * lanes], cells: [u8; 4 * lanes]) {
+  for lane in 0..lanes {
+    sums[lane] +%= i32(crops[4 * lane]) * i32(i8.wrap(cells[4 * lane]))
+      + i32(crops[4 * lane + 1]) * i32(i8.wrap(cells[4 * lane + 1]))
+      + i32(crops[4 * lane + 2]) * i32(i8.wrap(cells[4 * lane + 2]))
+      + i32(crops[4 * lane + 3]) * i32(i8.wrap(cells[4 * lane + 3]))
+  }
+}
+
+inline fn Group.scores(self, screenshot: Screenshot, own_sums: CropSums) -> [i32; group_size] {
+  var sums = [[i32(0); lanes]; crop_count * vectors]
+  for step in 0..steps {
+    for crop in 0..crop_count {
+      var repeated = [u8(0); 4 * lanes]
+      word = screenshot.crops[crop].thumbnail.load_le32(4 * step)
+      for lane in 0..lanes { repeated.store_le32(4 * lane, word) }
+      for vector in 0..vectors {
+        add_products(
+          edit sums[crop * vectors + vector],
+          repeated,
+          @centered[step * vectors + vector],
+        )
       }
     }
+  }
 
-    for crop in 0..crops_at_once {
+  var scores = @own_sums
+  for vector in 0..vectors {
+    var best = [i32.max_value(); lanes]
+    for crop in 0..crop_count {
       for lane in 0..lanes {
-        score = probe.own_sum +% @own_sums[first + crop][lane] -% 2 *% sums[crop][lane]
-        best[lane] = min(best[lane], score)
+        best[lane] = min(best[lane], own_sums[crop] -% 2 *% sums[crop * vectors + vector][lane])
       }
+    }
+
+    for lane in 0..lanes { scores[vector * lanes + lane] +%= best[lane] }
+  }
+
+  scores
+}
+
+// Fills in the group's rows of one page.
+simd fn Group.fill_rows(self, screenshots: [Screenshot], own_sums: [CropSums], edit rows: [i32]) {
+  require screenshots.size <= page_width, rows.size <= group_size * page_width
+
+  for shot, screenshot in screenshots {
+    scores = @scores(screenshot, own_sums[shot])
+    for row in 0..rows.size / page_width { rows[row * page_width + shot] = scores[row] }
+  }
+
+  for row in 0..rows.size / page_width {
+    rows.chunk(row, page_width)[screenshots.size..].fill(i32.max_value())
+  }
+}
+
+// Scores one screenshot in scattered cells, which it wouldn't pay to put side by side. Each crop
+// has two lanes instead, which take eight of its bytes in each step.
+simd fn score_shot(
+  screenshot: Screenshot,
+  own_sums: CropSums,
+  probes: [Probe],
+  cells: [Size],
+) -> List<i32> {
+  var crops = [[u8(0); 4 * lanes]; steps / 2], scores = List.filled(cells.size, i32(0))
+  for step in 0..steps / 2 {
+    for index, crop in screenshot.crops {
+      crops[step].store_le64(8 * index, crop.thumbnail.load_le64(8 * step))
     }
   }
 
-  best
-}
-
-pub fn compare(cells: [Thumbnail], screenshots: [Screenshot]) -> Table {
-  require screenshots.size > 0
-  tested claim same as plain_compare
-
-  shot_count = screenshots.size
-  blocks = parallel.map(screenshots.chunks(lanes).list(), some_shots => Block.of(some_shots))
-  probes = cells.map(cell => Probe.of(cell))
-  var scores = List.filled(cells.size * shot_count, i32(0))
-  scores.parallel_chunks(cells_at_once * shot_count, (start, edit rows) => {
-    for index, block in blocks {
-      first_shot = index * lanes
-      count = min(lanes, shot_count - first_shot)
-      for row in 0..rows.size / shot_count {
-        best = block.best_scores(probes[start / shot_count + row])
-        at = row * shot_count + first_shot
-        rows[at..at + count].copy_from(best[..count])
-      }
+  for index, cell in cells {
+    if cells.get(index + 6) is some(soon) { probes.prefetch(soon) }
+    probe = probes[cell]
+    var sums = [[i32(0); lanes]; 2]
+    for step in 0..steps / 2 {
+      var repeated = [u8(0); 4 * lanes]
+      word = probe.centered.load_le64(8 * step)
+      for crop in 0..crop_count { repeated.store_le64(8 * crop, word) }
+      add_products(edit sums[step % 2], crops[step], repeated)
     }
-  })
 
-  Table { cell_count: cells.size, shot_count, scores }
-}
-
-// What `compare` has to return. This never runs in the program.
-fn plain_compare(cells: [Thumbnail], screenshots: [Screenshot]) -> Table {
-  require screenshots.size > 0
-
-  var scores = List<i32>()
-  for cell in cells {
-    for screenshot in screenshots {
-      scores.push(i32(thumbnail.score(cell, screenshot.best_crop(cell).thumbnail)))
+    var halves = [i32(0); lanes], best = i32.max_value()
+    for lane in 0..lanes { halves[lane] = sums[0][lane] +% sums[1][lane] }
+    for crop in 0..crop_count {
+      best = min(best, own_sums[crop] -% 2 *% (halves[2 * crop] +% halves[2 * crop + 1]))
     }
+
+    scores[index] = probe.own_sum +% best
   }
 
-  Table { cell_count: cells.size, shot_count: screenshots.size, scores }
+  scores
+}
+
+// Works out scores from the thumbnails.
+pub type Matcher { probes: List<Probe>, screenshots: [Screenshot], crop_sums: List<CropSums> }
+
+pub fn Matcher.new(cells: [Thumbnail], screenshots: [Screenshot]) -> Matcher {
+  Matcher {
+    probes: cells.map(cell => Probe.of(cell)),
+    screenshots,
+    crop_sums: parallel.map(screenshots, screenshot => crop_sums(screenshot)),
+  }
+}
+
+pub Matcher is Scores {
+  fn shot_count(self) -> Size { @screenshots.size }
+
+  fn tabulate(self, cells: [Size], edit table: Table) {
+    groups = cells.chunks(group_size).map(some_cells => Group.of(@probes, some_cells))
+    size = cells.size * @screenshots.size.round_up(page_width)
+    table.row_count = cells.size
+    table.scores.truncate(size)
+    table.scores.grow_to(size, 0)
+    if cells.is_empty() { return }
+
+    table.scores.parallel_chunks(cells.size * page_width, (start, edit page) => {
+      number = start / page.size
+      screenshots = @screenshots.chunk_up_to(number, page_width)
+      own_sums = @crop_sums.chunk_up_to(number, page_width)
+      for index, group in groups {
+        group.fill_rows(
+          screenshots,
+          own_sums,
+          edit page.chunk_up_to(index, group_size * page_width),
+        )
+      }
+    })
+  }
+
+  fn of_shot(self, shot: Size, cells: [Size]) -> List<i32> {
+    if cells.is_empty() { return [] }
+    score_shot(@screenshots[shot], @crop_sums[shot], @probes, cells)
+  }
 }

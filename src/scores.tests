@@ -15,8 +15,40 @@ fn noisy(edit rng: random.Rng) -> Thumbnail {
   bytes
 }
 
-test "fast scores equal plain ones, on both sides of a block's and a batch's end" {
-  (cell_count, shot_count) = each((0, 1), (1, 1), (3, 15), (32, 16), (33, 17), (65, 2), (2, 49))
+fn plain_compare(cells: [Thumbnail], screenshots: [Screenshot]) -> List<List<i32>> {
+  cells.map(cell => {
+    screenshots.map(screenshot => i32(thumbnail.score(cell, screenshot.best_crop(cell).thumbnail)))
+  })
+}
+
+// Returns a row of scores for each cell, which both ways of scoring have to agree on.
+fn compare(cells: [Thumbnail], screenshots: [Screenshot]) -> List<List<i32>> {
+  matcher = Matcher.new(cells.reversed(), screenshots)
+  numbers = List<Size>.filled_by(cells.size, row => cells.size - 1 - row)
+  var table = Table.filled_by(2, 300, (_, _) => -1), rows = List.filled(cells.size, List<i32>())
+  matcher.tabulate(numbers, edit table)
+  for row in 0..cells.size {
+    table.each_below(row, i32.max_value(), (shot, score) => {
+      expect shot == rows[row].size
+      rows[row].push(score)
+      i32.max_value()
+    })
+  }
+
+  for shot in 0..screenshots.size {
+    expect matcher.of_shot(shot, numbers) == rows.map(row => row[shot])
+  }
+
+  rows
+}
+
+test "fast scores equal plain ones" (cells: List<Thumbnail>, screenshots: List<Screenshot>) {
+  expect compare(cells, screenshots) == plain_compare(cells, screenshots)
+}
+
+test "fast scores equal plain ones, on both sides of a vector's, a group's and a page's end" {
+  (cell_count, shot_count) =
+    each((0, 1), (1, 1), (3, 15), (32, 16), (33, 17), (65, 2), (2, 49), (2, 208), (3, 209))
   var rng = random.new(cell_count)
   cells = List.filled_by(cell_count, _ => noisy(edit rng))
   screenshots = List.filled_by(shot_count, _ => screenshot_of(_ => noisy(edit rng)))
@@ -28,11 +60,11 @@ test "the extreme colors don't overflow" {
   cells = shades.map(shade => [u8(shade); 192])
   scores = compare(cells, cells.map(cell => screenshot_of(_ => cell)))
   for cell, a in shades {
-    for shot, b in shades { expect scores.get(cell, shot) == 192 * (a - b) * (a - b) }
+    for shot, b in shades { expect scores[cell][shot] == 192 * (a - b) * (a - b) }
   }
 }
 
 test "any one of the crops can be the best" {
   screenshots = List.filled_by(8, shot => screenshot_of(crop => [u8(Int(crop != shot) * 9); 192]))
-  expect compare([[1; 192]], screenshots).row(0) == [192; 8]
+  expect compare([[1; 192]], screenshots)[0] == [192; 8]
 }

@@ -1,26 +1,23 @@
 // The finished arrangement. The mosaic and its key are both made from this one list.
 import csv
+import parallel
 import ./board { Board }
 import ./cells { Cell }
 import ./geometry { Rect }
 import ./scaler { View }
-import ./scores
 import ./screenshot { Screenshot }
+import ./thumbnail
 
 pub data Tile { area: Rect, shot: Size, crop: Rect, score: Int }
 
 // Lists a full board's tiles in reading order.
-pub fn list(
-  board: Board,
-  cells: [Cell],
-  screenshots: [Screenshot],
-  table: scores.Table,
-) -> List<Tile> {
-  tiles = List.filled_by(cells.size, index => {
+pub fn list(board: Board, cells: [Cell], screenshots: [Screenshot]) -> List<Tile> {
+  tiles = parallel.filled_by(cells.size, index => {
     cell = cells[index]
     shot = board.shot_in(index)
     crop = screenshots[shot].best_crop(cell.thumbnail)
-    Tile { area: cell.area, shot, crop: crop.area, score: table.get(index, shot) }
+    score = thumbnail.score(cell.thumbnail, crop.thumbnail)
+    Tile { area: cell.area, shot, crop: crop.area, score }
   })
 
   tiles.sorted_by(tile => (tile.area.y, tile.area.x))

@@ -1,0 +1,72 @@
+// The search as it would be if speed didn't matter. Every cell tries every screenshot, each time.
+import ./board { Board }
+import ./model { Given }
+import ./puzzle { Puzzle }
+import ./repair
+
+// There have to be enough screenshots for the cells.
+pub fn plain_fill(puzzle: Puzzle<Given>) -> Board? {
+  var board = Board.new(puzzle.areas, puzzle.scores.shot_count(), puzzle.limits)
+  var free = puzzle.cells_by_importance()
+  for shot in puzzle.favorites.keys().sorted() {
+    at = try free.find_min_by(cell => puzzle.scores.get(cell, shot))
+    board.put(free.remove(at), shot)
+  }
+
+  shots = List<Size>.filled_by(board.holders.size, shot => shot)
+  for cell in free {
+    allowed = shots.filter(shot => board.allows(cell, shot))
+    if allowed.min_by(shot => puzzle.scores.get(cell, shot)) is some(best) { board.put(cell, best) }
+  }
+
+  if repair.fill_gaps(edit board) { board } else { none }
+}
+
+fn stays_apart(board: Board, from: Size, to: Size) -> Bool {
+  not board.holders[board.shot_in(from)].any(other => other != from and board.are_close(to, other))
+}
+
+// Makes a cell's best swap, and returns whether it had one.
+fn swap_best(edit board: Board, puzzle: Puzzle<Given>, cell: Size) -> Bool {
+  (own, scores) = (board.shot_in(cell), puzzle.scores)
+  is_needed = puzzle.favorites.has(own) and board.holders[own].size == 1
+  var best_gain = 0, best_shot = own, best_partner: Size? = none
+  for shot, holders in board.holders {
+    gain = puzzle.importance[cell] * (scores.get(cell, own) - scores.get(cell, shot))
+    if gain <= 0 { continue }
+
+    if gain > best_gain and not is_needed and board.allows(cell, shot) {
+      (best_gain, best_shot, best_partner) = (gain, shot, none)
+    }
+
+    for other in holders {
+      total = gain + puzzle.importance[other] * (scores.get(other, shot) - scores.get(other, own))
+      if total > best_gain and stays_apart(board, other, cell) and stays_apart(board, cell, other) {
+        (best_gain, best_shot, best_partner) = (total, shot, other)
+      }
+    }
+  }
+
+  if best_gain == 0 { return false }
+
+  board.clear(cell)
+  if best_partner is some(partner) {
+    board.clear(partner)
+    board.put(partner, own)
+  }
+
+  board.put(cell, best_shot)
+  true
+}
+
+// Returns the number of swaps.
+pub fn plain_improve(edit board: Board, puzzle: Puzzle<Given>, rounds: Size) -> Int {
+  var swaps = 0
+  for _ in 0..rounds {
+    before = swaps
+    for cell in puzzle.cells_by_importance() { swaps += Int(swap_best(edit board, puzzle, cell)) }
+    if swaps == before { break }
+  }
+
+  swaps
+}
