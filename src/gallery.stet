@@ -2,7 +2,7 @@
 // up in the mosaic are read a second time.
 import cores
 import io
-import ./geometry { Side }
+import ./geometry { Rect, Side }
 import ./picture { Picture }
 import ./reader { Reader, Unreadable }
 import ./screenshot { Screenshot }
@@ -24,60 +24,62 @@ pub fn list_names(folder: Path) -> List<Text> {
 }
 
 pub fn read_screenshots(folder: Path, names: [Text]) -> List<Screenshot> {
-  cores
-    .map(names.chunks(files_at_once).list(), some_names => {
+  var screenshots = List<Screenshot>()
+  screenshots.reserve_exact(names.size)
+  cores.fold(
+    names.chunks(files_at_once).list(),
+    :in_order,
+    screenshots,
+    some_names => {
       var reader = Reader.new()
       some_names.map(name => {
         seen = reader.read_views("{folder}/{name}", name, screenshot.crop_views)
         Screenshot.from_views(seen.views, seen.pictures)
       })
-    })
-    .flatten()
+    },
+    (edit all, take more) => all.append(more),
+  )
 }
 
-// Draws tiles that all show one screenshot, which has to be as it was when it was matched.
-fn draw_tiles(
-  edit reader: Reader,
-  folder: Path,
-  name: Str,
-  matched: Screenshot,
-  tiles: [Tile],
-) -> List<Picture> {
-  var seen = reader.read_views("{folder}/{name}", name, (width, height) => {
+// All the tiles that show one screenshot, which has to be as it was when it was matched.
+pub type Job { name: Text, matched: Screenshot, tiles: List<Tile> }
+
+// Keeps only what drawing needs, which makes room for the mosaic.
+pub fn plan_jobs(names: [Text], take screenshots: List<Screenshot>, tiles: [Tile]) -> List<Job> {
+  tiles.group_by(tile => tile.shot).map((shot, its_tiles) => {
+    Job { name: names[shot], matched: screenshots[shot], tiles: its_tiles }
+  })
+}
+
+data Patch { area: Rect, picture: Picture }
+
+fn Job.draw(self, folder: Path, edit reader: Reader, edit patches: List<Patch>) {
+  var seen = reader.read_views("{folder}/{@name}", @name, (width, height) => {
     views = screenshot.crop_views(width, height)
-    has_same_crops = views.map(view => view.area) == matched.crops.map(crop => crop.area)
-    if has_same_crops { views + tiles.map(tile => tile.view()) } else { views }
+    has_same_crops = views.map(view => view.area) == @matched.crops.map(crop => crop.area)
+    if has_same_crops { views + @tiles.map(tile => tile.view()) } else { views }
   })
 
-  if Screenshot.from_views(seen.views, seen.pictures) != matched {
-    fail Unreadable { message: "{name}: it changed while the mosaic was being made" }
+  if Screenshot.from_views(seen.views, seen.pictures) != @matched {
+    fail Unreadable { message: "{@name}: it changed while the mosaic was being made" }
   }
 
-  seen.pictures.split_off(screenshot.crop_count)
+  pictures = seen.pictures.split_off(screenshot.crop_count)
+  for i, picture in take pictures { patches.push(Patch { area: @tiles[i].area, picture }) }
 }
 
-pub fn draw_mosaic(
-  folder: Path,
-  names: [Text],
-  screenshots: [Screenshot],
-  tiles: [Tile],
-  width: Side,
-  height: Side,
-) -> Picture {
-  groups = tiles.group_by(tile => tile.shot).entry_list()
-  patches = cores
-    .map(groups.chunks(files_at_once).list(), some_groups => {
-      var reader = Reader.new()
-      some_groups.map(group => {
-        draw_tiles(edit reader, folder, names[group.key], screenshots[group.key], group.value)
-      })
-    })
-    .flatten()
-
-  var mosaic = Picture.black(width, height)
-  for index, group in groups {
-    for i, tile in group.value { mosaic.paste(tile.area, patches[index][i]) }
-  }
-
-  mosaic
+pub fn draw_mosaic(folder: Path, jobs: [Job], width: Side, height: Side) -> Picture {
+  cores.fold(
+    jobs.chunks(files_at_once).list(),
+    :in_order,
+    Picture.black(width, height),
+    some_jobs => {
+      var reader = Reader.new(), patches = List<Patch>()
+      for job in some_jobs { job.draw(folder, edit reader, edit patches) }
+      patches
+    },
+    (edit mosaic, take patches) => {
+      for patch in patches { mosaic.paste(patch.area, patch.picture) }
+    },
+  )
 }

@@ -106,12 +106,18 @@ fn explain(reason: NoFit, puzzle: Puzzle<Matcher>) -> Failure {
 // of the old files as they were.
 fn save(out: Path, mosaic: Picture, key: Path, key_text: Str) {
   io.save_with(out, add => {
-    add(netpbm.encode(mosaic))
+    netpbm.write(mosaic, add)
     io.save(key, key_text)
     check_distinct(out, key)  // A link that led nowhere may lead to the key now.
   }) catch io.Error(e) {
     fail Failure { trouble: :lost_output, message: e.unquoted() }
   }
+}
+
+fn read_cells(options: Options) -> List<Cell> {
+  target = reader.read_picture(options.target.path(), "{options.target}")
+  settings = cells.Settings { tile: options.tile, splits: options.splits, calm: options.calm }
+  cells.divide(target.fitted(options.width, options.height), settings)
 }
 
 // Returns a full board, and how many swaps it took.
@@ -142,13 +148,12 @@ fn run(options: Options) {
   if names.is_empty() { fail bad_input("{options.folder} has no PPM or PGM files") }
   favorites = find_favorites(options.favorites, names)
 
-  target = reader.read_picture(options.target.path(), "{options.target}")
-  settings = cells.Settings { tile: options.tile, splits: options.splits, calm: options.calm }
-  all_cells = cells.divide(target.fitted(options.width, options.height), settings)
+  all_cells = read_cells(options)
   screenshots = gallery.read_screenshots(folder, names)
   (board, swaps) = arrange(all_cells, screenshots, favorites, options)
   all_tiles = tiles.list(board, all_cells, screenshots)
-  mosaic = gallery.draw_mosaic(folder, names, screenshots, all_tiles, options.width, options.height)
+  jobs = gallery.plan_jobs(names, screenshots, all_tiles)
+  mosaic = gallery.draw_mosaic(folder, jobs, options.width, options.height)
   save(options.out.path(), mosaic, options.key.path(), tiles.key(all_tiles, names))
 
   used = board.holders.count(holders => not holders.is_empty())

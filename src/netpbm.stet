@@ -129,7 +129,8 @@ pub fn decode(take file: List<u8>) -> Picture {
   Picture { width, height, pixels: List.filled_by(count * channels, i => samples[i / channels]) }
 }
 
-// Writes a binary PPM.
-pub fn encode(picture: Picture) -> List<u8> {
-  concat(["P6\n{picture.width} {picture.height}\n255\n", picture.pixels])
+// Passes `add` the pieces of a binary PPM.
+pub fn write<E>(picture: Picture, add: fn([u8]) fails E) {
+  add("P6\n{picture.width} {picture.height}\n255\n")
+  add(picture.pixels)
 }

@@ -7,7 +7,9 @@ fn file(header: Str, raster: [u8] = []) -> List<u8> { concat([header, raster]) }
 test "a picture reads back as it was written" (width: Small, height: Small) {
   pixels = List.filled_by(width * height * 3, _ => u8(Sim.below(256)))
   picture = Picture { width, height, pixels }
-  expect decode(encode(picture)) == picture
+  var written = List<u8>()
+  write(picture, piece => written.extend(piece))
+  expect decode(written) == picture
 }
 
 test "each format gives the same pixels" {

@@ -58,7 +58,9 @@ pub fn Picture.scaled(self, area: Rect, width: Side, height: Side) -> Picture {
 }
 
 // Scales the picture to fill a screen, and trims equally from the two sides that stick out.
-pub fn Picture.fitted(self, width: Side, height: Side) -> Picture {
+pub fn Picture.fitted(take self, width: Side, height: Side) -> Picture {
+  if @width == width and @height == height { return self }
+
   kept_width = min(@width, (@height * width).ceil_div(height))
   kept_height = min(@height, (@width * height).ceil_div(width))
   kept = Rect {
