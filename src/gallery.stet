@@ -1,11 +1,12 @@
 // Reads the player's pictures. Only a few screenshots are in memory at a time, so the ones that end
-// up in the mosaic are read a second time.
+// up in the mosaic are read a second time, unless their tiles were cut the first time.
 import cores
 import io
 import ./geometry { Rect, Side }
 import ./picture { Picture }
-import ./reader { Reader, Unreadable }
-import ./screenshot { Screenshot }
+import ./precut { Precut }
+import ./reader { Reader, Seen, Unreadable }
+import ./screenshot { Screenshot, crop_count }
 import ./tiles { Tile }
 
 // A core takes this many files at a time, and reads them all into one buffer.
@@ -23,35 +24,95 @@ pub fn list_names(folder: Path) -> List<Text> {
   names.filter(name => is_picture_name(name))
 }
 
-pub fn read_screenshots(folder: Path, names: [Text]) -> List<Screenshot> {
-  var screenshots = List<Screenshot>()
-  screenshots.reserve_exact(names.size)
-  cores.fold(
-    names.chunks(files_at_once).list(),
-    :in_order,
-    screenshots,
-    some_names => {
-      var reader = Reader.new()
-      some_names.map(name => {
-        seen = reader.read_views("{folder}/{name}", name, screenshot.crop_views)
-        Screenshot.from_views(seen.views, seen.pictures)
-      })
-    },
-    (edit all, take more) => all.append(more),
-  )
+// Where a screenshot's precut tiles start, and how its file was when they were cut.
+data Cutting { start: Size, stat: io.Stat }
+
+pub type Gallery {
+  pub readonly screenshots: List<Screenshot> = [],
+  precut: Precut?,
+  cuttings: List<Cutting?> = [],
+  cut_pixels: List<u8> = [],
 }
 
-// All the tiles that show one screenshot, which has to be as it was when it was matched.
-pub type Job { name: Text, matched: Screenshot, tiles: List<Tile> }
+fn Gallery.add(edit self, seen: Seen, shot_count: Size) {
+  @screenshots.push(Screenshot.from_views(seen.views, seen.pictures))
+  cut = seen.pictures[crop_count..]
+  if cut.is_empty() {
+    @cuttings.push(none)
+    return
+  }
 
-// Keeps only what drawing needs, which makes room for the mosaic.
-pub fn plan_jobs(names: [Text], take screenshots: List<Screenshot>, tiles: [Tile]) -> List<Job> {
-  tiles.group_by(tile => tile.shot).map((shot, its_tiles) => {
-    Job { name: names[shot], matched: screenshots[shot], tiles: its_tiles }
+  if @cut_pixels.is_empty() {
+    @cut_pixels.reserve_exact(shot_count * cut.sum(tile => tile.pixels.size))
+  }
+
+  @cuttings.push(Cutting { start: @cut_pixels.size, stat: seen.stat })
+  for tile in cut { @cut_pixels.extend(tile.pixels) }
+}
+
+fn read_some(folder: Path, names: [Text], precut: Precut?) -> List<Seen> {
+  var reader = Reader.new()
+  names.map(name => {
+    reader.read_views("{folder}/{name}", name, (width, height) => {
+      views = screenshot.crop_views(width, height)
+      if precut is some(plan) { views + plan.views(width, height) } else { views }
+    })
   })
 }
 
+pub fn Gallery.read(folder: Path, names: [Text], precut: Precut?) -> Gallery {
+  var empty = Gallery { precut }
+  empty.screenshots.reserve_exact(names.size)
+  cores.fold(
+    names.chunks(files_at_once).list(),
+    :in_order,
+    empty,
+    some_names => read_some(folder, some_names, precut),
+    (edit gallery, take more) => {
+      for seen in more { gallery.add(seen, names.size) }
+    },
+  )
+}
+
 data Patch { area: Rect, picture: Picture }
+
+// Whether all of one screenshot's tiles have been cut, from a file that's still the same.
+fn Gallery.has_cut(self, path: Path, shot: Size, tiles: [Tile]) -> Bool {
+  (some(precut), some(cutting)) = (@precut, @cuttings[shot]) else return false
+  tiles.all(tile => precut.fits(tile.area)) and io.stat(path) == cutting.stat
+}
+
+fn Gallery.cut_patch(self, tile: Tile) -> Patch {
+  crop = @screenshots[tile.shot].crops.find_where(each => each.area == tile.crop)
+  (some(precut), some(cutting), some(index)) =
+    (@precut, @cuttings[tile.shot], crop) else panic("the tile has been cut")
+  pixels = @cut_pixels[cutting.start..].chunk(index, precut.tile_bytes())
+  Patch { area: tile.area, picture: Picture { width: precut.width, height: precut.height, pixels } }
+}
+
+// All the tiles that show one screenshot, which has to be as it was when it was matched.
+type Job { name: Text, matched: Screenshot, tiles: List<Tile> }
+
+// The tiles that are ready, and those whose screenshots have to be read again.
+pub type Plan { patches: List<Patch> = [], jobs: List<Job> = [] }
+
+// Keeps only what drawing needs, which makes room for the mosaic.
+pub fn Gallery.into_plan(take self, folder: Path, names: [Text], tiles: [Tile]) -> Plan {
+  groups = tiles.group_by(tile => tile.shot).entry_list()
+  are_cut =
+    cores.map(groups, group => @has_cut("{folder}/{names[group.key]}", group.key, group.value))
+  var plan = Plan {}
+  for index, group in groups {
+    if are_cut[index] {
+      for tile in group.value { plan.patches.push(@cut_patch(tile)) }
+    } else {
+      shot = group.key
+      plan.jobs.push(Job { name: names[shot], matched: @screenshots[shot], tiles: group.value })
+    }
+  }
+
+  plan
+}
 
 fn Job.draw(self, folder: Path, edit reader: Reader, edit patches: List<Patch>) {
   var seen = reader.read_views("{folder}/{@name}", @name, (width, height) => {
@@ -64,22 +125,20 @@ fn Job.draw(self, folder: Path, edit reader: Reader, edit patches: List<Patch>) 
     fail Unreadable { message: "{@name}: it changed while the mosaic was being made" }
   }
 
-  pictures = seen.pictures.split_off(screenshot.crop_count)
+  pictures = seen.pictures.split_off(crop_count)
   for i, picture in take pictures { patches.push(Patch { area: @tiles[i].area, picture }) }
 }
 
-pub fn draw_mosaic(folder: Path, jobs: [Job], width: Side, height: Side) -> Picture {
-  cores.fold(
-    jobs.chunks(files_at_once).list(),
-    :in_order,
-    Picture.black(width, height),
-    some_jobs => {
-      var reader = Reader.new(), patches = List<Patch>()
-      for job in some_jobs { job.draw(folder, edit reader, edit patches) }
-      patches
-    },
-    (edit mosaic, take patches) => {
-      for patch in patches { mosaic.paste(patch.area, patch.picture) }
-    },
-  )
+fn paste_all(edit mosaic: Picture, take patches: List<Patch>) {
+  for patch in patches { mosaic.paste(patch.area, patch.picture) }
+}
+
+pub fn Plan.draw(take self, folder: Path, width: Side, height: Side) -> Picture {
+  var mosaic = Picture.black(width, height)
+  paste_all(edit mosaic, take @patches)
+  cores.fold(@jobs.chunks(files_at_once).list(), :in_order, mosaic, some_jobs => {
+    var reader = Reader.new(), patches = List<Patch>()
+    for job in some_jobs { job.draw(folder, edit reader, edit patches) }
+    patches
+  }, paste_all)
 }

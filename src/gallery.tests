@@ -1,4 +1,6 @@
 import system { FakeDisk }
+import ./netpbm
+import ./samples { noise, plain_screenshot }
 
 with Fs, Disk, FileInfo, FileControl = FakeDisk.new()
 
@@ -6,13 +8,40 @@ test "a screenshot that changes after it was matched isn't drawn" {
   io.make_folders("shots")
   io.save("shots/a.pgm", "P2 1 1 255 7")
   names = list_names("shots")
-  screenshots = read_screenshots("shots", names)
+  precuts: [Precut?; 2] = [none, Precut { width: 1, height: 1, least_pixels: 0 }]
+  gallery = Gallery.read("shots", names, precuts[each(0, 1)])
   pixel = Rect { x: 0, y: 0, width: 1, height: 1 }
-  jobs = plan_jobs(names, screenshots, [Tile { area: pixel, shot: 0, crop: pixel, score: 0 }])
-  expect draw_mosaic("shots", jobs, 1, 1).pixels == [7, 7, 7]
+  one_tile = [Tile { area: pixel, shot: 0, crop: pixel, score: 0 }]
+  expect gallery.into_plan("shots", names, one_tile).draw("shots", 1, 1).pixels == [7, 7, 7]
 
-  io.save("shots/a.pgm", each("P2 1 1 255 8", "P2 2 1 255 7 7"))
-  expect draw_mosaic("shots", jobs, 1, 1) fails Unreadable {
+  io.save("shots/a.pgm", each("P2 1 1 255 8", "P2 2 1 255 7 7", "P6 1 1 255 abc"))
+  expect gallery.into_plan("shots", names, one_tile).draw("shots", 1, 1) fails Unreadable {
     message: "a.pgm: it changed while the mosaic was being made",
   }
+}
+
+test "tiles look the same whether they were cut at first or read again" {
+  io.make_folders("shots")
+  pictures = List.filled_by(12, shot => noise(10 + shot, 10, shot))
+  for shot, picture in pictures {
+    io.save_with("shots/{10 + shot}.ppm", add => netpbm.write(picture, add))
+  }
+
+  names = list_names("shots")
+  (least_pixels, job_count) = each((0, 1), (150, 6), (1000, 12))
+  gallery = Gallery.read("shots", names, Precut { width: 3, height: 2, least_pixels })
+  expect gallery.screenshots == pictures.map(plain_screenshot)
+
+  // Each screenshot has two tiles, and the very last tile is of another size.
+  var tiles = List<Tile>(), expected = Picture.black(72, 2)
+  for i in 0..24 {
+    (shot, area) = (i / 2, Rect { x: 3 * i, y: 0, width: if i < 23 { 3 } else { 2 }, height: 2 })
+    crop = gallery.screenshots[shot].crops[i % crop_count].area
+    tiles.push(Tile { area, shot, crop, score: 0 })
+    expected.paste(area, pictures[shot].scaled(crop, area.width, area.height))
+  }
+
+  plan = gallery.into_plan("shots", names, tiles)
+  expect plan.jobs.size == job_count
+  expect plan.draw("shots", 72, 2) == expected
 }

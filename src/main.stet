@@ -7,11 +7,12 @@ import system
 import ./board { Board, Limits, Uses }
 import ./cells { Cell }
 import ./fill { NoFit }
-import ./gallery
+import ./gallery { Gallery }
 import ./geometry { Offset, Side }
 import ./improve
 import ./netpbm
 import ./picture { Picture }
+import ./precut
 import ./puzzle { Puzzle }
 import ./reader { Unreadable }
 import ./scores { Matcher }
@@ -149,11 +150,11 @@ fn run(options: Options) {
   favorites = find_favorites(options.favorites, names)
 
   all_cells = read_cells(options)
-  screenshots = gallery.read_screenshots(folder, names)
-  (board, swaps) = arrange(all_cells, screenshots, favorites, options)
-  all_tiles = tiles.list(board, all_cells, screenshots)
-  jobs = gallery.plan_jobs(names, screenshots, all_tiles)
-  mosaic = gallery.draw_mosaic(folder, jobs, options.width, options.height)
+  to_cut = precut.choose(all_cells.map(cell => cell.area), names.size, options.max_uses)
+  shots = Gallery.read(folder, names, to_cut)
+  (board, swaps) = arrange(all_cells, shots.screenshots, favorites, options)
+  all_tiles = tiles.list(board, all_cells, shots.screenshots)
+  mosaic = shots.into_plan(folder, names, all_tiles).draw(folder, options.width, options.height)
   save(options.out.path(), mosaic, options.key.path(), tiles.key(all_tiles, names))
 
   used = board.holders.count(holders => not holders.is_empty())

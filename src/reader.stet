@@ -26,8 +26,8 @@ pub fn read_picture(path: Path, name: Str) -> Picture {
   decode(file, name)
 }
 
-// Some views of a file, and what each of them shows.
-pub data Seen { views: List<View>, pictures: List<Picture> }
+// Some views of a file, and what each of them shows. `stat` is from before it was read.
+pub data Seen { views: List<View>, pictures: List<Picture>, stat: io.Stat }
 
 // Keeps its buffer from one file to the next.
 pub type Reader { piece_size: Size, buffer: List<u8> }
@@ -40,9 +40,9 @@ pub fn Reader.new(piece_size: Size = usual_piece_size) -> Reader {
 fn Reader.read_in_pieces(
   edit self,
   file: io.File,
+  stat: io.Stat,
   choose_views: fn(Side, Side) -> List<View>,
 ) -> Seen? {
-  stat = file.stat()
   if stat.kind is not :file { return none }
 
   var start = [u8(0); max_header_size]
@@ -66,7 +66,7 @@ fn Reader.read_in_pieces(
   }
 
   if file.stat() != stat { return none }
-  Seen { views, pictures: scaler.finish() }
+  Seen { views, pictures: scaler.finish(), stat }
 }
 
 // Makes the views that `choose_views` asks for, once it's told the picture's width and height.
@@ -77,11 +77,12 @@ pub fn Reader.read_views(
   choose_views: fn(Side, Side) -> List<View>,
 ) -> Seen {
   file = io.open(path) catch e { fail unreadable(e) }
-  in_pieces = @read_in_pieces(file, choose_views) catch e { fail unreadable(e) }
+  stat = file.stat() catch e { fail unreadable(e) }
+  in_pieces = @read_in_pieces(file, stat, choose_views) catch e { fail unreadable(e) }
   if take in_pieces is some(seen) { return seen }
 
   bytes = file.read_all() catch e { fail unreadable(e) }
   picture = decode(bytes, name)
   views = choose_views(picture.width, picture.height)
-  Seen { pictures: scaler.scale(picture, views), views }
+  Seen { pictures: scaler.scale(picture, views), views, stat }
 }

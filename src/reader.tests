@@ -24,6 +24,6 @@ test "a file gives the views or the message that it would if it were read whole"
   }
 
   views = crop_views(whole.width, whole.height)
-  expect reader.read_views("a.ppm", "a", crop_views)
-    == Seen { pictures: views.map(view => whole.scaled(view.area, 8, 8)), views }
+  seen = reader.read_views("a.ppm", "a", crop_views)
+  expect seen.views == views and seen.pictures == views.map(view => whole.scaled(view.area, 8, 8))
 }
