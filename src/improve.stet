@@ -22,6 +22,7 @@ type Search {
   searched_at: List<Int>,       // when each cell's offers were right, or -1 if it has changed since
   moved_at: List<Int>,          // when each screenshot's tiles last changed
   moves: List<[Size; 2]> = [],  // the screenshots that each swap moved
+  worsened: Set<Size> = Set(),  // the cells that may have outgrown their shortlists
   table: Table = Table.new(),   // scratch space
 }
 
@@ -31,18 +32,19 @@ fn Search.new<S: Scores>(
   take shortlists: List<Shortlist>,
 ) -> Search {
   cell_count = board.shots.size
-  var own_scores = List.filled(cell_count, i32(0))
-  for shot, cells in board.holders {
-    for i, score in puzzle.scores.of_shot(shot, cells) { own_scores[cells[i]] = score }
-  }
-
-  Search {
-    own_scores,
+  var search = Search {
+    own_scores: List.filled(cell_count, 0),
     shortlists,
     offers: List.filled(cell_count, List<Offer>()),
     searched_at: List.filled(cell_count, -1),
     moved_at: List.filled(board.holders.size, 0),
   }
+
+  for shot, cells in board.holders {
+    for i, score in puzzle.scores.of_shot(shot, cells) { search.note_change(cells[i], score) }
+  }
+
+  search
 }
 
 // Whether a cell's score has got so bad that its shortlist may lack a better screenshot.
@@ -53,11 +55,8 @@ fn Search.has_outgrown(self, cell: Size) -> Bool { @own_scores[cell] > @shortlis
 fn Search.extend_shortlists<S: Scores>(edit self, puzzle: Puzzle<S>, needed: [Size]) {
   if not needed.any(cell => @has_outgrown(cell)) { return }
 
-  var outgrown = List<Size>()
-  for cell in 0..@own_scores.size {
-    if @has_outgrown(cell) { outgrown.push(cell) }
-  }
-
+  outgrown = @worsened.keys().filter(cell => @has_outgrown(cell))
+  @worsened.clear()
   for cells in outgrown.chunks(puzzle.batch_size) {
     puzzle.scores.tabulate(cells, edit @table)
     var longer =
@@ -217,6 +216,7 @@ fn Search.note_change(edit self, cell: Size, score: i32) {
   @own_scores[cell] = score
   @offers[cell] = []
   @searched_at[cell] = -1
+  if @has_outgrown(cell) { @worsened.add(cell) }
 }
 
 // Gives each cell a turn in each round, and returns the number of swaps. It stops early once no

@@ -73,7 +73,7 @@ fn crowded_puzzle(seed: Int) -> Puzzle<Given> {
     ..grid(1 + Sim.below(12), rows, max_uses, Sim.below(1 + min(3, shot_count / 15))),
     importance: rows.map(_ => 1 + rng.below(4)),
     favorites: Set.of(List<Size>.filled_by(Sim.below(4), _ => rng.below(shot_count))),
-    batch_size: sim.one_of([1, 7, 128]),
+    batch_size: sim.one_of([1, 7, 256]),
   }
 }
 

@@ -20,22 +20,19 @@ fn span(index: Int, old_size: Side, new_size: Side) -> Span {
   Span { start, end: max((index + 1) * old_size / new_size, start + 1) }
 }
 
-// Adds a row's bytes to the totals of their columns. Most of a run's pixels pass through here. A
-// column has at most `max_side` bytes, so its total never wraps.
+// Adds a row's bytes to the totals of their columns. A column has at most `max_side` bytes, so its
+// total never wraps.
 simd fn add_row(edit totals: [u32], row: [u8]) {
   require totals.size == row.size
 
   for i in 0..row.size { totals[i] +%= u32(row[i]) }
 }
 
-// Returns one area of the picture, scaled to a new size.
-pub fn Picture.scaled(self, area: Rect, width: Side, height: Side) -> Picture {
-  require @bounds().encloses(area)
-
-  var pixels = List<u8>(), totals = List.filled(area.width * channels, u32(0))
-  pixels.reserve(width * height * channels)
+// Fills `band` with an area's scaled rows, from row `top` on.
+fn Picture.scale_band(self, area: Rect, width: Side, height: Side, top: Size, edit band: [u8]) {
+  var totals = List.filled(area.width * channels, u32(0)), at: Size = 0
   column_spans = List.filled_by(width, x => span(x, area.width, width))
-  for y in 0..height {
+  for y in top..top + band.size / (width * channels) {
     rows = span(y, area.height, height)
     totals.fill(0)
     for row in rows.start..rows.end {
@@ -49,10 +46,30 @@ pub fn Picture.scaled(self, area: Rect, width: Side, height: Side) -> Picture {
         for channel in 0..channels { sums[channel] += totals[column * channels + channel] }
       }
 
+      // Enlarging needs no division, which would take most of its time.
       count = (columns.end - columns.start) * (rows.end - rows.start)
-      for sum in sums { pixels.push(u8((sum + count / 2) / count)) }
+      if count > 1 {
+        for channel in 0..channels { sums[channel] = (sums[channel] + count / 2) / count }
+      }
+
+      for channel in 0..channels { band[at + channel] = u8(sums[channel]) }
+      at += channels
     }
   }
+}
+
+// About how much of a scaled picture a core makes at a time.
+const band_bytes = 256 * 1024
+
+// Returns one area of the picture, scaled to a new size.
+pub fn Picture.scaled(self, area: Rect, width: Side, height: Side) -> Picture {
+  require @bounds().encloses(area)
+
+  row_size = width * channels
+  var pixels = List.filled(width * height * channels, u8(0))
+  pixels.parallel_chunks(band_bytes.round_up(row_size), (start, edit band) => {
+    @scale_band(area, width, height, start / row_size, edit band)
+  })
 
   Picture { width, height, pixels }
 }

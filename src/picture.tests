@@ -25,6 +25,12 @@ test "scaling agrees with a plain version" (from: (Small, Small), to: (Small, Sm
   expect picture.scaled(area, to.0, to.1).pixels == plain_scaled(picture, area, to.0, to.1)
 }
 
+test "a result of several bands agrees with a plain version" {
+  picture = noise(7, 400, 1)
+  expect picture.scaled(picture.bounds(), 300, 300).pixels
+    == plain_scaled(picture, picture.bounds(), 300, 300)
+}
+
 test "the tallest white picture stays white" {
   tall = Picture { width: 1, height: 1_000_000, pixels: List.filled(3_000_000, 255) }
   expect tall.scaled(tall.bounds(), 1, 1).pixels == [255, 255, 255]

@@ -13,7 +13,7 @@ pub data Puzzle<S: Scores> {
   scores: S,
   limits: Limits,
   favorites: Set<Size>,  // screenshots that have to appear
-  batch_size: BatchSize = 128,
+  batch_size: BatchSize = 256,
 }
 
 // The most important come first, and equal ones keep their order.
