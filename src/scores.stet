@@ -54,8 +54,7 @@ pub inline fn Table.each_below(self, row: Size, first_limit: i32, visit: fn(Size
   }
 }
 
-// Where the searches get their scores. A table of them all would take hundreds of megabytes, and
-// looking one up in it would be no faster than working it out again.
+// Where the searches get their scores, since a table of them all would take hundreds of megabytes.
 pub trait Scores {
   pure shot_count(self) -> Size
 
@@ -213,15 +212,31 @@ simd fn score_shot(
   scores
 }
 
-// Works out scores from the thumbnails.
-pub type Matcher { probes: List<Probe>, screenshots: [Screenshot], crop_sums: List<CropSums> }
+// With this few screenshots, each has many tiles and moves all the time, so the swaps ask for the
+// same scores again and again. Keeping them all takes just 2 KB a cell.
+const few_shots = 512
 
-pub fn Matcher.new(cells: [Thumbnail], screenshots: [Screenshot]) -> Matcher {
-  Matcher {
-    probes: cells.map(cell => Probe.of(cell)),
-    screenshots,
-    crop_sums: parallel.map(screenshots, screenshot => crop_sums(screenshot)),
-  }
+// Works out scores from the thumbnails.
+pub type Matcher {
+  probes: List<Probe>,
+  screenshots: [Screenshot],
+  crop_sums: List<CropSums>,
+  kept: List<List<i32>>,  // each screenshot's score in every cell, if there are few screenshots
+}
+
+pub fn Matcher.new(
+  cells: [Thumbnail],
+  screenshots: [Screenshot],
+  few: Size = few_shots,
+) -> Matcher {
+  probes = cells.map(cell => Probe.of(cell))
+  sums = parallel.map(screenshots, screenshot => crop_sums(screenshot))
+  all_cells = List<Size>.filled_by(cells.size, cell => cell)
+  kept = parallel.filled_by(if screenshots.size <= few { screenshots.size } else { 0 }, shot => {
+    score_shot(screenshots[shot], sums[shot], probes, all_cells)
+  })
+
+  Matcher { probes, screenshots, crop_sums: sums, kept }
 }
 
 pub Matcher is Scores {
@@ -251,6 +266,7 @@ pub Matcher is Scores {
 
   fn of_shot(self, shot: Size, cells: [Size]) -> List<i32> {
     if cells.is_empty() { return [] }
+    if @kept.get(shot) is some(scores) { return cells.map(cell => scores[cell]) }
     score_shot(@screenshots[shot], @crop_sums[shot], @probes, cells)
   }
 }

@@ -21,9 +21,10 @@ fn plain_compare(cells: [Thumbnail], screenshots: [Screenshot]) -> List<List<i32
   })
 }
 
-// Returns a row of scores for each cell, which both ways of scoring have to agree on.
+// Returns a row of scores for each cell, which every way of scoring has to agree on.
 fn compare(cells: [Thumbnail], screenshots: [Screenshot]) -> List<List<i32>> {
-  matcher = Matcher.new(cells.reversed(), screenshots)
+  matcher = Matcher.new(cells.reversed(), screenshots, few: 0)
+  keeper = Matcher.new(cells.reversed(), screenshots, few: screenshots.size)
   numbers = List<Size>.filled_by(cells.size, row => cells.size - 1 - row)
   var table = Table.filled_by(2, 300, (_, _) => -1), rows = List.filled(cells.size, List<i32>())
   matcher.tabulate(numbers, edit table)
@@ -37,6 +38,7 @@ fn compare(cells: [Thumbnail], screenshots: [Screenshot]) -> List<List<i32>> {
 
   for shot in 0..screenshots.size {
     expect matcher.of_shot(shot, numbers) == rows.map(row => row[shot])
+    expect keeper.of_shot(shot, numbers) == rows.map(row => row[shot])
   }
 
   rows
