@@ -41,7 +41,7 @@ fn Choice.best_allowed(self, board: Board, cell: Size) -> Size? {
 
 // Gives each of these empty cells in turn the best screenshot that's allowed, if there is one.
 fn place_best(edit board: Board, cells: [Size], table: Table, edit shortlists: [Shortlist]) {
-  tested claim every shot: Size {
+  claim every shot: Size {
     if (old board).shows(shot) { board.shows(shot) }
   }
 

@@ -157,7 +157,7 @@ spec fn keeps_favorites(swap: Swap, board: Board, favorites: Set<Size>, cell: Si
 // The best offer that the cell's own screenshot can go along with. In a tie, it's the first offer
 // of the first screenshot.
 fn best_offer(offers: [Offer], board: Board, favorites: Set<Size>, cell: Size) -> Offer? {
-  tested claim if result is some(offer) { keeps_favorites(offer.swap, board, favorites, cell) }
+  claim if result is some(offer) { keeps_favorites(offer.swap, board, favorites, cell) }
 
   if offers.is_empty() { return none }
 
@@ -184,7 +184,7 @@ fn best_offer(offers: [Offer], board: Board, favorites: Set<Size>, cell: Size) -
 }
 
 fn Search.improve_cell<S: Scores>(edit self, edit board: Board, puzzle: Puzzle<S>, cell: Size) {
-  tested claim every shot in puzzle.favorites {
+  claim every shot in puzzle.favorites {
     if (old board).shows(shot) { board.shows(shot) }
   }
 
