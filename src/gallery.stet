@@ -12,6 +12,9 @@ import ./tiles { Tile }
 // A core takes this many files at a time, and reads them all into one buffer.
 const files_at_once = 8
 
+// It takes fewer to draw, since their tiles wait in memory until they're pasted.
+const jobs_at_once = 3
+
 // Hidden files are left out, since a Mac puts a ._NAME.ppm that's no picture beside each one.
 fn is_picture_name(name: Str) -> Bool {
   not name.starts_with(".")
@@ -102,6 +105,7 @@ pub fn Gallery.into_plan(take self, folder: Path, names: [Text], tiles: [Tile]) 
   are_cut =
     cores.map(groups, group => @has_cut("{folder}/{names[group.key]}", group.key, group.value))
   var plan = Plan {}
+  plan.jobs.reserve_exact(are_cut.count(is_cut => not is_cut))
   for index, group in groups {
     if are_cut[index] {
       for tile in group.value { plan.patches.push(@cut_patch(tile)) }
@@ -136,7 +140,7 @@ fn paste_all(edit mosaic: Picture, take patches: List<Patch>) {
 pub fn Plan.draw(take self, folder: Path, width: Side, height: Side) -> Picture {
   var mosaic = Picture.black(width, height)
   paste_all(edit mosaic, take @patches)
-  cores.fold(@jobs.chunks(files_at_once).list(), :in_order, mosaic, some_jobs => {
+  cores.fold(@jobs.chunks(jobs_at_once).list(), :in_order, mosaic, some_jobs => {
     var reader = Reader.new(), patches = List<Patch>()
     for job in some_jobs { job.draw(folder, edit reader, edit patches) }
     patches

@@ -60,7 +60,7 @@ fn Search.extend_shortlists<S: Scores>(edit self, puzzle: Puzzle<S>, needed: [Si
   for cells in outgrown.chunks(puzzle.batch_size) {
     puzzle.scores.tabulate(cells, edit @table)
     var longer =
-      parallel.filled_by(cells.size, row => { Shortlist.of(@table, row, @own_scores[cells[row]]) })
+      parallel.filled_by(cells.size, row => Shortlist.of(@table, row, @own_scores[cells[row]]))
 
     for row, cell in cells { swap(edit @shortlists[cell], edit longer[row]) }
   }

@@ -7,7 +7,7 @@ import ./picture { Picture, channels }
 import ./scaler { Scaler, View }
 
 // Large enough to make few system calls, and small enough for a second-level cache.
-const usual_piece_size = 512 * 1024
+const usual_piece_size = 256 * 1024
 
 // A file with a longer header is read whole.
 const max_header_size = 1024
@@ -57,6 +57,8 @@ fn Reader.read_in_pieces(
 
   piece_size = (@piece_size / row_size).clamp(1, header.height) * row_size
   @buffer.grow_to(piece_size, 0)
+
+  // allow(slow-guard): there are only a few views.
   var scaler = Scaler.new(header.width, views), at: Int = header.size
   while at < end {
     edit piece = @buffer[..min(piece_size, end - at)]

@@ -241,6 +241,7 @@ pub fn scale(picture: Picture, views: [View]) -> List<Picture> {
     return views.map(view => picture.scaled(view.area, view.width, view.height))
   }
 
+  // allow(slow-guard): there are only a few views.
   var scaler = Scaler.new(picture.width, views)
   scaler.add_rows(picture.pixels)
   scaler.finish()
