@@ -20,6 +20,17 @@ test "a screenshot that changes after it was matched isn't drawn" {
   }
 }
 
+test "of several damaged screenshots, the first is named" {
+  io.make_folders("shots")
+  for shot in 0..20 {
+    io.save("shots/{10 + shot}.pgm", if shot < 7 { "P2 1 1 255 7" } else { "" })
+  }
+
+  expect Gallery.read("shots", list_names("shots"), none) fails Unreadable {
+    message: "17.pgm: it isn't a PPM or PGM picture",
+  }
+}
+
 test "tiles look the same whether they were cut at first or read again" {
   io.make_folders("shots")
   pictures = List.filled_by(12, shot => noise(10 + shot, 10, shot))

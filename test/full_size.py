@@ -11,6 +11,7 @@ import sys
 
 sys.dont_write_bytecode = True
 sys.path.insert(0, str(pathlib.Path(__file__).resolve().parent.parent / "demo"))
+from make_load import make_load
 from make_pictures import make_pictures
 
 Picture = collections.namedtuple("Picture", "width height pixels")
@@ -120,3 +121,11 @@ make_mosaic(3440, 1440, 2, 900, "--tile=29", "--splits=0")
 # At the target's own size, its cells can be read straight from the file.
 tiles, _ = make_mosaic(2560, 720, 1, 0, "--tile=80")
 check_scores(tiles, read_picture("target.ppm"))
+
+# These screenshots are read in several pieces, and are large enough to have their 10-pixel tiles cut
+# at the first reading. Those with a 20-pixel tile are read again.
+make_load(pathlib.Path("large"), count=300, distinct=40, height=360)
+os.chdir("large")
+FAVORITES = FAVORITES[:5]
+tiles, _ = make_mosaic(640, 180, 4, 20, "--tile=20", "--splits=1")
+assert {tile.width for tile in tiles} == {20, 10}
