@@ -19,8 +19,10 @@
 - The screenshots are the files directly in the folder that end in .ppm, .pgm or .pnm, in any case.
   Hidden files and other files are passed over. A link that leads out of the folder is refused.
 - One damaged screenshot stops the run, with its name. So does one that's in the mosaic, if its crops
-  look different when it's read again to be drawn.
+  look different when it's read again to be drawn. One whose tiles were cut at the first reading is
+  only read again if its file has been replaced, or has another size or time.
 - A screenshot is known by its file name, so a copy under another name counts as another screenshot.
+  So does a hard link, and each is read by itself.
 - A favorite's name has to match exactly. A favorite may get a tile of any size, and keeps to the
   same limits as the others.
 - The cells depend only on the target and the options. They aren't split to make room for favorites,
