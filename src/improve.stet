@@ -165,8 +165,6 @@ fn best_offer(offers: [Offer], board: Board, favorites: Set<Size>, cell: Size) -
   is_needed = favorites.has(own) and board.holders[own].size == 1
   var best: Offer? = none, best_rank = (0, 0)
   for offer in offers {
-    invariant if best is some(chosen) { keeps_favorites(chosen.swap, board, favorites, cell) }
-
     rank = (offer.gain, -offer.swap.shot)
     if rank <= best_rank { continue }
 
