@@ -7,6 +7,7 @@ import ./picture { Picture }
 import ./precut { Precut }
 import ./reader { Reader, Seen, Unreadable }
 import ./screenshot { Screenshot, crop_count }
+import ./stamp { Stamp }
 import ./tiles { Tile }
 
 // A core takes this many files at a time, and reads them all into one buffer.
@@ -28,7 +29,7 @@ pub fn list_names(folder: Path) -> List<Text> {
 }
 
 // Where a screenshot's precut tiles start, and how its file was when they were cut.
-data Cutting { start: Size, stat: io.Stat }
+data Cutting { start: Size, stamp: Stamp }
 
 pub type Gallery {
   pub readonly screenshots: List<Screenshot> = [],
@@ -49,7 +50,7 @@ fn Gallery.add(edit self, seen: Seen, shot_count: Size) {
     @cut_pixels.reserve_exact(shot_count * cut.sum(tile => tile.pixels.size))
   }
 
-  @cuttings.push(Cutting { start: @cut_pixels.size, stat: seen.stat })
+  @cuttings.push(Cutting { start: @cut_pixels.size, stamp: seen.stamp })
   for tile in cut { @cut_pixels.extend(tile.pixels) }
 }
 
@@ -82,7 +83,7 @@ data Patch { area: Rect, picture: Picture }
 // Whether all of one screenshot's tiles have been cut, from a file that's still the same.
 fn Gallery.has_cut(self, path: Path, shot: Size, tiles: [Tile]) -> Bool {
   (some(precut), some(cutting)) = (@precut, @cuttings[shot]) else return false
-  tiles.all(tile => precut.fits(tile.area)) and io.stat(path) == cutting.stat
+  tiles.all(tile => precut.fits(tile.area)) and stamp.of_path(path) == cutting.stamp
 }
 
 fn Gallery.cut_patch(self, tile: Tile) -> Patch {

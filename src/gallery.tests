@@ -1,8 +1,19 @@
+import file_details
 import system { FakeDisk }
+import tasks
 import ./netpbm
 import ./samples { noise, plain_screenshot }
 
 with Fs, Disk, FileInfo, FileControl = FakeDisk.new()
+
+// Writes over a file a little later, and puts its modification time back.
+fn overwrite(path: Path, bytes: [u8]) {
+  before = io.stat(path) else panic("the file exists")
+  _ = tasks.sleep(1s)
+  io.open_to_write(path).write_at(0, bytes)
+  file_details.set_times(path, before.modified, before.modified)
+  expect io.stat(path) == before
+}
 
 test "a screenshot that changes after it was matched isn't drawn" {
   io.make_folders("shots")
@@ -17,6 +28,23 @@ test "a screenshot that changes after it was matched isn't drawn" {
   io.save("shots/a.pgm", each("P2 1 1 255 8", "P2 2 1 255 7 7", "P6 1 1 255 abc"))
   expect gallery.into_plan("shots", names, one_tile).draw("shots", 1, 1) fails Unreadable {
     message: "a.pgm: it changed while the mosaic was being made",
+  }
+}
+
+test "a change in place is noticed, even if the file's size and time stay the same" {
+  io.make_folders("shots")
+  io.save("shots/a.ppm", "P6 1 1 255 abc")
+  names = list_names("shots")
+  precuts: [Precut?; 2] = [none, Precut { width: 1, height: 1, least_pixels: 0 }]
+  gallery = Gallery.read("shots", names, precuts[each(0, 1)])
+  pixel = Rect { x: 0, y: 0, width: 1, height: 1 }
+  one_tile = [Tile { area: pixel, shot: 0, crop: pixel, score: 0 }]
+  overwrite("shots/a.ppm", "P6 1 1 255 abc")
+  expect gallery.into_plan("shots", names, one_tile).draw("shots", 1, 1).pixels == "abc".bytes
+
+  overwrite("shots/a.ppm", "P6 1 1 255 xyz")
+  expect gallery.into_plan("shots", names, one_tile).draw("shots", 1, 1) fails Unreadable {
+    message: "a.ppm: it changed while the mosaic was being made",
   }
 }
 

@@ -5,6 +5,7 @@ import ./geometry { Side }
 import ./netpbm
 import ./picture { Picture, channels }
 import ./scaler { Scaler, View }
+import ./stamp { Stamp }
 
 // Large enough to make few system calls, and small enough for a second-level cache.
 const usual_piece_size = 256 * 1024
@@ -26,8 +27,8 @@ pub fn read_picture(path: Path, name: Str) -> Picture {
   decode(file, name)
 }
 
-// Some views of a file, and what each of them shows. `stat` is from before it was read.
-pub data Seen { views: List<View>, pictures: List<Picture>, stat: io.Stat }
+// Some views of a file, and what each of them shows. `stamp` is from before it was read.
+pub data Seen { views: List<View>, pictures: List<Picture>, stamp: Stamp }
 
 // Keeps its buffer from one file to the next.
 pub type Reader { piece_size: Size, buffer: List<u8> }
@@ -40,17 +41,17 @@ pub fn Reader.new(piece_size: Size = usual_piece_size) -> Reader {
 fn Reader.read_in_pieces(
   edit self,
   file: io.File,
-  stat: io.Stat,
+  before: Stamp,
   choose_views: fn(Side, Side) -> List<View>,
 ) -> Seen? {
-  if stat.kind is not :file { return none }
+  if before.kind is not :file { return none }
 
   var start = [u8(0); max_header_size]
   start_size = file.read_at(0, edit start)
   header = netpbm.read_header(start[..start_size]) catch _ { return none }
   row_size = header.width * channels
   end = header.size + header.height * row_size
-  if not header.is_raw() or stat.size < end { return none }
+  if not header.is_raw() or before.size < end { return none }
 
   views = choose_views(header.width, header.height)
   if not views.all(view => view.has_small_boxes()) { return none }
@@ -67,8 +68,8 @@ fn Reader.read_in_pieces(
     at += piece.size
   }
 
-  if file.stat() != stat { return none }
-  Seen { views, pictures: scaler.finish(), stat }
+  if stamp.of_file(file) != before { return none }
+  Seen { views, pictures: scaler.finish(), stamp: before }
 }
 
 // Makes the views that `choose_views` asks for, once it's told the picture's width and height.
@@ -79,12 +80,12 @@ pub fn Reader.read_views(
   choose_views: fn(Side, Side) -> List<View>,
 ) -> Seen {
   file = io.open(path) catch e { fail unreadable(e) }
-  stat = file.stat() catch e { fail unreadable(e) }
-  in_pieces = @read_in_pieces(file, stat, choose_views) catch e { fail unreadable(e) }
+  before = stamp.of_file(file) catch e { fail unreadable(e) }
+  in_pieces = @read_in_pieces(file, before, choose_views) catch e { fail unreadable(e) }
   if take in_pieces is some(seen) { return seen }
 
   bytes = file.read_all() catch e { fail unreadable(e) }
   picture = decode(bytes, name)
   views = choose_views(picture.width, picture.height)
-  Seen { pictures: scaler.scale(picture, views), views, stat }
+  Seen { pictures: scaler.scale(picture, views), views, stamp: before }
 }
