@@ -3,6 +3,9 @@ import sim
 import ./fill { fill }
 import ./model { Given, any_puzzle, empty_shortlists, grid, keeps_rules, shots_of }
 import ./plain_search { plain_fill, plain_improve }
+import ./samples { plain_scores, screenshot_of }
+import ./scores { Matcher }
+import ./thumbnail { Thumbnail }
 
 fn improved(puzzle: Puzzle<Given>, rounds: Size = 1000) -> List<Int> {
   var shortlists = empty_shortlists(puzzle)
@@ -63,9 +66,9 @@ test "swaps keep the rules, do no harm, and go on until none is left that helps"
 }
 
 // Its cells mostly want the same screenshots, so picks run out and shortlists get long.
-fn crowded_puzzle(seed: Int) -> Puzzle<Given> {
+fn crowded_puzzle(seed: Int, shot_count: Size) -> Puzzle<Given> {
   var rng = random.new(seed)
-  (shot_count, max_uses) = (1 + Sim.below(90), 1 + Sim.below(3))
+  max_uses = 1 + Sim.below(3)
   (spread, cell_count) = (sim.one_of([2, 10, 60]), 1 + Sim.below(min(90, shot_count * max_uses)))
   flaws = List.filled_by(shot_count, _ => rng.below(40))
   rows = List.filled_by(cell_count, _ => flaws.map(flaw => i32(flaw + rng.below(spread))))
@@ -77,17 +80,72 @@ fn crowded_puzzle(seed: Int) -> Puzzle<Given> {
   }
 }
 
-test "the search makes the same moves as a plain one" (seed: u16) {
-  (puzzle, rounds) = (crowded_puzzle(seed), sim.one_of([1, 2, 1000]))
-  var shortlists = empty_shortlists(puzzle)
+// `plain` is the same puzzle, with its scores written out. Returns the board and the number of
+// swaps, unless both searches failed.
+fn search_both_ways<S: Scores>(
+  puzzle: Puzzle<S>,
+  plain: Puzzle<Given>,
+  rounds: Size,
+) -> (Board, Int)? {
+  var shortlists = empty_shortlists(plain)
   var board = fill(puzzle, edit shortlists) catch _ {
-    expect plain_fill(puzzle) is none
-    return
+    expect plain_fill(plain) is none
+    return none
   }
 
-  var expected = plain_fill(puzzle) else panic("only the plain search failed")
+  var expected = plain_fill(plain) else panic("only the plain search failed")
   expect board.holders == expected.holders
   swaps = improve(edit board, puzzle, shortlists, rounds)
-  expect plain_improve(edit expected, puzzle, rounds) == swaps
+  expect plain_improve(edit expected, plain, rounds) == swaps
   expect board.holders == expected.holders
+  (board, swaps)
+}
+
+test "the search makes the same moves as a plain one" (seed: u16) {
+  puzzle = crowded_puzzle(seed, 1 + Sim.below(90))
+  _ = search_both_ways(puzzle, puzzle, sim.one_of([1, 2, 1000]))
+}
+
+test "it does so across a table's pages and a shortlist's sections" (seed: u16) {
+  puzzle = crowded_puzzle(seed, sim.one_of([208, 209, 256, 257, 417, 513, 200 + Sim.below(900)]))
+  _ = search_both_ways(puzzle, puzzle, sim.one_of([1, 2, 1000]))
+}
+
+test "it does so when there are more cells than a batch, and they need every screenshot" {
+  (cell_count, shot_count, max_uses) = each((257, 257, 1), (418, 209, 2), (513, 513, 1))
+  var rng = random.new(cell_count)
+  rows = List.filled_by(cell_count, _ => List.filled_by(shot_count, _ => i32(rng.below(1000))))
+  puzzle = grid(20, rows, max_uses, 2)
+  expect search_both_ways(puzzle, puzzle, 1000) is some((_, swaps)) and swaps > 10
+}
+
+// A thumbnail whose halves have different shades, from `darkest` up.
+fn two_tone(edit rng: random.Rng, darkest: Int) -> Thumbnail {
+  var bytes = [u8(darkest + rng.below(50)); 192]
+  bytes[96..].fill(u8(darkest + rng.below(50)))
+  bytes
+}
+
+test "it does so on real scores, whether they're kept or worked out again" {
+  shot_count = each(512, 513)
+  var rng = random.new(shot_count)
+  cells = List.filled_by(34, _ => two_tone(edit rng, 0))
+
+  // The few that suit these cells lie at the ends of pages and sections.
+  dark = [0, 207, 208, 255, 256, 415, 416, 511, 512]
+  screenshots = List.filled_by(shot_count, shot => {
+    screenshot_of(_ => two_tone(edit rng, if dark.has(shot) { 0 } else { 50 }))
+  })
+
+  plain = Puzzle { ..grid(6, plain_scores(cells, screenshots), 2, 1), favorites: Set.of([300]) }
+  puzzle = Puzzle {
+    areas: plain.areas,
+    importance: plain.importance,
+    scores: Matcher.new(cells, screenshots),
+    limits: plain.limits,
+    favorites: plain.favorites,
+  }
+
+  (board, swaps) = search_both_ways(puzzle, plain, 1000) else panic("there's room")
+  expect swaps > 10 and dark.all(shot => shot >= shot_count or board.holders[shot].size == 2)
 }

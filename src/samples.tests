@@ -1,8 +1,9 @@
 // Pictures for the tests of several modules.
 import random
-import ./geometry { Side }
+import ./geometry { Rect, Side }
 import ./picture { Picture }
-import ./screenshot { Screenshot }
+import ./screenshot { Crop, Screenshot }
+import ./thumbnail { Thumbnail }
 
 pub fn noise(width: Side, height: Side, seed: Int) -> Picture {
   var rng = random.new(seed)
@@ -19,4 +20,18 @@ pub fn gray(width: Side, height: Side, shade: fn(Int, Int) -> Int) -> Picture {
 pub fn plain_screenshot(picture: Picture) -> Screenshot {
   views = screenshot.crop_views(picture.width, picture.height)
   Screenshot.from_views(views, views.map(view => picture.scaled(view.area, 8, 8)))
+}
+
+pub fn screenshot_of(thumbnail_for: fn(Int) -> Thumbnail) -> Screenshot {
+  area = Rect { x: 0, y: 0, width: 1, height: 1 }
+  var crops = [Crop { area, thumbnail: [0; 192] }; 8]
+  for i in 0..8 { crops[i].thumbnail = thumbnail_for(i) }
+  Screenshot { crops }
+}
+
+// A row for each cell, with the score of each screenshot's best crop.
+pub fn plain_scores(cells: [Thumbnail], screenshots: [Screenshot]) -> List<List<i32>> {
+  cells.map(cell => {
+    screenshots.map(screenshot => i32(thumbnail.score(cell, screenshot.best_crop(cell).thumbnail)))
+  })
 }

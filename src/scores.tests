@@ -1,24 +1,10 @@
 import random
-import ./geometry { Rect }
-import ./screenshot { Crop }
-
-fn screenshot_of(thumbnail_for: fn(Int) -> Thumbnail) -> Screenshot {
-  area = Rect { x: 0, y: 0, width: 1, height: 1 }
-  var crops = [Crop { area, thumbnail: [0; 192] }; 8]
-  for i in 0..8 { crops[i].thumbnail = thumbnail_for(i) }
-  Screenshot { crops }
-}
+import ./samples { plain_scores, screenshot_of }
 
 fn noisy(edit rng: random.Rng) -> Thumbnail {
   var bytes = [u8(0); 192]
   bytes.copy_from(rng.bytes(192))
   bytes
-}
-
-fn plain_compare(cells: [Thumbnail], screenshots: [Screenshot]) -> List<List<i32>> {
-  cells.map(cell => {
-    screenshots.map(screenshot => i32(thumbnail.score(cell, screenshot.best_crop(cell).thumbnail)))
-  })
 }
 
 // Returns a row of scores for each cell, which every way of scoring has to agree on.
@@ -45,7 +31,7 @@ fn compare(cells: [Thumbnail], screenshots: [Screenshot]) -> List<List<i32>> {
 }
 
 test "fast scores equal plain ones" (cells: List<Thumbnail>, screenshots: List<Screenshot>) {
-  expect compare(cells, screenshots) == plain_compare(cells, screenshots)
+  expect compare(cells, screenshots) == plain_scores(cells, screenshots)
 }
 
 test "fast scores equal plain ones, on both sides of a vector's, a group's and a page's end" {
@@ -54,7 +40,7 @@ test "fast scores equal plain ones, on both sides of a vector's, a group's and a
   var rng = random.new(cell_count)
   cells = List.filled_by(cell_count, _ => noisy(edit rng))
   screenshots = List.filled_by(shot_count, _ => screenshot_of(_ => noisy(edit rng)))
-  expect compare(cells, screenshots) == plain_compare(cells, screenshots)
+  expect compare(cells, screenshots) == plain_scores(cells, screenshots)
 }
 
 test "the extreme colors don't overflow" {
