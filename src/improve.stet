@@ -217,14 +217,17 @@ fn Search.note_change(edit self, cell: Size, score: i32) {
   if @has_outgrown(cell) { @worsened.add(cell) }
 }
 
-// Gives each cell a turn in each round, and returns the number of swaps. It stops early once no
-// swap helps, but with many small tiles that can take a hundred rounds of gains too small to see.
+// `scores` has each cell's score in the end, as the search worked it out.
+pub data Outcome { swaps: Size, scores: List<i32> }
+
+// Gives each cell a turn in each round. It stops early once no swap helps, but with many small
+// tiles that can take a hundred rounds of gains too small to see.
 pub fn improve<S: Scores>(
   edit board: Board,
   puzzle: Puzzle<S>,
   take shortlists: List<Shortlist>,
   rounds: Size,
-) -> Int {
+) -> Outcome {
   claim every shot in puzzle.favorites {
     if (old board).shows(shot) { board.shows(shot) }
   }
@@ -243,5 +246,5 @@ pub fn improve<S: Scores>(
     if search.moves.size == swaps_before { break }
   }
 
-  search.moves.size
+  Outcome { swaps: search.moves.size, scores: take search.own_scores }
 }

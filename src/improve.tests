@@ -95,9 +95,10 @@ fn search_both_ways<S: Scores>(
 
   var expected = plain_fill(plain) else panic("only the plain search failed")
   expect board.holders == expected.holders
-  swaps = improve(edit board, puzzle, shortlists, rounds)
+  Outcome { swaps, scores } = improve(edit board, puzzle, shortlists, rounds)
   expect plain_improve(edit expected, plain, rounds) == swaps
   expect board.holders == expected.holders
+  for cell, shot in shots_of(board) { expect scores[cell] == plain.scores.get(cell, shot) }
   (board, swaps)
 }
 

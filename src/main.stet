@@ -4,7 +4,7 @@
 import cli
 import io
 import system
-import ./board { Board, Limits, Uses }
+import ./board { Limits, Uses }
 import ./cells { Cell }
 import ./fill { NoFit }
 import ./gallery { Gallery }
@@ -19,7 +19,7 @@ import ./scores { Matcher }
 import ./screenshot { Screenshot }
 import ./shortlist { Shortlist }
 import ./thumbnail { Detail }
-import ./tiles
+import ./tiles { Tile }
 
 // Rebuilds the TARGET picture from the screenshots in FOLDER. Pictures are PPM or PGM files.
 data Options {
@@ -121,13 +121,13 @@ fn read_cells(options: Options) -> List<Cell> {
   cells.divide(target.fitted(options.width, options.height), settings)
 }
 
-// Returns a full board, and how many swaps it took.
+// Returns the finished tiles, and how many swaps they took.
 fn arrange(
   all_cells: [Cell],
   screenshots: [Screenshot],
   favorites: Set<Size>,
   options: Options,
-) -> (Board, Int) {
+) -> (List<Tile>, Int) {
   puzzle = Puzzle {
     areas: all_cells.map(cell => cell.area),
     importance: all_cells.map(cell => cell.importance()),
@@ -138,8 +138,8 @@ fn arrange(
 
   var shortlists = List.filled(all_cells.size, Shortlist.empty())
   var board = fill.fill(puzzle, edit shortlists) catch reason { fail explain(reason, puzzle) }
-  swaps = improve.improve(edit board, puzzle, shortlists, options.rounds)
-  (board, swaps)
+  outcome = improve.improve(edit board, puzzle, shortlists, options.rounds)
+  (tiles.list(board, outcome.scores, all_cells, screenshots), outcome.swaps)
 }
 
 fn run(options: Options) {
@@ -152,12 +152,11 @@ fn run(options: Options) {
   all_cells = read_cells(options)
   to_cut = precut.choose(all_cells.map(cell => cell.area), names.size, options.max_uses)
   shots = Gallery.read(folder, names, to_cut)
-  (board, swaps) = arrange(all_cells, shots.screenshots, favorites, options)
-  all_tiles = tiles.list(board, all_cells, shots.screenshots)
+  (all_tiles, swaps) = arrange(all_cells, shots.screenshots, favorites, options)
   mosaic = shots.into_plan(folder, names, all_tiles).draw(folder, options.width, options.height)
   save(options.out.path(), mosaic, options.key.path(), tiles.key(all_tiles, names))
 
-  used = board.holders.count(holders => not holders.is_empty())
+  used = Set.of(all_tiles.map(tile => tile.shot)).size
   Console.print("tiles: {all_tiles.size}, screenshots used: {used} of {names.size}, swaps: {swaps}")
 }
 

@@ -10,13 +10,18 @@ import ./thumbnail
 
 pub data Tile { area: Rect, shot: Size, crop: Rect, score: Int }
 
-// Lists a full board's tiles in reading order.
-pub fn list(board: Board, cells: [Cell], screenshots: [Screenshot]) -> List<Tile> {
+// Lists a full board's tiles in reading order. `scores` has the search's score for each cell, so
+// the key shows what this processor's vector instructions gave.
+pub fn list(board: Board, scores: [i32], cells: [Cell], screenshots: [Screenshot]) -> List<Tile> {
   tiles = parallel.filled_by(cells.size, index => {
     cell = cells[index]
     shot = board.shot_in(index)
     crop = screenshots[shot].best_crop(cell.thumbnail)
-    score = thumbnail.score(cell.thumbnail, crop.thumbnail)
+    score = scores[index]
+    if score != thumbnail.score(cell.thumbnail, crop.thumbnail) {
+      panic("the search's scores equal the plain ones")
+    }
+
     Tile { area: cell.area, shot, crop: crop.area, score }
   })
 
