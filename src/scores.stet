@@ -8,6 +8,8 @@
 // The first two sums belong to one side each, and are worked out once. The third multiplies
 // unsigned bytes by signed ones, which recent processors do for a whole vector in one instruction.
 // The wrapping operators only spare the guards: no sum here gets beyond 2^24 in either direction.
+part proofs/scores
+
 import masks
 import parallel
 import ./screenshot { Screenshot, crop_count }
@@ -66,26 +68,44 @@ pub trait Scores {
 }
 
 // A cell's side of the sums. Its bytes stand for signed ones, so that they can be moved as words.
-type Probe { centered: [u8; byte_count], own_sum: i32 }
+type Probe { centered: [u8; byte_count], own_sum: i32, cell: ProofOnly<Thumbnail> }
+  claim every i in 0..byte_count { i8.wrap(@centered[i]) == @cell[i] - 128 }
+  claim @own_sum == cell_sum(@cell, byte_count)
 
 simd fn Probe.of(cell: Thumbnail) -> Probe {
+  claim result.cell == cell
+
   var centered = [u8(0); byte_count], own_sum = i32(0)
   for i, byte in cell {
+    invariant own_sum == cell_sum(cell, i)
+    invariant every j in 0..i { i8.wrap(centered[j]) == cell[j] - 128 }
+
     centered[i] = byte -% 128
     own_sum +%= i32(byte) * i32(byte)
   }
 
-  Probe { centered, own_sum }
+  Probe { centered, own_sum, cell: proof_only(cell) }
 }
 
 // A screenshot's side of the sums, for each crop.
 type CropSums = [i32; crop_count]
 
 simd fn crop_sums(screenshot: Screenshot) -> CropSums {
+  claim are_sums_of(screenshot, result)
+
   var sums = [i32(0); crop_count]
   for index, crop in screenshot.crops {
+    invariant every i in 0..index {
+      sums[i] == crop_sum(screenshot.crops[i].thumbnail, byte_count)
+    }
+
     var sum = i32(0)
-    for byte in crop.thumbnail { sum +%= i32(byte) * (i32(byte) - 256) }
+    for i, byte in crop.thumbnail {
+      invariant sum == crop_sum(crop.thumbnail, i)
+
+      sum +%= i32(byte) * (i32(byte) - 256)
+    }
+
     sums[index] = sum
   }
 
@@ -120,6 +140,10 @@ fn Group.of(probes: [Probe], cells: [Size]) -> Group {
 }
 
 inline fn add_products(edit sums: [i32; lanes], crops: [u8; 4 * lanes], cells: [u8; 4 * lanes]) {
+  claim every lane in 0..lanes {
+    sums[lane] == i32.wrap((old sums)[lane] + lane_products(crops, cells, lane))
+  }
+
   for lane in 0..lanes {
     sums[lane] +%= i32(crops[4 * lane]) * i32(i8.wrap(cells[4 * lane]))
       + i32(crops[4 * lane + 1]) * i32(i8.wrap(cells[4 * lane + 1]))
@@ -174,39 +198,111 @@ simd fn Group.fill_rows(self, screenshots: [Screenshot], own_sums: [CropSums], e
   }
 }
 
-// Scores one screenshot in scattered cells, which it wouldn't pay to put side by side. Each crop
-// has two lanes instead, which take eight of its bytes in each step.
+// One screenshot's crops, side by side. Each has two lanes, which take eight of its bytes in each
+// step.
+type Spread = [[u8; 4 * lanes]; steps / 2]
+
+inline fn spread(screenshot: Screenshot) -> Spread {
+  claim is_spread_of(screenshot, result)
+
+  var crops = [[u8(0); 4 * lanes]; steps / 2]
+  for step in 0..steps / 2 {
+    invariant every earlier in 0..step { has_step(crops[earlier], screenshot, earlier, crop_count) }
+
+    for index, crop in screenshot.crops {
+      invariant every earlier in 0..step {
+        has_step(crops[earlier], screenshot, earlier, crop_count)
+      }
+
+      invariant has_step(crops[step], screenshot, step, index)
+
+      crops[step].store_le64(8 * index, crop.thumbnail.load_le64(8 * step))
+    }
+  }
+
+  crops
+}
+
+// Eight of a cell's bytes, once for each crop.
+inline fn repeat_eight(bytes: [u8; byte_count], step: Size) -> [u8; 4 * lanes] {
+  require step < steps / 2
+  claim every crop in 0..crop_count {
+    every k in 0..8 { result[8 * crop + k] == bytes[8 * step + k] }
+  }
+
+  var repeated = [u8(0); 4 * lanes]
+  word = bytes.load_le64(8 * step)
+  for crop in 0..crop_count { repeated.store_le64(8 * crop, word) }
+  repeated
+}
+
+inline fn Probe.score(
+  self,
+  crops: Spread,
+  own_sums: CropSums,
+  screenshot: ProofOnly<Screenshot>,
+) -> i32 {
+  proved require is_spread_of(screenshot, crops), are_sums_of(screenshot, own_sums)
+  claim result == screenshot.score(@cell)
+
+  var sums = [[i32(0); lanes]; 2]
+  for step in 0..steps / 2 {
+    invariant every lane in 0..lanes {
+      -step * max_products <= sums[0][lane] <= step * max_products
+        and -step * max_products <= sums[1][lane] <= step * max_products
+    }
+
+    invariant every crop in 0..crop_count {
+      sums[0][2 * crop] + sums[0][2 * crop + 1] + sums[1][2 * crop] + sums[1][2 * crop + 1]
+        == mixed_sum(screenshot.crops[crop].thumbnail, @cell, 2 * step)
+    }
+
+    repeated = repeat_eight(@centered, step)
+    prove every crop in 0..crop_count {
+      lane_products(crops[step], repeated, 2 * crop)
+          == step_products(screenshot.crops[crop].thumbnail, @cell, 2 * step)
+        and lane_products(crops[step], repeated, 2 * crop + 1)
+          == step_products(screenshot.crops[crop].thumbnail, @cell, 2 * step + 1)
+    }
+
+    add_products(edit sums[step % 2], crops[step], repeated)
+  }
+
+  var halves = [i32(0); lanes], best = i32.max_value()
+  for lane in 0..lanes { halves[lane] = sums[0][lane] +% sums[1][lane] }
+  for crop in 0..crop_count {
+    invariant best == best_so_far(screenshot, @cell, crop)
+
+    proof sums_give_score(@cell, screenshot.crops[crop].thumbnail, steps)
+    best = min(best, own_sums[crop] -% 2 *% (halves[2 * crop] +% halves[2 * crop + 1]))
+  }
+
+  @own_sum +% best
+}
+
+// Scores one screenshot in scattered cells, which it wouldn't pay to put side by side.
 simd fn score_shot(
   screenshot: Screenshot,
   own_sums: CropSums,
   probes: [Probe],
   cells: [Size],
 ) -> List<i32> {
-  var crops = [[u8(0); 4 * lanes]; steps / 2], scores = List.filled(cells.size, i32(0))
-  for step in 0..steps / 2 {
-    for index, crop in screenshot.crops {
-      crops[step].store_le64(8 * index, crop.thumbnail.load_le64(8 * step))
-    }
+  proved require are_sums_of(screenshot, own_sums)
+  claim result.size == cells.size
+  claim every i, cell in cells {
+    cell < probes.size and result[i] == screenshot.score(probes[cell].cell)
   }
 
+  crops = spread(screenshot)
+  var scores = List.filled(cells.size, i32(0))
   for index, cell in cells {
+    invariant scores.size == cells.size
+    invariant every i in 0..index {
+      cells[i] < probes.size and scores[i] == screenshot.score(probes[cells[i]].cell)
+    }
+
     if cells.get(index + 6) is some(soon) { probes.prefetch(soon) }
-    probe = probes[cell]
-    var sums = [[i32(0); lanes]; 2]
-    for step in 0..steps / 2 {
-      var repeated = [u8(0); 4 * lanes]
-      word = probe.centered.load_le64(8 * step)
-      for crop in 0..crop_count { repeated.store_le64(8 * crop, word) }
-      add_products(edit sums[step % 2], crops[step], repeated)
-    }
-
-    var halves = [i32(0); lanes], best = i32.max_value()
-    for lane in 0..lanes { halves[lane] = sums[0][lane] +% sums[1][lane] }
-    for crop in 0..crop_count {
-      best = min(best, own_sums[crop] -% 2 *% (halves[2 * crop] +% halves[2 * crop + 1]))
-    }
-
-    scores[index] = probe.own_sum +% best
+    scores[index] = probes[cell].score(crops, own_sums, proof_only(screenshot))
   }
 
   scores
@@ -223,12 +319,32 @@ pub type Matcher {
   crop_sums: List<CropSums>,
   kept: List<List<i32>>,  // each screenshot's score in every cell, if there are few screenshots
 }
+  claim @crop_sums.size == @screenshots.size and @kept.size <= @screenshots.size
+  claim every shot, screenshot in @screenshots { are_sums_of(screenshot, @crop_sums[shot]) }
+  claim every shot, scores in @kept {
+    scores.size == @probes.size
+      and every cell, probe in @probes { scores[cell] == @screenshots[shot].score(probe.cell) }
+  }
+
+// The plain score of a screenshot in a cell, if there are both.
+pub spec fn Matcher.plain_score(self, cell: Int, shot: Int) -> Int? {
+  probe = try @probes.get(cell)
+  screenshot = try @screenshots.get(shot)
+  screenshot.score(probe.cell)
+}
 
 pub fn Matcher.new(
   cells: [Thumbnail],
   screenshots: [Screenshot],
   few: Size = few_shots,
 ) -> Matcher {
+  claim result.screenshots == screenshots
+  claim every cell in 0..cells.size {
+    every shot, screenshot in screenshots {
+      result.plain_score(cell, shot) == screenshot.score(cells[cell])
+    }
+  }
+
   probes = cells.map(cell => Probe.of(cell))
   sums = parallel.map(screenshots, screenshot => crop_sums(screenshot))
   all_cells = List<Size>.filled_by(cells.size, cell => cell)
@@ -265,6 +381,10 @@ pub Matcher is Scores {
   }
 
   fn of_shot(self, shot: Size, cells: [Size]) -> List<i32> {
+    // The scores are the plain ones, whether they were kept or are worked out now.
+    claim result.size == cells.size
+    claim every i, cell in cells { @plain_score(cell, shot) == Int(result[i]) }
+
     if cells.is_empty() { return [] }
     if @kept.get(shot) is some(scores) { return cells.map(cell => scores[cell]) }
     score_shot(@screenshots[shot], @crop_sums[shot], @probes, cells)

@@ -2,7 +2,7 @@
 import ./geometry { Rect, Side }
 import ./picture { Picture }
 import ./scaler { View }
-import ./thumbnail { Thumbnail }
+import ./thumbnail { Thumbnail, byte_count, squared_error }
 
 pub const crop_count = 8
 
@@ -46,7 +46,7 @@ pub fn crop_views(width: Side, height: Side) -> List<View> {
 
 // `views` starts with those of `crop_views`, and `pictures` has what each of them shows.
 pub fn Screenshot.from_views(views: [View], pictures: [Picture]) -> Screenshot {
-  var crops = [Crop { area: views[0].area, thumbnail: [0; thumbnail.byte_count] }; crop_count]
+  var crops = [Crop { area: views[0].area, thumbnail: [0; byte_count] }; crop_count]
   for i in 0..crop_count {
     crops[i].area = views[i].area
     crops[i].thumbnail.copy_from(pictures[i].pixels)
@@ -55,7 +55,28 @@ pub fn Screenshot.from_views(views: [View], pictures: [Picture]) -> Screenshot {
   Screenshot { crops }
 }
 
+// The lowest score of the first `count` crops.
+pub spec fn Screenshot.lowest_score(self, cell: Thumbnail, count: Int) -> Int {
+  require 1 <= count <= crop_count
+  claim 0 <= result <= thumbnail.max_score
+  claim every i in 0..count {
+    result <= squared_error(cell, @crops[i].thumbnail, byte_count)
+  }
+
+  claim any i in 0..count {
+    result == squared_error(cell, @crops[i].thumbnail, byte_count)
+  }
+
+  last = squared_error(cell, @crops[count - 1].thumbnail, byte_count)
+  if count == 1 { last } else { min(@lowest_score(cell, count - 1), last) }
+}
+
+// The plain score, which is that of the best crop.
+pub spec fn Screenshot.score(self, cell: Thumbnail) -> Int { @lowest_score(cell, crop_count) }
+
 // The crop that matches a cell best, or the first such crop if there's a tie.
 pub fn Screenshot.best_crop(self, cell: Thumbnail) -> Crop {
+  claim @crops.has(result) and thumbnail.score(cell, result.thumbnail) == @score(cell)
+
   @crops.min_by(crop => thumbnail.score(cell, crop.thumbnail)) else panic("there are crops")
 }

@@ -29,13 +29,29 @@ pub fn detail(thumbnail: Thumbnail) -> Detail {
   spread / (pixel_count * byte_count)
 }
 
+pub const max_score = byte_count * 255 * 255
+
 // How badly two thumbnails match, from 0 if they're the same.
-pub type Score = Int where 0 <= it <= byte_count * 255 * 255
+pub type Score = Int where 0 <= it <= max_score
+
+// The sum of the squared differences of the first `count` bytes.
+pub spec fn squared_error(a: Thumbnail, b: Thumbnail, count: Int) -> Int {
+  require 0 <= count <= byte_count
+  claim 0 <= result <= count * 255 * 255
+
+  if count == 0 { return 0 }
+  difference = a[count - 1] - b[count - 1]
+  squared_error(a, b, count - 1) + difference * difference
+}
 
 // The sum of the squared differences, so that one glaring spot counts for more than a slight tint.
 pub fn score(a: Thumbnail, b: Thumbnail) -> Score {
+  claim result == squared_error(a, b, byte_count)
+
   var total = 0
   for i in 0..byte_count {
+    invariant total == squared_error(a, b, i)
+
     difference = Int(a[i]) - Int(b[i])
     total += difference * difference
   }

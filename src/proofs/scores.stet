@@ -1,0 +1,125 @@
+// Why the vector scores equal the plain ones.
+part of scores
+
+// The sum of c², for a cell's first `count` bytes.
+spec fn cell_sum(cell: Thumbnail, count: Int) -> Int {
+  require 0 <= count <= byte_count
+  claim 0 <= result <= count * 255 * 255
+
+  if count == 0 {
+    0
+  } else {
+    cell_sum(cell, count - 1) + cell[count - 1] * cell[count - 1]
+  }
+}
+
+// The sum of s × (s - 256), for a crop's first `count` bytes.
+spec fn crop_sum(crop: Thumbnail, count: Int) -> Int {
+  require 0 <= count <= byte_count
+  claim -count * 255 * 256 <= result <= 0
+
+  if count == 0 {
+    0
+  } else {
+    crop_sum(crop, count - 1) + crop[count - 1] * (crop[count - 1] - 256)
+  }
+}
+
+spec fn are_sums_of(screenshot: Screenshot, sums: CropSums) -> Bool {
+  every i in 0..crop_count {
+    sums[i] == crop_sum(screenshot.crops[i].thumbnail, byte_count)
+  }
+}
+
+// The most that a step can add to a lane, or take from it.
+const max_products = 4 * 255 * 128
+
+spec fn product(unsigned: u8, signed: Int) -> Int {
+  require -128 <= signed < 128
+  claim -255 * 128 <= result <= 255 * 128
+
+  unsigned * signed
+}
+
+spec fn lane_products(crops: [u8; 4 * lanes], cells: [u8; 4 * lanes], lane: Int) -> Int {
+  require 0 <= lane < lanes
+  claim -max_products <= result <= max_products
+
+  product(crops[4 * lane], i8.wrap(cells[4 * lane]))
+    + product(crops[4 * lane + 1], i8.wrap(cells[4 * lane + 1]))
+    + product(crops[4 * lane + 2], i8.wrap(cells[4 * lane + 2]))
+    + product(crops[4 * lane + 3], i8.wrap(cells[4 * lane + 3]))
+}
+
+// The sum of s × (c - 128), for the four bytes of one step.
+spec fn step_products(crop: Thumbnail, cell: Thumbnail, step: Int) -> Int {
+  require 0 <= step < steps
+  claim -max_products <= result <= max_products
+
+  product(crop[4 * step], cell[4 * step] - 128)
+    + product(crop[4 * step + 1], cell[4 * step + 1] - 128)
+    + product(crop[4 * step + 2], cell[4 * step + 2] - 128)
+    + product(crop[4 * step + 3], cell[4 * step + 3] - 128)
+}
+
+// The same for the first `count` steps.
+spec fn mixed_sum(crop: Thumbnail, cell: Thumbnail, count: Int) -> Int {
+  require 0 <= count <= steps
+  claim -count * max_products <= result <= count * max_products
+
+  if count == 0 {
+    0
+  } else {
+    mixed_sum(crop, cell, count - 1) + step_products(crop, cell, count - 1)
+  }
+}
+
+proof fn byte_adds_up(cell: Thumbnail, crop: Thumbnail, i: Int) {
+  require 0 <= i < byte_count
+  claim thumbnail.squared_error(cell, crop, i + 1) - cell_sum(cell, i + 1) - crop_sum(crop, i + 1)
+    == thumbnail.squared_error(cell, crop, i)
+      - cell_sum(cell, i)
+      - crop_sum(crop, i)
+      - 2 * product(crop[i], cell[i] - 128)
+}
+
+// The formula at the top of scores.stet, for the first `count` steps.
+proof fn sums_give_score(cell: Thumbnail, crop: Thumbnail, count: Int) {
+  require 0 <= count <= steps
+  claim thumbnail.squared_error(cell, crop, 4 * count)
+    == cell_sum(cell, 4 * count) + crop_sum(crop, 4 * count) - 2 * mixed_sum(crop, cell, count)
+
+  if count > 0 {
+    sums_give_score(cell, crop, count - 1)
+    byte_adds_up(cell, crop, 4 * count - 4)
+    byte_adds_up(cell, crop, 4 * count - 3)
+    byte_adds_up(cell, crop, 4 * count - 2)
+    byte_adds_up(cell, crop, 4 * count - 1)
+  }
+}
+
+// The best score of the first `count` crops, without the cell's own sum.
+spec fn best_so_far(screenshot: Screenshot, cell: Thumbnail, count: Int) -> Int {
+  require 0 <= count <= crop_count
+
+  if count == 0 {
+    i32.max_value()
+  } else {
+    screenshot.lowest_score(cell, count) - cell_sum(cell, byte_count)
+  }
+}
+
+// Whether a vector has the first `count` crops' bytes for one step of a Spread.
+spec fn has_step(vector: [u8; 4 * lanes], screenshot: Screenshot, step: Int, count: Int) -> Bool {
+  require 0 <= step < steps / 2, 0 <= count <= crop_count
+
+  every crop in 0..count {
+    every k in 0..8 {
+      vector[8 * crop + k] == screenshot.crops[crop].thumbnail[8 * step + k]
+    }
+  }
+}
+
+spec fn is_spread_of(screenshot: Screenshot, crops: Spread) -> Bool {
+  every step in 0..steps / 2 { has_step(crops[step], screenshot, step, crop_count) }
+}
