@@ -27,6 +27,12 @@ pub type Table { row_count: Size = 0, scores: List<i32> = [] }
 
 pub fn Table.new() -> Table { Table {} }
 
+// What a row has for a screenshot, or none if that's outside the table.
+pub spec fn Table.at(self, row: Int, shot: Int) -> i32? {
+  if not 0 <= row < @row_count or shot < 0 { return none }
+  @scores.get((shot / page_width * @row_count + row) * page_width + shot % page_width)
+}
+
 // Builds a table one score at a time, from its row and its screenshot.
 pub fn Table.filled_by(row_count: Size, shot_count: Size, score: fn(Size, Size) -> i32) -> Table {
   scores = List.filled_by(row_count * shot_count.round_up(page_width), i => {
@@ -121,22 +127,65 @@ const group_size = vectors * lanes
 
 // Up to 32 cells, side by side. Each lane has a different one, so nothing is ever added or compared
 // across lanes. Lanes without a cell have zeros, and their scores are dropped.
-type Group { centered: [[u8; 4 * lanes]; steps * vectors], own_sums: [i32; group_size] }
+type Group {
+  centered: [[u8; 4 * lanes]; steps * vectors] = [[0; 4 * lanes]; steps * vectors],
+  own_sums: [i32; group_size] = [0; group_size],
+  cells: ProofOnly<List<Thumbnail>> = proof_only([]),
+}
+  claim @cells.size <= group_size
+  claim every index, cell in @cells {
+    @own_sums[index] == cell_sum(cell, byte_count) and has_lane(@centered, index, cell, steps)
+  }
+
+inline fn Group.add(edit self, index: Size, probe: Probe) {
+  require index < group_size
+  proved require index == @cells.size
+  claim @cells == (old @cells) + [probe.cell]
+
+  @own_sums[index] = probe.own_sum
+  for step in 0..steps {
+    invariant every i, cell in @cells { has_lane(@centered, i, cell, steps) }
+    invariant has_lane(@centered, index, probe.cell, step)
+
+    edit vector = @centered[step * vectors + index / lanes]
+    vector.chunk(index % lanes, 4).copy_from(probe.centered.chunk(step, 4))
+  }
+
+  @cells = proof_only(@cells + [probe.cell])
+}
 
 fn Group.of(probes: [Probe], cells: [Size]) -> Group {
   require cells.size <= group_size
+  claim result.cells.size == cells.size
+  claim every i, cell in cells { cell < probes.size and result.cells[i] == probes[cell].cell }
 
-  var group = Group { centered: [[0; 4 * lanes]; steps * vectors], own_sums: [0; group_size] }
+  var group = Group {}
   for index, cell in cells {
-    probe = probes[cell]
-    group.own_sums[index] = probe.own_sum
-    for step in 0..steps {
-      edit vector = group.centered[step * vectors + index / lanes]
-      vector.chunk(index % lanes, 4).copy_from(probe.centered.chunk(step, 4))
+    invariant group.cells.size == index
+    invariant every i in 0..index {
+      cells[i] < probes.size and group.cells[i] == probes[cells[i]].cell
     }
+
+    group.add(index, probes[cell])
   }
 
   group
+}
+
+fn Group.all_of(probes: [Probe], cells: [Size]) -> List<Group> {
+  claim every cell in cells { cell < probes.size }
+  claim are_groups_of(thumbnails_of(probes, cells), result)
+
+  var groups = List<Group>()
+  for index in 0..cells.size.ceil_div(group_size) {
+    invariant groups.size == index
+    invariant every i in 0..min(index * group_size, cells.size) { cells[i] < probes.size }
+    invariant every i, group in groups { is_group_of(thumbnails_of(probes, cells), i, group) }
+
+    groups.push(Group.of(probes, cells.chunk_up_to(index, group_size)))
+  }
+
+  groups
 }
 
 inline fn add_products(edit sums: [i32; lanes], crops: [u8; 4 * lanes], cells: [u8; 4 * lanes]) {
@@ -152,27 +201,74 @@ inline fn add_products(edit sums: [i32; lanes], crops: [u8; 4 * lanes], cells: [
   }
 }
 
-inline fn Group.scores(self, screenshot: Screenshot, own_sums: CropSums) -> [i32; group_size] {
+// Four of a crop's bytes, in every lane.
+inline fn repeat_four(crop: Thumbnail, step: Size) -> [u8; 4 * lanes] {
+  require step < steps
+  claim every lane in 0..lanes {
+    every k in 0..4 { result[4 * lane + k] == crop[4 * step + k] }
+  }
+
+  var repeated = [u8(0); 4 * lanes]
+  word = crop.load_le32(4 * step)
+  for lane in 0..lanes { repeated.store_le32(4 * lane, word) }
+  repeated
+}
+
+// For each crop, a sum for each of a group's cells.
+type GroupSums = [[i32; lanes]; crop_count * vectors]
+
+inline fn Group.mixed_sums(self, screenshot: Screenshot) -> GroupSums {
+  claim every crop in 0..crop_count { has_sums(result, @cells, screenshot, crop, steps) }
+
   var sums = [[i32(0); lanes]; crop_count * vectors]
   for step in 0..steps {
+    invariant every crop in 0..crop_count { has_sums(sums, @cells, screenshot, crop, step) }
+
     for crop in 0..crop_count {
-      var repeated = [u8(0); 4 * lanes]
-      word = screenshot.crops[crop].thumbnail.load_le32(4 * step)
-      for lane in 0..lanes { repeated.store_le32(4 * lane, word) }
-      for vector in 0..vectors {
-        add_products(
-          edit sums[crop * vectors + vector],
-          repeated,
-          @centered[step * vectors + vector],
-        )
+      invariant every other in 0..crop_count {
+        has_sums(sums, @cells, screenshot, other, if other < crop { step + 1 } else { step })
       }
+
+      repeated = repeat_four(screenshot.crops[crop].thumbnail, step)
+      prove every i, cell in @cells {
+        lane_products(repeated, @centered[step * vectors + i / lanes], i % lanes)
+          == step_products(screenshot.crops[crop].thumbnail, cell, step)
+      }
+
+      add_products(edit sums[crop * vectors], repeated, @centered[step * vectors])
+      add_products(edit sums[crop * vectors + 1], repeated, @centered[step * vectors + 1])
     }
   }
 
+  sums
+}
+
+inline fn Group.scores(self, screenshot: Screenshot, own_sums: CropSums) -> [i32; group_size] {
+  proved require are_sums_of(screenshot, own_sums)
+  claim every i, cell in @cells { result[i] == screenshot.score(cell) }
+
+  sums = @mixed_sums(screenshot)
   var scores = @own_sums
   for vector in 0..vectors {
+    invariant every i, cell in @cells {
+      scores[i] == if i < vector * lanes { screenshot.score(cell) } else { @own_sums[i] }
+    }
+
     var best = [i32.max_value(); lanes]
     for crop in 0..crop_count {
+      invariant every i, cell in @cells {
+        if i / lanes == vector { best[i % lanes] == best_so_far(screenshot, cell, crop) }
+      }
+
+      prove every i, cell in @cells {
+        own_sums[crop]
+            - 2 * sums[crop * vectors + i / lanes][i % lanes]
+            + cell_sum(cell, byte_count)
+          == thumbnail.squared_error(cell, screenshot.crops[crop].thumbnail, byte_count)
+      } by {
+        sums_give_score(cell, screenshot.crops[crop].thumbnail, steps)
+      }
+
       for lane in 0..lanes {
         best[lane] = min(best[lane], own_sums[crop] -% 2 *% sums[crop * vectors + vector][lane])
       }
@@ -187,15 +283,90 @@ inline fn Group.scores(self, screenshot: Screenshot, own_sums: CropSums) -> [i32
 // Fills in the group's rows of one page.
 simd fn Group.fill_rows(self, screenshots: [Screenshot], own_sums: [CropSums], edit rows: [i32]) {
   require screenshots.size <= page_width, rows.size <= group_size * page_width
+  proved require rows.size == @cells.size * page_width, are_all_sums_of(screenshots, own_sums)
+  claim every i, score in rows {
+    score == entry(screenshots, i % page_width, @cells[i / page_width])
+  }
 
   for shot, screenshot in screenshots {
+    invariant every row, cell in @cells {
+      every done in 0..shot {
+        rows[row * page_width + done] == entry(screenshots, done, cell)
+      }
+    }
+
     scores = @scores(screenshot, own_sums[shot])
-    for row in 0..rows.size / page_width { rows[row * page_width + shot] = scores[row] }
+    for row in 0..rows.size / page_width {
+      invariant every r, cell in @cells {
+        every done in 0..shot + Int(r < row) {
+          rows[r * page_width + done] == entry(screenshots, done, cell)
+        }
+      }
+
+      rows[row * page_width + shot] = scores[row]
+    }
   }
 
   for row in 0..rows.size / page_width {
+    invariant every r, cell in @cells {
+      every done in 0..if r < row { page_width } else { screenshots.size } {
+        rows[r * page_width + done] == entry(screenshots, done, cell)
+      }
+    }
+
     rows.chunk(row, page_width)[screenshots.size..].fill(i32.max_value())
   }
+}
+
+// Fills in one page. `groups` has these cells, in order.
+fn fill_page(
+  groups: [Group],
+  screenshots: [Screenshot],
+  own_sums: [CropSums],
+  edit page: [i32],
+  cells: ProofOnly<List<Thumbnail>>,
+) {
+  proved require are_groups_of(cells, groups), are_all_sums_of(screenshots, own_sums)
+  proved require page.size == cells.size * page_width
+  claim every i, score in page {
+    score == entry(screenshots, i % page_width, cells[i / page_width])
+  }
+
+  for index, group in groups {
+    invariant every i in 0..min(index * group_size * page_width, page.size) {
+      page[i] == entry(screenshots, i % page_width, cells[i / page_width])
+    }
+
+    group.fill_rows(screenshots, own_sums, edit page.chunk_up_to(index, group_size * page_width))
+  }
+}
+
+fn fill_pages(
+  groups: [Group],
+  screenshots: [Screenshot],
+  own_sums: [CropSums],
+  row_count: Size,
+  edit scores: [i32],
+  cells: ProofOnly<List<Thumbnail>>,
+) {
+  proved require are_groups_of(cells, groups), are_all_sums_of(screenshots, own_sums)
+  proved require cells.size == row_count, row_count > 0
+  proved require scores.size == row_count * screenshots.size.round_up(page_width)
+  claim every number in 0..screenshots.size.ceil_div(page_width) {
+    has_page(scores, number, screenshots, cells)
+  }
+
+  parallel.each_index(screenshots.size.ceil_div(page_width), number => {
+    invariant every done in 0..number { has_page(scores, done, screenshots, cells) }
+
+    fill_page(
+      groups,
+      screenshots.chunk_up_to(number, page_width),
+      own_sums.chunk_up_to(number, page_width),
+      edit scores.chunk(number, row_count * page_width),
+      cells,
+    )
+  })
 }
 
 // One screenshot's crops, side by side. Each has two lanes, which take eight of its bytes in each
@@ -319,8 +490,7 @@ pub type Matcher {
   crop_sums: List<CropSums>,
   kept: List<List<i32>>,  // each screenshot's score in every cell, if there are few screenshots
 }
-  claim @crop_sums.size == @screenshots.size and @kept.size <= @screenshots.size
-  claim every shot, screenshot in @screenshots { are_sums_of(screenshot, @crop_sums[shot]) }
+  claim are_all_sums_of(@screenshots, @crop_sums) and @kept.size <= @screenshots.size
   claim every shot, scores in @kept {
     scores.size == @probes.size
       and every cell, probe in @probes { scores[cell] == @screenshots[shot].score(probe.cell) }
@@ -359,25 +529,42 @@ pub Matcher is Scores {
   fn shot_count(self) -> Size { @screenshots.size }
 
   fn tabulate(self, cells: [Size], edit table: Table) {
-    groups = cells.chunks(group_size).map(some_cells => Group.of(@probes, some_cells))
+    // Each row has the plain scores, and then the worst score that there is to the end of its page.
+    claim table.row_count == cells.size
+    claim table.scores.size == cells.size * @screenshots.size.round_up(page_width)
+    claim every row, cell in cells {
+      every shot in 0..@screenshots.size.round_up(page_width) {
+        table.at(row, shot) is some(score)
+          and score == (@plain_score(cell, shot) else i32.max_value())
+      }
+    }
+
+    groups = Group.all_of(@probes, cells)
+    spec thumbnails = thumbnails_of(@probes, cells)
     size = cells.size * @screenshots.size.round_up(page_width)
     table.row_count = cells.size
     table.scores.truncate(size)
     table.scores.grow_to(size, 0)
     if cells.is_empty() { return }
 
-    table.scores.parallel_chunks(cells.size * page_width, (start, edit page) => {
-      number = start / page.size
-      screenshots = @screenshots.chunk_up_to(number, page_width)
-      own_sums = @crop_sums.chunk_up_to(number, page_width)
-      for index, group in groups {
-        group.fill_rows(
-          screenshots,
-          own_sums,
-          edit page.chunk_up_to(index, group_size * page_width),
-        )
+    fill_pages(
+      groups,
+      @screenshots,
+      @crop_sums,
+      cells.size,
+      edit table.scores,
+      proof_only(thumbnails),
+    )
+
+    prove every row in 0..cells.size {
+      every shot in 0..@screenshots.size.round_up(page_width) {
+        table.at(row, shot) is some(score) and score == entry(@screenshots, shot, thumbnails[row])
       }
-    })
+    } by {
+      page_has_entry(table, @screenshots, thumbnails, row, shot)
+    }
+
+    prove every row, cell in cells { thumbnails[row] == @probes[cell].cell }
   }
 
   fn of_shot(self, shot: Size, cells: [Size]) -> List<i32> {

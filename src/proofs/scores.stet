@@ -123,3 +123,93 @@ spec fn has_step(vector: [u8; 4 * lanes], screenshot: Screenshot, step: Int, cou
 spec fn is_spread_of(screenshot: Screenshot, crops: Spread) -> Bool {
   every step in 0..steps / 2 { has_step(crops[step], screenshot, step, crop_count) }
 }
+
+spec fn are_all_sums_of(screenshots: [Screenshot], sums: [CropSums]) -> Bool {
+  sums.size == screenshots.size
+    and every shot, screenshot in screenshots { are_sums_of(screenshot, sums[shot]) }
+}
+
+// Whether a group's lane has a cell's bytes for the first `count` steps.
+spec fn has_lane(
+  centered: [[u8; 4 * lanes]; steps * vectors],
+  index: Int,
+  cell: Thumbnail,
+  count: Int,
+) -> Bool {
+  require 0 <= index < group_size, 0 <= count <= steps
+
+  every step in 0..count {
+    every k in 0..4 {
+      i8.wrap(centered[step * vectors + index / lanes][4 * (index % lanes) + k])
+        == cell[4 * step + k] - 128
+    }
+  }
+}
+
+// Whether one crop's sums are right for the first `count` steps.
+spec fn has_sums(
+  sums: GroupSums,
+  cells: [Thumbnail],
+  screenshot: Screenshot,
+  crop: Int,
+  count: Int,
+) -> Bool {
+  require cells.size <= group_size, 0 <= crop < crop_count, 0 <= count <= steps
+
+  every i, cell in cells {
+    sums[crop * vectors + i / lanes][i % lanes]
+      == mixed_sum(screenshot.crops[crop].thumbnail, cell, count)
+  }
+}
+
+// What a table has to have for a screenshot, or for a place beyond the last one.
+spec fn entry(screenshots: [Screenshot], shot: Int, cell: Thumbnail) -> Int {
+  if screenshots.get(shot) is some(screenshot) { screenshot.score(cell) } else { i32.max_value() }
+}
+
+spec fn thumbnails_of(probes: [Probe], cells: [Size]) -> [Thumbnail] {
+  cells.map(cell => if probes.get(cell) is some(probe) { probe.cell } else { [0; byte_count] })
+}
+
+spec fn is_group_of(cells: [Thumbnail], index: Int, group: Group) -> Bool {
+  index >= 0
+    and group.cells.size == min(group_size, cells.size - index * group_size)
+    and every i, cell in group.cells { cell == cells[index * group_size + i] }
+}
+
+spec fn are_groups_of(cells: [Thumbnail], groups: [Group]) -> Bool {
+  groups.size == cells.size.ceil_div(group_size)
+    and every index, group in groups { is_group_of(cells, index, group) }
+}
+
+// Whether one of a table's pages is filled in.
+spec fn has_page(
+  scores: [i32],
+  number: Int,
+  screenshots: [Screenshot],
+  cells: [Thumbnail],
+) -> Bool {
+  size = cells.size * page_width
+  0 <= number * size and number * size + size <= scores.size and every i in 0..size {
+    scores[number * size + i]
+      == entry(screenshots, number * page_width + i % page_width, cells[i / page_width])
+  }
+}
+
+proof fn page_has_entry(
+  table: Table,
+  screenshots: [Screenshot],
+  cells: [Thumbnail],
+  row: Int,
+  shot: Int,
+) {
+  require table.row_count == cells.size, 0 <= row < cells.size, shot >= 0
+  require has_page(table.scores, shot / page_width, screenshots, cells)
+  claim table.at(row, shot) is some(score) and score == entry(screenshots, shot, cells[row])
+
+  i = row * page_width + shot % page_width
+  prove 0 <= i < cells.size * page_width
+    and i / page_width == row
+    and i % page_width == shot % page_width
+  prove table.at(row, shot) == table.scores[shot / page_width * (cells.size * page_width) + i]
+}
