@@ -3,8 +3,8 @@ import parallel
 import ./board { Board }
 import ./puzzle { Puzzle }
 import ./repair
-import ./scores { Scores, Table }
-import ./shortlist { Match, Shortlist }
+import ./scores { Match, Scores, Table }
+import ./shortlist { Shortlist }
 
 pub type NoFit = too_many_favorites | too_few_screenshots | repeats_too_close
 
@@ -16,18 +16,14 @@ const pick_count = 8
 data Choice { picks: List<Match>, shortlist: Shortlist }
 
 simd fn choose(board: Board, cell: Size, table: Table, row: Size) -> Choice {
-  var picks = List<Match>(), seen = List<Match>(), limit = i32.max_value()
-  seen.reserve(256)
-  table.each_below(row, i32.max_value(), (shot, score) => {
-    found = Match { shot: u32(shot), score }
-    seen.push(found)
-    if board.allows(cell, shot) {
+  var picks = List<Match>()
+  var (seen, limit) = table.scan(row, i32.max_value(), found => {
+    if board.allows(cell, found.shot) {
       picks.truncate(pick_count - 1)
-      picks.insert(picks.count(pick => pick.score <= score), found)
-      if picks.size == pick_count { limit = picks[pick_count - 1].score }
+      picks.insert(picks.count(pick => pick.score <= found.score), found)
     }
 
-    limit
+    if picks.size == pick_count { picks[pick_count - 1].score } else { i32.max_value() }
   })
 
   seen.retain(each => each.score < limit)

@@ -3,8 +3,8 @@
 import parallel
 import ./board { Board }
 import ./puzzle { Puzzle }
-import ./scores { Scores, Table }
-import ./shortlist { Match, Shortlist }
+import ./scores { Match, Scores, Table }
+import ./shortlist { Shortlist }
 
 // A cell takes `shot`, and gives its own screenshot to `partner`, which had `shot`. With no partner
 // it takes one of that screenshot's spare uses.

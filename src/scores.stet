@@ -13,7 +13,7 @@ part proofs/scores
 import masks
 import parallel
 import ./screenshot { Screenshot, crop_count }
-import ./thumbnail { Thumbnail, byte_count }
+import ./thumbnail { Score, Thumbnail, byte_count }
 
 const lanes = 16
 
@@ -23,43 +23,123 @@ const page_width = 13 * lanes
 
 // Every screenshot's score for a few cells. It's kept as pages, each with a row for every cell.
 // Places beyond the last screenshot have the worst score that there is.
-pub type Table { row_count: Size = 0, scores: List<i32> = [] }
+pub type Table { pub readonly row_count: Size = 0, page_count: Size = 0, scores: List<i32> = [] }
+  claim @scores.size == @page_count * @row_count * page_width
+  claim every score in @scores { is_entry(score) }
 
 pub fn Table.new() -> Table { Table {} }
 
 // What a row has for a screenshot, or none if that's outside the table.
 pub spec fn Table.at(self, row: Int, shot: Int) -> i32? {
-  if not 0 <= row < @row_count or shot < 0 { return none }
+  if not 0 <= row < @row_count or not 0 <= shot < @page_count * page_width { return none }
   @scores.get((shot / page_width * @row_count + row) * page_width + shot % page_width)
 }
 
 // Builds a table one score at a time, from its row and its screenshot.
-pub fn Table.filled_by(row_count: Size, shot_count: Size, score: fn(Size, Size) -> i32) -> Table {
-  scores = List.filled_by(row_count * shot_count.round_up(page_width), i => {
+pub fn Table.filled_by(row_count: Size, shot_count: Size, score: fn(Size, Size) -> Score) -> Table {
+  page_count = shot_count.ceil_div(page_width)
+  scores = List.filled_by(page_count * row_count * page_width, i => {
     shot = i / page_width / row_count * page_width + i % page_width
-    if shot < shot_count { score(i / page_width % row_count, shot) } else { i32.max_value() }
+    if shot < shot_count { i32(score(i / page_width % row_count, shot)) } else { i32.max_value() }
   })
 
-  Table { row_count, scores }
+  Table { row_count, page_count, scores }
 }
 
-// Passes `visit` each screenshot of a row that scores below a limit, in order, with that score.
-// `visit` returns the limit to go on with, which mustn't be higher.
-pub inline fn Table.each_below(self, row: Size, first_limit: i32, visit: fn(Size, i32) -> i32) {
-  var limit = first_limit
-  for page in 0..@scores.size / (@row_count * page_width) {
+pub data Match { shot: u32, score: i32 }
+
+// Whether these are real scores, in the order of their screenshots, with none of those twice.
+pub spec fn are_in_order(matches: [Match]) -> Bool {
+  every i, found in matches {
+    0 <= found.score <= thumbnail.max_score and every j in 0..i { matches[j].shot < found.shot }
+  }
+}
+
+// Whether each of the matches is in the row, and they leave out none that's below the limit.
+pub spec fn Table.agrees_with(self, row: Int, limit: Int, matches: [Match]) -> Bool {
+  (every found in matches { @at(row, found.shot) == found.score })
+    and leaves_none_out(self, row, limit, matches, @page_count * page_width)
+}
+
+// Goes along a row, and returns the screenshots that scored below the limit, and the last limit.
+// Each is also passed to `visit`, which returns the limit to go on with.
+pub inline fn Table.scan(
+  self,
+  row: Size,
+  first_limit: i32,
+  visit: fn(Match) -> i32,
+) -> (List<Match>, i32) {
+  require row < @row_count
+  claim are_in_order(result.0) and @agrees_with(row, result.1, result.0)
+  claim result.1 <= first_limit and every found in result.0 { found.score < first_limit }
+
+  var matches = List<Match>(), limit = first_limit
+  matches.reserve(256)
+  for page in 0..@page_count {
+    invariant has_scanned(self, row, first_limit, limit, matches, page * page_width)
+
     start = (page * @row_count + row) * page_width
     scores = @scores[start..start + page_width]
-    for at in 0..page_width by lanes {
+    prove every i in 0..page_width {
+      @at(row, page * page_width + i) == scores[i] and is_entry(scores[i])
+    }
+
+    for vector in 0..page_width / lanes {
+      invariant has_scanned(
+        self,
+        row,
+        first_limit,
+        limit,
+        matches,
+        page * page_width + vector * lanes,
+      )
+
+      at = vector * lanes
       @scores.prefetch(start + 2 * @row_count * page_width + at)
       var below = u64(masks.bitmask_x16(lane => scores[at + lane] < limit))
+      spec limit_before = limit
+      spec var from = 0
       while below != 0 {
+        invariant 0 <= from <= lanes and limit <= limit_before
+        invariant every k in 0..64 {
+          has_bit(below, k) == (from <= k < lanes and scores[at + k] < limit_before)
+        }
+
+        invariant has_scanned(self, row, first_limit, limit, matches, page * page_width + at + from)
+
         i = at + masks.first_set_bit(below)
-        if scores[i] < limit { limit = visit(page * page_width + i, scores[i]) }
+        proof scan_skips(
+          self,
+          row,
+          first_limit,
+          limit,
+          matches,
+          page * page_width + at + from,
+          page * page_width + i,
+        )
+        if scores[i] < limit {
+          found = Match { shot: u32(page * page_width + i), score: scores[i] }
+          matches.push(found)
+          limit = min(limit, visit(found))
+        }
+
+        spec from = i - at + 1
         below = masks.clear_first_set_bit(below)
       }
+
+      proof scan_skips(
+        self,
+        row,
+        first_limit,
+        limit,
+        matches,
+        page * page_width + at + from,
+        page * page_width + at + lanes,
+      )
     }
   }
+
+  (matches, limit)
 }
 
 // Where the searches get their scores, since a table of them all would take hundreds of megabytes.
@@ -351,12 +431,15 @@ fn fill_pages(
 ) {
   proved require are_groups_of(cells, groups), are_all_sums_of(screenshots, own_sums)
   proved require cells.size == row_count, row_count > 0
-  proved require scores.size == row_count * screenshots.size.round_up(page_width)
+  proved require scores.size == screenshots.size.ceil_div(page_width) * row_count * page_width
+  proved require every score in scores { is_entry(score) }
+  claim every score in scores { is_entry(score) }
   claim every number in 0..screenshots.size.ceil_div(page_width) {
     has_page(scores, number, screenshots, cells)
   }
 
   parallel.each_index(screenshots.size.ceil_div(page_width), number => {
+    invariant every score in scores { is_entry(score) }
     invariant every done in 0..number { has_page(scores, done, screenshots, cells) }
 
     fill_page(
@@ -531,7 +614,7 @@ pub Matcher is Scores {
   fn tabulate(self, cells: [Size], edit table: Table) {
     // Each row has the plain scores, and then the worst score that there is to the end of its page.
     claim table.row_count == cells.size
-    claim table.scores.size == cells.size * @screenshots.size.round_up(page_width)
+    claim table.page_count == @screenshots.size.ceil_div(page_width)
     claim every row, cell in cells {
       every shot in 0..@screenshots.size.round_up(page_width) {
         table.at(row, shot) is some(score)
@@ -541,8 +624,9 @@ pub Matcher is Scores {
 
     groups = Group.all_of(@probes, cells)
     spec thumbnails = thumbnails_of(@probes, cells)
-    size = cells.size * @screenshots.size.round_up(page_width)
     table.row_count = cells.size
+    table.page_count = @screenshots.size.ceil_div(page_width)
+    size = table.page_count * cells.size * page_width
     table.scores.truncate(size)
     table.scores.grow_to(size, 0)
     if cells.is_empty() { return }

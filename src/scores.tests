@@ -12,14 +12,14 @@ fn compare(cells: [Thumbnail], screenshots: [Screenshot]) -> List<List<i32>> {
   matcher = Matcher.new(cells.reversed(), screenshots, few: 0)
   keeper = Matcher.new(cells.reversed(), screenshots, few: screenshots.size)
   numbers = List<Size>.filled_by(cells.size, row => cells.size - 1 - row)
-  var table = Table.filled_by(2, 300, (_, _) => -1), rows = List.filled(cells.size, List<i32>())
+  var table = Table.filled_by(2, 300, (_, _) => 7), rows = List.filled(cells.size, List<i32>())
   matcher.tabulate(numbers, edit table)
   for row in 0..cells.size {
-    table.each_below(row, i32.max_value(), (shot, score) => {
-      expect shot == rows[row].size
-      rows[row].push(score)
-      i32.max_value()
-    })
+    (matches, _) = table.scan(row, i32.max_value(), _ => i32.max_value())
+    for shot, found in matches {
+      expect found.shot == shot
+      rows[row].push(found.score)
+    }
   }
 
   for shot in 0..screenshots.size {

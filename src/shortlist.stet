@@ -1,8 +1,6 @@
 // A cell only ever swaps for a screenshot that suits it better than its own, so those are all that
 // it has to remember of its scores.
-import ./scores { Table }
-
-pub data Match { shot: u32, score: i32 }
+import ./scores { Match, Table }
 
 // A score takes 24 bits, which leaves a byte for the screenshot's place in a section of this many.
 const section_size = 256
@@ -28,12 +26,7 @@ pub fn Shortlist.new(matches: [Match], limit: i32) -> Shortlist {
 }
 
 pub simd fn Shortlist.of(table: Table, row: Size, limit: i32) -> Shortlist {
-  var matches = List<Match>()
-  table.each_below(row, limit, (shot, score) => {
-    matches.push(Match { shot: u32(shot), score })
-    limit
-  })
-
+  (matches, _) = table.scan(row, limit, _ => limit)
   Shortlist.new(matches, limit)
 }
 

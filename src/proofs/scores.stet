@@ -164,6 +164,8 @@ spec fn has_sums(
 
 // What a table has to have for a screenshot, or for a place beyond the last one.
 spec fn entry(screenshots: [Screenshot], shot: Int, cell: Thumbnail) -> Int {
+  claim is_entry(result)
+
   if screenshots.get(shot) is some(screenshot) { screenshot.score(cell) } else { i32.max_value() }
 }
 
@@ -203,7 +205,9 @@ proof fn page_has_entry(
   row: Int,
   shot: Int,
 ) {
-  require table.row_count == cells.size, 0 <= row < cells.size, shot >= 0
+  require table.row_count == cells.size,
+    0 <= row < cells.size,
+    0 <= shot < table.page_count * page_width
   require has_page(table.scores, shot / page_width, screenshots, cells)
   claim table.at(row, shot) is some(score) and score == entry(screenshots, shot, cells[row])
 
@@ -212,4 +216,48 @@ proof fn page_has_entry(
     and i / page_width == row
     and i % page_width == shot % page_width
   prove table.at(row, shot) == table.scores[shot / page_width * (cells.size * page_width) + i]
+}
+
+spec fn is_entry(score: Int) -> Bool {
+  0 <= score <= thumbnail.max_score or score == i32.max_value()
+}
+
+// Whether the matches have every screenshot before `end` that's below the limit.
+spec fn leaves_none_out(table: Table, row: Int, limit: Int, matches: [Match], end: Int) -> Bool {
+  every shot in 0..end {
+    if table.at(row, shot) is some(score) and score < limit {
+      any found in matches { found.shot == shot }
+    }
+  }
+}
+
+// Whether a scan has dealt with just the screenshots before `end`.
+spec fn has_scanned(
+  table: Table,
+  row: Int,
+  first_limit: Int,
+  limit: Int,
+  matches: [Match],
+  end: Int,
+) -> Bool {
+  limit <= first_limit
+    and are_in_order(matches)
+    and leaves_none_out(table, row, limit, matches, end)
+    and every found in matches {
+      found.shot < end and found.score < first_limit and table.at(row, found.shot) == found.score
+    }
+}
+
+proof fn scan_skips(
+  table: Table,
+  row: Int,
+  first_limit: Int,
+  limit: Int,
+  matches: [Match],
+  from: Int,
+  to: Int,
+) {
+  require from <= to, has_scanned(table, row, first_limit, limit, matches, from)
+  require every shot in from..to { table.at(row, shot) is some(score) and score >= limit }
+  claim has_scanned(table, row, first_limit, limit, matches, to)
 }
