@@ -16,8 +16,10 @@ const pick_count = 8
 data Choice { picks: List<Match>, shortlist: Shortlist }
 
 simd fn choose(board: Board, cell: Size, table: Table, row: Size) -> Choice {
+  claim result.shortlist.is_right(table, row)
+
   var picks = List<Match>()
-  var (seen, limit) = table.scan(row, i32.max_value(), found => {
+  (seen, limit) = table.scan(row, i32.max_value(), found => {
     if board.allows(cell, found.shot) {
       picks.truncate(pick_count - 1)
       picks.insert(picks.count(pick => pick.score <= found.score), found)
@@ -26,7 +28,6 @@ simd fn choose(board: Board, cell: Size, table: Table, row: Size) -> Choice {
     if picks.size == pick_count { picks[pick_count - 1].score } else { i32.max_value() }
   })
 
-  seen.retain(each => each.score < limit)
   Choice { picks, shortlist: Shortlist.new(seen, limit) }
 }
 

@@ -55,14 +55,14 @@ pub spec fn are_in_order(matches: [Match]) -> Bool {
   }
 }
 
-// Whether each of the matches is in the row, and they leave out none that's below the limit.
-pub spec fn Table.agrees_with(self, row: Int, limit: Int, matches: [Match]) -> Bool {
-  (every found in matches { @at(row, found.shot) == found.score })
+// Whether the matches are just the screenshots that score below the limit in a row.
+pub spec fn Table.has_below(self, row: Int, limit: Int, matches: [Match]) -> Bool {
+  (every found in matches { @at(row, found.shot) == found.score and found.score < limit })
     and leaves_none_out(self, row, limit, matches, @page_count * page_width)
 }
 
-// Goes along a row, and returns the screenshots that scored below the limit, and the last limit.
-// Each is also passed to `visit`, which returns the limit to go on with.
+// Goes along a row, and passes `visit` each screenshot that scores below the limit, which `visit`
+// can lower. Returns the screenshots that are below the last limit, and that limit.
 pub inline fn Table.scan(
   self,
   row: Size,
@@ -70,13 +70,12 @@ pub inline fn Table.scan(
   visit: fn(Match) -> i32,
 ) -> (List<Match>, i32) {
   require row < @row_count
-  claim are_in_order(result.0) and @agrees_with(row, result.1, result.0)
-  claim result.1 <= first_limit and every found in result.0 { found.score < first_limit }
+  claim are_in_order(result.0) and @has_below(row, result.1, result.0)
 
   var matches = List<Match>(), limit = first_limit
   matches.reserve(256)
   for page in 0..@page_count {
-    invariant has_scanned(self, row, first_limit, limit, matches, page * page_width)
+    invariant has_scanned(self, row, limit, matches, page * page_width)
 
     start = (page * @row_count + row) * page_width
     scores = @scores[start..start + page_width]
@@ -85,14 +84,7 @@ pub inline fn Table.scan(
     }
 
     for vector in 0..page_width / lanes {
-      invariant has_scanned(
-        self,
-        row,
-        first_limit,
-        limit,
-        matches,
-        page * page_width + vector * lanes,
-      )
+      invariant has_scanned(self, row, limit, matches, page * page_width + vector * lanes)
 
       at = vector * lanes
       @scores.prefetch(start + 2 * @row_count * page_width + at)
@@ -105,13 +97,12 @@ pub inline fn Table.scan(
           has_bit(below, k) == (from <= k < lanes and scores[at + k] < limit_before)
         }
 
-        invariant has_scanned(self, row, first_limit, limit, matches, page * page_width + at + from)
+        invariant has_scanned(self, row, limit, matches, page * page_width + at + from)
 
         i = at + masks.first_set_bit(below)
         proof scan_skips(
           self,
           row,
-          first_limit,
           limit,
           matches,
           page * page_width + at + from,
@@ -130,7 +121,6 @@ pub inline fn Table.scan(
       proof scan_skips(
         self,
         row,
-        first_limit,
         limit,
         matches,
         page * page_width + at + from,
@@ -139,6 +129,7 @@ pub inline fn Table.scan(
     }
   }
 
+  matches.retain(found => found.score < limit)
   (matches, limit)
 }
 

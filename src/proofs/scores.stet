@@ -232,32 +232,16 @@ spec fn leaves_none_out(table: Table, row: Int, limit: Int, matches: [Match], en
 }
 
 // Whether a scan has dealt with just the screenshots before `end`.
-spec fn has_scanned(
-  table: Table,
-  row: Int,
-  first_limit: Int,
-  limit: Int,
-  matches: [Match],
-  end: Int,
-) -> Bool {
-  limit <= first_limit
-    and are_in_order(matches)
+spec fn has_scanned(table: Table, row: Int, limit: Int, matches: [Match], end: Int) -> Bool {
+  are_in_order(matches)
     and leaves_none_out(table, row, limit, matches, end)
     and every found in matches {
-      found.shot < end and found.score < first_limit and table.at(row, found.shot) == found.score
+      found.shot < end and table.at(row, found.shot) == found.score
     }
 }
 
-proof fn scan_skips(
-  table: Table,
-  row: Int,
-  first_limit: Int,
-  limit: Int,
-  matches: [Match],
-  from: Int,
-  to: Int,
-) {
-  require from <= to, has_scanned(table, row, first_limit, limit, matches, from)
+proof fn scan_skips(table: Table, row: Int, limit: Int, matches: [Match], from: Int, to: Int) {
+  require from <= to, has_scanned(table, row, limit, matches, from)
   require every shot in from..to { table.at(row, shot) is some(score) and score >= limit }
-  claim has_scanned(table, row, first_limit, limit, matches, to)
+  claim has_scanned(table, row, limit, matches, to)
 }
