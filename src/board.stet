@@ -40,6 +40,10 @@ pub type Board {
 // Whether some cell has the screenshot.
 pub spec fn Board.shows(self, shot: Int) -> Bool { @shots.count(each => each == shot) > 0 }
 
+pub spec fn Board.is_full(self) -> Bool {
+  every shot in @shots { shot is not none }
+}
+
 pub fn Board.new(take areas: List<Rect>, shot_count: Size, limits: Limits) -> Board {
   shots = List<Size?>.filled(areas.size, none)
   Board { areas, limits, shots, holders: List.filled(shot_count, List<Size>()) }

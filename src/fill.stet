@@ -78,7 +78,7 @@ pub fn fill<S: Scores>(puzzle: Puzzle<S>, edit shortlists: [Shortlist]) -> Board
   }
 
   claim if succeeds {
-    result.areas == puzzle.areas and result.limits == puzzle.limits
+    result.is_full() and result.areas == puzzle.areas and result.limits == puzzle.limits
   }
 
   claim (fails NoFit.too_many_favorites) == (puzzle.favorites.size > puzzle.areas.size)

@@ -186,6 +186,8 @@ fn Search.improve_cell<S: Scores>(edit self, edit board: Board, puzzle: Puzzle<S
     if (old board).shows(shot) { board.shows(shot) }
   }
 
+  claim if (old board).is_full() { board.is_full() }
+
   if @searched_at[cell] < @moves.size {
     @extend_shortlists(puzzle, [cell])
     @update_offers(cell, @new_offers(board, puzzle, cell))
@@ -232,6 +234,7 @@ pub fn improve<S: Scores>(
     if (old board).shows(shot) { board.shows(shot) }
   }
 
+  claim if (old board).is_full() { board.is_full() }
   claim board.areas == old board.areas and board.limits == old board.limits
 
   order = puzzle.cells_by_importance()

@@ -49,11 +49,18 @@ fn displace(edit board: Board, from: [Size], to: Size, shot: Size) {
     if (old board).shows(other) { board.shows(other) }
   }
 
+  claim board.shots.size == old board.shots.size
+  claim every cell, held in board.shots {
+    if held is none {
+      cell != to and ((old board).shots[cell] is none or from.has(cell))
+    }
+  }
+
   for cell in from {
     invariant board.shots.size == old board.shots.size
     invariant every i in 0..board.shots.size {
       board.shots[i] == (old board).shots[i]
-        or (board.shots[i] is none and (old board).shots[i] == shot)
+        or (board.shots[i] is none and (old board).shots[i] == shot and from.has(i))
     }
 
     invariant every other: Size {
@@ -73,11 +80,17 @@ pub fn fill_gaps(edit board: Board) -> Bool {
     if (old board).shows(shot) { board.shows(shot) }
   }
 
+  claim if result { board.is_full() }
+
   var rng = random.new(0)  // The same pictures always make the same mosaic.
   var gaps = List<Size>.filled_by(board.shots.size, cell => cell)
   gaps.retain(cell => board.shots[cell] is none)
   var fewest_gaps = gaps.size, moves_left = patience
   while not gaps.is_empty() and moves_left > 0 {
+    invariant every cell, held in board.shots {
+      if held is none { gaps.has(cell) }
+    }
+
     moves_left -= 1
     at = rng.below(gaps.size)
     is_bold = rng.below(setback_odds) == 0
@@ -90,7 +103,14 @@ pub fn fill_gaps(edit board: Board) -> Bool {
     cleared = blockers(board, gaps[at], shot, edit rng)
     if cleared.size > 1 and not is_bold { continue }
 
-    displace(edit board, cleared, gaps.swap_remove(at), shot)
+    spec gaps_before = gaps
+    gap = gaps.swap_remove(at)
+    prove every cell in gaps_before { cell == gap or gaps.has(cell) }
+    displace(edit board, cleared, gap, shot)
+    prove every cell, held in board.shots {
+      if held is none { gaps.has(cell) or cleared.has(cell) }
+    }
+
     gaps.extend(cleared)
     if gaps.size < fewest_gaps { (fewest_gaps, moves_left) = (gaps.size, patience) }
   }

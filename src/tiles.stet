@@ -13,6 +13,8 @@ pub data Tile { area: Rect, shot: Size, crop: Rect, score: Int }
 // Lists a full board's tiles in reading order. `scores` has the search's score for each cell, so
 // the key shows what this processor's vector instructions gave.
 pub fn list(board: Board, scores: [i32], cells: [Cell], screenshots: [Screenshot]) -> List<Tile> {
+  proved require board.is_full()
+
   tiles = parallel.filled_by(cells.size, index => {
     cell = cells[index]
     shot = board.shot_in(index)
