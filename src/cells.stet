@@ -22,7 +22,7 @@ fn part_count(length: Side, tile: Side) -> Side {
   (length + tile / 2) / tile
 }
 
-spec fn cover_count(cells: [Cell], x: Int, y: Int) -> Int {
+pub spec fn cover_count(cells: [Cell], x: Int, y: Int) -> Int {
   cells.count(cell => cell.area.has_pixel(x, y))
 }
 

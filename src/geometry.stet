@@ -47,13 +47,30 @@ pub fn Rect.is_within(self, distance: Offset, other: Rect) -> Bool {
   across * across + down * down <= distance * distance
 }
 
-// No pixels of two rectangles are closer than `is_within` says.
-pub proof fn far_apart(a: Rect, b: Rect, distance: Offset, p: (Int, Int), q: (Int, Int)) {
-  require a.has_pixel(p.0, p.1), b.has_pixel(q.0, q.1), not a.is_within(distance, b)
-  claim (p.0 - q.0) * (p.0 - q.0) + (p.1 - q.1) * (p.1 - q.1) > distance * distance
+// Whether every pixel of one rectangle is more than `distance` from every pixel of the other.
+pub spec fn Rect.is_beyond(self, distance: Offset, other: Rect) -> Bool {
+  opaque
 
-  squares_grow(gap(a.x, a.right(), b.x, b.right()), p.0 - q.0)
-  squares_grow(gap(a.y, a.bottom(), b.y, b.bottom()), p.1 - q.1)
+  every p: (Int, Int), q: (Int, Int) {
+    if @has_pixel(p.0, p.1) and other.has_pixel(q.0, q.1) {
+      (p.0 - q.0) * (p.0 - q.0) + (p.1 - q.1) * (p.1 - q.1) > distance * distance
+    }
+  }
+}
+
+// No pixels of two rectangles are closer than `is_within` says.
+pub proof fn far_apart(a: Rect, b: Rect, distance: Offset) {
+  require not a.is_within(distance, b)
+  claim a.is_beyond(distance, b)
+
+  prove every p: (Int, Int), q: (Int, Int) {
+    if a.has_pixel(p.0, p.1) and b.has_pixel(q.0, q.1) {
+      (p.0 - q.0) * (p.0 - q.0) + (p.1 - q.1) * (p.1 - q.1) > distance * distance
+    }
+  } by {
+    squares_grow(gap(a.x, a.right(), b.x, b.right()), p.0 - q.0)
+    squares_grow(gap(a.y, a.bottom(), b.y, b.bottom()), p.1 - q.1)
+  }
 }
 
 proof fn squares_grow(low: Int, n: Int) {

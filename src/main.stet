@@ -76,6 +76,12 @@ fn check_outputs(target: Path, folder: Path, out: Path, key: Path) {
 }
 
 fn find_favorites(wanted: [Text], names: [Text]) -> Set<Size> {
+  claim if succeeds {
+    every name in wanted {
+      any shot in result { names.get(shot) == name }
+    }
+  }
+
   var favorites = Set<Size>()
   for name in wanted {
     shot = names.find(name) else fail bad_input("the favorite {name} isn't among the screenshots")
@@ -116,6 +122,12 @@ fn save(out: Path, mosaic: Picture, key: Path, key_text: Str) {
 }
 
 fn read_cells(options: Options) -> List<Cell> {
+  claim if succeeds {
+    every x: Int, y: Int {
+      cells.cover_count(result, x, y) == Int(0 <= x < options.width and 0 <= y < options.height)
+    }
+  }
+
   target = reader.read_picture(options.target.path(), "{options.target}")
   settings = cells.Settings { tile: options.tile, splits: options.splits, calm: options.calm }
   cells.divide(target.fitted(options.width, options.height), settings)
@@ -128,6 +140,26 @@ fn arrange(
   favorites: Set<Size>,
   options: Options,
 ) -> (List<Tile>, Int) {
+  claim if succeeds {
+    every x: Int, y: Int {
+      tiles.count_at(result.0, x, y) == cells.cover_count(all_cells, x, y)
+    }
+  }
+
+  claim if succeeds {
+    tiles.keep_limits(result.0, Limits { max_uses: options.max_uses, distance: options.distance })
+  }
+
+  claim if succeeds {
+    every shot in favorites { tiles.show(result.0, shot) }
+  }
+
+  claim if succeeds {
+    every tile in result.0 {
+      any cell in all_cells { tile.is_for(cell, screenshots) }
+    }
+  }
+
   puzzle = Puzzle {
     areas: all_cells.map(cell => cell.area),
     importance: all_cells.map(cell => cell.importance()),
@@ -142,7 +174,37 @@ fn arrange(
   (tiles.list(board, outcome.scores, all_cells, screenshots), outcome.swaps)
 }
 
+// The spec's rules, for the tiles and the screenshots' file names.
+spec fn keep_rules(all_tiles: [Tile], names: [Text], options: Options) -> Bool {
+  (every x: Int, y: Int {
+    tiles.count_at(all_tiles, x, y) == Int(0 <= x < options.width and 0 <= y < options.height)
+  })
+    and tiles.keep_limits(all_tiles, Limits {
+      max_uses: options.max_uses,
+      distance: options.distance,
+    })
+    and every name in options.favorites {
+      any tile in all_tiles { names.get(tile.shot) == name }
+    }
+}
+
 fn run(options: Options) {
+  // The tiles that are drawn keep the rules, and the key is made from the same ones.
+  claim before Gallery.into_plan(_, _, listed, drawn) { keep_rules(drawn, listed, options) }
+  claim before tiles.key(keyed, listed) {
+    last Gallery.into_plan(_, _, drawn_names, drawn) returned _
+      and drawn == keyed
+      and drawn_names == listed
+  }
+
+  // What's saved is that picture, at the screen's size, and that key.
+  claim before save(_, picture, _, text) {
+    picture.width == options.width
+      and picture.height == options.height
+      and (last gallery.Plan.draw returned drawn and drawn == picture)
+      and (last tiles.key returned keyed and keyed == text)
+  }
+
   folder = options.folder.path()
   check_outputs(options.target.path(), folder, options.out.path(), options.key.path())
   names = gallery.list_names(folder)

@@ -1,8 +1,8 @@
 // The finished arrangement. The mosaic and its key are both made from this one list.
 import csv
 import parallel
-import ./board { Board }
-import ./cells { Cell }
+import ./board { Board, Limits }
+import ./cells { Cell, cover_count }
 import ./geometry { Rect }
 import ./scaler { View }
 import ./screenshot { Screenshot }
@@ -10,24 +10,92 @@ import ./thumbnail
 
 pub data Tile { area: Rect, shot: Size, crop: Rect, score: Int }
 
+// How many of the tiles have this pixel.
+pub spec fn count_at(tiles: [Tile], x: Int, y: Int) -> Int {
+  tiles.count(tile => tile.area.has_pixel(x, y))
+}
+
+// Whether no screenshot is used too often, or repeats within the distance.
+pub spec fn keep_limits(tiles: [Tile], limits: Limits) -> Bool {
+  (every shot: Size { tiles.count(tile => tile.shot == shot) <= limits.max_uses })
+    and every i, a in tiles {
+      every j, b in tiles {
+        if i != j and a.shot == b.shot { a.area.is_beyond(limits.distance, b.area) }
+      }
+    }
+}
+
+pub spec fn show(tiles: [Tile], shot: Int) -> Bool {
+  any tile in tiles { tile.shot == shot }
+}
+
+// Whether the tile is this cell's, and has its screenshot's best crop and that crop's plain score.
+pub spec fn Tile.is_for(self, cell: Cell, screenshots: [Screenshot]) -> Bool {
+  screenshot = screenshots.get(@shot) else return false
+  @area == cell.area
+    and @score == screenshot.score(cell.thumbnail)
+    and any crop in screenshot.crops {
+      crop.area == @crop
+        and thumbnail.squared_error(cell.thumbnail, crop.thumbnail, thumbnail.byte_count) == @score
+    }
+}
+
+fn Tile.new(cell: Cell, shot: Size, score: i32, screenshots: [Screenshot]) -> Tile {
+  claim result.shot == shot and result.is_for(cell, screenshots)
+
+  crop = screenshots[shot].best_crop(cell.thumbnail)
+  if score != thumbnail.score(cell.thumbnail, crop.thumbnail) {
+    panic("the search's scores equal the plain ones")
+  }
+
+  Tile { area: cell.area, shot, crop: crop.area, score }
+}
+
 // Lists a full board's tiles in reading order. `scores` has the search's score for each cell, so
 // the key shows what this processor's vector instructions gave.
 pub fn list(board: Board, scores: [i32], cells: [Cell], screenshots: [Screenshot]) -> List<Tile> {
-  proved require board.is_full()
+  proved require board.is_full(), board.areas == cells.map(cell => cell.area)
+  claim every x: Int, y: Int { count_at(result, x, y) == cover_count(cells, x, y) }
+  claim keep_limits(result, board.limits)
+  claim every shot: Size {
+    if board.shows(shot) { show(result, shot) }
+  }
+
+  claim every tile in result {
+    any cell in cells { tile.is_for(cell, screenshots) }
+  }
 
   tiles = parallel.filled_by(cells.size, index => {
-    cell = cells[index]
-    shot = board.shot_in(index)
-    crop = screenshots[shot].best_crop(cell.thumbnail)
-    score = scores[index]
-    if score != thumbnail.score(cell.thumbnail, crop.thumbnail) {
-      panic("the search's scores equal the plain ones")
-    }
-
-    Tile { area: cell.area, shot, crop: crop.area, score }
+    Tile.new(cells[index], board.shot_in(index), scores[index], screenshots)
   })
 
+  prove every i, tile in tiles {
+    board.shots[i] == tile.shot
+      and board.areas[i] == tile.area
+      and tile.is_for(cells[i], screenshots)
+  }
+
+  proof tiles_keep_limits(tiles, board)
+  prove every x: Int, y: Int { count_at(tiles, x, y) == cover_count(cells, x, y) }
   tiles.sorted_by(tile => (tile.area.y, tile.area.x))
+}
+
+proof fn tiles_keep_limits(tiles: [Tile], board: Board) {
+  require tiles.size == board.shots.size
+  require every i, tile in tiles { board.shots[i] == tile.shot and board.areas[i] == tile.area }
+  claim keep_limits(tiles, board.limits)
+
+  prove every shot: Size {
+    tiles.count(tile => tile.shot == shot) == board.shots.count(each => each == shot)
+  }
+
+  prove every i, a in tiles {
+    every j, b in tiles {
+      if i != j and a.shot == b.shot { a.area.is_beyond(board.limits.distance, b.area) }
+    }
+  } by {
+    geometry.far_apart(a.area, b.area, board.limits.distance)
+  }
 }
 
 // What the tile shows of its screenshot.
