@@ -4,6 +4,9 @@
 // all the pixels above it and to its left. So each pixel is added just once, however many areas
 // it's in. Corners wrap around in a large picture, but their differences are right if a box's total
 // fits.
+part proofs/scaler
+
+import ./averages { rounded }
 import ./geometry { Rect, Side }
 import ./picture { Picture, channels }
 
@@ -87,13 +90,23 @@ inline fn corner(sums: [u32], x: u32) -> Totals {
 }
 
 // Divides by one number of pixels, rounding to the nearest.
-type Averager { half: u64, reciprocal: u64 }
+type Averager { half: u64, reciprocal: u64, count: ProofOnly<Int> }
+  claim @count > 0
+    and @half == @count / 2
+    and @reciprocal == (1 << reciprocal_bits).ceil_div(@count)
 
 fn Averager.new(count: Int) -> Averager {
-  Averager { half: u64(count / 2), reciprocal: u64((1 << reciprocal_bits).ceil_div(count)) }
+  require count > 0
+  claim result.count == count
+
+  reciprocal = u64((1 << reciprocal_bits).ceil_div(count))
+  Averager { half: u64(count / 2), reciprocal, count: proof_only(count) }
 }
 
 inline fn Averager.average(self, total: u32) -> u8 {
+  claim if @count <= max_box_size and total <= 255 * @count { result == rounded(total, @count) }
+
+  proof reciprocal_is_exact(total + @half, @count, @reciprocal)
   u8(((u64(total) + @half) * @reciprocal) >> reciprocal_bits)
 }
 
