@@ -80,3 +80,14 @@ pub proof fn pixel_is_at(scaling: Scaling, x: Int, y: Int, at: Int) {
   prove (y * scaling.width + x) / scaling.width == y
     and (y * scaling.width + x) % scaling.width == x
 }
+
+// When a side shrinks, each span ends where the next starts, and their sizes differ by one at most.
+pub proof fn shrinking_shares_out(index: Int, old_size: Side, new_size: Side) {
+  require index >= 0, new_size <= old_size
+  claim span_end(index, old_size, new_size) == span_start(index + 1, old_size, new_size)
+  claim old_size / new_size
+    <= span_end(index, old_size, new_size) - span_start(index, old_size, new_size)
+    <= old_size.ceil_div(new_size)
+  claim 0 <= span_start(index, old_size, new_size)
+  claim if index < new_size { span_end(index, old_size, new_size) <= old_size }
+}

@@ -6,7 +6,7 @@
 // fits.
 part proofs/scaler
 
-import ./averages { rounded }
+import ./averages { column_total, rounded, span_start }
 import ./geometry { Rect, Side }
 import ./picture { Picture, channels }
 
@@ -31,43 +31,144 @@ const strip = 4 * stride
 // The most rows whose bytes add up to a u16.
 const max_band = 257
 
-inline fn add_strip(edit totals: [[u16; 32]; strip / 32], bytes: [u8]) {
+type StripTotals = [[u16; 32]; strip / 32]
+
+inline fn add_strip(edit totals: StripTotals, bytes: [u8]) {
   require bytes.size == strip
+  claim every i in 0..strip {
+    totals[i / 32][i % 32] == u16.wrap((old totals)[i / 32][i % 32] + bytes[i])
+  }
 
   for part in 0..strip / 32 {
+    invariant every i in 0..strip {
+      totals[i / 32][i % 32]
+        == u16.wrap((old totals)[i / 32][i % 32] + if i / 32 < part { bytes[i] } else { 0 })
+    }
+
     for lane in 0..32 { totals[part][lane] +%= u16(bytes[32 * part + lane]) }
   }
 }
 
-// Adds the first `count` rows to a Scaler's sums. A row's last strip may run on into the next row,
-// which only spoils sums that no corner reads.
-simd fn add_band(edit sums: [u32], rows: [u8], row_size: u32, count: u16) {
+// Adds up each column of one strip. A row's last strip may run on into the next row, which only
+// spoils totals that no corner reads.
+inline fn strip_totals(
+  rows: [u8],
+  row_size: u32,
+  count: u16,
+  left: Size,
+  edit padded: [u8; strip],
+  band: ProofOnly<Band>,
+) -> StripTotals {
+  proved require band.starts(rows, row_size, count), count <= max_band, left < row_size
+  claim has_columns(result, band, left, count)
+
+  var totals = [[u16(0); 32]; strip / 32], at: Int = left
+  spec var done = 0
+  end = left + Int(count) * row_size
+  whole_end = min(end, rows.size - strip + 1)
+  while at < whole_end {
+    invariant 0 <= done <= count and at == left + done * row_size
+    invariant has_columns(totals, band, left, done)
+
+    proof row_extends_columns(band, rows, count, left, done)
+    add_strip(edit totals, rows[at..at + strip])
+    at += row_size
+    spec done += 1
+  }
+
+  while at < end {
+    invariant 0 <= done <= count and at == left + done * row_size
+    invariant has_columns(totals, band, left, done)
+
+    proof row_extends_columns(band, rows, count, left, done)
+    for i, byte in rows[at..] {
+      invariant every j in 0..min(i, strip) { padded[j] == rows[at + j] }
+
+      padded[i] = byte
+    }
+
+    add_strip(edit totals, padded)
+    at += row_size
+    spec done += 1
+  }
+
+  totals
+}
+
+// Runs along one strip, and adds its totals to the sums in `out`.
+inline fn add_totals(
+  edit out: [u32],
+  edit running: Running,
+  totals: StripTotals,
+  band: ProofOnly<Band>,
+  left: ProofOnly<Int>,
+) {
+  require out.size == strip
+  proved require has_columns(totals, band, left, band.bottom - band.top),
+    has_run(running, band, left, 0)
+  claim has_run(running, band, left + strip, 0)
+  claim every i in 0..min(strip, band.row_size - left) {
+    out[i] == u32.wrap((old out)[i] + band.strided(left + i))
+  }
+
+  for part in 0..strip / 16 {
+    invariant has_run(running, band, left, part)
+    invariant every i in 16 * part..strip { out[i] == (old out)[i] }
+    invariant every i in 0..min(16 * part, band.row_size - left) {
+      out[i] == u32.wrap((old out)[i] + band.strided(left + i))
+    }
+
+    for lane in 0..16 {
+      running[part % channels][lane] +%= u32(totals[part / 2][part % 2 * 16 + lane])
+    }
+
+    prove every lane in 0..16 {
+      if left + 16 * part + lane < band.row_size {
+        running[part % channels][lane] == u32.wrap(band.strided(left + 16 * part + lane))
+      }
+    }
+
+    for lane in 0..16 { out[16 * part + lane] +%= running[part % channels][lane] }
+  }
+}
+
+// The last `stride` totals along a row.
+type Running = [[u32; 16]; channels]
+
+// Adds the first `count` rows to a Scaler's sums.
+simd fn add_band(edit sums: [u32], rows: [u8], row_size: u32, count: u16, band: ProofOnly<Band>) {
   require count <= max_band
+  proved require band.starts(rows, row_size, count), band.down_to(band.top).has_sums(sums)
+  claim band.down_to(band.bottom).has_sums(sums)
 
   var running = [[u32(0); 16]; channels], padded = [u8(0); strip]
-  for left in 0..Int(row_size) by strip {
-    var totals = [[u16(0); 32]; strip / 32], at = left
-    end = left + Int(count) * row_size
-    whole_end = min(end, rows.size - strip + 1)
-    while at < whole_end {
-      add_strip(edit totals, rows[at..at + strip])
-      at += row_size
+  for number in 0..Int(row_size).ceil_div(strip) {
+    invariant has_run(running, band, number * strip, 0)
+    invariant every i in 0..stride + row_size {
+      sums[i]
+        == if i < stride + number * strip {
+          u32.wrap((old sums)[i] + band.strided(i - stride))
+        } else {
+          (old sums)[i]
+        }
     }
 
-    while at < end {
-      for i, byte in rows[at..] { padded[i] = byte }
-      add_strip(edit totals, padded)
-      at += row_size
-    }
+    left = number * strip
+    totals = strip_totals(rows, row_size, count, left, edit padded, band)
+    add_totals(
+      edit sums[stride + left..stride + left + strip],
+      edit running,
+      totals,
+      band,
+      proof_only(left),
+    )
+  }
 
-    edit out = sums[stride + left..stride + left + strip]
-    for part in 0..strip / 16 {
-      for lane in 0..16 {
-        running[part % channels][lane] +%= u32(totals[part / 2][part % 2 * 16 + lane])
-      }
-
-      for lane in 0..16 { out[16 * part + lane] +%= running[part % channels][lane] }
-    }
+  prove every i in 0..stride + row_size {
+    band.down_to(band.bottom).strided(i - stride)
+      == band.down_to(band.top).strided(i - stride) + band.strided(i - stride)
+  } by {
+    strided_adds_up(band, i - stride)
   }
 }
 
@@ -76,6 +177,10 @@ type Totals = [u32; 4]
 
 // The total of the pixels so far that are to the left of column `x`.
 inline fn corner(sums: [u32], x: u32) -> Totals {
+  claim every channel in 0..channels {
+    result[channel] == u32.wrap(window_total(sums, x * channels + channel))
+  }
+
   window = sums[Int(x) * channels..Int(x) * channels + stride + 4]
   var wide = [u32(0); 16], totals = [u32(0); 4]
   for lane in 0..16 {
@@ -122,6 +227,13 @@ type Draft {
   edges_passed: Size = 0,
   next_edge: Int,  // the row where its next boxes start or end
 }
+  claim @height == min(@view.height, @view.area.height)
+  claim @next_edge
+    == if @edges_passed > @height {
+      Int.max_value()
+    } else {
+      @view.area.y + span_start(@edges_passed, @view.area.height, @height)
+    }
 
 fn Draft.new(view: View) -> Draft {
   area = view.area
@@ -179,7 +291,11 @@ simd fn start_columns(sums: [u32], first_left: u32, edit columns: [Column]) {
 fn Draft.edge(self, index: Int) -> Int { @view.area.y + index * @view.area.height / @height }
 
 fn Draft.pass_edge(edit self, sums: [u32]) {
+  proved require @edges_passed <= @height
+  claim @next_edge > old @next_edge
+
   area = @view.area
+  proof averages.shrinking_shares_out(@edges_passed, area.height, @height)
   if @edges_passed == 0 {
     start_columns(sums, u32(area.x), edit @columns)
   } else {
@@ -189,8 +305,8 @@ fn Draft.pass_edge(edit self, sums: [u32]) {
     average_boxes(sums, u32(area.x), narrow, height, edit @columns, edit row)
   }
 
+  @next_edge = if @edges_passed == @height { Int.max_value() } else { @edge(@edges_passed + 1) }
   @edges_passed += 1
-  @next_edge = if @edges_passed > @height { Int.max_value() } else { @edge(@edges_passed) }
 }
 
 fn Draft.finish(take self) -> Picture {
@@ -209,12 +325,20 @@ pub type Scaler {
   // every column that's a multiple of `stride` to its left.
   sums: List<u32>,
   drafts: List<Draft>,
+  pub readonly pixels: ProofOnly<List<u8>> = proof_only([]),  // the rows so far
 }
+  claim @row_size > 0 and @pixels.size == @rows_added * @row_size
+  claim Band { pixels: @pixels, row_size: @row_size, top: 0, bottom: @rows_added }.has_sums(@sums)
 
 pub fn Scaler.new(width: Side, views: [View]) -> Scaler {
   require views.all(view => view.has_small_boxes() and view.area.right() <= width)
 
   row_size = width * channels
+  spec no_rows = Band { pixels: [], row_size, top: 0, bottom: 0 }
+  prove every i in -stride..row_size { no_rows.strided(i) == 0 } by {
+    strided_starts_at_zero(no_rows, i)
+  }
+
   Scaler {
     row_size: u32(row_size),
     sums: List.filled(stride + row_size.round_up(strip) + 4, 0),
@@ -225,20 +349,30 @@ pub fn Scaler.new(width: Side, views: [View]) -> Scaler {
 // Takes the picture's next rows.
 pub fn Scaler.add_rows(edit self, rows: [u8]) {
   require rows.size % @row_size == 0
+  claim @pixels == (old @pixels) + rows
 
+  spec before = Band { pixels: @pixels, row_size: @row_size, top: 0, bottom: @rows_added }
+  spec pixels = @pixels + rows
+  proof sums_stay(before, rows, @sums)
   var at: Size = 0
   loop {
+    invariant at <= rows.size and old @pixels.size + at == @rows_added * @row_size
+    invariant Band { pixels, row_size: @row_size, top: 0, bottom: @rows_added }.has_sums(@sums)
+
     var count = min((rows.size - at) / @row_size, max_band)
     for edit draft in @drafts {
       if draft.next_edge == @rows_added { draft.pass_edge(@sums) }
       count = min(count, draft.next_edge - @rows_added)
     }
 
-    if count == 0 { return }
-    add_band(edit @sums, rows[at..], @row_size, u16(count))
+    if count == 0 { break }
+    spec band = Band { pixels, row_size: @row_size, top: @rows_added, bottom: @rows_added + count }
+    add_band(edit @sums, rows[at..], @row_size, u16(count), proof_only(band))
     at += count * @row_size
     @rows_added += count
   }
+
+  @pixels = proof_only(pixels)
 }
 
 // Returns a picture for each view, once all their rows have been added.
