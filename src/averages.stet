@@ -57,9 +57,13 @@ pub spec fn rounded(total: Int, count: Int) -> Int {
   if count > 0 { (total + count / 2) / count } else { 0 }
 }
 
+pub spec fn Scaling.box_size(self, x: Int, y: Int) -> Int {
+  (@right(x) - @left(x)) * (@bottom(y) - @top(y))
+}
+
 pub spec fn Scaling.byte(self, x: Int, y: Int, channel: Int) -> Int {
   total = box_total(@pixels, @row_size, channel, @left(x), @right(x), @top(y), @bottom(y))
-  rounded(total, (@right(x) - @left(x)) * (@bottom(y) - @top(y)))
+  rounded(total, @box_size(x, y))
 }
 
 // The same, by its place among all the new bytes.
@@ -90,4 +94,15 @@ pub proof fn shrinking_shares_out(index: Int, old_size: Side, new_size: Side) {
     <= old_size.ceil_div(new_size)
   claim 0 <= span_start(index, old_size, new_size)
   claim if index < new_size { span_end(index, old_size, new_size) <= old_size }
+}
+
+// A side can be shrunk if it has to be, and then enlarged if it has to be, with the same spans.
+pub proof fn spans_compose(index: Int, old_size: Side, new_size: Side) {
+  require 0 <= index < new_size
+
+  spec size = min(old_size, new_size)
+  spec middle = span_start(index, size, new_size)
+  claim 0 <= middle < size and span_end(index, size, new_size) == middle + 1
+  claim span_start(middle, old_size, size) == span_start(index, old_size, new_size)
+  claim span_end(middle, old_size, size) == span_end(index, old_size, new_size)
 }

@@ -6,12 +6,21 @@
 // fits.
 part proofs/scaler
 
-import ./averages { column_total, rounded, span_start }
+import ./averages { Scaling, box_total, column_total, rounded, span_start }
 import ./geometry { Rect, Side }
 import ./picture { Picture, channels }
 
 // An area of a picture, and the size to scale it to.
 pub data View { area: Rect, width: Side, height: Side }
+
+// Whether the picture is this view of some rows of pixels, with each box's rounded average.
+pub spec fn View.is_shown_by(self, picture: Picture, pixels: [u8], row_size: Int) -> Bool {
+  picture.width == @width
+    and picture.height == @height
+    and Scaling { pixels, row_size, area: @area, width: @width, height: @height }.gives(
+      picture.pixels
+    )
+}
 
 // A box is averaged by multiplying by 2^55 / its size, which is exact up to this many pixels.
 const reciprocal_bits = 55
@@ -176,10 +185,9 @@ simd fn add_band(edit sums: [u32], rows: [u8], row_size: u32, count: u16, band: 
 type Totals = [u32; 4]
 
 // The total of the pixels so far that are to the left of column `x`.
-inline fn corner(sums: [u32], x: u32) -> Totals {
-  claim every channel in 0..channels {
-    result[channel] == u32.wrap(window_total(sums, x * channels + channel))
-  }
+inline fn corner(sums: [u32], x: u32, band: ProofOnly<Band>) -> Totals {
+  proved require band.has_sums(sums), x * channels <= band.row_size
+  claim is_corner(result, band, x)
 
   window = sums[Int(x) * channels..Int(x) * channels + stride + 4]
   var wide = [u32(0); 16], totals = [u32(0); 4]
@@ -191,6 +199,22 @@ inline fn corner(sums: [u32], x: u32) -> Totals {
     totals[lane] = wide[lane] +% wide[3 + lane] +% wide[6 + lane] +% wide[9 + lane]
   }
 
+  prove every channel in 0..channels {
+    totals[channel] == u32.wrap(window_total(sums, x * channels + channel))
+  }
+
+  prove every channel in 0..channels { totals[channel] == u32.wrap(band.box(channel, 0, x)) } by {
+    window_has_corner(band, sums, x, channel)
+  }
+
+  totals
+}
+
+inline fn difference(a: Totals, b: Totals) -> Totals {
+  claim every lane in 0..4 { result[lane] == a[lane] -% b[lane] }
+
+  var totals = [u32(0); 4]
+  for lane in 0..4 { totals[lane] = a[lane] -% b[lane] }
   totals
 }
 
@@ -209,7 +233,9 @@ fn Averager.new(count: Int) -> Averager {
 }
 
 inline fn Averager.average(self, total: u32) -> u8 {
-  claim if @count <= max_box_size and total <= 255 * @count { result == rounded(total, @count) }
+  proved require @count <= max_box_size, total <= 255 * @count
+  claim never panics
+  claim result == rounded(total, @count)
 
   proof reciprocal_is_exact(total + @half, @count, @reciprocal)
   u8(((u64(total) + @half) * @reciprocal) >> reciprocal_bits)
@@ -227,7 +253,9 @@ type Draft {
   edges_passed: Size = 0,
   next_edge: Int,  // the row where its next boxes start or end
 }
-  claim @height == min(@view.height, @view.area.height)
+  claim @height == min(@view.height, @view.area.height) and @edges_passed <= @height + 1
+  claim are_columns_of(shrinking(@view, [], 0), @columns)
+    and @pixels.size == @columns.size * @height * channels
   claim @next_edge
     == if @edges_passed > @height {
       Int.max_value()
@@ -236,6 +264,8 @@ type Draft {
     }
 
 fn Draft.new(view: View) -> Draft {
+  claim result.view == view and result.edges_passed == 0
+
   area = view.area
   (width, height) = (min(view.width, area.width), min(view.height, area.height))
   Draft {
@@ -257,18 +287,44 @@ simd fn average_boxes(
   height: Side,
   edit columns: [Column],
   edit pixels: [u8],
+  scaling: ProofOnly<Scaling>,
+  y: ProofOnly<Int>,
 ) {
   require pixels.size == columns.size * channels
+  proved require can_make(scaling),
+    0 <= y < scaling.height,
+    rows_above(scaling, scaling.bottom(y)).has_sums(sums)
+  proved require first_left == scaling.area.x, narrow == scaling.area.width / scaling.width
+  proved require height == scaling.bottom(y) - scaling.top(y)
+  proved require are_columns_of(scaling, columns),
+    every x, column in columns { column.is_down_to(scaling, x, scaling.top(y)) }
+  claim are_columns_of(scaling, columns)
+    and every x, column in columns { column.is_down_to(scaling, x, scaling.bottom(y)) }
+  claim every i, byte in pixels { byte == scaling.byte(i / channels, y, i % channels) }
 
+  spec band = rows_above(scaling, scaling.bottom(y))
   averagers = [Averager.new(narrow * height), Averager.new((narrow + 1) * height)]
-  var left = first_left, left_corner = corner(sums, first_left)
+  var left = first_left, left_corner = corner(sums, first_left, proof_only(band))
   for x in 0..columns.size {
+    invariant left == scaling.left(x) and is_corner(left_corner, band, left)
+    invariant are_columns_of(scaling, columns)
+    invariant every i, each in columns {
+      each.is_down_to(scaling, i, if i < x { scaling.bottom(y) } else { scaling.top(y) })
+    }
+
+    invariant every i in 0..x * channels {
+      pixels[i] == scaling.byte(i / channels, y, i % channels)
+    }
+
     edit column = columns[x]
-    right_corner = corner(sums, column.right)
-    var below = [u32(0); 4], box = [u32(0); 4]
-    for lane in 0..4 { below[lane] = right_corner[lane] -% left_corner[lane] }
-    for lane in 0..4 { box[lane] = below[lane] -% column.above[lane] }
+    proof box_fits(scaling, x, y)
+    right_corner = corner(sums, column.right, proof_only(band))
+    below = difference(right_corner, left_corner)
+    box = difference(below, column.above)
+    proof corners_give_column(band, left, column.right, left_corner, right_corner)
+    proof columns_give_box(scaling, x, y, column.above, below, box)
     averager = averagers[Int(Int(column.right) - left > narrow)]
+    prove averager.count == scaling.box_size(x, y)
     for channel in 0..channels {
       pixels[x * channels + channel] = averager.average(box[channel])
     }
@@ -279,46 +335,81 @@ simd fn average_boxes(
 }
 
 // Notes what's above an area, which its first row of boxes has to leave out.
-simd fn start_columns(sums: [u32], first_left: u32, edit columns: [Column]) {
-  var left_corner = corner(sums, first_left)
-  for edit column in columns {
-    right_corner = corner(sums, column.right)
-    for lane in 0..4 { column.above[lane] = right_corner[lane] -% left_corner[lane] }
+simd fn start_columns(
+  sums: [u32],
+  first_left: u32,
+  edit columns: [Column],
+  scaling: ProofOnly<Scaling>,
+) {
+  proved require can_make(scaling), rows_above(scaling, scaling.area.y).has_sums(sums)
+  proved require first_left == scaling.area.x, are_columns_of(scaling, columns)
+  claim are_columns_of(scaling, columns)
+    and every x, column in columns { column.is_down_to(scaling, x, scaling.area.y) }
+
+  spec band = rows_above(scaling, scaling.area.y)
+  var left_corner = corner(sums, first_left, proof_only(band))
+  for x, edit column in columns {
+    invariant is_corner(left_corner, band, scaling.left(x)) and are_columns_of(scaling, columns)
+    invariant every i in 0..x { columns[i].is_down_to(scaling, i, scaling.area.y) }
+
+    proof box_fits(scaling, x, 0)
+    right_corner = corner(sums, column.right, proof_only(band))
+    proof corners_give_column(band, scaling.left(x), column.right, left_corner, right_corner)
+    column.above = difference(right_corner, left_corner)
     left_corner = right_corner
   }
 }
 
 fn Draft.edge(self, index: Int) -> Int { @view.area.y + index * @view.area.height / @height }
 
-fn Draft.pass_edge(edit self, sums: [u32]) {
-  proved require @edges_passed <= @height
-  claim @next_edge > old @next_edge
+fn Draft.pass_edge(edit self, sums: [u32], band: ProofOnly<Band>) {
+  proved require @edges_passed <= @height, @next_edge == band.bottom, band.top == 0
+  proved require @follows(band), band.has_sums(sums)
+  claim @next_edge > old @next_edge and @view == old @view and @follows(band)
 
   area = @view.area
+  spec scaling = shrinking(@view, band.pixels, band.row_size)
   proof averages.shrinking_shares_out(@edges_passed, area.height, @height)
   if @edges_passed == 0 {
-    start_columns(sums, u32(area.x), edit @columns)
+    start_columns(sums, u32(area.x), edit @columns, proof_only(scaling))
   } else {
     y = @edges_passed - 1
+    proof averages.shrinking_shares_out(y, area.height, @height)
     (narrow, height) = (area.width / @columns.size, @next_edge - @edge(y))
     edit row = @pixels.chunk(y, @columns.size * channels)
-    average_boxes(sums, u32(area.x), narrow, height, edit @columns, edit row)
+    average_boxes(
+      sums,
+      u32(area.x),
+      narrow,
+      height,
+      edit @columns,
+      edit row,
+      proof_only(scaling),
+      proof_only(y),
+    )
+    proof row_is_at(scaling, y, row)
+    prove every i in 0..(y + 1) * @columns.size * channels { @pixels[i] == scaling.byte_at(i) }
   }
 
   @next_edge = if @edges_passed == @height { Int.max_value() } else { @edge(@edges_passed + 1) }
   @edges_passed += 1
 }
 
-fn Draft.finish(take self) -> Picture {
+fn Draft.finish(take self, band: ProofOnly<Band>) -> Picture {
   require @edges_passed > @height
+  proved require @follows(band)
+  claim (old @view).is_shown_by(result, band.pixels, band.row_size)
 
+  prove shrinking(@view, band.pixels, band.row_size).gives(@pixels)
+  spec view = @view
   shrunk = Picture { width: @columns.size, height: @height, pixels: take @pixels }
   if shrunk.width == @view.width and shrunk.height == @view.height { return shrunk }
+  proof growing_finishes(view, band.pixels, band.row_size, shrunk)
   shrunk.scaled(shrunk.bounds(), @view.width, @view.height)
 }
 
 pub type Scaler {
-  row_size: u32,
+  pub readonly row_size: u32,
   rows_added: Size = 0,
 
   // After `stride` zeros, this has a sum for each byte of a row: that of its column so far, and of
@@ -329,9 +420,15 @@ pub type Scaler {
 }
   claim @row_size > 0 and @pixels.size == @rows_added * @row_size
   claim Band { pixels: @pixels, row_size: @row_size, top: 0, bottom: @rows_added }.has_sums(@sums)
+  claim every draft in @drafts {
+    draft.follows(Band { pixels: @pixels, row_size: @row_size, top: 0, bottom: @rows_added })
+  }
+
+pub spec fn Scaler.views(self) -> [View] { @drafts.map(draft => draft.view) }
 
 pub fn Scaler.new(width: Side, views: [View]) -> Scaler {
   require views.all(view => view.has_small_boxes() and view.area.right() <= width)
+  claim result.views() == views and result.pixels.is_empty() and result.row_size == width * channels
 
   row_size = width * channels
   spec no_rows = Band { pixels: [], row_size, top: 0, bottom: 0 }
@@ -346,25 +443,58 @@ pub fn Scaler.new(width: Side, views: [View]) -> Scaler {
   }
 }
 
+// Deals with the drafts that have an edge at `row`. Returns how many rows can be added before the
+// next edge, up to `most`.
+inline fn pass_edges(
+  edit drafts: [Draft],
+  sums: [u32],
+  row: Size,
+  most: Size,
+  band: ProofOnly<Band>,
+) -> Size {
+  proved require band.top == 0, band.bottom == row, band.has_sums(sums)
+  proved require every draft in drafts { draft.follows(band) }
+  claim min(most, 1) <= result <= most
+  claim all_follow(drafts, old drafts, band.down_to(row + result))
+
+  var count = most
+  for i, edit draft in drafts {
+    invariant all_follow(drafts, old drafts, band) and min(most, 1) <= count <= most
+    invariant every j in 0..i { row + count <= drafts[j].next_edge }
+
+    if draft.next_edge == row { draft.pass_edge(sums, band) }
+    count = min(count, draft.next_edge - row)
+  }
+
+  count
+}
+
 // Takes the picture's next rows.
 pub fn Scaler.add_rows(edit self, rows: [u8]) {
   require rows.size % @row_size == 0
-  claim @pixels == (old @pixels) + rows
+  claim @pixels == (old @pixels) + rows and @views() == (old self).views()
 
   spec before = Band { pixels: @pixels, row_size: @row_size, top: 0, bottom: @rows_added }
   spec pixels = @pixels + rows
   proof sums_stay(before, rows, @sums)
+  prove every draft in @drafts { draft.follows(before.followed_by(rows)) } by {
+    draft_stays(before, rows, draft)
+  }
+
   var at: Size = 0
   loop {
     invariant at <= rows.size and old @pixels.size + at == @rows_added * @row_size
     invariant Band { pixels, row_size: @row_size, top: 0, bottom: @rows_added }.has_sums(@sums)
+    invariant all_follow(@drafts, old @drafts, Band {
+      pixels,
+      row_size: @row_size,
+      top: 0,
+      bottom: @rows_added,
+    })
 
-    var count = min((rows.size - at) / @row_size, max_band)
-    for edit draft in @drafts {
-      if draft.next_edge == @rows_added { draft.pass_edge(@sums) }
-      count = min(count, draft.next_edge - @rows_added)
-    }
-
+    spec so_far = Band { pixels, row_size: @row_size, top: 0, bottom: @rows_added }
+    most = min((rows.size - at) / @row_size, max_band)
+    count = pass_edges(edit @drafts, @sums, @rows_added, most, proof_only(so_far))
     if count == 0 { break }
     spec band = Band { pixels, row_size: @row_size, top: @rows_added, bottom: @rows_added + count }
     add_band(edit @sums, rows[at..], @row_size, u16(count), proof_only(band))
@@ -377,13 +507,31 @@ pub fn Scaler.add_rows(edit self, rows: [u8]) {
 
 // Returns a picture for each view, once all their rows have been added.
 pub fn Scaler.finish(take self) -> List<Picture> {
+  claim are_shown((old self).views(), result, old @pixels, old @row_size)
+
+  spec band = Band { pixels: @pixels, row_size: @row_size, top: 0, bottom: @rows_added }
+  spec drafts = @drafts
   var pictures = List<Picture>()
-  for draft in take @drafts { pictures.push(draft.finish()) }
+  for i, draft in take @drafts {
+    invariant pictures.size == i and every j, picture in pictures {
+      drafts[j].view.is_shown_by(picture, band.pixels, band.row_size)
+    }
+
+    pictures.push(draft.finish(proof_only(band)))
+  }
+
   pictures
+}
+
+pub spec fn are_shown(views: [View], pictures: [Picture], pixels: [u8], row_size: Int) -> Bool {
+  pictures.size == views.size
+    and every i, view in views { view.is_shown_by(pictures[i], pixels, row_size) }
 }
 
 // Makes views of a picture that's all in memory.
 pub fn scale(picture: Picture, views: [View]) -> List<Picture> {
+  claim are_shown(views, result, picture.pixels, picture.width * channels)
+
   if not views.all(view => view.has_small_boxes()) {
     return views.map(view => picture.scaled(view.area, view.width, view.height))
   }
