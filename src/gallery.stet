@@ -8,7 +8,7 @@ import ./precut { Precut }
 import ./reader { Reader, Seen, Unreadable }
 import ./screenshot { Screenshot, crop_count }
 import ./stamp { Stamp }
-import ./tiles { Tile }
+import ./tiles { Tile, count_at }
 
 // A core takes this many files at a time, and reads them all into one buffer.
 const files_at_once = 8
@@ -94,22 +94,70 @@ fn Gallery.cut_patch(self, tile: Tile) -> Patch {
   Patch { area: tile.area, picture: Picture { width: precut.width, height: precut.height, pixels } }
 }
 
+fn Gallery.add_cut(self, tiles: [Tile], edit patches: List<Patch>) {
+  claim every x: Int, y: Int {
+    patches_at(patches, x, y) == patches_at(old patches, x, y) + count_at(tiles, x, y)
+  }
+
+  for tile in tiles { patches.push(@cut_patch(tile)) }
+}
+
 // All the tiles that show one screenshot, which has to be as it was when it was matched.
 type Job { name: Text, matched: Screenshot, tiles: List<Tile> }
 
 // The tiles that are ready, and those whose screenshots have to be read again.
 pub type Plan { patches: List<Patch> = [], jobs: List<Job> = [] }
 
+spec fn patches_at(patches: [Patch], x: Int, y: Int) -> Int {
+  patches.count(patch => patch.area.has_pixel(x, y))
+}
+
+spec fn jobs_at(jobs: [Job], x: Int, y: Int) -> Int { jobs.sum(job => count_at(job.tiles, x, y)) }
+
+// How many of its tiles have this pixel.
+pub spec fn Plan.count_at(self, x: Int, y: Int) -> Int {
+  patches_at(@patches, x, y) + jobs_at(@jobs, x, y)
+}
+
+fn group_by_shot(tiles: [Tile]) -> List<MapEntry<Size, List<Tile>>> {
+  claim every x: Int, y: Int {
+    result.sum(group => count_at(group.value, x, y)) == count_at(tiles, x, y)
+  }
+
+  groups = tiles.group_by(tile => tile.shot)
+  prove every tile in tiles { groups.has(tile.shot) }
+  prove every shot, group in groups { identical(group, tiles.filter(tile => tile.shot == shot)) }
+  prove every x: Int, y: Int {
+    groups.entry_list().sum(group => count_at(group.value, x, y)) == count_at(tiles, x, y)
+  } by {
+    sum_by_groups(tiles, tile => tile.shot, groups, tile => Int(tile.area.has_pixel(x, y)))
+    prove tiles.sum(tile => Int(tile.area.has_pixel(x, y))) == count_at(tiles, x, y)
+    prove every group in groups.entry_list() {
+      group.value.sum(tile => Int(tile.area.has_pixel(x, y))) == count_at(group.value, x, y)
+    }
+  }
+
+  groups.entry_list()
+}
+
 // Keeps only what drawing needs, which makes room for the mosaic.
 pub fn Gallery.into_plan(take self, folder: Path, names: [Text], tiles: [Tile]) -> Plan {
-  groups = tiles.group_by(tile => tile.shot).entry_list()
+  claim if succeeds {
+    every x: Int, y: Int { result.count_at(x, y) == count_at(tiles, x, y) }
+  }
+
+  groups = group_by_shot(tiles)
   are_cut =
     cores.map(groups, group => @has_cut("{folder}/{names[group.key]}", group.key, group.value))
   var plan = Plan {}
   plan.jobs.reserve_exact(are_cut.count(is_cut => not is_cut))
   for index, group in groups {
+    invariant every x: Int, y: Int {
+      plan.count_at(x, y) == groups[..index].sum(done => count_at(done.value, x, y))
+    }
+
     if are_cut[index] {
-      for tile in group.value { plan.patches.push(@cut_patch(tile)) }
+      @add_cut(group.value, edit plan.patches)
     } else {
       shot = group.key
       plan.jobs.push(Job { name: names[shot], matched: @screenshots[shot], tiles: group.value })
@@ -120,6 +168,12 @@ pub fn Gallery.into_plan(take self, folder: Path, names: [Text], tiles: [Tile]) 
 }
 
 fn Job.draw(self, folder: Path, edit reader: Reader, edit patches: List<Patch>) {
+  claim if succeeds {
+    every x: Int, y: Int {
+      patches_at(patches, x, y) == patches_at(old patches, x, y) + count_at(@tiles, x, y)
+    }
+  }
+
   var seen = reader.read_views("{folder}/{@name}", @name, (width, height) => {
     views = screenshot.crop_views(width, height)
     has_same_crops = views.map(view => view.area) == @matched.crops.map(crop => crop.area)
@@ -131,19 +185,81 @@ fn Job.draw(self, folder: Path, edit reader: Reader, edit patches: List<Patch>) 
   }
 
   pictures = seen.pictures.split_off(crop_count)
-  for i, picture in take pictures { patches.push(Patch { area: @tiles[i].area, picture }) }
+  if pictures.size != @tiles.size { panic("the same crops give a picture for each tile") }
+  for i, picture in take pictures {
+    invariant every x: Int, y: Int {
+      patches_at(patches, x, y) == patches_at(old patches, x, y) + count_at(@tiles[..i], x, y)
+    }
+
+    patches.push(Patch { area: @tiles[i].area, picture })
+  }
 }
 
-fn paste_all(edit mosaic: Picture, take patches: List<Patch>) {
-  for patch in patches { mosaic.paste(patch.area, patch.picture) }
+fn draw_some(jobs: [Job], folder: Path) -> List<Patch> {
+  claim if succeeds {
+    every x: Int, y: Int { patches_at(result, x, y) == jobs_at(jobs, x, y) }
+  }
+
+  var reader = Reader.new(), patches = List<Patch>()
+  for i, job in jobs {
+    invariant every x: Int, y: Int { patches_at(patches, x, y) == jobs_at(jobs[..i], x, y) }
+
+    job.draw(folder, edit reader, edit patches)
+  }
+
+  patches
 }
 
-pub fn Plan.draw(take self, folder: Path, width: Side, height: Side) -> Picture {
-  var mosaic = Picture.black(width, height)
-  paste_all(edit mosaic, take @patches)
-  cores.fold(@jobs.chunks(jobs_at_once).list(), :in_order, mosaic, some_jobs => {
-    var reader = Reader.new(), patches = List<Patch>()
-    for job in some_jobs { job.draw(folder, edit reader, edit patches) }
-    patches
-  }, paste_all)
+// The mosaic so far, with a record for proofs of what went into it.
+pub type Canvas { pub readonly picture: Picture, pasted: ProofOnly<List<Patch>> = proof_only([]) }
+
+// How many patches have been pasted over this pixel.
+pub spec fn Canvas.count_at(self, x: Int, y: Int) -> Int { patches_at(@pasted, x, y) }
+
+fn paste_all(edit canvas: Canvas, take patches: List<Patch>) {
+  claim canvas.picture.bounds() == old canvas.picture.bounds()
+  claim every x: Int, y: Int {
+    canvas.count_at(x, y) == (old canvas).count_at(x, y) + patches_at(patches, x, y)
+  }
+
+  for patch in patches { canvas.picture.paste(patch.area, patch.picture) }
+  canvas.pasted = proof_only(canvas.pasted + patches)
+}
+
+fn draw_jobs(take canvas: Canvas, jobs: [Job], folder: Path) -> Canvas {
+  claim if succeeds { result.picture.bounds() == old canvas.picture.bounds() }
+  claim if succeeds {
+    every x: Int, y: Int {
+      result.count_at(x, y) == (old canvas).count_at(x, y) + jobs_at(jobs, x, y)
+    }
+  }
+
+  batches = jobs.chunks(jobs_at_once).list()
+  prove every x: Int, y: Int {
+    batches.sum(batch => jobs_at(batch, x, y)) == jobs_at(jobs, x, y)
+  } by {
+    sum_by_pieces(jobs, batches, job => count_at(job.tiles, x, y))
+  }
+
+  drawn =
+    cores.fold(batches, :in_order, canvas, some_jobs => draw_some(some_jobs, folder), paste_all)
+  prove every x: Int, y: Int {
+    drawn.count_at(x, y) == (old canvas).count_at(x, y) + batches.sum(batch => jobs_at(batch, x, y))
+  }
+
+  drawn
+}
+
+pub fn Plan.draw(take self, folder: Path, width: Side, height: Side) -> Canvas {
+  claim if succeeds {
+    result.picture.width == width and result.picture.height == height
+  }
+
+  claim if succeeds {
+    every x: Int, y: Int { result.count_at(x, y) == (old self).count_at(x, y) }
+  }
+
+  var canvas = Canvas { picture: Picture.black(width, height) }
+  paste_all(edit canvas, take @patches)
+  draw_jobs(canvas, @jobs, folder)
 }

@@ -46,6 +46,8 @@ Options is cli.Cli {
   favorites as "-f --favorite NAME"
 }
 
+spec fn Options.has_pixel(self, x: Int, y: Int) -> Bool { 0 <= x < @width and 0 <= y < @height }
+
 table Trouble | exit_code: u8 {
   no_fit      | 1
   bad_input   | 2
@@ -124,7 +126,7 @@ fn save(out: Path, mosaic: Picture, key: Path, key_text: Str) {
 fn read_cells(options: Options) -> List<Cell> {
   claim if succeeds {
     every x: Int, y: Int {
-      cells.cover_count(result, x, y) == Int(0 <= x < options.width and 0 <= y < options.height)
+      cells.cover_count(result, x, y) == Int(options.has_pixel(x, y))
     }
   }
 
@@ -177,7 +179,7 @@ fn arrange(
 // The spec's rules, for the tiles and the screenshots' file names.
 spec fn keep_rules(all_tiles: [Tile], names: [Text], options: Options) -> Bool {
   (every x: Int, y: Int {
-    tiles.count_at(all_tiles, x, y) == Int(0 <= x < options.width and 0 <= y < options.height)
+    tiles.count_at(all_tiles, x, y) == Int(options.has_pixel(x, y))
   })
     and tiles.keep_limits(all_tiles, Limits {
       max_uses: options.max_uses,
@@ -197,12 +199,14 @@ fn run(options: Options) {
       and drawn_names == listed
   }
 
-  // What's saved is that picture, at the screen's size, and that key.
+  // What's saved is that key, and a picture that has had each pixel pasted over exactly once.
   claim before save(_, picture, _, text) {
     picture.width == options.width
       and picture.height == options.height
-      and (last gallery.Plan.draw returned drawn and drawn == picture)
       and (last tiles.key returned keyed and keyed == text)
+      and last gallery.Plan.draw returned canvas
+      and canvas.picture == picture
+      and every x: Int, y: Int { canvas.count_at(x, y) == Int(options.has_pixel(x, y)) }
   }
 
   folder = options.folder.path()
@@ -216,7 +220,7 @@ fn run(options: Options) {
   shots = Gallery.read(folder, names, to_cut)
   (all_tiles, swaps) = arrange(all_cells, shots.screenshots, favorites, options)
   mosaic = shots.into_plan(folder, names, all_tiles).draw(folder, options.width, options.height)
-  save(options.out.path(), mosaic, options.key.path(), tiles.key(all_tiles, names))
+  save(options.out.path(), mosaic.picture, options.key.path(), tiles.key(all_tiles, names))
 
   used = Set.of(all_tiles.map(tile => tile.shot)).size
   Console.print("tiles: {all_tiles.size}, screenshots used: {used} of {names.size}, swaps: {swaps}")

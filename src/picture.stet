@@ -197,13 +197,51 @@ pub fn Picture.black(width: Side, height: Side) -> Picture {
   Picture { width, height, pixels: List.filled(width * height * channels, 0) }
 }
 
+// One channel of a pixel, or none if that's outside the picture.
+pub spec fn Picture.byte(self, x: Int, y: Int, channel: Int) -> u8? {
+  if not (0 <= x < @width and 0 <= y < @height and 0 <= channel < channels) { return none }
+  @pixels.get((y * @width + x) * channels + channel)
+}
+
 // Replaces an area with a picture of the same size.
 pub fn Picture.paste(edit self, area: Rect, patch: Picture) {
   require @bounds().encloses(area), patch.width == area.width, patch.height == area.height
+  claim @bounds() == (old self).bounds() and is_pasted(self, old self, area, patch, area.height)
 
   row_size = patch.width * channels
   for y in 0..patch.height {
+    invariant @bounds() == (old self).bounds() and is_pasted(self, old self, area, patch, y)
+
     start = @offset(area.x, area.y + y)
+    spec before = self
     @pixels[start..start + row_size].copy_from(patch.pixels.chunk(y, row_size))
+    prove every column in 0..@width {
+      every row in 0..@height {
+        every channel in 0..channels {
+          @byte(column, row, channel)
+            == if row == area.y + y and area.x <= column < area.right() {
+              patch.byte(column - area.x, y, channel)
+            } else {
+              before.byte(column, row, channel)
+            }
+        }
+      }
+    }
+  }
+}
+
+// Whether the area's first `rows` rows have the patch, and every other pixel is as it was.
+spec fn is_pasted(now: Picture, before: Picture, area: Rect, patch: Picture, rows: Int) -> Bool {
+  every x in 0..now.width {
+    every y in 0..now.height {
+      every channel in 0..channels {
+        now.byte(x, y, channel)
+          == if area.has_pixel(x, y) and y < area.y + rows {
+            patch.byte(x - area.x, y - area.y, channel)
+          } else {
+            before.byte(x, y, channel)
+          }
+      }
+    }
   }
 }
