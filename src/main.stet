@@ -48,6 +48,9 @@ Options is cli.Cli {
 
 spec fn Options.has_pixel(self, x: Int, y: Int) -> Bool { 0 <= x < @width and 0 <= y < @height }
 
+// Only `run` changes files, so its claims cover all that the program writes.
+claim never uses files except [files.read, run]
+
 table Trouble | exit_code: u8 {
   no_fit      | 1
   bad_input   | 2
@@ -65,8 +68,17 @@ fn check_distinct(out: Path, key: Path) {
   }
 }
 
+// Whether the system has said that a path isn't the target, and isn't in the screenshots' folder.
+spec fn is_no_input(path: Path, target: Path, folder: Path) -> Bool {
+  io.is_same_file(path, target) returned false and io.is_within(path, folder) returned false
+}
+
 // An output among the screenshots could replace one, or be taken for one by the next run.
 fn check_outputs(target: Path, folder: Path, out: Path, key: Path) {
+  claim if succeeds {
+    is_no_input(out, target, folder) and is_no_input(key, target, folder)
+  }
+
   check_distinct(out, key)
   if io.is_same_file(out, target) or io.is_same_file(key, target) {
     fail bad_input("an output would overwrite the target")
@@ -207,6 +219,16 @@ fn run(options: Options) {
       and last gallery.Plan.draw returned canvas
       and canvas.picture == picture
       and every x: Int, y: Int { canvas.count_at(x, y) == Int(options.has_pixel(x, y)) }
+  }
+
+  // Nothing is saved over an input.
+  claim never uses files except [files.read, io.save, io.save_with]
+  claim before io.save(path, _, _) {
+    is_no_input(path, options.target.path(), options.folder.path())
+  }
+
+  claim before io.save_with(path, _, _) {
+    is_no_input(path, options.target.path(), options.folder.path())
   }
 
   folder = options.folder.path()

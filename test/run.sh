@@ -37,6 +37,19 @@ expect_text err "screenshots' folder"
 expect_exit 2 "$PROGRAM" target.pgm shots -o wall.ppm -k target-link
 expect_text err 'overwrite the target'
 
+# So does a screenshot that's only linked into the folder.
+cp shots/cave.pgm outside.pgm
+ln -s ../outside.pgm shots/linked.pgm
+expect_exit 2 "$PROGRAM" target.pgm shots -o outside.pgm -k key.csv --width 2 --height 1
+expect_text err linked.pgm
+cmp shots/cave.pgm outside.pgm
+rm shots/linked.pgm
+
+# An output that's a hard link to a screenshot gets a file of its own.
+ln shots/cave.pgm hard-link
+expect_exit 0 "$PROGRAM" target.pgm shots -o hard-link -k key.csv --width 2 --height 1
+cmp shots/cave.pgm outside.pgm
+
 # The mosaic doesn't replace its key by way of a link that led nowhere at first.
 ln -s new.ppm key-link
 expect_exit 2 "$PROGRAM" target.pgm shots -o new.ppm -k key-link --width 2 --height 1
