@@ -125,16 +125,10 @@ fn group_by_shot(tiles: [Tile]) -> List<MapEntry<Size, List<Tile>>> {
   }
 
   groups = tiles.group_by(tile => tile.shot)
-  prove every tile in tiles { groups.has(tile.shot) }
-  prove every shot, group in groups { identical(group, tiles.filter(tile => tile.shot == shot)) }
   prove every x: Int, y: Int {
     groups.entry_list().sum(group => count_at(group.value, x, y)) == count_at(tiles, x, y)
   } by {
     sum_by_groups(tiles, tile => tile.shot, groups, tile => Int(tile.area.has_pixel(x, y)))
-    prove tiles.sum(tile => Int(tile.area.has_pixel(x, y))) == count_at(tiles, x, y)
-    prove every group in groups.entry_list() {
-      group.value.sum(tile => Int(tile.area.has_pixel(x, y))) == count_at(group.value, x, y)
-    }
   }
 
   groups.entry_list()
@@ -201,12 +195,7 @@ fn draw_some(jobs: [Job], folder: Path) -> List<Patch> {
   }
 
   var reader = Reader.new(), patches = List<Patch>()
-  for i, job in jobs {
-    invariant every x: Int, y: Int { patches_at(patches, x, y) == jobs_at(jobs[..i], x, y) }
-
-    job.draw(folder, edit reader, edit patches)
-  }
-
+  for job in jobs { job.draw(folder, edit reader, edit patches) }
   patches
 }
 

@@ -59,7 +59,6 @@ inline fn Picture.add_rows(self, area: Rect, rows: Span, edit totals: [u32]) {
     }
 
     start = @offset(area.x, area.y + row)
-    prove start == (area.y + row) * (@width * channels) + area.x * channels
     add_row(edit totals, @pixels[start..start + totals.size])
   }
 }
@@ -137,14 +136,12 @@ fn Picture.scale_band(self, area: Rect, width: Side, height: Side, top: Size, ed
   var totals = List.filled(area.width * channels, u32(0)), at: Size = 0
   column_spans = List.filled_by(width, x => span(x, area.width, width))
   for y in top..top + band.size / (width * channels) {
-    invariant at == (y - top) * width * channels and at <= band.size
     invariant every i in 0..at { band[i] == scaling.byte_at(top * width * channels + i) }
 
     rows = span(y, area.height, height)
     @add_rows(area, rows, edit totals)
     for x, columns in column_spans {
       invariant at == ((y - top) * width + x) * channels and at <= band.size
-      invariant every i in 0..at { band[i] == scaling.byte_at(top * width * channels + i) }
 
       pixel = average(totals, columns, rows, proof_only(scaling), proof_only(x), proof_only(y))
       proof averages.pixel_is_at(scaling, x, y, top * width * channels + at)

@@ -103,10 +103,7 @@ pub fn fill_gaps(edit board: Board) -> Bool {
     cleared = blockers(board, gaps[at], shot, edit rng)
     if cleared.size > 1 and not is_bold { continue }
 
-    spec gaps_before = gaps
-    gap = gaps.swap_remove(at)
-    prove every cell in gaps_before { cell == gap or gaps.has(cell) }
-    displace(edit board, cleared, gap, shot)
+    displace(edit board, cleared, gaps.swap_remove(at), shot)
     prove every cell, held in board.shots {
       if held is none { gaps.has(cell) or cleared.has(cell) }
     }

@@ -15,11 +15,8 @@ pub data View { area: Rect, width: Side, height: Side }
 
 // Whether the picture is this view of some rows of pixels, with each box's rounded average.
 pub spec fn View.is_shown_by(self, picture: Picture, pixels: [u8], row_size: Int) -> Bool {
-  picture.width == @width
-    and picture.height == @height
-    and Scaling { pixels, row_size, area: @area, width: @width, height: @height }.gives(
-      picture.pixels
-    )
+  scaling = Scaling { pixels, row_size, area: @area, width: @width, height: @height }
+  picture.width == @width and picture.height == @height and scaling.gives(picture.pixels)
 }
 
 // A box is averaged by multiplying by 2^55 / its size, which is exact up to this many pixels.
@@ -49,11 +46,6 @@ inline fn add_strip(edit totals: StripTotals, bytes: [u8]) {
   }
 
   for part in 0..strip / 32 {
-    invariant every i in 0..strip {
-      totals[i / 32][i % 32]
-        == u16.wrap((old totals)[i / 32][i % 32] + if i / 32 < part { bytes[i] } else { 0 })
-    }
-
     for lane in 0..32 { totals[part][lane] +%= u16(bytes[32 * part + lane]) }
   }
 }
@@ -79,7 +71,6 @@ inline fn strip_totals(
     invariant 0 <= done <= count and at == left + done * row_size
     invariant has_columns(totals, band, left, done)
 
-    proof row_extends_columns(band, rows, count, left, done)
     add_strip(edit totals, rows[at..at + strip])
     at += row_size
     spec done += 1
@@ -89,13 +80,7 @@ inline fn strip_totals(
     invariant 0 <= done <= count and at == left + done * row_size
     invariant has_columns(totals, band, left, done)
 
-    proof row_extends_columns(band, rows, count, left, done)
-    for i, byte in rows[at..] {
-      invariant every j in 0..min(i, strip) { padded[j] == rows[at + j] }
-
-      padded[i] = byte
-    }
-
+    for i, byte in rows[at..] { padded[i] = byte }
     add_strip(edit totals, padded)
     at += row_size
     spec done += 1
@@ -103,6 +88,9 @@ inline fn strip_totals(
 
   totals
 }
+
+// The last `stride` totals along a row.
+type Running = [[u32; 16]; channels]
 
 // Runs along one strip, and adds its totals to the sums in `out`.
 inline fn add_totals(
@@ -122,10 +110,6 @@ inline fn add_totals(
 
   for part in 0..strip / 16 {
     invariant has_run(running, band, left, part)
-    invariant every i in 16 * part..strip { out[i] == (old out)[i] }
-    invariant every i in 0..min(16 * part, band.row_size - left) {
-      out[i] == u32.wrap((old out)[i] + band.strided(left + i))
-    }
 
     for lane in 0..16 {
       running[part % channels][lane] +%= u32(totals[part / 2][part % 2 * 16 + lane])
@@ -141,9 +125,6 @@ inline fn add_totals(
   }
 }
 
-// The last `stride` totals along a row.
-type Running = [[u32; 16]; channels]
-
 // Adds the first `count` rows to a Scaler's sums.
 simd fn add_band(edit sums: [u32], rows: [u8], row_size: u32, count: u16, band: ProofOnly<Band>) {
   require count <= max_band
@@ -152,7 +133,6 @@ simd fn add_band(edit sums: [u32], rows: [u8], row_size: u32, count: u16, band: 
 
   var running = [[u32(0); 16]; channels], padded = [u8(0); strip]
   for number in 0..Int(row_size).ceil_div(strip) {
-    invariant has_run(running, band, number * strip, 0)
     invariant every i in 0..stride + row_size {
       sums[i]
         == if i < stride + number * strip {
@@ -308,10 +288,6 @@ simd fn average_boxes(
   for x in 0..columns.size {
     invariant left == scaling.left(x) and is_corner(left_corner, band, left)
     invariant are_columns_of(scaling, columns)
-    invariant every i, each in columns {
-      each.is_down_to(scaling, i, if i < x { scaling.bottom(y) } else { scaling.top(y) })
-    }
-
     invariant every i in 0..x * channels {
       pixels[i] == scaling.byte(i / channels, y, i % channels)
     }
@@ -349,10 +325,6 @@ simd fn start_columns(
   spec band = rows_above(scaling, scaling.area.y)
   var left_corner = corner(sums, first_left, proof_only(band))
   for x, edit column in columns {
-    invariant is_corner(left_corner, band, scaling.left(x)) and are_columns_of(scaling, columns)
-    invariant every i in 0..x { columns[i].is_down_to(scaling, i, scaling.area.y) }
-
-    proof box_fits(scaling, x, 0)
     right_corner = corner(sums, column.right, proof_only(band))
     proof corners_give_column(band, scaling.left(x), column.right, left_corner, right_corner)
     column.above = difference(right_corner, left_corner)
@@ -374,7 +346,6 @@ fn Draft.pass_edge(edit self, sums: [u32], band: ProofOnly<Band>) {
     start_columns(sums, u32(area.x), edit @columns, proof_only(scaling))
   } else {
     y = @edges_passed - 1
-    proof averages.shrinking_shares_out(y, area.height, @height)
     (narrow, height) = (area.width / @columns.size, @next_edge - @edge(y))
     edit row = @pixels.chunk(y, @columns.size * channels)
     average_boxes(
@@ -388,7 +359,6 @@ fn Draft.pass_edge(edit self, sums: [u32], band: ProofOnly<Band>) {
       proof_only(y),
     )
     proof row_is_at(scaling, y, row)
-    prove every i in 0..(y + 1) * @columns.size * channels { @pixels[i] == scaling.byte_at(i) }
   }
 
   @next_edge = if @edges_passed == @height { Int.max_value() } else { @edge(@edges_passed + 1) }
@@ -400,7 +370,6 @@ fn Draft.finish(take self, band: ProofOnly<Band>) -> Picture {
   proved require @follows(band)
   claim (old @view).is_shown_by(result, band.pixels, band.row_size)
 
-  prove shrinking(@view, band.pixels, band.row_size).gives(@pixels)
   spec view = @view
   shrunk = Picture { width: @columns.size, height: @height, pixels: take @pixels }
   if shrunk.width == @view.width and shrunk.height == @view.height { return shrunk }
@@ -476,7 +445,6 @@ pub fn Scaler.add_rows(edit self, rows: [u8]) {
 
   spec before = Band { pixels: @pixels, row_size: @row_size, top: 0, bottom: @rows_added }
   spec pixels = @pixels + rows
-  proof sums_stay(before, rows, @sums)
   prove every draft in @drafts { draft.follows(before.followed_by(rows)) } by {
     draft_stays(before, rows, draft)
   }
@@ -484,13 +452,6 @@ pub fn Scaler.add_rows(edit self, rows: [u8]) {
   var at: Size = 0
   loop {
     invariant at <= rows.size and old @pixels.size + at == @rows_added * @row_size
-    invariant Band { pixels, row_size: @row_size, top: 0, bottom: @rows_added }.has_sums(@sums)
-    invariant all_follow(@drafts, old @drafts, Band {
-      pixels,
-      row_size: @row_size,
-      top: 0,
-      bottom: @rows_added,
-    })
 
     spec so_far = Band { pixels, row_size: @row_size, top: 0, bottom: @rows_added }
     most = min((rows.size - at) / @row_size, max_band)
@@ -510,16 +471,8 @@ pub fn Scaler.finish(take self) -> List<Picture> {
   claim are_shown((old self).views(), result, old @pixels, old @row_size)
 
   spec band = Band { pixels: @pixels, row_size: @row_size, top: 0, bottom: @rows_added }
-  spec drafts = @drafts
   var pictures = List<Picture>()
-  for i, draft in take @drafts {
-    invariant pictures.size == i and every j, picture in pictures {
-      drafts[j].view.is_shown_by(picture, band.pixels, band.row_size)
-    }
-
-    pictures.push(draft.finish(proof_only(band)))
-  }
-
+  for draft in take @drafts { pictures.push(draft.finish(proof_only(band))) }
   pictures
 }
 

@@ -7,7 +7,7 @@
 //
 // The first two sums belong to one side each, and are worked out once. The third multiplies
 // unsigned bytes by signed ones, which recent processors do for a whole vector in one instruction.
-// The wrapping operators only spare the guards: no sum here gets beyond 2^24 in either direction.
+// The wrapping operators only spare the guards, and the claims show that the scores are exact.
 part proofs/scores
 
 import masks
@@ -75,14 +75,8 @@ pub inline fn Table.scan(
   var matches = List<Match>(), limit = first_limit
   matches.reserve(256)
   for page in 0..@page_count {
-    invariant has_scanned(self, row, limit, matches, page * page_width)
-
     start = (page * @row_count + row) * page_width
     scores = @scores[start..start + page_width]
-    prove every i in 0..page_width {
-      @at(row, page * page_width + i) == scores[i] and is_entry(scores[i])
-    }
-
     for vector in 0..page_width / lanes {
       invariant has_scanned(self, row, limit, matches, page * page_width + vector * lanes)
 
@@ -117,15 +111,6 @@ pub inline fn Table.scan(
         spec from = i - at + 1
         below = masks.clear_first_set_bit(below)
       }
-
-      proof scan_skips(
-        self,
-        row,
-        limit,
-        matches,
-        page * page_width + at + from,
-        page * page_width + at + lanes,
-      )
     }
   }
 
@@ -154,9 +139,6 @@ simd fn Probe.of(cell: Thumbnail) -> Probe {
 
   var centered = [u8(0); byte_count], own_sum = i32(0)
   for i, byte in cell {
-    invariant own_sum == cell_sum(cell, i)
-    invariant every j in 0..i { i8.wrap(centered[j]) == cell[j] - 128 }
-
     centered[i] = byte -% 128
     own_sum +%= i32(byte) * i32(byte)
   }
@@ -172,10 +154,6 @@ simd fn crop_sums(screenshot: Screenshot) -> CropSums {
 
   var sums = [i32(0); crop_count]
   for index, crop in screenshot.crops {
-    invariant every i in 0..index {
-      sums[i] == crop_sum(screenshot.crops[i].thumbnail, byte_count)
-    }
-
     var sum = i32(0)
     for i, byte in crop.thumbnail {
       invariant sum == crop_sum(crop.thumbnail, i)
@@ -231,15 +209,7 @@ fn Group.of(probes: [Probe], cells: [Size]) -> Group {
   claim every i, cell in cells { cell < probes.size and result.cells[i] == probes[cell].cell }
 
   var group = Group {}
-  for index, cell in cells {
-    invariant group.cells.size == index
-    invariant every i in 0..index {
-      cells[i] < probes.size and group.cells[i] == probes[cells[i]].cell
-    }
-
-    group.add(index, probes[cell])
-  }
-
+  for index, cell in cells { group.add(index, probes[cell]) }
   group
 }
 
@@ -360,12 +330,6 @@ simd fn Group.fill_rows(self, screenshots: [Screenshot], own_sums: [CropSums], e
   }
 
   for shot, screenshot in screenshots {
-    invariant every row, cell in @cells {
-      every done in 0..shot {
-        rows[row * page_width + done] == entry(screenshots, done, cell)
-      }
-    }
-
     scores = @scores(screenshot, own_sums[shot])
     for row in 0..rows.size / page_width {
       invariant every r, cell in @cells {
@@ -412,6 +376,7 @@ fn fill_page(
   }
 }
 
+// Fills in a whole table, with a page at a time on each core.
 fn fill_pages(
   groups: [Group],
   screenshots: [Screenshot],
@@ -430,9 +395,6 @@ fn fill_pages(
   }
 
   parallel.each_index(screenshots.size.ceil_div(page_width), number => {
-    invariant every score in scores { is_entry(score) }
-    invariant every done in 0..number { has_page(scores, done, screenshots, cells) }
-
     fill_page(
       groups,
       screenshots.chunk_up_to(number, page_width),
@@ -452,15 +414,7 @@ inline fn spread(screenshot: Screenshot) -> Spread {
 
   var crops = [[u8(0); 4 * lanes]; steps / 2]
   for step in 0..steps / 2 {
-    invariant every earlier in 0..step { has_step(crops[earlier], screenshot, earlier, crop_count) }
-
     for index, crop in screenshot.crops {
-      invariant every earlier in 0..step {
-        has_step(crops[earlier], screenshot, earlier, crop_count)
-      }
-
-      invariant has_step(crops[step], screenshot, step, index)
-
       crops[step].store_le64(8 * index, crop.thumbnail.load_le64(8 * step))
     }
   }
@@ -541,11 +495,6 @@ simd fn score_shot(
   crops = spread(screenshot)
   var scores = List.filled(cells.size, i32(0))
   for index, cell in cells {
-    invariant scores.size == cells.size
-    invariant every i in 0..index {
-      cells[i] < probes.size and scores[i] == screenshot.score(probes[cells[i]].cell)
-    }
-
     if cells.get(index + 6) is some(soon) { probes.prefetch(soon) }
     scores[index] = probes[cell].score(crops, own_sums, proof_only(screenshot))
   }
@@ -638,8 +587,6 @@ pub Matcher is Scores {
     } by {
       page_has_entry(table, @screenshots, thumbnails, row, shot)
     }
-
-    prove every row, cell in cells { thumbnails[row] == @probes[cell].cell }
   }
 
   fn of_shot(self, shot: Size, cells: [Size]) -> List<i32> {

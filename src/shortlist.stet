@@ -53,21 +53,14 @@ fn section_starts(matches: [Match]) -> List<u32> {
   last = matches.last() else return []
   var starts = List.filled(Int(last.shot) / section_size + 2, u32(0))
   for i, found in matches {
-    invariant starts.size == last.shot / section_size + 2
     invariant every section, end in starts { is_end(matches[..i], section - 1, end) }
 
     starts[Int(found.shot) / section_size + 1] = u32(i + 1)
   }
 
   for i in 1..starts.size {
-    invariant starts.size == last.shot / section_size + 2
-    invariant every section, start in starts {
-      if section < i {
-        is_start(matches, section, start)
-      } else {
-        is_end(matches, section - 1, start)
-      }
-    }
+    // A section with no matches ends where the one before it does.
+    invariant every section in 0..i { is_start(matches, section, starts[section]) }
 
     starts[i] = max(starts[i], starts[i - 1])
   }
@@ -133,14 +126,8 @@ pub inline fn Shortlist.filter(self, keep: fn(Match) -> Bool) -> List<Match> {
     invariant kept.size == @entries.size and count <= done and done == (@starts.get(section) else 0)
     invariant kept[..count] == @matches[..done].filter(keep)
 
-    for i, entry in @section(section) {
-      invariant kept.size == @entries.size
-        and count <= done
-        and done == @starts[section] + i <= @entries.size
-      invariant kept[..count] == @matches[..done].filter(keep)
-
+    for entry in @section(section) {
       found = unpack(section, entry)
-      prove found == @matches[done]
       spec done += 1
       kept[count] = found
       count += Int(keep(found))

@@ -50,8 +50,6 @@ pub fn score(a: Thumbnail, b: Thumbnail) -> Score {
 
   var total = 0
   for i in 0..byte_count {
-    invariant total == squared_error(a, b, i)
-
     difference = Int(a[i]) - Int(b[i])
     total += difference * difference
   }

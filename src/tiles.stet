@@ -69,14 +69,7 @@ pub fn list(board: Board, scores: [i32], cells: [Cell], screenshots: [Screenshot
     Tile.new(cells[index], board.shot_in(index), scores[index], screenshots)
   })
 
-  prove every i, tile in tiles {
-    board.shots[i] == tile.shot
-      and board.areas[i] == tile.area
-      and tile.is_for(cells[i], screenshots)
-  }
-
   proof tiles_keep_limits(tiles, board)
-  prove every x: Int, y: Int { count_at(tiles, x, y) == cover_count(cells, x, y) }
   tiles.sorted_by(tile => (tile.area.y, tile.area.x))
 }
 
@@ -84,10 +77,6 @@ proof fn tiles_keep_limits(tiles: [Tile], board: Board) {
   require tiles.size == board.shots.size
   require every i, tile in tiles { board.shots[i] == tile.shot and board.areas[i] == tile.area }
   claim keep_limits(tiles, board.limits)
-
-  prove every shot: Size {
-    tiles.count(tile => tile.shot == shot) == board.shots.count(each => each == shot)
-  }
 
   prove every i, a in tiles {
     every j, b in tiles {

@@ -10,16 +10,10 @@ proof fn reciprocal_is_exact(n: Int, count: Int, reciprocal: Int) {
 
   if count <= max_box_size and 0 <= n < 256 * count {
     excess = reciprocal * count - (1 << reciprocal_bits)
-    quotient = n / count
     prove 0 <= excess < count
+
+    // This is what limits a box's size.
     prove 0 <= n * excess < 1 << reciprocal_bits
-    prove quotient * count <= n <= quotient * count + count - 1 and 0 <= quotient < 256
-    prove n * reciprocal * count == n * (1 << reciprocal_bits) + n * excess
-    prove quotient * (1 << reciprocal_bits) * count <= n * reciprocal * count
-    prove n * reciprocal * count < (quotient + 1) * (1 << reciprocal_bits) * count
-    prove quotient * (1 << reciprocal_bits)
-      <= n * reciprocal
-      < (quotient + 1) * (1 << reciprocal_bits)
   }
 }
 
@@ -74,17 +68,6 @@ spec fn has_run(running: Running, band: Band, left: Int, part: Int) -> Bool {
   }
 }
 
-proof fn row_extends_columns(band: Band, rows: [u8], count: Int, left: Int, done: Int) {
-  require band.starts(rows, band.row_size, count), 0 <= left < band.row_size, done >= 0
-  require left + done * band.row_size < left + count * band.row_size
-  claim done < count and (done + 1) * band.row_size <= rows.size
-  claim every i in 0..band.row_size - left {
-    column_total(band.pixels, band.row_size, left + i, band.top, band.top + done + 1)
-      == column_total(band.pixels, band.row_size, left + i, band.top, band.top + done)
-        + rows[left + done * band.row_size + i]
-  }
-}
-
 proof fn column_adds_up(band: Band, column: Int) {
   require 0 <= band.top <= band.bottom
   decreases band.bottom
@@ -102,10 +85,7 @@ proof fn strided_adds_up(band: Band, column: Int) {
   claim band.down_to(band.bottom).strided(column)
     == band.down_to(band.top).strided(column) + band.strided(column)
 
-  if column >= 0 {
-    column_adds_up(band, column)
-    strided_adds_up(band, column - stride)
-  }
+  if column >= 0 { strided_adds_up(band, column - stride) }
 }
 
 // The total of the 16 sums that make one channel of a corner.
@@ -127,11 +107,9 @@ proof fn window_has_corner(band: Band, sums: [u32], x: Int, channel: Int) {
   if x > 0 {
     at = (x - 1) * channels + channel
     window_has_corner(band, sums, x - 1, channel)
+
+    // The window slides by one sum, and the one that it gains has one more column than it loses.
     prove window_total(sums, at + channels) == window_total(sums, at) + sums[at + stride] - sums[at]
-    prove band.strided(at) == band.strided(at - stride) + band.column(at)
-    prove band.box(channel, 0, x) == band.box(channel, 0, x - 1) + band.column(at)
-  } else {
-    prove every i in 0..stride { sums[i] == 0 }
   }
 }
 
@@ -243,9 +221,6 @@ proof fn columns_give_box(
   box_fits(scaling, x, y)
   band = Band { ..rows_above(scaling, scaling.bottom(y)), top: scaling.top(y) }
   (left, right) = (scaling.left(x), scaling.right(x))
-  prove every channel in 0..channels {
-    band.box(channel, left, right) <= 255 * scaling.box_size(x, y)
-  }
 
   prove every channel in 0..channels { box[channel] == band.box(channel, left, right) } by {
     box_adds_down(band, channel, left, right)
@@ -257,10 +232,6 @@ proof fn row_is_at(scaling: Scaling, y: Int, row: [u8]) {
   require every i, byte in row { byte == scaling.byte(i / channels, y, i % channels) }
   claim every i in y * row.size..y * row.size + row.size {
     row[i - y * row.size] == scaling.byte_at(i)
-  }
-
-  prove every i in 0..row.size { row[i] == scaling.byte_at(y * row.size + i) } by {
-    averages.pixel_is_at(scaling, i / channels, y, y * row.size + i - i % channels)
   }
 }
 
@@ -310,7 +281,6 @@ proof fn growing_finishes(view: View, pixels: [u8], row_size: Int, shrunk: Pictu
         height: view.height,
       }.byte_at(i)
   } by {
-    prove 0 <= i / channels / view.width < view.height
     grown_byte(
       view,
       pixels,
@@ -347,7 +317,6 @@ proof fn grown_byte(
   averages.spans_compose(y, view.area.height, view.height)
   at = (row * shrunk.width + column) * channels
   averages.pixel_is_at(shrinking(view, pixels, row_size), column, row, at)
-  prove 0 <= at + channel < shrunk.pixels.size
   prove column_total(
     shrunk.pixels,
     shrunk.width * channels,
@@ -367,38 +336,6 @@ spec fn Band.is_there(self) -> Bool {
 
 spec fn Band.followed_by(self, rows: [u8]) -> Band { Band { ..self, pixels: @pixels + rows } }
 
-proof fn column_stays(band: Band, rows: [u8], column: Int) {
-  require band.is_there(), 0 <= column < band.row_size
-  decreases band.bottom - band.top
-  claim band.followed_by(rows).column(column) == band.column(column)
-
-  if band.top < band.bottom {
-    column_stays(Band { ..band, bottom: band.bottom - 1 }, rows, column)
-  }
-}
-
-proof fn strided_stays(band: Band, rows: [u8], column: Int) {
-  require band.is_there(), column < band.row_size
-  decreases column + stride
-  claim band.followed_by(rows).strided(column) == band.strided(column)
-
-  if column >= 0 {
-    column_stays(band, rows, column)
-    strided_stays(band, rows, column - stride)
-  }
-}
-
-proof fn sums_stay(band: Band, rows: [u8], sums: [u32]) {
-  require band.is_there(), band.has_sums(sums)
-  claim band.followed_by(rows).has_sums(sums)
-
-  prove every i in 0..stride + band.row_size {
-    band.followed_by(rows).strided(i - stride) == band.strided(i - stride)
-  } by {
-    strided_stays(band, rows, i - stride)
-  }
-}
-
 proof fn strided_starts_at_zero(band: Band, column: Int) {
   require band.bottom == band.top
   decreases column + stride
@@ -412,10 +349,7 @@ proof fn box_stays(band: Band, rows: [u8], channel: Int, left: Int, right: Int) 
   decreases right - left
   claim band.followed_by(rows).box(channel, left, right) == band.box(channel, left, right)
 
-  if left < right {
-    box_stays(band, rows, channel, left, right - 1)
-    column_stays(band, rows, (right - 1) * channels + channel)
-  }
+  if left < right { box_stays(band, rows, channel, left, right - 1) }
 }
 
 proof fn byte_stays(scaling: Scaling, rows: [u8], rows_done: Int, at: Int) {
@@ -424,7 +358,6 @@ proof fn byte_stays(scaling: Scaling, rows: [u8], rows_done: Int, at: Int) {
   claim Scaling { ..scaling, pixels: scaling.pixels + rows }.byte_at(at) == scaling.byte_at(at)
 
   (x, y) = (at / channels % scaling.width, at / channels / scaling.width)
-  prove 0 <= y < rows_done
   box_fits(scaling, x, y)
   prove scaling.top(y + 1) <= scaling.top(rows_done)
   band = Band { ..rows_above(scaling, scaling.bottom(y)), top: scaling.top(y) }

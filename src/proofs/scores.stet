@@ -74,28 +74,13 @@ spec fn mixed_sum(crop: Thumbnail, cell: Thumbnail, count: Int) -> Int {
   }
 }
 
-proof fn byte_adds_up(cell: Thumbnail, crop: Thumbnail, i: Int) {
-  require 0 <= i < byte_count
-  claim thumbnail.squared_error(cell, crop, i + 1) - cell_sum(cell, i + 1) - crop_sum(crop, i + 1)
-    == thumbnail.squared_error(cell, crop, i)
-      - cell_sum(cell, i)
-      - crop_sum(crop, i)
-      - 2 * product(crop[i], cell[i] - 128)
-}
-
 // The formula at the top of scores.stet, for the first `count` steps.
 proof fn sums_give_score(cell: Thumbnail, crop: Thumbnail, count: Int) {
   require 0 <= count <= steps
   claim thumbnail.squared_error(cell, crop, 4 * count)
     == cell_sum(cell, 4 * count) + crop_sum(crop, 4 * count) - 2 * mixed_sum(crop, cell, count)
 
-  if count > 0 {
-    sums_give_score(cell, crop, count - 1)
-    byte_adds_up(cell, crop, 4 * count - 4)
-    byte_adds_up(cell, crop, 4 * count - 3)
-    byte_adds_up(cell, crop, 4 * count - 2)
-    byte_adds_up(cell, crop, 4 * count - 1)
-  }
+  if count > 0 { sums_give_score(cell, crop, count - 1) }
 }
 
 // The best score of the first `count` crops, without the cell's own sum.
@@ -210,12 +195,6 @@ proof fn page_has_entry(
     0 <= shot < table.page_count * page_width
   require has_page(table.scores, shot / page_width, screenshots, cells)
   claim table.at(row, shot) is some(score) and score == entry(screenshots, shot, cells[row])
-
-  i = row * page_width + shot % page_width
-  prove 0 <= i < cells.size * page_width
-    and i / page_width == row
-    and i % page_width == shot % page_width
-  prove table.at(row, shot) == table.scores[shot / page_width * (cells.size * page_width) + i]
 }
 
 spec fn is_entry(score: Int) -> Bool {
