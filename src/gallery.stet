@@ -3,7 +3,7 @@
 import cores
 import io
 import ./geometry { Rect, Side }
-import ./picture { Picture }
+import ./picture { Picture, channels }
 import ./precut { Precut }
 import ./reader { Reader, Seen, Unreadable }
 import ./screenshot { Screenshot, crop_count }
@@ -201,9 +201,31 @@ fn draw_some(jobs: [Job], folder: Path) -> List<Patch> {
 
 // The mosaic so far, with a record for proofs of what went into it.
 pub type Canvas { pub readonly picture: Picture, pasted: ProofOnly<List<Patch>> = proof_only([]) }
+  // Each patch shows, wherever it's the only one.
+  claim every patch in @pasted {
+    every x: Int, y: Int {
+      if patch.area.has_pixel(x, y) and patches_at(@pasted, x, y) == 1 {
+        patch.shows_in(@picture, x, y)
+      }
+    }
+  }
+
+spec fn Patch.shows_in(self, mosaic: Picture, x: Int, y: Int) -> Bool {
+  every channel in 0..channels {
+    mosaic.byte(x, y, channel) is some(byte)
+      and @picture.byte(x - @area.x, y - @area.y, channel) == byte
+  }
+}
 
 // How many patches have been pasted over this pixel.
 pub spec fn Canvas.count_at(self, x: Int, y: Int) -> Int { patches_at(@pasted, x, y) }
+
+fn Canvas.paste(edit self, patch: Patch) {
+  claim @picture.bounds() == old @picture.bounds() and @pasted == (old @pasted) + [patch]
+
+  @picture.paste(patch.area, patch.picture)
+  @pasted = proof_only(@pasted + [patch])
+}
 
 fn paste_all(edit canvas: Canvas, take patches: List<Patch>) {
   claim canvas.picture.bounds() == old canvas.picture.bounds()
@@ -211,8 +233,7 @@ fn paste_all(edit canvas: Canvas, take patches: List<Patch>) {
     canvas.count_at(x, y) == (old canvas).count_at(x, y) + patches_at(patches, x, y)
   }
 
-  for patch in patches { canvas.picture.paste(patch.area, patch.picture) }
-  canvas.pasted = proof_only(canvas.pasted + patches)
+  for patch in patches { canvas.paste(patch) }
 }
 
 fn draw_jobs(take canvas: Canvas, jobs: [Job], folder: Path) -> Canvas {
