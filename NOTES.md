@@ -20,9 +20,9 @@
   Hidden files and other files are passed over. A link that leads out of the folder is refused.
 - One damaged screenshot stops the run, with its name. So does one that's in the mosaic, if its crops
   look different when it's read again to be drawn. One whose tiles were cut at the first reading is
-  only read again if the system says that its file has been written to or replaced, which it does even
-  if the modification time was put back. A FAT disk keeps no such record, and there a change has to
-  show in the size or the modification time.
+  only read again if the system says that something was done to its file, which it does even if the
+  modification time was put back. It can miss a second change within a tick of the disk's clock, and
+  on a FAT disk a change has to show in the size or the modification time.
 - A screenshot is known by its file name, so a copy under another name counts as another screenshot.
   So does a hard link, and each is read by itself.
 - A favorite's name has to match exactly. A favorite may get a tile of any size, and keeps to the
