@@ -395,6 +395,11 @@ fn fill_pages(
   }
 
   parallel.each_index(screenshots.size.ceil_div(page_width), number => {
+    // Without these steps, the proof takes minutes to find.
+    invariant every score in scores { is_entry(score) }
+    invariant every done in 0..number { has_page(scores, done, screenshots, cells) }
+
+    spec before = scores
     fill_page(
       groups,
       screenshots.chunk_up_to(number, page_width),
@@ -402,6 +407,9 @@ fn fill_pages(
       edit scores.chunk(number, row_count * page_width),
       cells,
     )
+
+    // The new page is right, and it left the earlier ones alone.
+    proof page_is_added(before, scores, number, screenshots, cells)
   })
 }
 

@@ -183,6 +183,36 @@ spec fn has_page(
   }
 }
 
+proof fn page_is_added(
+  before: [i32],
+  after: [i32],
+  number: Int,
+  screenshots: [Screenshot],
+  cells: [Thumbnail],
+) {
+  spec size = cells.size * page_width
+  spec first = number * page_width
+
+  require 0 <= first < screenshots.size,
+    before.size == after.size,
+    number * size + size <= after.size
+  require every done in 0..number { has_page(before, done, screenshots, cells) }
+  require every i in 0..number * size { after[i] == before[i] }
+  require every i, score in after[number * size..number * size + size] {
+    score == entry(
+      screenshots[first..min(first + page_width, screenshots.size)],
+      i % page_width,
+      cells[i / page_width],
+    )
+  }
+
+  claim every done in 0..number + 1 { has_page(after, done, screenshots, cells) }
+
+  prove every done in 0..number { has_page(after, done, screenshots, cells) } by {
+    prove done * size + size <= number * size
+  }
+}
+
 proof fn page_has_entry(
   table: Table,
   screenshots: [Screenshot],
