@@ -98,6 +98,6 @@ pub fn fill<S: Scores>(puzzle: Puzzle<S>, edit shortlists: [Shortlist]) -> Board
     place_best(edit board, cells, table, edit shortlists)
   }
 
-  if not repair.fill_gaps(edit board) { fail NoFit.repeats_too_close }
+  if not repair.fill_gaps(edit board).is_full { fail NoFit.repeats_too_close }
   board
 }

@@ -19,7 +19,7 @@ pub fn plain_fill(puzzle: Puzzle<Given>) -> Board? {
     if allowed.min_by(shot => puzzle.scores.get(cell, shot)) is some(best) { board.put(cell, best) }
   }
 
-  if repair.fill_gaps(edit board) { board } else { none }
+  if repair.fill_gaps(edit board).is_full { board } else { none }
 }
 
 fn stays_apart(board: Board, from: Size, to: Size) -> Bool {

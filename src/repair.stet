@@ -7,7 +7,7 @@ import random
 import ./board { Board }
 
 // The search gives up after this many moves in a row that don't get it further than it has been.
-const patience = 50_000
+const usual_patience = 50_000
 
 // A move that leaves more cells empty is made once in this many tries, to get out of a dead end.
 const setback_odds = 200
@@ -74,24 +74,27 @@ fn displace(edit board: Board, from: [Size], to: Size, shot: Size) {
   board.put(to, shot)
 }
 
-// Returns whether it filled the board.
-pub fn fill_gaps(edit board: Board) -> Bool {
+// `tries` counts the moves that were considered, whether or not they were made.
+pub data Outcome { is_full: Bool, tries: Size }
+
+pub fn fill_gaps(edit board: Board, patience: Size = usual_patience) -> Outcome {
   claim every shot: Size {
     if (old board).shows(shot) { board.shows(shot) }
   }
 
-  claim if result { board.is_full() }
+  claim if result.is_full { board.is_full() }
 
   var rng = random.new(0)  // The same pictures always make the same mosaic.
   var gaps = List<Size>.filled_by(board.shots.size, cell => cell)
   gaps.retain(cell => board.shots[cell] is none)
-  var fewest_gaps = gaps.size, moves_left = patience
+  var fewest_gaps = gaps.size, moves_left = patience, tries: Size = 0
   while not gaps.is_empty() and moves_left > 0 {
     invariant every cell, held in board.shots {
       if held is none { gaps.has(cell) }
     }
 
     moves_left -= 1
+    tries += 1
     at = rng.below(gaps.size)
     is_bold = rng.below(setback_odds) == 0
     shot = if is_bold {
@@ -112,5 +115,5 @@ pub fn fill_gaps(edit board: Board) -> Bool {
     if gaps.size < fewest_gaps { (fewest_gaps, moves_left) = (gaps.size, patience) }
   }
 
-  gaps.is_empty()
+  Outcome { is_full: gaps.is_empty(), tries }
 }
