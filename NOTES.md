@@ -33,8 +33,9 @@
   are stretched to fit. A `--tile` beyond the screen's shorter side counts as that side.
 - A cell's importance is its detail plus 8, times its width plus its height. Swaps lower the total
   of importance times score.
-- With a very tight distance, the search can give up although an arrangement exists. It then says
-  that it found no way, and never bends a limit.
+- With a very tight distance, the search can give up although an arrangement exists. It does so when
+  50,000 tries haven't filled a tenth of the cells that were still empty. It then says that it found
+  no way, and never bends a limit.
 - The same files and options always give the same mosaic, on any number of cores.
 - Neither output may be in the screenshots' folder. Each is saved whole, the key first, so a crash or
   a full disk just then can leave a new key beside the old mosaic.

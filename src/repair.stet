@@ -6,8 +6,12 @@
 import random
 import ./board { Board }
 
-// The search gives up after this many moves in a row that don't get it further than it has been.
+// The search gives up if this many tries don't reach its next goal.
 const usual_patience = 50_000
+
+// A goal is to close a tenth of the gaps, or at least one. A large board that can't be filled still
+// loses a gap now and then, and would keep a search that settled for that going for minutes.
+fn next_goal(gap_count: Size) -> Size { gap_count - gap_count.ceil_div(10) }
 
 // A move that leaves more cells empty is made once in this many tries, to get out of a dead end.
 const setback_odds = 200
@@ -87,13 +91,13 @@ pub fn fill_gaps(edit board: Board, patience: Size = usual_patience) -> Outcome 
   var rng = random.new(0)  // The same pictures always make the same mosaic.
   var gaps = List<Size>.filled_by(board.shots.size, cell => cell)
   gaps.retain(cell => board.shots[cell] is none)
-  var fewest_gaps = gaps.size, moves_left = patience, tries: Size = 0
-  while not gaps.is_empty() and moves_left > 0 {
+  var goal = next_goal(gaps.size), tries_left = patience, tries: Size = 0
+  while not gaps.is_empty() and tries_left > 0 {
     invariant every cell, held in board.shots {
       if held is none { gaps.has(cell) }
     }
 
-    moves_left -= 1
+    tries_left -= 1
     tries += 1
     at = rng.below(gaps.size)
     is_bold = rng.below(setback_odds) == 0
@@ -112,7 +116,7 @@ pub fn fill_gaps(edit board: Board, patience: Size = usual_patience) -> Outcome 
     }
 
     gaps.extend(cleared)
-    if gaps.size < fewest_gaps { (fewest_gaps, moves_left) = (gaps.size, patience) }
+    if gaps.size <= goal { (goal, tries_left) = (next_goal(gaps.size), patience) }
   }
 
   Outcome { is_full: gaps.is_empty(), tries }
