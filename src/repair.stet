@@ -31,9 +31,14 @@ fn blockers(board: Board, cell: Size, shot: Size, edit rng: random.Rng) -> List<
 
 // One of the screenshots with the fewest blockers in an empty cell.
 fn least_blocked(board: Board, cell: Size, edit rng: random.Rng) -> Size {
+  // Going through the cells in order takes half as long as following each screenshot's holders.
+  var close_counts = List.filled(board.holders.size, 0)
+  for other, held in board.shots {
+    if held is some(shot) { close_counts[shot] += Int(board.are_close(cell, other)) }
+  }
+
   var fewest = Int.max_value(), choices = List<Size>()
-  for shot, holders in board.holders {
-    close = holders.count(holder => board.are_close(cell, holder))
+  for shot, close in close_counts {
     count = max(close, Int(board.is_used_up(shot)))
     if count < fewest {
       fewest = count
