@@ -88,6 +88,17 @@ test "if one output's path is wrong, the other isn't saved" with scenarios {
   })
 }
 
+test "a disk with room for the key but not the mosaic leaves both as they were" with scenarios {
+  with_pictures(() => {
+    write_file("out.ppm", "old")
+    write_file("key.csv", "old")
+    scenarios.main_host().edit_disk(disk => { disk.free_bytes = 1000 })
+    expect run_command("target.pgm shots -o out.ppm -k key.csv --width 40 --height 20 --splits 0")
+      == failure(3, "out.ppm: the disk is full")
+    expect read_file("out.ppm") == "old" and read_file("key.csv") == "old"
+  })
+}
+
 test "a favorite appears, or the command says why it can't" with scenarios {
   with_pictures(() => {
     expect mosaic("--splits 0 -f war.ppm -f war.ppm").exit_code == 0
