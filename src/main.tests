@@ -99,6 +99,30 @@ test "a disk with room for the key but not the mosaic leaves both as they were" 
   })
 }
 
+test "wherever the disk fills up, the key is that of the mosaic beside it" with scenarios {
+  with_pictures(() => {
+    (width, height) = each((4, 2), (40, 20), (300, 150))
+    size = "--width {width} --height {height} --splits 0"
+    expect run_command("target.pgm shots -o a -k b {size}").exit_code == 0
+    (new_mosaic, new_key) = (read_file_bytes("a") else [], read_file_bytes("b") else [])
+    needed = new_mosaic.size + new_key.size
+    room =
+      each(0, 1, new_key.size, needed / 2, new_mosaic.size - 1, new_mosaic.size, needed - 1, needed)
+
+    write_file("a", "old")
+    write_file("b", "old")
+    scenarios.main_host().edit_disk(disk => { disk.free_bytes = room })
+    exit_code = run_command("target.pgm shots -o a -k b {size}").exit_code
+    if exit_code == 0 or room == needed {
+      expect exit_code == 0
+        and read_file_bytes("a") == new_mosaic
+        and read_file_bytes("b") == new_key
+    } else {
+      expect exit_code == 3 and read_file("a") == "old" and read_file("b") == "old"
+    }
+  })
+}
+
 test "a favorite appears, or the command says why it can't" with scenarios {
   with_pictures(() => {
     expect mosaic("--splits 0 -f war.ppm -f war.ppm").exit_code == 0
