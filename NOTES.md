@@ -37,7 +37,8 @@
   50,000 tries haven't filled a tenth of the cells that were still empty. It then says that it found
   no way, and never bends a limit.
 - The same files and options always give the same mosaic, on any number of cores.
-- Neither output may be in the screenshots' folder. Each is saved whole, the key first, so a crash or
-  a full disk just then can leave a new key beside the old mosaic.
+- Neither output may be in the screenshots' folder. Both are written in full before either is
+  replaced. The key is replaced first, so a crash or a disk error just then can leave a new key beside
+  the old mosaic.
 - The key has file names as they are, with no guard against a spreadsheet reading one as a formula.
 - No side of a picture or a screen may be over 1,000,000 pixels.

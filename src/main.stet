@@ -2,6 +2,7 @@
 //
 // Rebuilds the target picture from the screenshots in a folder.
 import cli
+import file_changes { Writer }
 import io
 import system
 import ./board { Limits, Uses }
@@ -123,14 +124,24 @@ fn explain(reason: NoFit, puzzle: Puzzle<Matcher>) -> Failure {
   Failure { trouble: :no_fit, message }
 }
 
-// The key is saved while the mosaic is still a draft, so that a mistake in either path leaves both
-// of the old files as they were.
+// The key is saved while the mosaic is a draft that's all on the disk, so that a full disk or a
+// mistake in either path leaves both of the old files as they were.
 fn save(out: Path, mosaic: Picture, key: Path, key_text: Str) {
-  io.save_with(out, add => {
-    netpbm.write(mosaic, add)
-    io.save(key, key_text)
-    check_distinct(out, key)  // A link that led nowhere may lead to the key now.
-  }) catch io.Error(e) {
+  {
+    // /dev/null can't have a draft. It drops the mosaic, and any other device is refused.
+    if io.stat(out)?.kind == :char_device {
+      io.save_with(out, add => netpbm.write(mosaic, add))
+      io.save(key, key_text)
+      return
+    }
+
+    file_changes.save_by_writer(out, draft => {
+      netpbm.write(mosaic, piece => draft.add(piece))
+      draft.sync()
+      io.save(key, key_text)
+      check_distinct(out, key)  // A link that led nowhere may lead to the key now.
+    })
+  } catch io.Error(e) {
     fail Failure { trouble: :lost_output, message: e.unquoted() }
   }
 }
@@ -222,7 +233,18 @@ fn run(options: Options) {
   }
 
   // Nothing is saved over an input.
-  claim never uses files except [files.read, io.save, io.save_with]
+  claim never uses files except [
+    files.read,
+    io.save,
+    io.save_with,
+    file_changes.save_by_writer,
+    Writer.add,
+    Writer.sync,
+  ]
+  claim before file_changes.save_by_writer(path, _, _) {
+    is_no_input(path, options.target.path(), options.folder.path())
+  }
+
   claim before io.save(path, _, _) {
     is_no_input(path, options.target.path(), options.folder.path())
   }
