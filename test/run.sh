@@ -41,7 +41,13 @@ expect_text err "screenshots' folder"
 expect_exit 2 "$PROGRAM" target.pgm shots -o wall.ppm -k target-link
 expect_text err 'overwrite the target'
 
-# So does a screenshot that's only linked into the folder.
+# The folder stays as it is even if the link names a file that isn't there yet.
+ln -s shots/wall.ppm new-link
+expect_exit 2 "$PROGRAM" target.pgm shots -o new-link -k key.csv --width 2 --height 1
+expect_text err "screenshots' folder"
+test ! -e shots/wall.ppm
+
+# A screenshot that's only linked into the folder stays safe too.
 cp shots/cave.pgm outside.pgm
 ln -s ../outside.pgm shots/linked.pgm
 expect_exit 2 "$PROGRAM" target.pgm shots -o outside.pgm -k key.csv --width 2 --height 1
