@@ -3,6 +3,7 @@
 // Rebuilds the target picture from the screenshots in a folder.
 import cli
 import file_changes { Writer }
+import file_details
 import io
 import system
 import ./board { Limits, Uses }
@@ -69,9 +70,14 @@ fn check_distinct(out: Path, key: Path) {
   }
 }
 
-// Whether the system has said that a path isn't the target, and isn't in the screenshots' folder.
+// Whether the system has said which file a save of this path would write, and that this isn't the
+// target, and isn't in the screenshots' folder.
 spec fn is_no_input(path: Path, target: Path, folder: Path) -> Bool {
-  io.is_same_file(path, target) returned false and io.is_within(path, folder) returned false
+  any file_details.resolve_link(named) returned file {
+    named == path
+      and io.is_same_file(file, target) returned false
+      and io.is_within(file, folder) returned false
+  }
 }
 
 // An output among the screenshots could replace one, or be taken for one by the next run.
