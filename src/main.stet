@@ -86,12 +86,14 @@ fn check_outputs(target: Path, folder: Path, out: Path, key: Path) {
     is_no_input(out, target, folder) and is_no_input(key, target, folder)
   }
 
-  check_distinct(out, key)
-  if io.is_same_file(out, target) or io.is_same_file(key, target) {
+  // A save follows a link even to a file that isn't there yet, but these comparisons wouldn't.
+  (out_file, key_file) = (file_details.resolve_link(out), file_details.resolve_link(key))
+  check_distinct(out_file, key_file)
+  if io.is_same_file(out_file, target) or io.is_same_file(key_file, target) {
     fail bad_input("an output would overwrite the target")
   }
 
-  if io.is_within(out, folder) or io.is_within(key, folder) {
+  if io.is_within(out_file, folder) or io.is_within(key_file, folder) {
     fail bad_input("the outputs can't go in the screenshots' folder")
   }
 }
@@ -145,7 +147,7 @@ fn save(out: Path, mosaic: Picture, key: Path, key_text: Str) {
       netpbm.write(mosaic, piece => draft.add(piece))
       draft.sync()
       io.save(key, key_text)
-      check_distinct(out, key)  // A link that led nowhere may lead to the key now.
+      check_distinct(out, key)  // On a disk that ignores case, this only shows once one exists.
     })
   } catch io.Error(e) {
     fail Failure { trouble: :lost_output, message: e.unquoted() }

@@ -79,6 +79,16 @@ test "an output can't replace an input or the other output" with scenarios {
   })
 }
 
+test "nor can it on a disk that ignores case" with scenarios {
+  with_pictures(() => {
+    scenarios.main_host().edit_disk(disk => { disk.ignores_case = true })
+    expect mosaic("", "-o TARGET.pgm -k b") == failure(2, "an output would overwrite the target")
+    expect mosaic("", "-o SHOTS/war.ppm -k b")
+      == failure(2, "the outputs can't go in the screenshots' folder")
+    expect mosaic("--distance 0", "-o a -k A") == failure(2, "--out and --key are the same file")
+  })
+}
+
 test "if one output's path is wrong, the other isn't saved" with scenarios {
   with_pictures(() => {
     expect mosaic("--distance 0", "-o no/a -k b") == failure(3, "no/a: no such file or folder")

@@ -45,7 +45,16 @@ expect_text err 'overwrite the target'
 ln -s shots/wall.ppm new-link
 expect_exit 2 "$PROGRAM" target.pgm shots -o new-link -k key.csv --width 2 --height 1
 expect_text err "screenshots' folder"
+mkdir links
+ln -s ../new-link links/again
+expect_exit 2 "$PROGRAM" target.pgm shots -o wall.ppm -k links/again --width 2 --height 1
+expect_text err "screenshots' folder"
 test ! -e shots/wall.ppm
+
+# Such a link is followed if it leads anywhere else.
+ln -s elsewhere.ppm links/wall
+expect_exit 0 "$PROGRAM" target.pgm shots -o links/wall -k key.csv --width 2 --height 1
+cmp wall.ppm links/elsewhere.ppm
 
 # A screenshot that's only linked into the folder stays safe too.
 cp shots/cave.pgm outside.pgm
@@ -64,6 +73,7 @@ cmp shots/cave.pgm outside.pgm
 ln -s new.ppm key-link
 expect_exit 2 "$PROGRAM" target.pgm shots -o new.ppm -k key-link --width 2 --height 1
 expect_text err 'the same file'
+test ! -e new.ppm
 
 expect_exit 0 "$PROGRAM" --help
 expect_text out usage
