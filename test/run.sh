@@ -56,6 +56,15 @@ ln -s elsewhere.ppm links/wall
 expect_exit 0 "$PROGRAM" target.pgm shots -o links/wall -k key.csv --width 2 --height 1
 cmp wall.ppm links/elsewhere.ppm
 
+# A screenshot stays safe if the link is turned to it during the run, while the target is awaited.
+cp shots/cave.pgm cave.before
+ln -s elsewhere.ppm turned
+mkfifo target.pipe
+timeout 60 sh -c '{ ln -sf shots/cave.pgm turned; cat target.pgm; } > target.pipe' &
+expect_exit 2 "$PROGRAM" target.pipe shots -o turned -k key.csv --width 2 --height 1
+expect_text err "screenshots' folder"
+cmp shots/cave.pgm cave.before
+
 # A screenshot that's only linked into the folder stays safe too.
 cp shots/cave.pgm outside.pgm
 ln -s ../outside.pgm shots/linked.pgm
