@@ -221,6 +221,13 @@ spec fn keep_rules(all_tiles: [Tile], names: [Text], options: Options) -> Bool {
     }
 }
 
+// Whether a path was found to be no input after all of the slow work, in which a link may change.
+spec fn may_save(path: Path, options: Options) -> Bool {
+  gallery.Plan.draw returned _ and after gallery.Plan.draw returned _ {
+    is_no_input(path, options.target.path(), options.folder.path())
+  }
+}
+
 fn run(options: Options) {
   // The tiles that are drawn keep the rules, and the key is made from the same ones.
   claim before Gallery.into_plan(_, _, listed, drawn) { keep_rules(drawn, listed, options) }
@@ -249,17 +256,9 @@ fn run(options: Options) {
     Writer.add,
     Writer.sync,
   ]
-  claim before file_changes.save_by_writer(path, _, _) {
-    is_no_input(path, options.target.path(), options.folder.path())
-  }
-
-  claim before io.save(path, _, _) {
-    is_no_input(path, options.target.path(), options.folder.path())
-  }
-
-  claim before io.save_with(path, _, _) {
-    is_no_input(path, options.target.path(), options.folder.path())
-  }
+  claim before file_changes.save_by_writer(path, _, _) { may_save(path, options) }
+  claim before io.save(path, _, _) { may_save(path, options) }
+  claim before io.save_with(path, _, _) { may_save(path, options) }
 
   folder = options.folder.path()
   check_outputs(options.target.path(), folder, options.out.path(), options.key.path())
