@@ -271,7 +271,11 @@ fn run(options: Options) {
   shots = Gallery.read(folder, names, to_cut)
   (all_tiles, swaps) = arrange(all_cells, shots.screenshots, favorites, options)
   mosaic = shots.into_plan(folder, names, all_tiles).draw(folder, options.width, options.height)
-  save(options.out.path(), mosaic.picture, options.key.path(), tiles.key(all_tiles, names))
+  key_text = tiles.key(all_tiles, names)
+
+  // The first check saves the user a wait, but a link may have changed since.
+  check_outputs(options.target.path(), folder, options.out.path(), options.key.path())
+  save(options.out.path(), mosaic.picture, options.key.path(), key_text)
 
   used = Set.of(all_tiles.map(tile => tile.shot)).size
   Console.print("tiles: {all_tiles.size}, screenshots used: {used} of {names.size}, swaps: {swaps}")
