@@ -1,4 +1,5 @@
 // These tests run the real main on a simulated machine.
+import system
 import server/scenarios { CommandResult, read_file, read_file_bytes, run_command, write_file }
 
 // The target is 4 by 2. Its left half is dark, and its right half is a checkerboard.
@@ -40,6 +41,15 @@ test "it saves a mosaic and its key" with scenarios {
     top: List<u8> = [9, 9, 9, 9, 9, 9, 0, 0, 1, 255, 255, 255]
     bottom: List<u8> = [9, 9, 9, 9, 9, 9, 255, 255, 255, 0, 0, 1]
     expect read_file_bytes("out.ppm") == concat(["P6\n4 2\n255\n", top, bottom])
+  })
+}
+
+test "the key has a file's own name, even if that isn't UTF-8" with scenarios {
+  with_pictures(() => {
+    latin1 = concat(["caf", [0xe9], ".pgm"])
+    write_file("shots/{system.decode_file_name(latin1)}", "P2 1 1 255 10")
+    expect mosaic("--distance 1").exit_code == 0
+    expect read_file_bytes("key.csv") is some(key) and key.contains(concat([",", latin1, ","]))
   })
 }
 
