@@ -134,19 +134,19 @@ fn explain(reason: NoFit, puzzle: Puzzle<Matcher>) -> Failure {
 
 // The key is saved while the mosaic is a draft that's all on the disk, so that a full disk or a
 // mistake in either path leaves both of the old files as they were.
-fn save(out: Path, mosaic: Picture, key: Path, key_text: Str) {
+fn save(out: Path, mosaic: Picture, key: Path, key_bytes: [u8]) {
   {
     // /dev/null can't have a draft. It drops the mosaic, and any other device is refused.
     if io.stat(out)?.kind == :char_device {
       io.save_with(out, add => netpbm.write(mosaic, add))
-      io.save(key, key_text)
+      io.save(key, key_bytes)
       return
     }
 
     file_changes.save_by_writer(out, draft => {
       netpbm.write(mosaic, piece => draft.add(piece))
       draft.sync()
-      io.save(key, key_text)
+      io.save(key, key_bytes)
       check_distinct(out, key)  // On a disk that ignores case, this only shows once one exists.
     })
   } catch io.Error(e) {
@@ -238,10 +238,10 @@ fn run(options: Options) {
   }
 
   // What's saved is that key, and a picture that has had each pixel pasted over exactly once.
-  claim before save(_, picture, _, text) {
+  claim before save(_, picture, _, bytes) {
     picture.width == options.width
       and picture.height == options.height
-      and (last tiles.key returned keyed and keyed == text)
+      and (last tiles.key returned keyed and keyed == bytes)
       and last gallery.Plan.draw returned canvas
       and canvas.picture == picture
       and every x: Int, y: Int { canvas.count_at(x, y) == Int(options.has_pixel(x, y)) }
@@ -271,11 +271,11 @@ fn run(options: Options) {
   shots = Gallery.read(folder, names, to_cut)
   (all_tiles, swaps) = arrange(all_cells, shots.screenshots, favorites, options)
   mosaic = shots.into_plan(folder, names, all_tiles).draw(folder, options.width, options.height)
-  key_text = tiles.key(all_tiles, names)
+  key_bytes = tiles.key(all_tiles, names)
 
   // The first check saves the user a wait, but a link may have changed since.
   check_outputs(options.target.path(), folder, options.out.path(), options.key.path())
-  save(options.out.path(), mosaic.picture, options.key.path(), key_text)
+  save(options.out.path(), mosaic.picture, options.key.path(), key_bytes)
 
   used = Set.of(all_tiles.map(tile => tile.shot)).size
   Console.print("tiles: {all_tiles.size}, screenshots used: {used} of {names.size}, swaps: {swaps}")

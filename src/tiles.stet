@@ -1,6 +1,7 @@
 // The finished arrangement. The mosaic and its key are both made from this one list.
 import csv
 import parallel
+import system
 import ./board { Board, Limits }
 import ./cells { Cell, cover_count }
 import ./geometry { Rect }
@@ -97,7 +98,7 @@ const key_columns: List<Text> = [
 ]
 
 // A CSV file with a row for each tile. `names` has the screenshots' file names.
-pub fn key(tiles: [Tile], names: [Text]) -> Text {
+pub fn key(tiles: [Tile], names: [Text]) -> List<u8> {
   var writer = csv.Writer.for_programs(',', line_ending: :lf)
   writer.write_row(key_columns)
   for Tile { area, shot, crop, score } in tiles {
@@ -107,5 +108,6 @@ pub fn key(tiles: [Tile], names: [Text]) -> Text {
     writer.end_row()
   }
 
-  writer.take_text()
+  // A listing escapes the bytes of a name that aren't UTF-8.
+  system.raw_name_bytes(writer.take_text())
 }

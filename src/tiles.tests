@@ -10,11 +10,13 @@ test "tiles are in reading order, each with its best crop and that crop's score"
 
   var board = Board.new(cells.map(cell => cell.area), 1, Limits { max_uses: 2, distance: 0 })
   for cell in 0..2 { board.put(cell, 0) }
-  expect key(list(board, [192, 0], cells, screenshots), ["boss, \"final\".ppm"]).lines() == [
-    "x,y,width,height,screenshot,crop_x,crop_y,crop_size,score",
-    `2,0,2,2,"boss, ""final"".ppm",0,0,8,0`,
-    `0,2,2,2,"boss, ""final"".ppm",16,0,8,192`,
-  ]
+  file = key(list(board, [192, 0], cells, screenshots), ["boss, \"final\".ppm"])
+  expect file.utf8() is some(text)
+    and text.lines() == [
+      "x,y,width,height,screenshot,crop_x,crop_y,crop_size,score",
+      `2,0,2,2,"boss, ""final"".ppm",0,0,8,0`,
+      `0,2,2,2,"boss, ""final"".ppm",16,0,8,192`,
+    ]
 }
 
 test "a tile is its crop, scaled to its area" {
