@@ -26,6 +26,10 @@ expect_exit 0 "$PROGRAM" target.pgm shots -o wall.ppm -k key.csv --width 2 --hei
 printf 'P6\n2 1\n255\n\012\012\012\377\377\377' | cmp - wall.ppm
 expect_text key.csv '1,0,1,1,snow.pgm'
 
+# A key that's sent to standard output has nothing else in it.
+expect_exit 0 "$PROGRAM" target.pgm shots -o wall.ppm -k /dev/stdout --width 2 --height 1
+cmp key.csv out
+
 # The mosaic can be dropped, by someone who only wants the key.
 expect_exit 0 "$PROGRAM" target.pgm shots -o /dev/null -k only.csv --width 2 --height 1
 cmp key.csv only.csv
