@@ -247,6 +247,10 @@ fn run(options: Options) {
       and every x: Int, y: Int { canvas.count_at(x, y) == Int(options.has_pixel(x, y)) }
   }
 
+  // An output may be standard output, so nothing else is printed there.
+  claim never uses Console
+  claim never uses Stdout
+
   // Nothing is saved over an input.
   claim never uses files except [
     files.read,
