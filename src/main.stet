@@ -282,7 +282,9 @@ fn run(options: Options) {
   save(options.out.path(), mosaic.picture, options.key.path(), key_bytes)
 
   used = Set.of(all_tiles.map(tile => tile.shot)).size
-  Console.print("tiles: {all_tiles.size}, screenshots used: {used} of {names.size}, swaps: {swaps}")
+  io.print_error(
+    "tiles: {all_tiles.size}, screenshots used: {used} of {names.size}, swaps: {swaps}"
+  )
 }
 
 fn main() -> u8 {

@@ -28,7 +28,7 @@ fn failure(exit_code: u8, message: Str) -> CommandResult {
 test "it saves a mosaic and its key" with scenarios {
   with_pictures(() => {
     expect mosaic("--distance 1")
-      == CommandResult { stdout: "tiles: 5, screenshots used: 3 of 4, swaps: 0\n" }
+      == CommandResult { stderr: "tiles: 5, screenshots used: 3 of 4, swaps: 0\n" }
     expect read_file("key.csv") == """
       x,y,width,height,screenshot,crop_x,crop_y,crop_size,score
       0,0,2,2,cave.pgm,0,0,1,192
