@@ -82,6 +82,9 @@ pub fn fill<S: Scores>(puzzle: Puzzle<S>, edit shortlists: [Shortlist]) -> Board
   }
 
   claim (fails NoFit.too_many_favorites) == (puzzle.favorites.size > puzzle.areas.size)
+  claim if fails NoFit.too_few_screenshots {
+    puzzle.scores.shot_count() * puzzle.limits.max_uses < puzzle.areas.size
+  }
 
   if puzzle.favorites.size > puzzle.areas.size { fail NoFit.too_many_favorites }
   shot_count = puzzle.scores.shot_count()

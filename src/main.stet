@@ -105,6 +105,10 @@ fn find_favorites(wanted: [Text], names: [Text]) -> Set<Size> {
     }
   }
 
+  claim if succeeds {
+    every shot in result { names.get(shot) is some(name) and wanted.has(name) }
+  }
+
   var favorites = Set<Size>()
   for name in wanted {
     shot = names.find(name) else fail bad_input("the favorite {name} isn't among the screenshots")
@@ -231,6 +235,10 @@ spec fn may_save(path: Path, options: Options) -> Bool {
 fn run(options: Options) {
   // The tiles that are drawn keep the rules, and the key is made from the same ones.
   claim before Gallery.into_plan(_, _, listed, drawn) { keep_rules(drawn, listed, options) }
+  claim before Gallery.into_plan(_, _, _, drawn) {
+    last arrange returned arranged and arranged.0 == drawn
+  }
+
   claim before tiles.key(keyed, listed) {
     last Gallery.into_plan(_, _, drawn_names, drawn) returned _
       and drawn == keyed
