@@ -5,6 +5,18 @@
   taken between their nearest pixels, in a straight line, and not between their centers.
 - When the favorites can't fit, should a mosaic be made without some of them? Today the command
   reports it and writes nothing, since only the player can say which to leave out.
+- Should one picture under two names count as one screenshot? Today a copy or a link, such as
+  latest.ppm, gets its own uses and can sit right beside the original.
+- Should a folder of links to screenshots elsewhere work? Today the first such link stops the run.
+- Should a damaged screenshot, or a subfolder that's named like one, be skipped with a warning? Today
+  it stops the run.
+- Is it enough to report that no arrangement was found, when one exists? Four screenshots can fill an
+  even grid with `--distance 2`, but the search needs five. A complete search could take very long.
+- Is it acceptable that a crash between the two saves leaves a new key beside the old mosaic? Ruling
+  that out takes a journal file beside the outputs.
+- Should the mosaic be able to go to a pipe? Today `-o /dev/stdout` is refused, after all the work.
+- Should the key guard against a spreadsheet reading a name such as =1+1.ppm as a formula? Today it
+  doesn't, since the key would then not have the file's real name.
 
 ## Rules that must always hold
 1. Every pixel of my wallpaper belongs to exactly one tile.
