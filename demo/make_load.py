@@ -1,9 +1,8 @@
 """Paints the load that README.md's times are for: a busy target with a calm sky, and a large folder
-of screenshots. Those beyond DISTINCT are hard links, so that the folder fits in the file cache.
+of screenshots that all differ. They're small enough for the folder to fit in the file cache.
 
-usage: python3 make_load.py FOLDER [COUNT [DISTINCT [HEIGHT]]]
+usage: python3 make_load.py FOLDER [COUNT [HEIGHT]]
 """
-import os
 import pathlib
 import random
 import sys
@@ -29,15 +28,12 @@ def cluttered_screenshot(rng, height):
     return canvas
 
 
-def make_load(folder, count=8000, distinct=1200, height=1080):
+def make_load(folder, count=8000, height=360):
     (folder / "shots").mkdir(parents=True)
     busy_target().save(folder / "target.ppm")
     for number in range(count):
         path = folder / "shots" / f"{number:04}.ppm"
-        if number < distinct:
-            cluttered_screenshot(random.Random(number), height).save(path)
-        else:
-            os.link(path.with_name(f"{number % distinct:04}.ppm"), path)
+        cluttered_screenshot(random.Random(number), height).save(path)
 
 
 if __name__ == "__main__":

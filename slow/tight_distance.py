@@ -15,7 +15,7 @@ sys.path.insert(0, str(pathlib.Path(__file__).resolve().parent.parent / "demo"))
 from make_load import make_load
 
 with tempfile.TemporaryDirectory() as folder:
-    make_load(pathlib.Path(folder), count=8000, distinct=8000, height=72)
+    make_load(pathlib.Path(folder), count=8000, height=72)
     run = subprocess.run(
         [pathlib.Path(sys.argv[1]).resolve(), "target.ppm", "shots", "-o", "wall.ppm", "-k", "key.csv",
          "--tile=40", "--max-uses=5", "--distance=1600"],

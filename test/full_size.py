@@ -29,7 +29,7 @@ check_scores(tiles, read_picture("target.ppm"))
 
 # These screenshots are read in several pieces, and are large enough to have their 10-pixel tiles cut
 # at the first reading. Those with a 20-pixel tile are read again.
-make_load(pathlib.Path("large"), count=300, distinct=40, height=360)
+make_load(pathlib.Path("large"), count=300, height=360)
 os.chdir("large")
 tiles, _ = make_mosaic(640, 180, 4, 20, "--tile=20", "--splits=1", favorites=FAVORITES[:5])
 assert {tile.width for tile in tiles} == {20, 10}
