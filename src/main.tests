@@ -153,3 +153,59 @@ test "a favorite appears, or the command says why it can't" with scenarios {
       == failure(2, "the favorite notes.txt isn't among the screenshots")
   })
 }
+
+// Runs the command on these files, with a target of two tiles. Returns the key's rows too.
+fn two_tiles(shots: [(Str, Str)], options: Str = "") -> (CommandResult, List<Text>) {
+  write_file("t.pgm", "P2 2 1 255 10 40\n")
+  for (name, contents) in shots { write_file("s/{name}", contents) }
+  ended = run_command("t.pgm s -o w.ppm -k k.csv --width 2 --height 1 {options}")
+  key = read_file("k.csv") else return (ended, [])
+  (ended, key.lines()[1..].map(row => "{row}"))
+}
+
+const cave = "P2 1 1 255 10\n"
+const snow = "P2 1 1 255 255\n"
+
+test "a copy has no uses of its own, and counts in no total" with scenarios {
+  with_pictures(() => {
+    (ended, rows) =
+      two_tiles([("cave.pgm", cave), ("latest.pgm", cave), ("snow.pgm", snow)], "--max-uses 1")
+    expect rows == ["0,0,1,1,cave.pgm,0,0,1,0", "1,0,1,1,snow.pgm,0,0,1,8875200"]
+    expect ended == CommandResult { stderr: "tiles: 2, screenshots used: 2 of 2, swaps: 0\n" }
+  })
+}
+
+test "a copy doesn't sit beside its original" with scenarios {
+  with_pictures(() => {
+    expect two_tiles([("cave.pgm", cave), ("latest.pgm", cave)]).0
+      == failure(1, "found no way to keep repeats apart: lower --distance, or raise --max-uses")
+  })
+}
+
+test "copies that are favorites count as one, under the first of their names" with scenarios {
+  with_pictures(() => {
+    shots: List<(Str, Str)> = [
+      ("cave.pgm", cave),
+      ("latest.pgm", cave),
+      ("zz.pgm", cave),
+      ("snow.pgm", snow),
+    ]
+    (ended, rows) = two_tiles(shots, "-f zz.pgm -f latest.pgm -f snow.pgm")
+    expect ended.exit_code == 0
+    expect rows == ["0,0,1,1,latest.pgm,0,0,1,0", "1,0,1,1,snow.pgm,0,0,1,8875200"]
+  })
+}
+
+test "files that differ only where no crop looks stay separate" with scenarios {
+  with_pictures(() => {
+    shots: List<(Str, Str)> = [
+      ("a.pgm", "P2 7 1 255 10 10 10 10 10 10 10\n"),
+      ("b.pgm", "P2 7 1 255 10 99 10 10 10 10 10\n"),
+      ("snow.pgm", snow),
+    ]
+
+    (ended, rows) = two_tiles(shots, "--max-uses 1")
+    expect ended.exit_code == 0
+    expect rows == ["0,0,1,1,a.pgm,3,0,1,0", "1,0,1,1,b.pgm,3,0,1,172800"]
+  })
+}
