@@ -1,4 +1,6 @@
 // These tests run the real main on a simulated machine.
+import file_details
+import io
 import system
 import server/scenarios { CommandResult, read_file, read_file_bytes, run_command, write_file }
 
@@ -207,5 +209,69 @@ test "files that differ only where no crop looks stay separate" with scenarios {
     (ended, rows) = two_tiles(shots, "--max-uses 1")
     expect ended.exit_code == 0
     expect rows == ["0,0,1,1,a.pgm,3,0,1,0", "1,0,1,1,b.pgm,3,0,1,172800"]
+  })
+}
+
+// The dark ones have the same pixels, so they tie in every cell, but no two have the same bytes.
+table Shot    | contents: Str {
+  dark        | "P6 1 1 255\n!!!a"
+  dark_ending | "P6 1 1 255\n!!!b"
+  dark_header | "P6 1 1 255 !!!a"
+  dark_text   | "P2 1 1 255 33"
+  gray        | "P6 1 1 255\nzzz"
+  white       | "P2 1 1 255 255"
+}
+
+type Way = copied | hard_link | link
+data Entry { shot: Shot, way: Way, is_favorite: Bool }
+type Entries = List<Entry> where 1 <= it.size <= 20
+type FewUses = Int where 1 <= it <= 5
+
+fn add_entry(folder: Path, name: Str, entry: Entry) {
+  hidden = ".{entry.shot.name}"
+  if not io.exists("{folder}/{hidden}") { io.save("{folder}/{hidden}", entry.shot.contents) }
+  match entry.way {
+    :copied => io.save("{folder}/{name}", entry.shot.contents)
+    :hard_link => file_details.make_hard_link("{folder}/{hidden}", "{folder}/{name}")
+    :link => file_details.make_symlink_below(io.Folder.open_to_edit(folder), name, hidden)
+  }
+}
+
+// All that a user gets from a run on this folder.
+fn outcome(folder: Str, options: Str) -> (CommandResult, Text?, List<u8>?) {
+  outputs = "-o {folder}.ppm -k {folder}.csv"
+  ended = run_command("target.pgm {folder} {outputs} --width 4 --height 2 --tile 2 {options}")
+  (ended, read_file("{folder}.csv"), read_file_bytes("{folder}.ppm"))
+}
+
+test "a folder gives what it would without its extra copies" (
+  entries: Entries,
+  max_uses: FewUses,
+  are_apart: Bool,
+) with scenarios {
+  with_pictures(() => {
+    io.make_folders("messy")
+    io.make_folders("tidy")
+    limits = "--max-uses {max_uses} --distance {Int(are_apart)}"
+    var messy_options = copy limits, tidy_options = copy limits
+    for number, entry in entries {
+      name = "{10 + number}.ppm"
+      add_entry("messy", name, entry)
+      if entry.is_favorite { messy_options = "-f {name} {messy_options}" }
+
+      first_favorite = entries.find_where(other => other.shot == entry.shot and other.is_favorite)
+      if number == (first_favorite else entries.find_where(other => other.shot == entry.shot)) {
+        write_file("tidy/{name}", entry.shot.contents)
+        if entry.is_favorite { tidy_options.add(" -f {name}") }
+      }
+    }
+
+    (ended, key, picture) = outcome("messy", messy_options)
+    expect (ended, key, picture) == outcome("tidy", tidy_options)
+    expect ended.exit_code <= 1
+
+    // Merging too much would change both folders alike.
+    shot_count = Set.of(entries.map(entry => entry.shot)).size
+    if ended.exit_code == 0 { expect ended.stderr.contains(" of {shot_count},") }
   })
 }

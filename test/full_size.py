@@ -3,6 +3,7 @@
 the files that the built program wrote."""
 import os
 import pathlib
+import shutil
 import sys
 
 sys.dont_write_bytecode = True
@@ -31,5 +32,13 @@ check_scores(tiles, read_picture("target.ppm"))
 # at the first reading. Those with a 20-pixel tile are read again.
 make_load(pathlib.Path("large"), count=300, height=360)
 os.chdir("large")
-tiles, _ = make_mosaic(640, 180, 4, 20, "--tile=20", "--splits=1", favorites=FAVORITES[:5])
+tiles, mosaic = make_mosaic(640, 180, 4, 20, "--tile=20", "--splits=1", favorites=FAVORITES[:5])
 assert {tile.width for tile in tiles} == {20, 10}
+
+# Copies and links, whose names sort just after their originals', change nothing.
+for number in range(0, 300, 5):
+    shutil.copy(f"shots/{number:04}.ppm", f"shots/{number:04}_copy.ppm")
+    os.link(f"shots/{number + 1:04}.ppm", f"shots/{number + 1:04}_hard.ppm")
+    os.symlink(f"{number + 2:04}.ppm", f"shots/{number + 2:04}_link.ppm")
+assert make_mosaic(640, 180, 4, 20, "--tile=20", "--splits=1", favorites=FAVORITES[:5]) \
+    == (tiles, mosaic), "the copies changed the mosaic"

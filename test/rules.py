@@ -56,12 +56,15 @@ def check_repeats(tiles, max_uses, distance, favorites):
     def gap(start, size, other_start, other_size):
         return max(0, other_start - (start + size - 1), start - (other_start + other_size - 1))
 
+    def contents(name):
+        return pathlib.Path("shots", name).read_bytes()
+
     uses = collections.defaultdict(list)
     for tile in tiles:
-        uses[tile.screenshot].append(tile)
-    assert all(name in uses for name in favorites), "a favorite is missing"
-    for name, repeats in uses.items():
-        assert len(repeats) <= max_uses, f"{name} is used too often"
+        uses[contents(tile.screenshot)].append(tile)
+    assert all(contents(name) in uses for name in favorites), "a favorite is missing"
+    for repeats in uses.values():
+        assert len(repeats) <= max_uses, f"{repeats[0].screenshot} is used too often"
         for a, b in itertools.combinations(repeats, 2):
             across, down = gap(a.x, a.width, b.x, b.width), gap(a.y, a.height, b.y, b.height)
             assert across ** 2 + down ** 2 > distance ** 2, f"{a} is too close to {b}"
