@@ -5,8 +5,6 @@
   taken between their nearest pixels, in a straight line, and not between their centers.
 - When the favorites can't fit, should a mosaic be made without some of them? Today the command
   reports it and writes nothing, since only the player can say which to leave out.
-- Should one picture under two names count as one screenshot? Today a copy or a link, such as
-  latest.ppm, gets its own uses and can sit right beside the original.
 - Should a folder of links to screenshots elsewhere work? Today the first such link stops the run.
 - Should a damaged screenshot, or a subfolder that's named like one, be skipped with a warning? Today
   it stops the run.
@@ -20,12 +18,13 @@
 
 ## Rules that must always hold
 1. Every pixel of my wallpaper belongs to exactly one tile.
-2. No screenshot is used more often than I allowed.
-3. No screenshot shows up again within the distance that I chose.
+2. No picture is used more often than I allowed, however many exact copies of it I have.
+3. No picture shows up again within the distance that I chose, however many exact copies of it I have.
 4. All my favorites appear, unless I'm told that they can't fit.
 5. The fast match scores are exactly those of a plain version.
 6. The key says what is really in each tile.
 7. My screenshots and my target picture are never overwritten.
+8. Extra copies change nothing: the mosaic and the key are those of the folder without them.
 
 ## Other rules
 - The screenshots are the files directly in the folder that end in .ppm, .pgm or .pnm, in any case.
@@ -35,8 +34,8 @@
   only read again if the system says that something was done to its file, which it does even if the
   modification time was put back. It can miss a second change within a tick of the disk's clock, and
   on a FAT disk a change has to show in the size or the modification time.
-- A screenshot is known by its file name, so a copy under another name counts as another screenshot.
-  So does a hard link, and each is read by itself.
+- Names sort by their bytes, so "0010 (1).ppm" comes before "0010.ppm". Of a screenshot's names, the
+  extra ones are all but the one in the key, which also settles its ties with other screenshots.
 - A favorite's name has to match exactly. A favorite may get a tile of any size, and keeps to the
   same limits as the others.
 - The cells depend only on the target and the options. They aren't split to make room for favorites,

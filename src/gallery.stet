@@ -2,6 +2,7 @@
 // up in the mosaic are read a second time, unless their tiles were cut the first time.
 import cores
 import io
+import ./copies { Copies }
 import ./geometry { Rect, Side }
 import ./picture { Picture, channels }
 import ./precut { Precut }
@@ -22,7 +23,7 @@ fn is_picture_name(name: Str) -> Bool {
     and [".ppm", ".pgm", ".pnm"].any(ending => name.lower_ascii().ends_with(ending))
 }
 
-// The screenshots' file names, sorted. A screenshot's number is its place in this list.
+// The names in the folder that a screenshot could have, sorted.
 pub fn list_names(folder: Path) -> List<Text> {
   names = io.list_names(folder) catch e { fail Unreadable { message: e.unquoted() } }
   names.filter(name => is_picture_name(name))
@@ -31,7 +32,9 @@ pub fn list_names(folder: Path) -> List<Text> {
 // Where a screenshot's precut tiles start, and how its file was when they were cut.
 data Cutting { start: Size, stamp: Stamp }
 
+// A screenshot's number is its place in these lists, which are in the order of the names.
 pub type Gallery {
+  pub readonly names: List<Text> = [],
   pub readonly screenshots: List<Screenshot> = [],
   precut: Precut?,
   cuttings: List<Cutting?> = [],
@@ -65,7 +68,7 @@ fn read_some(folder: Path, names: [Text], precut: Precut?) -> List<Seen> {
 }
 
 pub fn Gallery.read(folder: Path, names: [Text], precut: Precut?) -> Gallery {
-  var empty = Gallery { precut }
+  var empty = Gallery { names, precut }
   empty.screenshots.reserve_exact(names.size)
   cores.fold(
     names.chunks(files_at_once).list(),
@@ -76,6 +79,22 @@ pub fn Gallery.read(folder: Path, names: [Text], precut: Precut?) -> Gallery {
       for seen in more { gallery.add(seen, names.size) }
     },
   )
+}
+
+// Leaves the gallery of a folder that never had the extra copies.
+pub fn Gallery.drop_extras(edit self, copies: Copies) {
+  var kept: Size = 0
+  for shot in 0..@names.size {
+    if copies.is_extra(@names[shot]) { continue }
+    @names.swap(kept, shot)
+    @screenshots.swap(kept, shot)
+    @cuttings.swap(kept, shot)
+    kept += 1
+  }
+
+  @names.truncate(kept)
+  @screenshots.truncate(kept)
+  @cuttings.truncate(kept)
 }
 
 data Patch { area: Rect, picture: Picture }
@@ -135,14 +154,14 @@ fn group_by_shot(tiles: [Tile]) -> List<MapEntry<Size, List<Tile>>> {
 }
 
 // Keeps only what drawing needs, which makes room for the mosaic.
-pub fn Gallery.into_plan(take self, folder: Path, names: [Text], tiles: [Tile]) -> Plan {
+pub fn Gallery.into_plan(take self, folder: Path, tiles: [Tile]) -> Plan {
   claim if succeeds {
     every x: Int, y: Int { result.count_at(x, y) == count_at(tiles, x, y) }
   }
 
   groups = group_by_shot(tiles)
   are_cut =
-    cores.map(groups, group => @has_cut("{folder}/{names[group.key]}", group.key, group.value))
+    cores.map(groups, group => @has_cut("{folder}/{@names[group.key]}", group.key, group.value))
   var plan = Plan {}
   plan.jobs.reserve_exact(are_cut.count(is_cut => not is_cut))
   for index, group in groups {
@@ -154,7 +173,7 @@ pub fn Gallery.into_plan(take self, folder: Path, names: [Text], tiles: [Tile]) 
       @add_cut(group.value, edit plan.patches)
     } else {
       shot = group.key
-      plan.jobs.push(Job { name: names[shot], matched: @screenshots[shot], tiles: group.value })
+      plan.jobs.push(Job { name: @names[shot], matched: @screenshots[shot], tiles: group.value })
     }
   }
 

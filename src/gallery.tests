@@ -23,10 +23,10 @@ test "a screenshot that changes after it was matched isn't drawn" {
   gallery = Gallery.read("shots", names, precuts[each(0, 1)])
   pixel = Rect { x: 0, y: 0, width: 1, height: 1 }
   one_tile = [Tile { area: pixel, shot: 0, crop: pixel, score: 0 }]
-  expect gallery.into_plan("shots", names, one_tile).draw("shots", 1, 1).picture.pixels == [7, 7, 7]
+  expect gallery.into_plan("shots", one_tile).draw("shots", 1, 1).picture.pixels == [7, 7, 7]
 
   io.save("shots/a.pgm", each("P2 1 1 255 8", "P2 2 1 255 7 7", "P6 1 1 255 abc"))
-  expect gallery.into_plan("shots", names, one_tile).draw("shots", 1, 1) fails Unreadable {
+  expect gallery.into_plan("shots", one_tile).draw("shots", 1, 1) fails Unreadable {
     message: "a.pgm: it changed while the mosaic was being made",
   }
 }
@@ -40,11 +40,10 @@ test "a change in place is noticed, even if the file's size and time stay the sa
   pixel = Rect { x: 0, y: 0, width: 1, height: 1 }
   one_tile = [Tile { area: pixel, shot: 0, crop: pixel, score: 0 }]
   overwrite("shots/a.ppm", "P6 1 1 255 abc")
-  expect gallery.into_plan("shots", names, one_tile).draw("shots", 1, 1).picture.pixels
-    == "abc".bytes
+  expect gallery.into_plan("shots", one_tile).draw("shots", 1, 1).picture.pixels == "abc".bytes
 
   overwrite("shots/a.ppm", "P6 1 1 255 xyz")
-  expect gallery.into_plan("shots", names, one_tile).draw("shots", 1, 1) fails Unreadable {
+  expect gallery.into_plan("shots", one_tile).draw("shots", 1, 1) fails Unreadable {
     message: "a.ppm: it changed while the mosaic was being made",
   }
 }
@@ -81,7 +80,7 @@ test "tiles look the same whether they were cut at first or read again" {
     expected.paste(area, pictures[shot].scaled(crop, area.width, area.height))
   }
 
-  plan = gallery.into_plan("shots", names, tiles)
+  plan = gallery.into_plan("shots", tiles)
   expect plan.jobs.size == job_count
   expect plan.draw("shots", 72, 2).picture == expected
 }

@@ -8,6 +8,7 @@ import io
 import system
 import ./board { Limits, Uses }
 import ./cells { Cell }
+import ./copies { Copies }
 import ./fill { NoFit }
 import ./gallery { Gallery }
 import ./geometry { Offset, Side }
@@ -212,7 +213,7 @@ fn arrange(
 }
 
 // The spec's rules, for the tiles and the screenshots' file names.
-spec fn keep_rules(all_tiles: [Tile], names: [Text], options: Options) -> Bool {
+spec fn keep_rules(all_tiles: [Tile], names: [Text], found: Copies, options: Options) -> Bool {
   (every x: Int, y: Int {
     tiles.count_at(all_tiles, x, y) == Int(options.has_pixel(x, y))
   })
@@ -221,7 +222,7 @@ spec fn keep_rules(all_tiles: [Tile], names: [Text], options: Options) -> Bool {
       distance: options.distance,
     })
     and every name in options.favorites {
-      any tile in all_tiles { names.get(tile.shot) == name }
+      any tile in all_tiles { names.get(tile.shot) == found.key_name(name) }
     }
 }
 
@@ -234,15 +235,16 @@ spec fn may_save(path: Path, options: Options) -> Bool {
 
 fn run(options: Options) {
   // The tiles that are drawn keep the rules, and the key is made from the same ones.
-  claim before Gallery.into_plan(_, _, listed, drawn) { keep_rules(drawn, listed, options) }
-  claim before Gallery.into_plan(_, _, _, drawn) {
+  claim before Gallery.into_plan(shots, _, drawn) {
+    last copies.find returned found and keep_rules(drawn, shots.names, found, options)
+  }
+
+  claim before Gallery.into_plan(_, _, drawn) {
     last arrange returned arranged and arranged.0 == drawn
   }
 
   claim before tiles.key(keyed, listed) {
-    last Gallery.into_plan(_, _, drawn_names, drawn) returned _
-      and drawn == keyed
-      and drawn_names == listed
+    last Gallery.into_plan(shots, _, drawn) returned _ and drawn == keyed and shots.names == listed
   }
 
   // What's saved is that key, and a picture that has had each pixel pasted over exactly once.
@@ -274,15 +276,20 @@ fn run(options: Options) {
 
   folder = options.folder.path()
   check_outputs(options.target.path(), folder, options.out.path(), options.key.path())
-  names = gallery.list_names(folder)
-  if names.is_empty() { fail bad_input("{options.folder} has no PPM or PGM files") }
-  favorites = find_favorites(options.favorites, names)
+  files = gallery.list_names(folder)
+  if files.is_empty() { fail bad_input("{options.folder} has no PPM or PGM files") }
+  _ = find_favorites(options.favorites, files)  // A mistyped name is reported without a wait.
 
   all_cells = read_cells(options)
-  to_cut = precut.choose(all_cells.map(cell => cell.area), names.size, options.max_uses)
-  shots = Gallery.read(folder, names, to_cut)
+  to_cut = precut.choose(all_cells.map(cell => cell.area), files.size, options.max_uses)
+  var shots = Gallery.read(folder, files, to_cut)
+  found = copies.find(folder, shots.names, shots.screenshots, options.favorites)
+  shots.drop_extras(found)
+  names = copy shots.names
+  favorites = find_favorites(options.favorites.map(name => found.key_name(name)), names)
+
   (all_tiles, swaps) = arrange(all_cells, shots.screenshots, favorites, options)
-  mosaic = shots.into_plan(folder, names, all_tiles).draw(folder, options.width, options.height)
+  mosaic = shots.into_plan(folder, all_tiles).draw(folder, options.width, options.height)
   key_bytes = tiles.key(all_tiles, names)
 
   // The first check saves the user a wait, but a link may have changed since.

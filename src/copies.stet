@@ -1,0 +1,90 @@
+// Files with exactly the same bytes are one screenshot. Copies have the same thumbnails, so only
+// files that look alike are read again, and a usual folder costs nothing more.
+import cores
+import crc
+import file_details
+import io
+import ./screenshot { Screenshot }
+
+// How much of two files is compared at a time.
+const piece_size = 64 * 1024
+
+// For each extra copy, the name of the file that stands for it.
+pub type Copies { stand_ins: Map<Text, Text> }
+
+pub fn Copies.is_extra(self, name: Str) -> Bool { @stand_ins.has(name) }
+
+// The name that the key gives to this file's screenshot.
+pub fn Copies.key_name(self, name: Str) -> Text { @stand_ins.get(name) else name }
+
+fn have_same_bytes(first: io.File, second: io.File) -> Bool {
+  claim never uses files except [files.read]
+  claim every a: List<u8>, b: List<u8> {
+    if succeeds and io.holds(first.name, a) and io.holds(second.name, b) { result == (a == b) }
+  }
+
+  size = first.size()
+  if second.size() != size { return false }
+
+  var at: Size = 0
+  while at < size {
+    invariant every a: List<u8>, b: List<u8> {
+      if io.holds(first.name, a) and io.holds(second.name, b) {
+        at <= size and a.size == size and b.size == size and a[..at] == b[..at]
+      }
+    }
+
+    count = min(piece_size, size - at)
+    if first.read_exact(at, count) != second.read_exact(at, count) { return false }
+    at += count
+  }
+
+  true
+}
+
+fn open(folder: Path, name: Str) -> io.File { file_details.open_regular_file("{folder}/{name}") }
+
+fn sum_of_thumbnails(screenshot: Screenshot) -> u64 {
+  var sum: u64 = 0
+  for crop in screenshot.crops { sum = crc.crc64(sum, crop.thumbnail) }
+  sum
+}
+
+fn sum_of_file(file: io.File) -> u64 {
+  var sum: u64 = 0
+  file.read_with(piece => { sum = crc.crc64(sum, piece) })
+  sum
+}
+
+// Groups the names by their checksums, and leaves out those that are alone.
+fn with_same_sums(names: [Text], sums: [u64]) -> List<List<Text>> {
+  var groups = Map<u64, List<Text>>()
+  for i, name in names { groups.get_or_insert(sums[i], []).push(name) }
+  groups.values().filter(group => group.size > 1)
+}
+
+// Pairs each extra copy with its stand-in: the first favorite with its bytes, or else the first
+// name.
+fn pair_extras(folder: Path, names: [Text], favorites: [Text]) -> List<(Text, Text)> {
+  var kept = List<Text>(), pairs = List<(Text, Text)>()
+  for name in names.sorted_by(name => (not favorites.has(name), name[..])) {
+    file = open(folder, name)
+    match kept.first_where(other => have_same_bytes(open(folder, other), file)) {
+      some(stand_in) => pairs.push((name, stand_in))
+      none => kept.push(name)
+    }
+  }
+
+  pairs
+}
+
+// `screenshots` has what was read from each of the files that `names` lists.
+pub fn find(folder: Path, names: [Text], screenshots: [Screenshot], favorites: [Text]) -> Copies {
+  lookalikes = with_same_sums(names, screenshots.map(sum_of_thumbnails)).flat_map(group => group)
+
+  // Thousands of files may look alike, which is too many to compare in pairs.
+  sums = cores.map(lookalikes, name => sum_of_file(open(folder, name)))
+  pairs =
+    cores.map(with_same_sums(lookalikes, sums), group => pair_extras(folder, group, favorites))
+  Copies { stand_ins: Map.of_pairs(pairs.flat_map(some_pairs => some_pairs)) }
+}
