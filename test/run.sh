@@ -73,7 +73,7 @@ cmp shots/cave.pgm cave.before
 cp shots/cave.pgm outside.pgm
 ln -s ../outside.pgm shots/linked.pgm
 expect_exit 2 "$PROGRAM" target.pgm shots -o outside.pgm -k key.csv --width 2 --height 1
-expect_text err linked.pgm
+echo "mosaic: linked.pgm: it's a link that leads out of the folder" | diff - err
 cmp shots/cave.pgm outside.pgm
 rm shots/linked.pgm
 
