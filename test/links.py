@@ -1,0 +1,51 @@
+#!/usr/bin/env python3
+"""Tries links to each kind of place, spelled in each way. The program has to tell those that lead out
+just as the runtime does, which prints a paragraph of its own when it refuses one."""
+import itertools
+import os
+import pathlib
+import subprocess
+
+HERE = pathlib.Path.cwd()
+LEADS_OUT = (2, "mosaic: x.pgm: it's a link that leads out of the folder\n")
+IS_A_COPY = (0, "tiles: 2, screenshots used: 2 of 2, swaps: 0\n")
+
+# Each place is relative to the folder.
+PLACES = {
+    "cave.pgm": IS_A_COPY,
+    "sub/cave.pgm": IS_A_COPY,
+    "..": LEADS_OUT,
+    "../target.pgm": LEADS_OUT,
+    "../missing.pgm": LEADS_OUT,
+    "../missing/x.pgm": LEADS_OUT,
+    "../shots2/cave.pgm": LEADS_OUT,
+    "../shots/cave.pgm": LEADS_OUT,
+    "away/target.pgm": LEADS_OUT,
+    "away/missing.pgm": LEADS_OUT,
+}
+
+
+def link(target, at):
+    pathlib.Path(at).unlink(missing_ok=True)
+    os.symlink(target, at)
+
+
+for name in ["shots/cave.pgm", "shots/sub/cave.pgm", "shots2/cave.pgm"]:
+    pathlib.Path(name).parent.mkdir()
+    pathlib.Path(name).write_text("P2 1 1 255 10")
+pathlib.Path("shots/snow.pgm").write_text("P2 1 1 255 255")
+pathlib.Path("target.pgm").write_text("P2 2 1 255 0 250")
+os.mkdir("shots/sub/deep")
+link("shots", "alias")
+link("..", "shots/away")
+link("sub/deep", "shots/down")
+
+for folder, (place, expected) in itertools.product(["shots", "alias/", f"{HERE}/alias"], PLACES.items()):
+    link(f"../{place}", "shots/sub/next")
+    for target in [place, f".//{place}", f"sub/../{place}", f"down/../../{place}", "sub/next",
+                   f"{HERE}/shots/{place}", f"/{HERE}/./shots/sub/../{place}", f"{HERE / folder}/{place}"]:
+        link(target, "shots/x.pgm")
+        run = subprocess.run(
+            [os.environ["PROGRAM"], "target.pgm", folder, "-o", "/dev/null", "-k", "/dev/stdout",
+             "--width=2", "--height=1"], capture_output=True, text=True, timeout=60)
+        assert (run.returncode, run.stderr) == expected, (target, run)
