@@ -5,7 +5,6 @@
   taken between their nearest pixels, in a straight line, and not between their centers.
 - When the favorites can't fit, should a mosaic be made without some of them? Today the command
   reports it and writes nothing, since only the player can say which to leave out.
-- Should a folder of links to screenshots elsewhere work? Today the first such link stops the run.
 - Should a damaged screenshot, or a subfolder that's named like one, be skipped with a warning? Today
   it stops the run.
 - Is it enough to report that no arrangement was found, when one exists? Four screenshots can fill an
@@ -28,7 +27,10 @@
 
 ## Other rules
 - The screenshots are the files directly in the folder that end in .ppm, .pgm or .pnm, in any case.
-  Hidden files and other files are passed over. A link that leads out of the folder is refused.
+  Hidden files and other files are passed over.
+- A link that leads out of the folder stops the run before any picture is read, even if it dangles or
+  comes back in, as ../shots/a.ppm does. The first is named. An absolute link is within the folder if
+  it starts with the folder's real path, or with the path that the command was given.
 - One damaged screenshot stops the run, with its name. So does one that's in the mosaic, if its crops
   look different when it's read again to be drawn. One whose tiles were cut at the first reading is
   only read again if the system says that something was done to its file, which it does even if the

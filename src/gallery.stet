@@ -4,6 +4,7 @@ import cores
 import io
 import ./copies { Copies }
 import ./geometry { Rect, Side }
+import ./links
 import ./picture { Picture, channels }
 import ./precut { Precut }
 import ./reader { Reader, Seen, Unreadable }
@@ -25,8 +26,13 @@ fn is_picture_name(name: Str) -> Bool {
 
 // The names in the folder that a screenshot could have, sorted.
 pub fn list_names(folder: Path) -> List<Text> {
-  names = io.list_names(folder) catch e { fail Unreadable { message: e.unquoted() } }
-  names.filter(name => is_picture_name(name))
+  names = io.list_names(folder).filter(name => is_picture_name(name))
+  top = io.Folder.open_to_read(folder)
+  if names.first_where(name => links.leads_out(folder, top, name)) is some(name) {
+    fail Unreadable { message: "{name}: it's a link that leads out of the folder" }
+  }
+
+  names
 }
 
 // Where a screenshot's precut tiles start, and how its file was when they were cut.

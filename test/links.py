@@ -40,7 +40,7 @@ link("shots", "alias")
 link("..", "shots/away")
 link("sub/deep", "shots/down")
 
-for folder, (place, expected) in itertools.product(["shots", "alias/", f"{HERE}/alias"], PLACES.items()):
+for folder, (place, expected) in itertools.product(["shots", "alias/", f"{HERE}/alias", "shots2/../shots"], PLACES.items()):
     link(f"../{place}", "shots/sub/next")
     for target in [place, f".//{place}", f"sub/../{place}", f"down/../../{place}", "sub/next",
                    f"{HERE}/shots/{place}", f"/{HERE}/./shots/sub/../{place}", f"{HERE / folder}/{place}"]:
