@@ -72,8 +72,8 @@ test "bad input is named" with scenarios {
     write_file("empty/notes.txt", "")
     expect run_command("target.pgm empty -o a -k b") == failure(2, "empty has no PPM or PGM files")
     expect mosaic("--max-uses 0").exit_code == 2
-    write_file("shots/torn.ppm", "P6 2 2 255\nabc")
-    expect mosaic("") == failure(2, "torn.ppm: it ends before its last pixel")
+    write_file("target.pgm", "P6 2 2 255\nabc")
+    expect mosaic("") == failure(2, "target.pgm: it ends before its last pixel")
   })
 }
 
@@ -209,6 +209,47 @@ test "files that differ only where no crop looks stay separate" with scenarios {
     (ended, rows) = two_tiles(shots, "--max-uses 1")
     expect ended.exit_code == 0
     expect rows == ["0,0,1,1,a.pgm,3,0,1,0", "1,0,1,1,b.pgm,3,0,1,172800"]
+  })
+}
+
+const broken = "P2 2 2 255 40 40 40\n"
+const skipped_broken = "mosaic: skipped broken.pgm: it ends before its last pixel\n"
+const skipped_empty = "mosaic: skipped empty.ppm: it isn't a PPM or PGM picture\n"
+
+test "what can't be read as a picture is skipped, and counts in no total" with scenarios {
+  with_pictures(() => {
+    (ended, rows) = two_tiles([
+      ("broken.pgm", broken),
+      ("cave.pgm", cave),
+      ("empty.ppm", ""),
+      ("old.ppm/note.txt", "hi\n"),
+      ("snow.pgm", snow),
+    ])
+
+    expect rows == ["0,0,1,1,cave.pgm,0,0,1,0", "1,0,1,1,snow.pgm,0,0,1,8875200"]
+    skipped = "{skipped_broken}{skipped_empty}mosaic: skipped old.ppm: it's a folder\n"
+    expect ended
+      == CommandResult { stderr: "{skipped}tiles: 2, screenshots used: 2 of 2, swaps: 0\n" }
+  })
+}
+
+test "a favorite that's skipped stops the run" with scenarios {
+  with_pictures(() => {
+    (ended, _) =
+      two_tiles([("broken.pgm", broken), ("cave.pgm", cave), ("snow.pgm", snow)], "-f broken.pgm")
+    reason = "mosaic: the favorite broken.pgm can't be read as a picture\n"
+    expect ended == CommandResult { exit_code: 2, stderr: "{skipped_broken}{reason}" }
+    expect read_file("w.ppm") is none and read_file("k.csv") is none
+  })
+}
+
+test "the run stops if every file is skipped" with scenarios {
+  with_pictures(() => {
+    (ended, _) = two_tiles([("broken.pgm", broken), ("empty.ppm", "")])
+    reason = "mosaic: s has no screenshots that can be read\n"
+    expect ended
+      == CommandResult { exit_code: 2, stderr: "{skipped_broken}{skipped_empty}{reason}" }
+    expect read_file("w.ppm") is none and read_file("k.csv") is none
   })
 }
 
