@@ -263,18 +263,48 @@ table Shot    | contents: Str {
   white       | "P2 1 1 255 255"
 }
 
+table Junk      | reason: Str {
+  empty         | "it isn't a PPM or PGM picture"
+  png           | "it isn't a PPM or PGM picture"
+  cut_short     | "it ends before its last pixel"
+  bad_sample    | "it has an invalid color value"
+  forbidden     | "access is denied"
+  folder        | "it's a folder"
+  pipe          | "it's a pipe, a socket or a device that can't be used here"
+  dangling_link | "no such file or folder"
+  looping_link  | "the path or the operation is invalid"
+}
+
+fn add_junk(name: Str, junk: Junk) {
+  path: Path = "messy/{name}"
+  match junk {
+    :empty => io.save(path, "")
+    :png => io.save(path, "\u{89}PNG")
+    :cut_short => io.save(path, "P6 1 1 255\n!!")
+    :bad_sample => io.save(path, "P2 1 1 15 33")
+    :forbidden => {
+      io.save(path, "P2 1 1 255 0")
+      file_details.chmod(path, 0)
+    }
+    :folder => io.make_folders(path)
+    :pipe => file_details.make_pipe(path, 0o600)
+    :dangling_link => file_details.make_symlink("missing.ppm", path)
+    :looping_link => file_details.make_symlink_below(io.Folder.open_to_edit("messy"), name, name)
+  }
+}
+
 type Way = copied | hard_link | link
-data Entry { shot: Shot, way: Way, is_favorite: Bool }
+data Entry { shot: Shot, way: Way, is_favorite: Bool, junk_before: Junk? }
 type Entries = List<Entry> where 1 <= it.size <= 20
 type FewUses = Int where 1 <= it <= 5
 
-fn add_entry(folder: Path, name: Str, entry: Entry) {
+fn add_entry(name: Str, entry: Entry) {
   hidden = ".{entry.shot.name}"
-  if not io.exists("{folder}/{hidden}") { io.save("{folder}/{hidden}", entry.shot.contents) }
+  if not io.exists("messy/{hidden}") { io.save("messy/{hidden}", entry.shot.contents) }
   match entry.way {
-    :copied => io.save("{folder}/{name}", entry.shot.contents)
-    :hard_link => file_details.make_hard_link("{folder}/{hidden}", "{folder}/{name}")
-    :link => file_details.make_symlink_below(io.Folder.open_to_edit(folder), name, hidden)
+    :copied => io.save("messy/{name}", entry.shot.contents)
+    :hard_link => file_details.make_hard_link("messy/{hidden}", "messy/{name}")
+    :link => file_details.make_symlink_below(io.Folder.open_to_edit("messy"), name, hidden)
   }
 }
 
@@ -285,7 +315,7 @@ fn outcome(folder: Str, options: Str) -> (CommandResult, Text?, List<u8>?) {
   (ended, read_file("{folder}.csv"), read_file_bytes("{folder}.ppm"))
 }
 
-test "a folder gives what it would without its extra copies" (
+test "a folder gives what it would without its extra copies and bad files" (
   entries: Entries,
   max_uses: FewUses,
   are_apart: Bool,
@@ -294,10 +324,15 @@ test "a folder gives what it would without its extra copies" (
     io.make_folders("messy")
     io.make_folders("tidy")
     limits = "--max-uses {max_uses} --distance {Int(are_apart)}"
-    var messy_options = copy limits, tidy_options = copy limits
+    var messy_options = copy limits, tidy_options = copy limits, skipped = ""
     for number, entry in entries {
+      if entry.junk_before is some(junk) {
+        add_junk("{10 + number}-junk.ppm", junk)
+        skipped.add("mosaic: skipped {10 + number}-junk.ppm: {junk.reason}\n")
+      }
+
       name = "{10 + number}.ppm"
-      add_entry("messy", name, entry)
+      add_entry(name, entry)
       if entry.is_favorite { messy_options = "-f {name} {messy_options}" }
 
       first_favorite = entries.find_where(other => other.shot == entry.shot and other.is_favorite)
@@ -308,7 +343,9 @@ test "a folder gives what it would without its extra copies" (
     }
 
     (ended, key, picture) = outcome("messy", messy_options)
-    expect (ended, key, picture) == outcome("tidy", tidy_options)
+    (tidy, tidy_key, tidy_picture) = outcome("tidy", tidy_options)
+    expect ended == CommandResult { ..tidy, stderr: skipped + tidy.stderr }
+    expect key == tidy_key and picture == tidy_picture
     expect ended.exit_code <= 1
 
     // Merging too much would change both folders alike.

@@ -10,10 +10,20 @@ HERE = pathlib.Path.cwd()
 LEADS_OUT = (2, "mosaic: x.pgm: it's a link that leads out of the folder\n")
 IS_A_COPY = (0, "tiles: 2, screenshots used: 2 of 2, swaps: 0\n")
 
+
+def skipped(reason):
+    return 0, f"mosaic: skipped x.pgm: {reason}\n{IS_A_COPY[1]}"
+
+
 # Each place is relative to the folder.
 PLACES = {
     "cave.pgm": IS_A_COPY,
     "sub/cave.pgm": IS_A_COPY,
+    "sub": skipped("it's a folder"),
+    "missing.pgm": skipped("no such file or folder"),
+    "missing/x.pgm": skipped("no such file or folder"),
+    "x.pgm": skipped("the path or the operation is invalid"),
+    "pipe": skipped("it's a pipe, a socket or a device that can't be used here"),
     "..": LEADS_OUT,
     "../target.pgm": LEADS_OUT,
     "../missing.pgm": LEADS_OUT,
@@ -36,6 +46,7 @@ for name in ["shots/cave.pgm", "shots/sub/cave.pgm", "shots2/cave.pgm"]:
 pathlib.Path("shots/snow.pgm").write_text("P2 1 1 255 255")
 pathlib.Path("target.pgm").write_text("P2 2 1 255 0 250")
 os.mkdir("shots/sub/deep")
+os.mkfifo("shots/pipe")
 link("shots", "alias")
 link("..", "shots/away")
 link("sub/deep", "shots/down")
