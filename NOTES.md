@@ -5,8 +5,6 @@
   taken between their nearest pixels, in a straight line, and not between their centers.
 - When the favorites can't fit, should a mosaic be made without some of them? Today the command
   reports it and writes nothing, since only the player can say which to leave out.
-- Should a damaged screenshot, or a subfolder that's named like one, be skipped with a warning? Today
-  it stops the run.
 - Is it enough to report that no arrangement was found, when one exists? Four screenshots can fill an
   even grid with `--distance 2`, but the search needs five. A complete search could take very long.
 - Is it acceptable that a crash between the two saves leaves a new key beside the old mosaic? Ruling
@@ -23,7 +21,8 @@
 5. The fast match scores are exactly those of a plain version.
 6. The key says what is really in each tile.
 7. My screenshots and my target picture are never overwritten.
-8. Extra copies change nothing: the mosaic and the key are those of the folder without them.
+8. Extra copies and skipped files change nothing: the mosaic and the key are those of the folder
+   without them.
 
 ## Other rules
 - The screenshots are the files directly in the folder that end in .ppm, .pgm or .pnm, in any case.
@@ -31,11 +30,16 @@
 - A link that leads out of the folder stops the run before any picture is read, even if it dangles or
   comes back in, as ../shots/a.ppm does. The first is named. An absolute link is within the folder if
   it starts with the folder's real path, or with the path that the command was given.
-- One damaged screenshot stops the run, with its name. So does one that's in the mosaic, if its crops
-  look different when it's read again to be drawn. One whose tiles were cut at the first reading is
-  only read again if the system says that something was done to its file, which it does even if the
-  modification time was put back. It can miss a second change within a tick of the disk's clock, and
-  on a FAT disk a change has to show in the size or the modification time.
+- A file that I may not read, a link that loops and a file on a failing disk are skipped too. Running
+  out of open files stops the run, since that's no fault of a file's.
+- A refused output, a link out of the folder, a favorite that isn't there or a damaged target stops the
+  run before the screenshots are read, so no skipped files are named.
+- A screenshot that's in the mosaic stops the run if it can't be read again to be drawn, or if its
+  crops then look different. One whose tiles were cut at the first reading is only read again if the
+  system says that something was done to its file, which it does even if the modification time was put
+  back. It can miss a second change within a tick of the disk's clock, and on a FAT disk a change has
+  to show in the size or the modification time. A file that can't be read again to be compared with
+  one that looks the same stops the run too.
 - Names sort by their bytes, so "0010 (1).ppm" comes before "0010.ppm". Of a screenshot's names, the
   extra ones are all but the one in the key, which also settles its ties with other screenshots.
 - A favorite's name has to match exactly. A favorite may get a tile of any size, and keeps to the

@@ -2,7 +2,6 @@
 // files that look alike are read again, and a usual folder costs nothing more.
 import cores
 import crc
-import file_details
 import io
 import ./screenshot { Screenshot }
 
@@ -42,7 +41,7 @@ fn have_same_bytes(first: io.File, second: io.File) -> Bool {
   true
 }
 
-fn open(folder: Path, name: Str) -> io.File { file_details.open_regular_file("{folder}/{name}") }
+fn open(folder: Path, name: Str) -> io.File { io.open("{folder}/{name}") }
 
 fn sum_of_thumbnails(screenshot: Screenshot) -> u64 {
   var sum: u64 = 0

@@ -38,16 +38,18 @@ pub fn list_names(folder: Path) -> List<Text> {
 // Where a screenshot's precut tiles start, and how its file was when they were cut.
 data Cutting { start: Size, stamp: Stamp }
 
-// A screenshot's number is its place in these lists, which are in the order of the names.
+// A screenshot's number is its place in `names`, which is sorted. So is `skipped`.
 pub type Gallery {
   pub readonly names: List<Text> = [],
   pub readonly screenshots: List<Screenshot> = [],
+  pub readonly skipped: List<Unreadable> = [],
   precut: Precut?,
   cuttings: List<Cutting?> = [],
   cut_pixels: List<u8> = [],
 }
 
-fn Gallery.add(edit self, seen: Seen, shot_count: Size) {
+fn Gallery.add(edit self, name: Str, seen: Seen, shot_count: Size) {
+  @names.push(name)
   @screenshots.push(Screenshot.from_views(seen.views, seen.pictures))
   cut = seen.pictures[crop_count..]
   if cut.is_empty() {
@@ -63,18 +65,24 @@ fn Gallery.add(edit self, seen: Seen, shot_count: Size) {
   for tile in cut { @cut_pixels.extend(tile.pixels) }
 }
 
-fn read_some(folder: Path, names: [Text], precut: Precut?) -> List<Seen> {
+type Reading = picture(name: Text, Seen) | skipped(Unreadable)
+
+fn read_some(folder: Path, names: [Text], precut: Precut?) -> List<Reading> {
   var reader = Reader.new()
   names.map(name => {
-    reader.read_views("{folder}/{name}", name, (width, height) => {
+    seen = reader.read_views("{folder}/{name}", name, (width, height) => {
       views = screenshot.crop_views(width, height)
       if precut is some(plan) { views + plan.views(width, height) } else { views }
-    })
+    }) catch Unreadable(file) {
+      return Reading.skipped(file)
+    }
+
+    Reading.picture(name, seen)
   })
 }
 
 pub fn Gallery.read(folder: Path, names: [Text], precut: Precut?) -> Gallery {
-  var empty = Gallery { names, precut }
+  var empty = Gallery { precut }
   empty.screenshots.reserve_exact(names.size)
   cores.fold(
     names.chunks(files_at_once).list(),
@@ -82,7 +90,12 @@ pub fn Gallery.read(folder: Path, names: [Text], precut: Precut?) -> Gallery {
     empty,
     some_names => read_some(folder, some_names, precut),
     (edit gallery, take more) => {
-      for seen in more { gallery.add(seen, names.size) }
+      for reading in more {
+        match reading {
+          :picture(name, seen) => gallery.add(name, seen, names.size)
+          :skipped(file) => gallery.skipped.push(file)
+        }
+      }
     },
   )
 }

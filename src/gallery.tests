@@ -29,6 +29,12 @@ test "a screenshot that changes after it was matched isn't drawn" {
   expect gallery.into_plan("shots", one_tile).draw("shots", 1, 1) fails Unreadable {
     message: "a.pgm: it changed while the mosaic was being made",
   }
+
+  // It's too late to skip one.
+  io.save("shots/a.pgm", "P2 1 1 255")
+  expect gallery.into_plan("shots", one_tile).draw("shots", 1, 1) fails Unreadable {
+    message: "a.pgm: it ends before its last pixel",
+  }
 }
 
 test "a change in place is noticed, even if the file's size and time stay the same" {
@@ -48,15 +54,23 @@ test "a change in place is noticed, even if the file's size and time stay the sa
   }
 }
 
-test "of several damaged screenshots, the first is named" {
+test "of several damaged screenshots, each is named in order" {
   io.make_folders("shots")
   for shot in 0..20 {
     io.save("shots/{10 + shot}.pgm", if shot < 7 { "P2 1 1 255 7" } else { "" })
   }
 
-  expect Gallery.read("shots", list_names("shots"), none) fails Unreadable {
-    message: "17.pgm: it isn't a PPM or PGM picture",
-  }
+  gallery = Gallery.read("shots", list_names("shots"), none)
+  expect gallery.names == List.filled_by(7, shot => "{10 + shot}.pgm")
+  expect gallery.skipped.map(file => file.message)
+    == List.filled_by(13, shot => "{17 + shot}.pgm: it isn't a PPM or PGM picture")
+}
+
+test "a good screenshot isn't skipped because too many files are open" {
+  io.make_folders("shots")
+  io.save("shots/a.pgm", "P2 1 1 255 7")
+  Disk.open.answer_next(:failed(:too_many))
+  expect Gallery.read("shots", ["a.pgm"], none) fails io.Error { reason: :too_many, .. }
 }
 
 test "tiles look the same whether they were cut at first or read again" {

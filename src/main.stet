@@ -119,6 +119,21 @@ fn find_favorites(wanted: [Text], names: [Text]) -> Set<Size> {
   favorites
 }
 
+// Names each file that was skipped, and fails if the run can't do without them.
+fn report_skipped(shots: Gallery, options: Options) {
+  for file in shots.skipped {
+    Log.line("mosaic: skipped {system.unquoted_line(file.message)}")
+  }
+
+  if options.favorites.first_where(name => not shots.names.has(name)) is some(name) {
+    fail bad_input("the favorite {name} can't be read as a picture")
+  }
+
+  if shots.names.is_empty() {
+    fail bad_input("{options.folder} has no screenshots that can be read")
+  }
+}
+
 fn count_tiles(count: Int) -> Text { count.with_noun("tile", "tiles") }
 
 fn explain(reason: NoFit, puzzle: Puzzle<Matcher>) -> Failure {
@@ -283,6 +298,7 @@ fn run(options: Options) {
   all_cells = read_cells(options)
   to_cut = precut.choose(all_cells.map(cell => cell.area), files.size, options.max_uses)
   var shots = Gallery.read(folder, files, to_cut)
+  report_skipped(shots, options)
   found = copies.find(folder, shots.names, shots.screenshots, options.favorites)
   shots.drop_extras(found)
   names = copy shots.names

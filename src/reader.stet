@@ -2,7 +2,7 @@
 // processor's cache.
 import io
 import ./geometry { Side }
-import ./netpbm
+import ./netpbm { Problem }
 import ./picture { Picture, channels }
 import ./scaler { Scaler, View }
 import ./stamp { Stamp }
@@ -15,16 +15,12 @@ const max_header_size = 1024
 
 pub data Unreadable { message: Text }
 
-fn unreadable(error: io.Error) -> Unreadable { Unreadable { message: error.unquoted() } }
-
-fn decode(take file: List<u8>, name: Str) -> Picture {
-  netpbm.decode(file) catch problem { fail Unreadable { message: "{name}: {problem.message}" } }
-}
+fn unreadable(name: Str, reason: Str) -> Unreadable { Unreadable { message: "{name}: {reason}" } }
 
 // Reads a whole picture. `name` is what to call it in a message.
 pub fn read_picture(path: Path, name: Str) -> Picture {
-  file = io.read(path) catch e { fail unreadable(e) }
-  decode(file, name)
+  file = io.read(path) catch e { fail Unreadable { message: e.unquoted() } }
+  netpbm.decode(file) catch problem { fail unreadable(name, problem.message) }
 }
 
 // Some views of a file, and what each of them shows. `stamp` is from before it was read.
@@ -48,7 +44,11 @@ fn Reader.read_in_pieces(
 
   var start = [u8(0); max_header_size]
   start_size = file.read_at(0, edit start)
-  header = netpbm.read_header(start[..start_size]) catch _ { return none }
+  header = netpbm.read_header(start[..start_size]) catch problem {
+    if problem is :unknown_format { fail problem }  // It may be too large to read whole.
+    return none
+  }
+
   row_size = header.width * channels
   end = header.size + header.height * row_size
   if not header.is_raw() or before.size < end { return none }
@@ -73,19 +73,29 @@ fn Reader.read_in_pieces(
 }
 
 // Makes the views that `choose_views` asks for, once it's told the picture's width and height.
+// It fails with `Unreadable` only if the fault is the file's.
 pub fn Reader.read_views(
   edit self,
   path: Path,
   name: Str,
   choose_views: fn(Side, Side) -> List<View>,
 ) -> Seen {
-  file = io.open(path) catch e { fail unreadable(e) }
-  before = stamp.of_file(file) catch e { fail unreadable(e) }
-  in_pieces = @read_in_pieces(file, before, choose_views) catch e { fail unreadable(e) }
-  if take in_pieces is some(seen) { return seen }
+  {
+    file = io.open(path)
+    before = stamp.of_file(file)
+    in_pieces = @read_in_pieces(file, before, choose_views)
+    if take in_pieces is some(seen) { return seen }
 
-  bytes = file.read_all() catch e { fail unreadable(e) }
-  picture = decode(bytes, name)
-  views = choose_views(picture.width, picture.height)
-  Seen { pictures: scaler.scale(picture, views), views, stamp: before }
+    picture = netpbm.decode(file.read_all())
+    views = choose_views(picture.width, picture.height)
+    Seen { pictures: scaler.scale(picture, views), views, stamp: before }
+  } catch e {
+    match e {
+      Problem(problem) => fail unreadable(name, problem.message)
+      io.Error(error) => {
+        if error.reason is :too_many | :canceled { fail error }
+        fail unreadable(name, "{error.reason}")
+      }
+    }
+  }
 }

@@ -15,7 +15,7 @@ test "a file gives the views or the message that it would if it were read whole"
 
   var reader = Reader.new(piece_size: Sim.below(2000))
   whole = read_picture("a.ppm", "a") catch expected {
-    _ = reader.read_views("a.ppm", "a", crop_views) catch found {
+    _ = reader.read_views("a.ppm", "a", crop_views) catch Unreadable(found) {
       expect found == expected
       return
     }
