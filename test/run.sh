@@ -77,8 +77,13 @@ echo "mosaic: linked.pgm: it's a link that leads out of the folder" | diff - err
 cmp shots/cave.pgm outside.pgm
 rm shots/linked.pgm
 
-# An output that's a hard link to a screenshot gets a file of its own.
+# Standard output is written in place, so it can't be a screenshot under another name.
 ln shots/cave.pgm hard-link
+expect_exit 2 sh -c '"$PROGRAM" target.pgm shots -o wall.ppm -k /dev/stdout --width 2 --height 1 >> hard-link'
+expect_text err 'overwrite a screenshot'
+cmp shots/cave.pgm outside.pgm
+
+# An output that's a hard link to a screenshot gets a file of its own.
 expect_exit 0 "$PROGRAM" target.pgm shots -o hard-link -k key.csv --width 2 --height 1
 cmp shots/cave.pgm outside.pgm
 
