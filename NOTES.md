@@ -20,7 +20,7 @@
 4. All my favorites appear, unless I'm told that they can't fit.
 5. The fast match scores are exactly those of a plain version.
 6. The key says what is really in each tile.
-7. My screenshots and my target picture are never overwritten.
+7. My screenshots and my target picture are never overwritten, wherever I send an output.
 8. Extra copies and skipped files change nothing: the mosaic and the key are those of the folder
    without them.
 

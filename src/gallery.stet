@@ -35,6 +35,15 @@ pub fn list_names(folder: Path) -> List<Text> {
   names
 }
 
+// Whether one of those names leads to this file.
+pub fn has_file(folder: Path, file: io.Stat) -> Bool {
+  list_names(folder).any(name => {
+    // These are a link that loops, and one into a subfolder that's closed to us.
+    found = io.stat("{folder}/{name}") catch io.Error { reason: :invalid | :denied, .. } { none }
+    found is some(other) and other.is_same_file(file)
+  })
+}
+
 // Where a screenshot's precut tiles start, and how its file was when they were cut.
 data Cutting { start: Size, stamp: Stamp }
 

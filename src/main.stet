@@ -71,17 +71,40 @@ fn check_distinct(out: Path, key: Path) {
   }
 }
 
-// Whether the system has said which file a save of this path would write, and that this isn't the
-// target, and isn't in the screenshots' folder.
+// Whether the system has said that this file isn't the target, and isn't in the screenshots'
+// folder.
+spec fn is_apart(file: Path, target: Path, folder: Path) -> Bool {
+  io.is_same_file(file, target) returned false
+    and io.is_within(file, folder) returned false
+    and is_open_screenshot(file, folder) returned false
+}
+
+// The same, for the file that the system has said a save of this path would write.
 spec fn is_no_input(path: Path, target: Path, folder: Path) -> Bool {
   any file_details.resolve_link(named) returned file {
-    named == path
-      and io.is_same_file(file, target) returned false
-      and io.is_within(file, folder) returned false
+    named == path and is_apart(file, target, folder)
   }
 }
 
+// A save replaces a hard link, but writes in place through a link to a descriptor, such as
+// /dev/stdout. That's the only kind of link that `resolve_link` leaves.
+fn is_open_screenshot(file: Path, folder: Path) -> Bool {
+  if io.stat_no_follow(file)?.kind != :link { return false }
+  io.stat(file) is some(output) and output.kind is :file and gallery.has_file(folder, output)
+}
+
 // An output among the screenshots could replace one, or be taken for one by the next run.
+fn check_apart(file: Path, target: Path, folder: Path) {
+  claim if succeeds { is_apart(file, target, folder) }
+
+  if io.is_same_file(file, target) { fail bad_input("an output would overwrite the target") }
+  if io.is_within(file, folder) {
+    fail bad_input("the outputs can't go in the screenshots' folder")
+  }
+
+  if is_open_screenshot(file, folder) { fail bad_input("an output would overwrite a screenshot") }
+}
+
 fn check_outputs(target: Path, folder: Path, out: Path, key: Path) {
   claim if succeeds {
     is_no_input(out, target, folder) and is_no_input(key, target, folder)
@@ -90,13 +113,8 @@ fn check_outputs(target: Path, folder: Path, out: Path, key: Path) {
   // A save follows a link even to a file that isn't there yet, but these comparisons wouldn't.
   (out_file, key_file) = (file_details.resolve_link(out), file_details.resolve_link(key))
   check_distinct(out_file, key_file)
-  if io.is_same_file(out_file, target) or io.is_same_file(key_file, target) {
-    fail bad_input("an output would overwrite the target")
-  }
-
-  if io.is_within(out_file, folder) or io.is_within(key_file, folder) {
-    fail bad_input("the outputs can't go in the screenshots' folder")
-  }
+  check_apart(out_file, target, folder)
+  check_apart(key_file, target, folder)
 }
 
 fn find_favorites(wanted: [Text], names: [Text]) -> Set<Size> {

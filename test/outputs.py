@@ -44,6 +44,7 @@ os.makedirs("shots/sub")
 for path, contents in INPUTS.items():
     pathlib.Path(path).write_bytes(contents)
 os.symlink("sub/linked.pgm", "shots/linked.pgm")
+os.symlink("loop.pgm", "shots/loop.pgm")
 os.symlink("/dev/stdout", "to-stdout")
 
 check_inputs_are_safe()
