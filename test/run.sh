@@ -30,6 +30,14 @@ expect_text key.csv '1,0,1,1,snow.pgm'
 expect_exit 0 "$PROGRAM" target.pgm shots -o wall.ppm -k /dev/stdout --width 2 --height 1
 cmp key.csv out
 
+# So has a mosaic.
+mkdir day
+echo 'P2 2 1 255 60 130' > day.pgm
+echo 'P2 1 1 255 65' > day/dusk.pgm
+echo 'P2 1 1 255 122' > day/noon.pgm
+expect_exit 0 "$PROGRAM" day.pgm day -o /dev/stdout -k day.csv --width 2 --height 1
+printf 'P6\n2 1\n255\nAAAzzz' | cmp - out
+
 # The mosaic can be dropped, by someone who only wants the key.
 expect_exit 0 "$PROGRAM" target.pgm shots -o /dev/null -k only.csv --width 2 --height 1
 cmp key.csv only.csv
