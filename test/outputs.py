@@ -3,7 +3,9 @@
 import itertools
 import os
 import pathlib
+import socket
 import subprocess
+import tempfile
 
 INPUTS = {
     "target.pgm": b"P2 2 1 255 60 130\n",
@@ -13,11 +15,18 @@ INPUTS = {
     "shots/torn.pgm": b"P2 1 1 255",
     "shots/sub/linked.pgm": b"P2 1 1 255 0\n",
 }
-COMMAND = '"$PROGRAM" target.pgm shots --width 2 --height 1'
+
+# This mosaic is more than a pipe holds.
+COMMAND = '"$PROGRAM" target.pgm shots --width 1000 --height 500 --tile 500 --splits 0'
+STANDARD_OUTPUTS = ["/dev/stdout", "/dev/fd/1", "/proc/self/fd/1", "to-stdout"]
 
 
-def shell(line):
-    return subprocess.run(["bash", "-c", line], capture_output=True, timeout=60)
+def shell(line, stdout=subprocess.PIPE):
+    """Runs a line with an old key in place, and waits for all that it started."""
+    pathlib.Path("key.csv").write_text("old")
+    pathlib.Path("got").write_text("")
+    return subprocess.run(["timeout", "60", "bash", "-o", "pipefail", "-c", f"{line}; code=$?; wait; exit $code"],
+                          stdout=stdout, stderr=subprocess.PIPE)
 
 
 def read(path):
@@ -40,11 +49,72 @@ def check_inputs_are_safe():
         os.remove("soft")
 
 
+def check_same_bytes():
+    assert shell(f"{COMMAND} -o wall.ppm -k key.csv").returncode == 0
+    mosaic, key = read("wall.ppm"), read("key.csv")
+
+    def check(run, got):
+        assert run.returncode == 0 and got == mosaic and read("key.csv") == key, run
+
+    for line in ["-o pipe -k key.csv & cat pipe > got; wait $!", "-o >(cat > got) -k key.csv"]:
+        check(shell(f"{COMMAND} {line}"), read("got"))
+    for out in STANDARD_OUTPUTS:
+        line = f"{COMMAND} -o {out} -k key.csv"
+        for ending in ["| cat > got", "> got"]:
+            check(shell(f"{line} {ending}"), read("got"))
+        check(shell(f"printf before > got; {line} >> got"), read("got").removeprefix(b"before"))
+        assert read("got").startswith(b"before")
+        assert shell(f"{line} > /dev/null").returncode == 0 and read("key.csv") == key
+
+        # Other programs may give it a file that has no name, or a socket.
+        with tempfile.TemporaryFile(dir=".") as file:
+            check(shell(line, file), os.pread(file.fileno(), 2 * len(mosaic), 0))
+        ours, theirs = socket.socketpair()
+        with ours, open("got", "wb") as got, subprocess.Popen("cat", stdin=ours, stdout=got), theirs:
+            run = shell(line, theirs)
+        check(run, read("got"))
+
+    check(shell(f"{COMMAND} -o pipe -k /dev/stdout > key.csv & cat pipe > got; wait $!"), read("got"))
+
+
+def check_old_key_stays():
+    """A mosaic that isn't all written exits with 3, and one place for both outputs with 2."""
+    for code, line in [
+        (3, "-o /dev/stdout -k key.csv | head -c 1"),
+        (3, "-o /dev/stdout -k key.csv > /dev/full"),
+        (3, "-o /dev/stdout -k key.csv 1< wall.ppm"),
+        (3, "-o pipe -k key.csv & head -c 1 pipe; wait $!"),
+        (3, "-o /dev/stderr -k key.csv"),
+        *((2, f"-o {out} -k /dev/stdout {ending}") for out in STANDARD_OUTPUTS
+          for ending in ["| cat > got", "> got"]),
+        (2, "-o /dev/stdout -k key.csv >> key.csv"),
+        (2, "-o /dev/stdout -k /dev/stderr 2>&1 | cat"),
+        (2, "-o pipe -k pipe"),
+        (2, "-o pipe -k /dev/stdout 1<> pipe"),
+        (2, "-o shots/pipe -k key.csv"),
+    ]:
+        run = shell(f"{COMMAND} {line}")
+        assert (run.returncode, read("key.csv"), read("got")) == (code, b"old", b""), run
+
+
+def check_key_that_is_turned():
+    """A pipe's reader can take any time, in which the key's link may be turned to a screenshot."""
+    os.symlink("key.csv", "turned")
+    reader = "{ ln -sf shots/dusk.pgm turned; cat > got; } < pipe"
+    run = shell(f"{COMMAND} -o pipe -k turned & {reader}; wait $!")
+    assert run.returncode == 2 and read("shots/dusk.pgm") == INPUTS["shots/dusk.pgm"], run
+
+
 os.makedirs("shots/sub")
 for path, contents in INPUTS.items():
     pathlib.Path(path).write_bytes(contents)
 os.symlink("sub/linked.pgm", "shots/linked.pgm")
 os.symlink("loop.pgm", "shots/loop.pgm")
 os.symlink("/dev/stdout", "to-stdout")
+os.mkfifo("pipe")
+os.mkfifo("shots/pipe")
 
 check_inputs_are_safe()
+check_same_bytes()
+check_old_key_stays()
+check_key_that_is_turned()
