@@ -9,7 +9,6 @@
   even grid with `--distance 2`, but the search needs five. A complete search could take very long.
 - Is it acceptable that a crash between the two saves leaves a new key beside the old mosaic? Ruling
   that out takes a journal file beside the outputs.
-- Should the mosaic be able to go to a pipe? Today `-o /dev/stdout` is refused, after all the work.
 - Should the key guard against a spreadsheet reading a name such as =1+1.ppm as a formula? Today it
   doesn't, since the key would then not have the file's real name.
 
@@ -54,8 +53,11 @@
   50,000 tries haven't filled a tenth of the cells that were still empty. It then says that it found
   no way, and never bends a limit.
 - The same files and options always give the same mosaic, on any number of cores.
-- Neither output may be in the screenshots' folder. Both are written in full before either is
-  replaced. The key is replaced first, so a crash or a disk error just then can leave a new key beside
-  the old mosaic.
+- Neither output may be in the screenshots' folder, or be a descriptor that's open on a screenshot.
+- Two files are both written in full before either is replaced. The key is replaced first, so a crash or
+  a disk error just then can leave a new key beside the old mosaic.
+- A mosaic that's streamed goes before its key, so it's been sent even if the key then can't be saved.
+  A named pipe waits for its reader. The mosaic can't go to a terminal or to standard error, and the
+  key can't go to a named pipe.
 - The key has file names as they are, with no guard against a spreadsheet reading one as a formula.
 - No side of a picture or a screen may be over 1,000,000 pixels.

@@ -21,6 +21,7 @@ import ./reader { Unreadable }
 import ./scores { Matcher }
 import ./screenshot { Screenshot }
 import ./shortlist { Shortlist }
+import ./stream
 import ./thumbnail { Detail }
 import ./tiles { Tile }
 
@@ -64,30 +65,35 @@ data Failure { trouble: Trouble, message: Text }
 
 fn bad_input(message: Str) -> Failure { Failure { trouble: :bad_input, message } }
 
-// This compares where the paths lead, since the files may not exist yet.
+// This compares where the paths lead, since the files may not exist yet. A stream does.
 fn check_distinct(out: Path, key: Path) {
-  if io.is_within(out, key) and io.is_within(key, out) {
-    fail bad_input("--out and --key are the same file")
+  are_same = if stream.of(out) is none {
+    io.is_within(out, key) and io.is_within(key, out)
+  } else {
+    io.is_same_file(out, key)
   }
+
+  if are_same { fail bad_input("--out and --key are the same file") }
 }
 
 // Whether the system has said that this file isn't the target, and isn't in the screenshots'
 // folder.
 spec fn is_apart(file: Path, target: Path, folder: Path) -> Bool {
   io.is_same_file(file, target) returned false
-    and io.is_within(file, folder) returned false
+    and (io.is_within(file, folder) returned false or stream.has_no_name(file) returned true)
     and is_open_screenshot(file, folder) returned false
 }
 
-// The same, for the file that the system has said a save of this path would write.
+// The same, for a stream, or the file that the system has said a save of this path would write.
 spec fn is_no_input(path: Path, target: Path, folder: Path) -> Bool {
-  any file_details.resolve_link(named) returned file {
-    named == path and is_apart(file, target, folder)
-  }
+  (stream.of(path) returned some(_) and is_apart(path, target, folder))
+    or any file_details.resolve_link(named) returned file {
+      named == path and is_apart(file, target, folder)
+    }
 }
 
 // A save replaces a hard link, but writes in place through a link to a descriptor, such as
-// /dev/stdout. That's the only kind of link that `resolve_link` leaves.
+// /dev/stdout. Any other link has been resolved by now.
 fn is_open_screenshot(file: Path, folder: Path) -> Bool {
   if io.stat_no_follow(file)?.kind != :link { return false }
   io.stat(file) is some(output) and output.kind is :file and gallery.has_file(folder, output)
@@ -98,7 +104,7 @@ fn check_apart(file: Path, target: Path, folder: Path) {
   claim if succeeds { is_apart(file, target, folder) }
 
   if io.is_same_file(file, target) { fail bad_input("an output would overwrite the target") }
-  if io.is_within(file, folder) {
+  if not stream.has_no_name(file) and io.is_within(file, folder) {
     fail bad_input("the outputs can't go in the screenshots' folder")
   }
 
@@ -111,7 +117,8 @@ fn check_outputs(target: Path, folder: Path, out: Path, key: Path) {
   }
 
   // A save follows a link even to a file that isn't there yet, but these comparisons wouldn't.
-  (out_file, key_file) = (file_details.resolve_link(out), file_details.resolve_link(key))
+  out_file = if stream.of(out) is none { file_details.resolve_link(out) } else { out }
+  key_file = file_details.resolve_link(key)
   check_distinct(out_file, key_file)
   check_apart(out_file, target, folder)
   check_apart(key_file, target, folder)
@@ -171,9 +178,19 @@ fn explain(reason: NoFit, puzzle: Puzzle<Matcher>) -> Failure {
 }
 
 // The key is saved while the mosaic is a draft that's all on the disk, so that a full disk or a
-// mistake in either path leaves both of the old files as they were.
-fn save(out: Path, mosaic: Picture, key: Path, key_bytes: [u8]) {
+// mistake in either path leaves both of the old files as they were. A stream goes first instead.
+fn save(options: Options, mosaic: Picture, key_bytes: [u8]) {
+  (out, key) = (options.out.path(), options.key.path())
   {
+    if stream.of(out) is some(kind) {
+      stream.send(kind, out, mosaic)
+
+      // Its reader may have taken any time, in which a link may have changed.
+      check_outputs(options.target.path(), options.folder.path(), out, key)
+      io.save(key, key_bytes)
+      return
+    }
+
     // /dev/null can't have a draft. It drops the mosaic, and any other device is refused.
     if io.stat(out)?.kind == :char_device {
       io.save_with(out, add => netpbm.write(mosaic, add))
@@ -281,7 +298,7 @@ fn run(options: Options) {
   }
 
   // What's saved is that key, and a picture that has had each pixel pasted over exactly once.
-  claim before save(_, picture, _, bytes) {
+  claim before save(_, picture, bytes) {
     picture.width == options.width
       and picture.height == options.height
       and (last tiles.key returned keyed and keyed == bytes)
@@ -291,8 +308,8 @@ fn run(options: Options) {
   }
 
   // An output may be standard output, so nothing else is printed there.
-  claim never uses Console
-  claim never uses Stdout
+  claim never uses Console except [stream.send]
+  claim never uses Stdout except [stream.send]
 
   // Nothing is saved over an input.
   claim never uses files except [
@@ -302,10 +319,22 @@ fn run(options: Options) {
     file_changes.save_by_writer,
     Writer.add,
     Writer.sync,
+    stream.send,
   ]
   claim before file_changes.save_by_writer(path, _, _) { may_save(path, options) }
   claim before io.save(path, _, _) { may_save(path, options) }
   claim before io.save_with(path, _, _) { may_save(path, options) }
+  claim before stream.send(_, path, _) { may_save(path, options) }
+
+  // The key isn't saved until all of a streamed mosaic has been written, and is checked again then.
+  claim before stream.send(_, _, _) { io.save never called }
+  claim before io.save(path, _, _) {
+    if stream.send called {
+      stream.send returned _ and after stream.send returned _ {
+        is_no_input(path, options.target.path(), options.folder.path())
+      }
+    }
+  }
 
   folder = options.folder.path()
   check_outputs(options.target.path(), folder, options.out.path(), options.key.path())
@@ -328,7 +357,7 @@ fn run(options: Options) {
 
   // The first check saves the user a wait, but a link may have changed since.
   check_outputs(options.target.path(), folder, options.out.path(), options.key.path())
-  save(options.out.path(), mosaic.picture, options.key.path(), key_bytes)
+  save(options, mosaic.picture, key_bytes)
 
   used = Set.of(all_tiles.map(tile => tile.shot)).size
   io.print_error(
