@@ -66,7 +66,7 @@ fn with_same_sums(names: [Text], sums: [u64]) -> List<List<Text>> {
 // name.
 fn pair_extras(folder: Path, names: [Text], favorites: [Text]) -> List<(Text, Text)> {
   var kept = List<Text>(), pairs = List<(Text, Text)>()
-  for name in names.sorted_by(name => (not favorites.has(name), name[..])) {
+  for name in names.sorted_by(name => not favorites.has(name)) {
     file = open(folder, name)
     match kept.first_where(other => have_same_bytes(open(folder, other), file)) {
       some(stand_in) => pairs.push((name, stand_in))
@@ -77,7 +77,7 @@ fn pair_extras(folder: Path, names: [Text], favorites: [Text]) -> List<(Text, Te
   pairs
 }
 
-// `screenshots` has what was read from each of the files that `names` lists.
+// `names` is sorted, and `screenshots` has what was read from each of those files.
 pub fn find(folder: Path, names: [Text], screenshots: [Screenshot], favorites: [Text]) -> Copies {
   lookalikes = with_same_sums(names, screenshots.map(sum_of_thumbnails)).flat_map(group => group)
 

@@ -65,7 +65,8 @@ data Failure { trouble: Trouble, message: Text }
 
 fn bad_input(message: Str) -> Failure { Failure { trouble: :bad_input, message } }
 
-// This compares where the paths lead, since the files may not exist yet. A stream does.
+// This compares where the paths lead, since the files may not exist yet. A stream always exists,
+// but may have no path.
 fn check_distinct(out: Path, key: Path) {
   are_same = if stream.of(out) is none {
     io.is_within(out, key) and io.is_within(key, out)
@@ -178,7 +179,8 @@ fn explain(reason: NoFit, puzzle: Puzzle<Matcher>) -> Failure {
 }
 
 // The key is saved while the mosaic is a draft that's all on the disk, so that a full disk or a
-// mistake in either path leaves both of the old files as they were. A stream goes first instead.
+// mistake in either path leaves both of the old files as they were. A stream has no draft, so the
+// key is saved after it.
 fn save(options: Options, mosaic: Picture, key_bytes: [u8]) {
   (out, key) = (options.out.path(), options.key.path())
   {
