@@ -1,16 +1,8 @@
 # Notes
 
 ## Open questions
-- The spec doesn't say how the distance between repeats is measured. Tiles differ in size, so it's
-  taken between their nearest pixels, in a straight line, and not between their centers.
-- When the favorites can't fit, should a mosaic be made without some of them? Today the command
-  reports it and writes nothing, since only the player can say which to leave out.
-- Is it enough to report that no arrangement was found, when one exists? Four screenshots can fill an
-  even grid with `--distance 2`, but the search needs five. A complete search could take very long.
-- Is it acceptable that a crash between the two saves leaves a new key beside the old mosaic? Ruling
-  that out takes a journal file beside the outputs.
-- Should the key guard against a spreadsheet reading a name such as =1+1.ppm as a formula? Today it
-  doesn't, since the key would then not have the file's real name.
+- Should a link that leaves the folder and comes back, as ../shots/a.ppm does, count as within it? Today
+  it stops the run like any other that leads out, since the runtime won't follow it.
 
 ## Rules that must always hold
 1. Every pixel of my wallpaper belongs to exactly one tile.
@@ -26,9 +18,9 @@
 ## Other rules
 - The screenshots are the files directly in the folder that end in .ppm, .pgm or .pnm, in any case.
   Hidden files and other files are passed over.
-- A link that leads out of the folder stops the run before any picture is read, even if it dangles or
-  comes back in, as ../shots/a.ppm does. The first is named. An absolute link is within the folder if
-  it starts with the folder's real path, or with the path that the command was given.
+- A link that leads out of the folder stops the run before any picture is read, even if it dangles. The
+  first is named. An absolute link is within the folder if it starts with the folder's real path, or
+  with the path that the command was given.
 - A file that I may not read, a link that loops and a file on a failing disk are skipped too. Running
   out of open files stops the run, since that's no fault of a file's.
 - A refused output, a link out of the folder, a favorite that isn't there or a damaged target stops the
@@ -42,16 +34,17 @@
 - Names sort by their bytes, so "0010 (1).ppm" comes before "0010.ppm". Of a screenshot's names, the
   extra ones are all but the one in the key, which also settles its ties with other screenshots.
 - A favorite's name has to match exactly. A favorite may get a tile of any size, and keeps to the
-  same limits as the others.
+  same limits as the others. When the favorites can't fit, nothing is written.
+- The distance between repeats is taken between their nearest pixels, in a straight line.
 - The cells depend only on the target and the options. They aren't split to make room for favorites,
   or merged when screenshots run short.
 - If `--tile` doesn't go into the screen's size, the cells share the difference, and the square crops
   are stretched to fit. A `--tile` beyond the screen's shorter side counts as that side.
 - A cell's importance is its detail plus 8, times its width plus its height. Swaps lower the total
   of importance times score.
-- With a very tight distance, the search can give up although an arrangement exists. It does so when
-  50,000 tries haven't filled a tenth of the cells that were still empty. It then says that it found
-  no way, and never bends a limit.
+- With a very tight distance, the search can give up although an arrangement exists, as with four
+  screenshots on an even grid at `--distance 2`. It does so when 50,000 tries haven't filled a tenth of
+  the cells that were still empty. It then says that it found no way, and never bends a limit.
 - The same files and options always give the same mosaic, on any number of cores.
 - Neither output may be in the screenshots' folder, or be a descriptor that's open on a screenshot.
 - Two files are both written in full before either is replaced. The key is replaced first, so a crash or
