@@ -1,14 +1,16 @@
 # Notes
 
 ## Open questions
-- Should a link that leaves the folder and comes back, as ../shots/a.ppm does, count as within it? Today
-  it stops the run like any other that leads out, since the runtime won't follow it.
+None.
 
 ## Rules that must always hold
 1. Every pixel of my wallpaper belongs to exactly one tile.
-2. No picture is used more often than I allowed, however many exact copies of it I have.
+2. No picture is used more often than I allowed, however many exact copies of it I have. Pinned tiles
+   count like any others.
 3. No picture shows up again within the distance that I chose, however many exact copies of it I have.
-4. All my favorites appear, unless I'm told that they can't fit.
+   Pinned tiles count here too.
+4. Each pin is exactly where I put it, and every other favorite has a tile as large as I asked, unless
+   I'm told that they can't fit.
 5. The fast match scores are exactly those of a plain version.
 6. The key says what is really in each tile.
 7. My screenshots and my target picture are never overwritten, wherever I send an output.
@@ -18,13 +20,13 @@
 ## Other rules
 - The screenshots are the files directly in the folder that end in .ppm, .pgm or .pnm, in any case.
   Hidden files and other files are passed over.
-- A link that leads out of the folder stops the run before any picture is read, even if it dangles. The
-  first is named. An absolute link is within the folder if it starts with the folder's real path, or
-  with the path that the command was given.
+- A link that leads out of the folder stops the run before any picture is read, even if it dangles, or
+  comes back as ../shots/a.ppm does. The first is named. An absolute link is within the folder if it
+  starts with the folder's real path, or with an absolute path that the command was given for it.
 - A file that I may not read, a link that loops and a file on a failing disk are skipped too. Running
   out of open files stops the run, since that's no fault of a file's.
-- A refused output, a link out of the folder, a favorite that isn't there or a damaged target stops the
-  run before the screenshots are read, so no skipped files are named.
+- A faulty pin, a refused output, a link out of the folder, a favorite that isn't there or a damaged
+  target stops the run before the screenshots are read, so no skipped files are named.
 - A screenshot that's in the mosaic stops the run if it can't be read again to be drawn, or if its
   crops then look different. One whose tiles were cut at the first reading is only read again if the
   system says that something was done to its file, which it does even if the modification time was put
@@ -33,11 +35,18 @@
   one that looks the same stops the run too.
 - Names sort by their bytes, so "0010 (1).ppm" comes before "0010.ppm". Of a screenshot's names, the
   extra ones are all but the one in the key, which also settles its ties with other screenshots.
-- A favorite's name has to match exactly. A favorite may get a tile of any size, and keeps to the
-  same limits as the others. When the favorites can't fit, nothing is written.
+- A favorite's name has to match exactly, and so has a pin's. A favorite keeps to the same limits as the
+  others. If any copy of it is pinned, it needs no other tile, though it may get more.
+- A pin's X, Y and SPAN are plain digits, and X and Y count from 0. A pin with no NAME is malformed. The
+  same pin twice is an overlap. A block that isn't wholly on the screen isn't compared with the others.
+- Every pin at fault is quoted, and every screenshot whose pins break a limit is named. If the favorites
+  can't fit either, the message says both. When either is refused, nothing is written.
+- Favorites take their first roomy cells in the order of their names. Their other tiles may be any size.
+  If the limits leave a cell with no screenshot, a favorite may be moved to another roomy cell to fill it.
 - The distance between repeats is taken between their nearest pixels, in a straight line.
-- The cells depend only on the target and the options. They aren't split to make room for favorites,
-  or merged when screenshots run short.
+- The cells depend only on the target, the options and the number of favorites that aren't pinned, in
+  which copies count once. They aren't split to make room for favorites, or merged when screenshots run
+  short.
 - If `--tile` doesn't go into the screen's size, the cells share the difference, and the square crops
   are stretched to fit. A `--tile` beyond the screen's shorter side counts as that side.
 - A cell's importance is its detail plus 8, times its width plus its height. Swaps lower the total
