@@ -1,8 +1,7 @@
 stet 55 sha384:26ddffcae810c9e652173bd82c143449b901fbec22662ef3d37be99e9c436ea6b13803723d2f2c6d0cbd96cded67af8a
 
 // All that this program may access. If its code needs more, stet check says what to add.
-// The working folder is only listed so that src/links.stet can ask for its path, and the standard
-// streams so that src/stream.stet can tell whether --out is one.
+// The standard streams are only listed so that src/stream.stet can tell whether --out is one.
 limits src/main.stet
-  may read $1, $2, ., /dev/stdout, /dev/stderr
+  may read $1, $2, /dev/stdout, /dev/stderr
   may edit $--out, $--key

@@ -12,11 +12,12 @@ fn steps_of(path: Str) -> List<Text> {
 }
 
 // The rest of an absolute path, if it starts with the folder's real path or the one that was given.
+// A relative one can't be compared, since the program may not ask for the working folder's path.
 fn steps_below(folder: Path, path: Str) -> List<Text>? {
   given = folder.display()
-  absolute = if given.starts_with("/") { given } else { "{io.real_path(".")}/{given}" }
+  var starts: List<List<Text>> = [steps_of(io.real_path(folder))]
+  if given.starts_with("/") { starts.push(steps_of(given)) }
   steps = steps_of(path)
-  starts = [steps_of(io.real_path(folder)), steps_of(absolute)]
   start = try starts.first_where(each => steps.first_items(each.size) == each)
   copy steps[start.size..]
 }
