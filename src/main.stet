@@ -274,7 +274,8 @@ spec fn keep_rules(all_tiles: [Tile], names: [Text], found: Copies, options: Opt
       distance: options.distance,
     })
     and every name in options.favorites {
-      any tile in all_tiles { names.get(tile.shot) == found.key_name(name) }
+      options.favorites.has(found.key_name(name))
+        and any tile in all_tiles { names.get(tile.shot) == found.key_name(name) }
     }
 }
 
@@ -290,6 +291,9 @@ fn run(options: Options) {
   claim before Gallery.into_plan(shots, _, drawn) {
     last copies.find returned found and keep_rules(drawn, shots.names, found, options)
   }
+
+  // `copies.find` claims that a stand-in has the same bytes, in the folder that it was given.
+  claim before copies.find(searched, _, _, _) { searched == options.folder.path() }
 
   claim before Gallery.into_plan(_, _, drawn) {
     last arrange returned arranged and arranged.0 == drawn
