@@ -1,5 +1,6 @@
 // Divides the target into cells, which are large where it's calm and small where it has detail.
 import ./geometry { Rect, Side }
+import ./grid { Grid }
 import ./picture { Picture }
 import ./thumbnail { Detail, Thumbnail }
 
@@ -14,13 +15,6 @@ pub data Cell { area: Rect, thumbnail: Thumbnail, detail: Detail }
 // How much a poor match would show. Edges carry the picture, and a large tile draws the eye, but
 // even a flat cell has to be the right color.
 pub fn Cell.importance(self) -> Int { (@detail + 8) * (@area.width + @area.height) }
-
-// The number of equal parts whose size comes nearest to `tile`.
-fn part_count(length: Side, tile: Side) -> Side {
-  require tile <= length
-
-  (length + tile / 2) / tile
-}
 
 pub spec fn cover_count(cells: [Cell], x: Int, y: Int) -> Int {
   cells.count(cell => cell.area.has_pixel(x, y))
@@ -42,35 +36,27 @@ fn add_cells(edit cells: List<Cell>, target: Picture, area: Rect, splits: Size, 
   for quarter in area.quarters() { add_cells(edit cells, target, quarter, splits - 1, calm) }
 }
 
-// If the tile size doesn't go into the screen's, all the cells share the difference, so that there
-// are no slivers along the edges.
 pub fn divide(target: Picture, settings: Settings) -> List<Cell> {
   // Each of the target's pixels is in exactly one cell, and no cell reaches outside it.
   claim every x: Int, y: Int {
     cover_count(result, x, y) == Int(0 <= x < target.width and 0 <= y < target.height)
   }
 
-  tile = min(settings.tile, min(target.width, target.height))
-  (columns, rows) = (part_count(target.width, tile), part_count(target.height, tile))
+  grid = Grid.new(target.width, target.height, settings.tile)
   var cells = List<Cell>()
-  for row in 0..rows {
-    invariant every px: Int, py: Int {
-      cover_count(cells, px, py)
-        == Int(0 <= px < target.width and 0 <= py < row * target.height / rows)
+  for row in 0..grid.rows {
+    invariant every x: Int, y: Int {
+      cover_count(cells, x, y) == Int(0 <= x < target.width and 0 <= y < grid.top(row))
     }
 
-    y = row * target.height / rows
-    height = (row + 1) * target.height / rows - y
-    for column in 0..columns {
-      invariant every px: Int, py: Int {
-        cover_count(cells, px, py)
-          == Int(0 <= px < target.width and 0 <= py < y)
-            + Int(0 <= px < column * target.width / columns and y <= py < y + height)
+    for column in 0..grid.columns {
+      invariant every x: Int, y: Int {
+        cover_count(cells, x, y)
+          == Int(0 <= x < target.width and 0 <= y < grid.top(row))
+            + Int(0 <= x < grid.left(column) and grid.top(row) <= y < grid.top(row + 1))
       }
 
-      x = column * target.width / columns
-      width = (column + 1) * target.width / columns - x
-      add_cells(edit cells, target, Rect { x, y, width, height }, settings.splits, settings.calm)
+      add_cells(edit cells, target, grid.area(column, row), settings.splits, settings.calm)
     }
   }
 
