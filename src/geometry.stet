@@ -18,6 +18,10 @@ pub fn Rect.encloses(self, inner: Rect) -> Bool {
   @x <= inner.x and inner.right() <= @right() and @y <= inner.y and inner.bottom() <= @bottom()
 }
 
+pub fn Rect.overlaps(self, other: Rect) -> Bool {
+  @x < other.right() and other.x < @right() and @y < other.bottom() and other.y < @bottom()
+}
+
 pub fn Rect.has_pixel(self, x: Int, y: Int) -> Bool { @x <= x < @right() and @y <= y < @bottom() }
 
 // The top left, top right, bottom left and bottom right parts.

@@ -15,3 +15,7 @@ test "distance is that of the nearest two pixels" (a: SmallRect, b: SmallRect) {
     expect a.rect().is_within(distance, b.rect()) == squares.any(n => n <= distance * distance)
   }
 }
+
+test "rectangles overlap if they share a pixel" (a: SmallRect, b: SmallRect) {
+  expect a.rect().overlaps(b.rect()) == a.pixels().any(pixel => b.pixels().has(pixel))
+}
