@@ -14,8 +14,11 @@ pub type Board {
   pub readonly limits: Limits,
   pub readonly shots: List<Size?>,         // each cell's screenshot
   pub readonly holders: List<List<Size>>,  // each screenshot's cells
+  pub readonly pins: List<Size> = [],      // the screenshots that the first cells are pinned to
 }
   claim @shots.size == @areas.size
+  // A pinned cell never changes.
+  claim @pins.size <= @shots.size and every cell, shot in @pins { @shots[cell] == shot }
   // No screenshot is used too often.
   claim every shot in 0..@holders.size { @shots.count(each => each == shot) <= @limits.max_uses }
   // No screenshot repeats within the distance.
@@ -52,6 +55,8 @@ pub fn Board.new(take areas: List<Rect>, shot_count: Size, limits: Limits) -> Bo
 // The screenshot in a cell that's known to have one.
 pub fn Board.shot_in(self, cell: Size) -> Size { @shots[cell] else panic("the cell is filled") }
 
+pub fn Board.is_pinned(self, cell: Size) -> Bool { cell < @pins.size }
+
 // Whether two cells are too close to show the same screenshot.
 pub fn Board.are_close(self, a: Size, b: Size) -> Bool {
   @areas[a].is_within(@limits.distance, @areas[b])
@@ -71,7 +76,16 @@ pub fn Board.put(edit self, cell: Size, shot: Size) {
   @holders[shot].push(cell)
 }
 
+// Puts a screenshot in the first cell that isn't pinned, for good.
+pub fn Board.pin(edit self, shot: Size) {
+  // allow(slow-guard): put rechecks the limits, which costs far less than the choice did.
+  @put(@pins.size, shot)
+  @pins.push(shot)
+}
+
 pub fn Board.clear(edit self, cell: Size) {
+  require not @is_pinned(cell)
+
   shot = @shots[cell] else return
   @shots[cell] = none
   at = @holders[shot].find(cell) else panic("a filled cell is among its screenshot's holders")

@@ -6,7 +6,7 @@ import ./repair
 import ./scores { Match, Scores, Table }
 import ./shortlist { Shortlist }
 
-pub type NoFit = too_many_favorites | too_few_screenshots | repeats_too_close
+pub type NoFit = too_many_favorites | pins_break_limits | too_few_screenshots | repeats_too_close
 
 // A cell picks this many screenshots, since others in its batch may take the best ones first.
 const pick_count = 8
@@ -70,8 +70,8 @@ fn place_favorites<S: Scores>(edit board: Board, puzzle: Puzzle<S>) {
   }
 }
 
-// Gives every cell a screenshot. After the favorites, the most important cells choose first.
-// It notes their shortlists on the way, so that the swaps needn't score those cells again.
+// Gives every cell a screenshot. After the pins and the favorites, the most important cells choose
+// first. It notes their shortlists on the way, so that the swaps needn't score those cells again.
 pub fn fill<S: Scores>(puzzle: Puzzle<S>, edit shortlists: [Shortlist]) -> Board {
   claim if succeeds {
     every shot in puzzle.favorites { result.shows(shot) }
@@ -81,18 +81,21 @@ pub fn fill<S: Scores>(puzzle: Puzzle<S>, edit shortlists: [Shortlist]) -> Board
     result.is_full() and result.areas == puzzle.areas and result.limits == puzzle.limits
   }
 
-  claim (fails NoFit.too_many_favorites) == (puzzle.favorites.size > puzzle.areas.size)
+  claim (fails NoFit.too_many_favorites)
+    == (puzzle.favorites.size > puzzle.areas.size - puzzle.pins.size)
   claim if fails NoFit.too_few_screenshots {
     puzzle.scores.shot_count() * puzzle.limits.max_uses < puzzle.areas.size
   }
 
-  if puzzle.favorites.size > puzzle.areas.size { fail NoFit.too_many_favorites }
+  if puzzle.favorites.size > puzzle.areas.size - puzzle.pins.size { fail NoFit.too_many_favorites }
+  if not puzzle.overpinned().is_empty() { fail NoFit.pins_break_limits }
   shot_count = puzzle.scores.shot_count()
   if shot_count < puzzle.areas.size.ceil_div(puzzle.limits.max_uses) {
     fail NoFit.too_few_screenshots
   }
 
   var board = Board.new(puzzle.areas, shot_count, puzzle.limits)
+  for shot in puzzle.pins { board.pin(shot) }
   place_favorites(edit board, puzzle)
   free = puzzle.cells_by_importance().filter(cell => board.shots[cell] is none)
   var table = Table.new()

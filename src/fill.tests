@@ -1,4 +1,7 @@
-import ./model { Given, any_puzzle, can_finish, empty_shortlists, grid, keeps_rules, shots_of }
+import ./model {
+  Given, any_puzzle, can_finish, empty_shortlists, grid, keeps_limits, keeps_rules, shots_of,
+  with_any_pins,
+}
 
 fn filled(puzzle: Puzzle<Given>) -> Board {
   var shortlists = empty_shortlists(puzzle)
@@ -44,8 +47,22 @@ test "a board is filled when it takes every use of every screenshot" {
   expect keeps_rules(puzzle, shots_of(filled(puzzle)))
 }
 
+test "a pin stays however badly it matches, and counts as a use and a repeat" {
+  scores = List<List<i32>>.filled(4, [900, 0, 5])
+  expect shots_of(filled(Puzzle { ..grid(4, scores, 2, 0), pins: [0] })) == [0, 1, 1, 2]
+  expect shots_of(filled(Puzzle { ..grid(4, scores, 2, 0), pins: [1] })) == [1, 1, 2, 2]
+  expect shots_of(filled(Puzzle { ..grid(4, scores, 9, 1), pins: [1] })) == [1, 2, 1, 2]
+}
+
+test "pins are refused exactly when they break a limit by themselves" (_run: u16) {
+  puzzle = Puzzle { ..with_any_pins(any_puzzle()), favorites: Set() }
+  var is_refused = false
+  _ = filled(puzzle) catch reason { is_refused = reason is :pins_break_limits }
+  expect is_refused == not keeps_limits(puzzle, puzzle.pins.map(shot => Int(shot)))
+}
+
 test "a small board is filled by the rules whenever that can be done" (_run: u16) {
-  puzzle = any_puzzle()
+  puzzle = with_any_pins(any_puzzle())
   board = filled(puzzle) catch _ {
     expect not can_finish(puzzle, [])
     return

@@ -113,7 +113,7 @@ fn Search.new_offers<S: Scores>(self, board: Board, puzzle: Puzzle<S>, cell: Siz
     for i in start..end {
       (partner, partner_score) = (partners[i], partner_scores[i])
       gain = own_gain + importance[partner] * (Int(own_scores[partner]) - partner_score)
-      if gain > 0 and can_move(board, shot, partner, cell) {
+      if gain > 0 and not board.is_pinned(partner) and can_move(board, shot, partner, cell) {
         offers.push(Offer { swap: Swap { shot, partner }, gain, score, partner_score })
       }
     }

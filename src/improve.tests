@@ -1,7 +1,7 @@
 import random
 import sim
 import ./fill { fill }
-import ./model { Given, any_puzzle, empty_shortlists, grid, keeps_rules, shots_of }
+import ./model { Given, any_puzzle, empty_shortlists, grid, keeps_rules, shots_of, with_any_pins }
 import ./plain_search { plain_fill, plain_improve }
 import ./samples { plain_scores, screenshot_of }
 import ./scores { Matcher }
@@ -55,8 +55,12 @@ test "a favorite can move, but isn't swapped out" {
   expect improved(Puzzle { ..puzzle, favorites: Set.of([1]) }) == [0, 1]
 }
 
+test "a pinned screenshot isn't traded, however much that would gain" {
+  expect improved(Puzzle { ..grid(2, [[900, 0], [0, 900]], 1, 0), pins: [0] }) == [0, 1]
+}
+
 test "swaps keep the rules, do no harm, and go on until none is left that helps" (_run: u16) {
-  puzzle = any_puzzle()
+  puzzle = with_any_pins(any_puzzle())
   first = improved(puzzle, rounds: 0) catch _ { return }
   last = improved(puzzle)
   expect keeps_rules(puzzle, last) and cost(puzzle, last) <= cost(puzzle, first)
@@ -103,7 +107,7 @@ fn search_both_ways<S: Scores>(
 }
 
 test "the search makes the same moves as a plain one" (seed: u16) {
-  puzzle = crowded_puzzle(seed, 1 + Sim.below(90))
+  puzzle = with_any_pins(crowded_puzzle(seed, 1 + Sim.below(90)))
   _ = search_both_ways(puzzle, puzzle, sim.one_of([1, 2, 1000]))
 }
 

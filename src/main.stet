@@ -167,6 +167,7 @@ fn explain(reason: NoFit, puzzle: Puzzle<Matcher>) -> Failure {
   message = match reason {
     :too_many_favorites =>
       "{puzzle.favorites.size} favorites can't fit in {count_tiles(cell_count)}"
+    :pins_break_limits => "the pins break a limit"
     :too_few_screenshots => {
       needed = cell_count.ceil_div(puzzle.scores.shot_count())
       "too few screenshots for {count_tiles(cell_count)}: raise --max-uses to {needed}, or use larger tiles"

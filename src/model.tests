@@ -54,6 +54,18 @@ pub fn any_puzzle() -> Puzzle<Given> {
   Puzzle { ..puzzle, importance, favorites, batch_size: 1 + Sim.below(9) }
 }
 
+// Pins up to three of a puzzle's cells, which may break its limits.
+pub fn with_any_pins(take puzzle: Puzzle<Given>) -> Puzzle<Given> {
+  for cell in 0..Sim.below(1 + min(3, puzzle.areas.size)) {
+    shot = Sim.below(puzzle.scores.shot_count())
+    puzzle.areas.swap(cell, cell + Sim.below(puzzle.areas.size - cell))
+    puzzle.pins.push(shot)
+    _ = puzzle.favorites.swap_remove(shot)
+  }
+
+  puzzle
+}
+
 pub fn shots_of(board: Board) -> List<Int> {
   board.shots.map(shot => Int(shot else panic("a cell is empty")))
 }
@@ -61,6 +73,7 @@ pub fn shots_of(board: Board) -> List<Int> {
 // `shots` has a screenshot for each of a grid's first cells.
 pub fn keeps_limits(puzzle: Puzzle<Given>, shots: [Int]) -> Bool {
   for a, shot in shots {
+    if puzzle.pins.get(a) is some(pinned) and shot != pinned { return false }
     if shots.count(other => other == shot) > puzzle.limits.max_uses { return false }
     for b in 0..a {
       (p, q) = (puzzle.areas[a], puzzle.areas[b])

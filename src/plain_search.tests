@@ -7,6 +7,11 @@ import ./repair
 // There have to be enough screenshots for the cells.
 pub fn plain_fill(puzzle: Puzzle<Given>) -> Board? {
   var board = Board.new(puzzle.areas, puzzle.scores.shot_count(), puzzle.limits)
+  for cell, shot in puzzle.pins {
+    if not board.allows(cell, shot) { return none }
+    board.pin(shot)
+  }
+
   var free = puzzle.cells_by_importance()
   for shot in puzzle.favorites.keys().sorted() {
     at = try free.find_min_by(cell => puzzle.scores.get(cell, shot))
@@ -40,6 +45,8 @@ fn swap_best(edit board: Board, puzzle: Puzzle<Given>, cell: Size) -> Bool {
     }
 
     for other in holders {
+      if other < puzzle.pins.size { continue }
+
       total = gain + puzzle.importance[other] * (scores.get(other, shot) - scores.get(other, own))
       if total > best_gain and stays_apart(board, other, cell) and stays_apart(board, cell, other) {
         (best_gain, best_shot, best_partner) = (total, shot, other)

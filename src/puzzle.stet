@@ -12,11 +12,37 @@ pub data Puzzle<S: Scores> {
   importance: List<Int>,  // what each cell's score is multiplied by
   scores: S,
   limits: Limits,
-  favorites: Set<Size>,  // screenshots that have to appear
+  pins: List<Size> = [],  // the screenshots that the first cells always show
+  favorites: Set<Size>,   // other screenshots that have to appear
   batch_size: BatchSize = 256,
 }
 
-// The most important come first, and equal ones keep their order.
+// The cells that aren't pinned. The most important come first, and equal ones keep their order.
 pub fn Puzzle.cells_by_importance(self) -> List<Size> {
-  List<Size>.filled_by(@areas.size, cell => cell).sorted_by(cell => -@importance[cell])
+  List<Size>
+    .filled_by(@areas.size - @pins.size, i => @pins.size + i)
+    .sorted_by(cell => -@importance[cell])
+}
+
+pub fn Puzzle.is_pinned_too_often(self, shot: Size) -> Bool {
+  @pins.count(each => each == shot) > @limits.max_uses
+}
+
+fn Puzzle.is_pinned_too_close(self, shot: Size) -> Bool {
+  for a, pinned in @pins {
+    if pinned != shot { continue }
+    for b in 0..a {
+      if @pins[b] == shot and @areas[a].is_within(@limits.distance, @areas[b]) { return true }
+    }
+  }
+
+  false
+}
+
+// The screenshots whose pins alone break a limit, in order.
+pub fn Puzzle.overpinned(self) -> List<Size> {
+  Set.of(@pins)
+    .keys()
+    .sorted()
+    .filter(shot => @is_pinned_too_often(shot) or @is_pinned_too_close(shot))
 }

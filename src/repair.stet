@@ -114,6 +114,7 @@ pub fn fill_gaps(edit board: Board, patience: Size = usual_patience) -> Outcome 
 
     cleared = blockers(board, gaps[at], shot, edit rng)
     if cleared.size > 1 and not is_bold { continue }
+    if cleared.any(cell => board.is_pinned(cell)) { continue }
 
     displace(edit board, cleared, gaps.swap_remove(at), shot)
     prove every cell, held in board.shots {
