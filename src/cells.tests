@@ -44,3 +44,12 @@ test "cells stay nearly square on any screen" {
   expect sizes(divide(noise(27, 10, 1), settings)) == [(9, 10), (9, 10), (9, 10)]
   expect sizes(divide(noise(9, 3, 1), settings)) == [(3, 3), (3, 3), (3, 3)]
 }
+
+test "a pin is one cell, and the cells outside it are as they were" {
+  (target, settings) = (noise(31, 29, 1), Settings { tile: 10, splits: 2, calm: 0 })
+  pin = Grid.new(31, 29, 10).block(each(0, 10), each(0, 9), each(1, 2))
+    else panic("it's on the screen")
+  cells = divide(target, Settings { ..settings, pins: [pin] })
+  expect cells[0].area == pin and cells[0].thumbnail == thumbnail.of(target, pin)
+  expect cells[1..] == divide(target, settings).filter(cell => not pin.overlaps(cell.area))
+}

@@ -12,9 +12,11 @@ import ./copies { Copies }
 import ./fill { NoFit }
 import ./gallery { Gallery }
 import ./geometry { Offset, Side }
+import ./grid { Grid }
 import ./improve
 import ./netpbm
 import ./picture { Picture }
+import ./pins { FaultyPins, Pin }
 import ./precut
 import ./puzzle { Puzzle }
 import ./reader { Unreadable }
@@ -32,6 +34,7 @@ data Options {
   out: cli.File,           // where to save the mosaic, as a PPM
   key: cli.File,           // where to save the list of tiles, as a CSV
   favorites: List<Text>,   // the file name of a screenshot that has to appear
+  pins: List<Text>,        // show NAME in SPAN by SPAN cells, from the one that holds pixel X,Y
   width: Side = 5120,      // the screen's width in pixels
   height: Side = 1440,     // the screen's height in pixels
   tile: Side = 160,        // about how wide the largest tiles are, in pixels
@@ -47,7 +50,8 @@ Options is cli.Cli {
   folder as "FOLDER",
   out as "-o --out",
   key as "-k --key",
-  favorites as "-f --favorite NAME"
+  favorites as "-f --favorite NAME",
+  pins as "--pin X,Y,SPAN,NAME"
 }
 
 spec fn Options.has_pixel(self, x: Int, y: Int) -> Bool { 0 <= x < @width and 0 <= y < @height }
@@ -125,6 +129,10 @@ fn check_outputs(target: Path, folder: Path, out: Path, key: Path) {
   check_apart(key_file, target, folder)
 }
 
+fn find_favorite(name: Text, names: [Text]) -> Size {
+  names.find(name) else fail bad_input("the favorite {name} isn't among the screenshots")
+}
+
 fn find_favorites(wanted: [Text], names: [Text]) -> Set<Size> {
   claim if succeeds {
     every name in wanted {
@@ -137,21 +145,17 @@ fn find_favorites(wanted: [Text], names: [Text]) -> Set<Size> {
   }
 
   var favorites = Set<Size>()
-  for name in wanted {
-    shot = names.find(name) else fail bad_input("the favorite {name} isn't among the screenshots")
-    favorites.add(shot)
-  }
-
+  for name in wanted { favorites.add(find_favorite(name, names)) }
   favorites
 }
 
 // Names each file that was skipped, and fails if the run can't do without them.
-fn report_skipped(shots: Gallery, options: Options) {
+fn report_skipped(shots: Gallery, wanted: [Text], options: Options) {
   for file in shots.skipped {
     Log.line("mosaic: skipped {system.unquoted_line(file.message)}")
   }
 
-  if options.favorites.first_where(name => not shots.names.has(name)) is some(name) {
+  if wanted.first_where(name => not shots.names.has(name)) is some(name) {
     fail bad_input("the favorite {name} can't be read as a picture")
   }
 
@@ -162,12 +166,26 @@ fn report_skipped(shots: Gallery, options: Options) {
 
 fn count_tiles(count: Int) -> Text { count.with_noun("tile", "tiles") }
 
-fn explain(reason: NoFit, puzzle: Puzzle<Matcher>) -> Failure {
+// A complaint about each screenshot whose pins alone break a limit.
+fn explain_pins(puzzle: Puzzle<Matcher>, names: [Text]) -> List<Text> {
+  puzzle.overpinned().map(shot => {
+    if puzzle.is_pinned_too_often(shot) {
+      "{names[shot]} is pinned more often than --max-uses allows"
+    } else {
+      "{names[shot]} is pinned twice within --distance"
+    }
+  })
+}
+
+fn explain_favorites(puzzle: Puzzle<Matcher>) -> Text {
+  "{puzzle.favorites.size} favorites can't fit in {count_tiles(puzzle.areas.size - puzzle.pins.size)}"
+}
+
+fn explain(reason: NoFit, puzzle: Puzzle<Matcher>, names: [Text]) -> Failure {
   cell_count = puzzle.areas.size
   message = match reason {
-    :too_many_favorites =>
-      "{puzzle.favorites.size} favorites can't fit in {count_tiles(cell_count)}"
-    :pins_break_limits => "the pins break a limit"
+    :too_many_favorites => (explain_pins(puzzle, names) + [explain_favorites(puzzle)]).join("; ")
+    :pins_break_limits => explain_pins(puzzle, names).join("; ")
     :too_few_screenshots => {
       needed = cell_count.ceil_div(puzzle.scores.shot_count())
       "too few screenshots for {count_tiles(cell_count)}: raise --max-uses to {needed}, or use larger tiles"
@@ -212,7 +230,7 @@ fn save(options: Options, mosaic: Picture, key_bytes: [u8]) {
   }
 }
 
-fn read_cells(options: Options) -> List<Cell> {
+fn read_cells(all_pins: [Pin], options: Options) -> List<Cell> {
   claim if succeeds {
     every x: Int, y: Int {
       cells.cover_count(result, x, y) == Int(options.has_pixel(x, y))
@@ -220,7 +238,13 @@ fn read_cells(options: Options) -> List<Cell> {
   }
 
   target = reader.read_picture(options.target.path(), "{options.target}")
-  settings = cells.Settings { tile: options.tile, splits: options.splits, calm: options.calm }
+  settings = cells.Settings {
+    tile: options.tile,
+    splits: options.splits,
+    calm: options.calm,
+    pins: all_pins.map(pin => pin.area),
+  }
+
   cells.divide(target.fitted(options.width, options.height), settings)
 }
 
@@ -228,6 +252,8 @@ fn read_cells(options: Options) -> List<Cell> {
 fn arrange(
   all_cells: [Cell],
   screenshots: [Screenshot],
+  names: [Text],
+  pinned: [Size],
   favorites: Set<Size>,
   options: Options,
 ) -> (List<Tile>, Int) {
@@ -256,11 +282,15 @@ fn arrange(
     importance: all_cells.map(cell => cell.importance()),
     scores: Matcher.new(all_cells.map(cell => cell.thumbnail), screenshots),
     limits: Limits { max_uses: options.max_uses, distance: options.distance },
+    pins: pinned,
     favorites,
   }
 
   var shortlists = List.filled(all_cells.size, Shortlist.empty())
-  var board = fill.fill(puzzle, edit shortlists) catch reason { fail explain(reason, puzzle) }
+  var board = fill.fill(puzzle, edit shortlists) catch reason {
+    fail explain(reason, puzzle, names)
+  }
+
   outcome = improve.improve(edit board, puzzle, shortlists, options.rounds)
   (tiles.list(board, outcome.scores, all_cells, screenshots), outcome.swaps)
 }
@@ -343,22 +373,26 @@ fn run(options: Options) {
     }
   }
 
+  all_pins = pins.place(options.pins, Grid.new(options.width, options.height, options.tile))
+  wanted = options.favorites + all_pins.map(pin => pin.name)
   folder = options.folder.path()
   check_outputs(options.target.path(), folder, options.out.path(), options.key.path())
   files = gallery.list_names(folder)
   if files.is_empty() { fail bad_input("{options.folder} has no PPM or PGM files") }
-  _ = find_favorites(options.favorites, files)  // A mistyped name is reported without a wait.
+  _ = find_favorites(wanted, files)  // A mistyped name is reported without a wait.
 
-  all_cells = read_cells(options)
+  all_cells = read_cells(all_pins, options)
   to_cut = precut.choose(all_cells.map(cell => cell.area), files.size, options.max_uses)
   var shots = Gallery.read(folder, files, to_cut)
-  report_skipped(shots, options)
-  found = copies.find(folder, shots.names, shots.screenshots, options.favorites)
+  report_skipped(shots, wanted, options)
+  found = copies.find(folder, shots.names, shots.screenshots, wanted)
   shots.drop_extras(found)
   names = copy shots.names
+  pinned = all_pins.map(pin => find_favorite(found.key_name(pin.name), names))
   favorites = find_favorites(options.favorites.map(name => found.key_name(name)), names)
+    .difference(Set.of(pinned))
 
-  (all_tiles, swaps) = arrange(all_cells, shots.screenshots, favorites, options)
+  (all_tiles, swaps) = arrange(all_cells, shots.screenshots, names, pinned, favorites, options)
   mosaic = shots.into_plan(folder, all_tiles).draw(folder, options.width, options.height)
   key_bytes = tiles.key(all_tiles, names)
 
@@ -377,6 +411,7 @@ fn main() -> u8 {
   run(options) catch e {
     failure = match e {
       Failure(failure) => failure
+      FaultyPins(faults) => bad_input(faults.message)
       Unreadable(file) => bad_input(file.message)
       io.Error(reason) => bad_input(reason.unquoted())
     }

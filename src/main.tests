@@ -156,13 +156,21 @@ test "a favorite appears, or the command says why it can't" with scenarios {
   })
 }
 
-// Runs the command on these files, with a target of two tiles. Returns the key's rows too.
-fn two_tiles(shots: [(Str, Str)], options: Str = "") -> (CommandResult, List<Text>) {
-  write_file("t.pgm", "P2 2 1 255 10 40\n")
+// Runs the command on this target and these screenshots. Returns the key's rows too.
+fn key_rows(target: Str, shots: [(Str, Str)], options: Str) -> (CommandResult, List<Text>) {
+  write_file("t.pgm", target)
   for (name, contents) in shots { write_file("s/{name}", contents) }
-  ended = run_command("t.pgm s -o w.ppm -k k.csv --width 2 --height 1 {options}")
-  key = read_file("k.csv") else return (ended, [])
+  ended = run_command("t.pgm s -o w.ppm -k k.csv {options}")
+  key = read_file("k.csv") else {
+    expect read_file_bytes("w.ppm") is none
+    return (ended, [])
+  }
+
   (ended, key.lines()[1..].map(row => "{row}"))
+}
+
+fn two_tiles(shots: [(Str, Str)], options: Str = "") -> (CommandResult, List<Text>) {
+  key_rows("P2 2 1 255 10 40\n", shots, "--width 2 --height 1 {options}")
 }
 
 const cave = "P2 1 1 255 10\n"
@@ -250,6 +258,114 @@ test "the run stops if every file is skipped" with scenarios {
     expect ended
       == CommandResult { exit_code: 2, stderr: "{skipped_broken}{skipped_empty}{reason}" }
     expect read_file("w.ppm") is none and read_file("k.csv") is none
+  })
+}
+
+const dusk = "P2 1 1 255 20\n"
+const fog = "P2 1 1 255 60\n"
+
+test "a pin is one tile with the middle crop, though another matches better" with scenarios {
+  with_pictures(() => {
+    (_, rows) = key_rows(
+      "P2 6 4 255 20 20 10 10 10 10 20 20 10 10 10 10 50 50 10 10 10 90 50 50 10 10 10 90",
+      [
+        ("boss, final.pgm", "P2 3 1 255 10 200 10"),
+        ("cave.pgm", "P2 1 1 255 30"),
+        ("dusk.pgm", fog),
+      ],
+      "--width 6 --height 4 --tile 2 -f 'boss, final.pgm' --pin '3,1,2,boss, final.pgm'",
+    )
+
+    expect rows == [
+      "0,0,2,2,cave.pgm,0,0,1,19200",
+      `2,0,4,4,"boss, final.pgm",1,0,1,6355200`,
+      "0,2,2,2,dusk.pgm,0,0,1,19200",
+    ]
+  })
+}
+
+test "a pin's pixels are those of the middle square" with scenarios {
+  with_pictures(() => {
+    _ = key_rows(
+      "P2 3 2 255 65 66 48 69 70 57",
+      [
+        ("boss.pgm", "P2 4 2 255 65 66 67 68 69 70 71 72"),
+        ("cave.pgm", "P2 1 1 255 48"),
+        ("dusk.pgm", "P2 1 1 255 57"),
+      ],
+      "--width 3 --height 2 --tile 1 --pin 0,0,2,boss.pgm",
+    )
+
+    expect read_file("w.ppm") == "P6\n3 2\n255\nBBBCCC000FFFGGG999"
+  })
+}
+
+test "a pinned copy gives its name to the screenshot, and counts toward the limits" with scenarios {
+  with_pictures(() => {
+    (_, rows) = key_rows(
+      "P2 5 1 255 200 10 60 11 14",
+      [("cave.pgm", cave), ("zz.pgm", cave), ("dusk.pgm", dusk), ("fog.pgm", fog)],
+      "--width 5 --height 1 --max-uses 2 --distance 1 --pin 0,0,1,zz.pgm",
+    )
+
+    expect rows == [
+      "0,0,1,1,zz.pgm,0,0,1,6931200",
+      "1,0,1,1,dusk.pgm,0,0,1,19200",
+      "2,0,1,1,fog.pgm,0,0,1,0",
+      "3,0,1,1,zz.pgm,0,0,1,192",
+      "4,0,1,1,dusk.pgm,0,0,1,6912",
+    ]
+  })
+}
+
+// Three cells in a row. Two of the three screenshots are copies.
+fn three_tiles(options: Str) -> (CommandResult, List<Text>) {
+  shots: List<(Str, Str)> = [("cave.pgm", cave), ("zz.pgm", cave), ("fog.pgm", fog)]
+  key_rows("P2 3 1 255 10 10 10", shots, "--width 3 --height 1 {options}")
+}
+
+test "pins that break a limit are refused under the key's name" with scenarios {
+  with_pictures(() => {
+    twice = "--pin 0,0,1,zz.pgm --pin 2,0,1,cave.pgm"
+    expect three_tiles("{twice} --distance 2")
+      == (failure(1, "cave.pgm is pinned twice within --distance"), [])
+    expect three_tiles("{twice} --distance 1 --max-uses 1")
+      == (failure(1, "cave.pgm is pinned more often than --max-uses allows"), [])
+    expect three_tiles("{twice} --distance 1 --max-uses 2").1
+      == ["0,0,1,1,cave.pgm,0,0,1,0", "1,0,1,1,fog.pgm,0,0,1,480000", "2,0,1,1,cave.pgm,0,0,1,0"]
+  })
+}
+
+test "a favorite whose copy is pinned needs no other tile" with scenarios {
+  with_pictures(() => {
+    (_, rows) = three_tiles(
+      "--distance 0 -f cave.pgm --pin 0,0,1,zz.pgm --pin 1,0,1,fog.pgm --pin 2,0,1,fog.pgm"
+    )
+    expect rows.map(row => "{row.first_bytes(11)}") == ["0,0,1,1,cav", "1,0,1,1,fog", "2,0,1,1,fog"]
+  })
+}
+
+test "faulty pins are quoted" with scenarios {
+  with_pictures(() => {
+    overlaps = `the pin "0,0,2,cave.pgm" overlaps another; the pin "1,1,1,fog.pgm" overlaps another`
+    expect key_rows(
+      "P2 3 2 255 10 10 10 10 10 10",
+      [("cave.pgm", cave), ("fog.pgm", fog), ("snow.pgm", snow)],
+      "--width 3 --height 2 --tile 1 --distance 0 --pin 0,0,2,cave.pgm --pin 1,1,1,fog.pgm",
+    ) == (failure(2, overlaps), [])
+    expect three_tiles("--pin -1,0,1,fog.pgm")
+      == (failure(2, `the pin "-1,0,1,fog.pgm" isn't X,Y,SPAN,NAME`), [])
+  })
+}
+
+test "a pin that's missing or unreadable stops the run, as a favorite does" with scenarios {
+  with_pictures(() => {
+    expect three_tiles("--pin 0,0,1,x.pgm")
+      == (failure(2, "the favorite x.pgm isn't among the screenshots"), [])
+    write_file("s/broken.pgm", broken)
+    reason = "mosaic: the favorite broken.pgm can't be read as a picture\n"
+    expect three_tiles("--pin 0,0,1,broken.pgm")
+      == (CommandResult { exit_code: 2, stderr: "{skipped_broken}{reason}" }, [])
   })
 }
 

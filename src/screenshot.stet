@@ -74,6 +74,9 @@ pub spec fn Screenshot.lowest_score(self, cell: Thumbnail, count: Int) -> Int {
 // The plain score, which is that of the best crop.
 pub spec fn Screenshot.score(self, cell: Thumbnail) -> Int { @lowest_score(cell, crop_count) }
 
+// The largest square in the middle.
+pub fn Screenshot.middle_crop(self) -> Crop { @crops[0] }
+
 // The crop that matches a cell best, or the first such crop if there's a tie.
 pub fn Screenshot.best_crop(self, cell: Thumbnail) -> Crop {
   claim @crops.has(result) and thumbnail.score(cell, result.thumbnail) == @score(cell)

@@ -24,3 +24,10 @@ test "the best crop is the nearest in color" {
   expect screenshot.best_crop([255; 192]).area == Rect { x: 16, y: 0, width: 8, height: 8 }
   expect screenshot.best_crop([90; 192]).area == Rect { x: 8, y: 0, width: 8, height: 8 }
 }
+
+test "the middle crop is the largest square in the middle" (width: Side, height: Side) {
+  views = crop_views(width, height)
+  side = min(width, height)
+  expect Screenshot.from_views(views, views.map(_ => Picture.black(8, 8))).middle_crop().area
+    == Rect { x: (width - side) / 2, y: (height - side) / 2, width: side, height: side }
+}

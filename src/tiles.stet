@@ -52,6 +52,28 @@ fn Tile.new(cell: Cell, shot: Size, score: i32, screenshots: [Screenshot]) -> Ti
   Tile { area: cell.area, shot, crop: crop.area, score }
 }
 
+// Whether the tile is this cell's, and has its screenshot's middle crop and that crop's plain
+// score.
+pub spec fn Tile.is_pinned_to(self, cell: Cell, screenshots: [Screenshot]) -> Bool {
+  screenshot = screenshots.get(@shot) else return false
+  crop = screenshot.middle_crop()
+  @area == cell.area
+    and @crop == crop.area
+    and @score == thumbnail.squared_error(cell.thumbnail, crop.thumbnail, thumbnail.byte_count)
+}
+
+fn Tile.pinned(cell: Cell, shot: Size, screenshots: [Screenshot]) -> Tile {
+  claim result.shot == shot and result.is_pinned_to(cell, screenshots)
+
+  crop = screenshots[shot].middle_crop()
+  Tile {
+    area: cell.area,
+    shot,
+    crop: crop.area,
+    score: thumbnail.score(cell.thumbnail, crop.thumbnail),
+  }
+}
+
 // Lists a full board's tiles in reading order. `scores` has the search's score for each cell, so
 // the key shows what this processor's vector instructions gave.
 pub fn list(board: Board, scores: [i32], cells: [Cell], screenshots: [Screenshot]) -> List<Tile> {
@@ -67,7 +89,12 @@ pub fn list(board: Board, scores: [i32], cells: [Cell], screenshots: [Screenshot
   }
 
   tiles = parallel.filled_by(cells.size, index => {
-    Tile.new(cells[index], board.shot_in(index), scores[index], screenshots)
+    (cell, shot) = (cells[index], board.shot_in(index))
+    if board.is_pinned(index) {
+      Tile.pinned(cell, shot, screenshots)
+    } else {
+      Tile.new(cell, shot, scores[index], screenshots)
+    }
   })
 
   proof tiles_keep_limits(tiles, board)
