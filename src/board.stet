@@ -1,6 +1,6 @@
 // Which screenshot is in which cell. Every change goes through `put` and `clear`, so the searches
 // that use a board can't break its limits, whatever they try.
-import ./geometry { Offset, Rect }
+import ./geometry { Offset, Rect, Side }
 
 pub type Uses = Int where it >= 1
 
@@ -40,8 +40,10 @@ pub type Board {
     }
   }
 
-// Whether some cell has the screenshot.
-pub spec fn Board.shows(self, shot: Int) -> Bool { @shots.count(each => each == shot) > 0 }
+// Whether some cell that's at least `size` wide and high has the screenshot.
+pub spec fn Board.shows(self, shot: Int, size: Side) -> Bool {
+  any cell in 0..@shots.size { @shots[cell] == shot and @areas[cell].is_at_least(size) }
+}
 
 pub spec fn Board.is_full(self) -> Bool {
   every shot in @shots { shot is not none }
@@ -56,6 +58,10 @@ pub fn Board.new(take areas: List<Rect>, shot_count: Size, limits: Limits) -> Bo
 pub fn Board.shot_in(self, cell: Size) -> Size { @shots[cell] else panic("the cell is filled") }
 
 pub fn Board.is_pinned(self, cell: Size) -> Bool { cell < @pins.size }
+
+pub fn Board.is_roomy(self, cell: Size, size: Side) -> Bool {
+  not @is_pinned(cell) and @areas[cell].is_at_least(size)
+}
 
 // Whether two cells are too close to show the same screenshot.
 pub fn Board.are_close(self, a: Size, b: Size) -> Bool {

@@ -1,6 +1,7 @@
 // Finds a first arrangement.
 import parallel
 import ./board { Board }
+import ./geometry { Side }
 import ./puzzle { Puzzle }
 import ./repair
 import ./scores { Match, Scores, Table }
@@ -38,8 +39,8 @@ fn Choice.best_allowed(self, board: Board, cell: Size) -> Size? {
 
 // Gives each of these empty cells in turn the best screenshot that's allowed, if there is one.
 fn place_best(edit board: Board, cells: [Size], table: Table, edit shortlists: [Shortlist]) {
-  claim every shot: Size {
-    if (old board).shows(shot) { board.shows(shot) }
+  claim every shot: Size, size: Side {
+    if (old board).shows(shot, size) { board.shows(shot, size) }
   }
 
   var choices = parallel.filled_by(cells.size, row => choose(board, cells[row], table, row))
@@ -56,12 +57,13 @@ fn place_best(edit board: Board, cells: [Size], table: Table, edit shortlists: [
   }
 }
 
-// Puts each favorite in the free cell that it matches best. No limit can forbid a first use.
+// Puts each favorite in the free roomy cell that it matches best. No limit can forbid a first use.
 fn place_favorites<S: Scores>(edit board: Board, puzzle: Puzzle<S>) {
-  claim every shot in puzzle.favorites { board.shows(shot) }
+  claim puzzle.favorites.are_shown(board)
 
-  var free = puzzle.cells_by_importance()
-  for shot in puzzle.favorites.keys().sorted() {
+  var free =
+    puzzle.cells_by_importance().filter(cell => board.is_roomy(cell, puzzle.favorites.size))
+  for shot in puzzle.favorites.shots.keys().sorted() {
     at = puzzle.scores.of_shot(shot, free).find_min_by(score => score)
       else panic("the favorites fit")
 
@@ -73,21 +75,17 @@ fn place_favorites<S: Scores>(edit board: Board, puzzle: Puzzle<S>) {
 // Gives every cell a screenshot. After the pins and the favorites, the most important cells choose
 // first. It notes their shortlists on the way, so that the swaps needn't score those cells again.
 pub fn fill<S: Scores>(puzzle: Puzzle<S>, edit shortlists: [Shortlist]) -> Board {
-  claim if succeeds {
-    every shot in puzzle.favorites { result.shows(shot) }
-  }
-
+  claim if succeeds { puzzle.favorites.are_shown(result) }
   claim if succeeds {
     result.is_full() and result.areas == puzzle.areas and result.limits == puzzle.limits
   }
 
-  claim (fails NoFit.too_many_favorites)
-    == (puzzle.favorites.size > puzzle.areas.size - puzzle.pins.size)
+  claim (fails NoFit.too_many_favorites) == (puzzle.favorites.shots.size > puzzle.roomy_count())
   claim if fails NoFit.too_few_screenshots {
     puzzle.scores.shot_count() * puzzle.limits.max_uses < puzzle.areas.size
   }
 
-  if puzzle.favorites.size > puzzle.areas.size - puzzle.pins.size { fail NoFit.too_many_favorites }
+  if puzzle.favorites.shots.size > puzzle.roomy_count() { fail NoFit.too_many_favorites }
   if not puzzle.overpinned().is_empty() { fail NoFit.pins_break_limits }
   shot_count = puzzle.scores.shot_count()
   if shot_count < puzzle.areas.size.ceil_div(puzzle.limits.max_uses) {
@@ -104,6 +102,6 @@ pub fn fill<S: Scores>(puzzle: Puzzle<S>, edit shortlists: [Shortlist]) -> Board
     place_best(edit board, cells, table, edit shortlists)
   }
 
-  if not repair.fill_gaps(edit board).is_full { fail NoFit.repeats_too_close }
+  if not repair.fill_gaps(edit board, puzzle.favorites).is_full { fail NoFit.repeats_too_close }
   board
 }

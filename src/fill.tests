@@ -1,6 +1,8 @@
+import ./favorites { Favorites }
+import ./geometry { Rect }
 import ./model {
   Given, any_puzzle, can_finish, empty_shortlists, grid, keeps_limits, keeps_rules, shots_of,
-  with_any_pins,
+  with_any_pins, with_any_sizes,
 }
 
 fn filled(puzzle: Puzzle<Given>) -> Board {
@@ -25,14 +27,32 @@ test "the best screenshot is repeated as often and as near as the limits allow" 
 
 test "a favorite appears however badly it matches, where it matches least badly" {
   puzzle = grid(3, [[0, 900, 800], [0, 700, 700], [0, 800, 900]], 3, 0)
-  expect shots_of(filled(Puzzle { ..puzzle, favorites: Set.of([1]) })) == [0, 1, 0]
-  expect shots_of(filled(Puzzle { ..puzzle, favorites: Set.of([2, 1]) })) == [2, 1, 0]
+  expect shots_of(filled(Puzzle { ..puzzle, favorites: Favorites { shots: Set.of([1]) } }))
+    == [0, 1, 0]
+  expect shots_of(filled(Puzzle { ..puzzle, favorites: Favorites { shots: Set.of([2, 1]) } }))
+    == [2, 1, 0]
 }
 
 test "favorites can take every cell, but no more" {
   puzzle = grid(2, [[0, 1, 2], [0, 1, 2]], 2, 0)
-  expect shots_of(filled(Puzzle { ..puzzle, favorites: Set.of([1, 2]) })) == [1, 2]
-  expect filled(Puzzle { ..puzzle, favorites: Set.of([0, 1, 2]) }) fails :too_many_favorites
+  expect shots_of(filled(Puzzle { ..puzzle, favorites: Favorites { shots: Set.of([1, 2]) } }))
+    == [1, 2]
+  expect filled(Puzzle {
+    ..puzzle,
+    favorites: Favorites { shots: Set.of([0, 1, 2]) },
+  }) fails :too_many_favorites
+}
+
+test "a favorite starts in the roomy cell that it matches best" {
+  var puzzle = grid(3, [[0, 1], [0, 900], [0, 800]], 3, 0)
+  for cell in 1..3 {
+    puzzle.areas[cell] = Rect { x: 2 * cell, y: 0, width: 2, height: 2 }
+  }
+
+  puzzle.favorites = Favorites { shots: Set.of([1]), size: 2 }
+  expect shots_of(filled(puzzle)) == [0, 0, 1]
+  puzzle.favorites.size = 3
+  expect filled(puzzle) fails :too_many_favorites
 }
 
 test "a cell that's left with no allowed screenshot gets one by moving others" {
@@ -43,7 +63,7 @@ test "a cell that's left with no allowed screenshot gets one by moving others" {
 
 test "a board is filled when it takes every use of every screenshot" {
   scores = List.filled_by(200, cell => List.filled_by(50, shot => i32((cell / 4 - shot).abs())))
-  puzzle = Puzzle { ..grid(20, scores, 4, 4), favorites: Set.of([0, 49]) }
+  puzzle = Puzzle { ..grid(20, scores, 4, 4), favorites: Favorites { shots: Set.of([0, 49]) } }
   expect keeps_rules(puzzle, shots_of(filled(puzzle)))
 }
 
@@ -55,14 +75,14 @@ test "a pin stays however badly it matches, and counts as a use and a repeat" {
 }
 
 test "pins are refused exactly when they break a limit by themselves" (_run: u16) {
-  puzzle = Puzzle { ..with_any_pins(any_puzzle()), favorites: Set() }
+  puzzle = Puzzle { ..with_any_pins(any_puzzle()), favorites: Favorites {} }
   var is_refused = false
   _ = filled(puzzle) catch reason { is_refused = reason is :pins_break_limits }
   expect is_refused == not keeps_limits(puzzle, puzzle.pins.map(shot => Int(shot)))
 }
 
 test "a small board is filled by the rules whenever that can be done" (_run: u16) {
-  puzzle = with_any_pins(any_puzzle())
+  puzzle = with_any_pins(with_any_sizes(any_puzzle()))
   board = filled(puzzle) catch _ {
     expect not can_finish(puzzle, [])
     return

@@ -14,6 +14,8 @@ pub fn Rect.right(self) -> Int { @x + @width }
 // The first row below the rectangle.
 pub fn Rect.bottom(self) -> Int { @y + @height }
 
+pub fn Rect.is_at_least(self, side: Side) -> Bool { @width >= side and @height >= side }
+
 pub fn Rect.encloses(self, inner: Rect) -> Bool {
   @x <= inner.x and inner.right() <= @right() and @y <= inner.y and inner.bottom() <= @bottom()
 }

@@ -2,6 +2,7 @@
 // importance.
 import parallel
 import ./board { Board }
+import ./favorites { Favorites }
 import ./puzzle { Puzzle }
 import ./scores { Match, Scores, Table }
 import ./shortlist { Shortlist }
@@ -144,25 +145,25 @@ fn can_move(board: Board, shot: Size, from: Size, to: Size) -> Bool {
   board.holders[shot].all(holder => holder == from or not board.are_close(to, holder))
 }
 
-// The cell's screenshot goes to the partner, or isn't a favorite, or has another tile.
-spec fn keeps_favorites(swap: Swap, board: Board, favorites: Set<Size>, cell: Size) -> Bool {
+// Neither screenshot loses a roomy tile that it needs.
+spec fn keeps_favorites(swap: Swap, board: Board, favorites: Favorites, cell: Size) -> Bool {
   own = board.shots[cell] else return false
-  if swap.partner is some(partner) {
-    return board.shots.get(partner) is some(held) and held == swap.shot
-  }
-
-  not favorites.has(own) or board.shots.count(each => each == own) > 1
+  partner = swap.partner else return not favorites.needs(board, own, [cell])
+  board.shots.get(partner) is some(held)
+    and held == swap.shot
+    and favorites.allow_move(board, own, [cell], partner)
+    and favorites.allow_move(board, swap.shot, [partner], cell)
 }
 
-// The best offer that the cell's own screenshot can go along with. In a tie, it's the first offer
-// of the first screenshot.
-fn best_offer(offers: [Offer], board: Board, favorites: Set<Size>, cell: Size) -> Offer? {
+// The best offer that the cell's own screenshot and the favorites can go along with. In a tie, it's
+// the first offer of the first screenshot.
+fn best_offer(offers: [Offer], board: Board, favorites: Favorites, cell: Size) -> Offer? {
   claim if result is some(offer) { keeps_favorites(offer.swap, board, favorites, cell) }
 
   if offers.is_empty() { return none }
 
   own = board.shot_in(cell)
-  is_needed = favorites.has(own) and board.holders[own].size == 1
+  is_needed = favorites.needs(board, own, [cell])
   var best: Offer? = none, best_rank = (0, 0)
   for offer in offers {
     rank = (offer.gain, -offer.swap.shot)
@@ -170,7 +171,9 @@ fn best_offer(offers: [Offer], board: Board, favorites: Set<Size>, cell: Size) -
 
     if offer.swap.partner is some(partner) {
       if board.shots[partner] != offer.swap.shot { panic("offers are up to date") }
+      if is_needed and not board.is_roomy(partner, favorites.size) { continue }
       if not can_move(board, own, cell, partner) { continue }
+      if not favorites.allow_move(board, offer.swap.shot, [partner], cell) { continue }
     } else if is_needed {
       continue
     }
@@ -182,10 +185,7 @@ fn best_offer(offers: [Offer], board: Board, favorites: Set<Size>, cell: Size) -
 }
 
 fn Search.improve_cell<S: Scores>(edit self, edit board: Board, puzzle: Puzzle<S>, cell: Size) {
-  claim every shot in puzzle.favorites {
-    if (old board).shows(shot) { board.shows(shot) }
-  }
-
+  claim if puzzle.favorites.are_shown(old board) { puzzle.favorites.are_shown(board) }
   claim if (old board).is_full() { board.is_full() }
 
   if @searched_at[cell] < @moves.size {
@@ -230,10 +230,7 @@ pub fn improve<S: Scores>(
   take shortlists: List<Shortlist>,
   rounds: Size,
 ) -> Outcome {
-  claim every shot in puzzle.favorites {
-    if (old board).shows(shot) { board.shows(shot) }
-  }
-
+  claim if puzzle.favorites.are_shown(old board) { puzzle.favorites.are_shown(board) }
   claim if (old board).is_full() { board.is_full() }
   claim board.areas == old board.areas and board.limits == old board.limits
 

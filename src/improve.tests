@@ -1,7 +1,9 @@
 import random
 import sim
 import ./fill { fill }
-import ./model { Given, any_puzzle, empty_shortlists, grid, keeps_rules, shots_of, with_any_pins }
+import ./model {
+  Given, any_puzzle, empty_shortlists, grid, keeps_rules, shots_of, with_any_pins, with_any_sizes,
+}
 import ./plain_search { plain_fill, plain_improve }
 import ./samples { plain_scores, screenshot_of }
 import ./scores { Matcher }
@@ -52,7 +54,7 @@ test "with no rounds, the first arrangement stays" {
 
 test "a favorite can move, but isn't swapped out" {
   puzzle = grid(2, [[0, 50], [0, 60]], 2, 0)
-  expect improved(Puzzle { ..puzzle, favorites: Set.of([1]) }) == [0, 1]
+  expect improved(Puzzle { ..puzzle, favorites: Favorites { shots: Set.of([1]) } }) == [0, 1]
 }
 
 test "a pinned screenshot isn't traded, however much that would gain" {
@@ -60,7 +62,7 @@ test "a pinned screenshot isn't traded, however much that would gain" {
 }
 
 test "swaps keep the rules, do no harm, and go on until none is left that helps" (_run: u16) {
-  puzzle = with_any_pins(any_puzzle())
+  puzzle = with_any_pins(with_any_sizes(any_puzzle()))
   first = improved(puzzle, rounds: 0) catch _ { return }
   last = improved(puzzle)
   expect keeps_rules(puzzle, last) and cost(puzzle, last) <= cost(puzzle, first)
@@ -79,7 +81,9 @@ fn crowded_puzzle(seed: Int, shot_count: Size) -> Puzzle<Given> {
   Puzzle {
     ..grid(1 + Sim.below(12), rows, max_uses, Sim.below(1 + min(3, shot_count / 15))),
     importance: rows.map(_ => 1 + rng.below(4)),
-    favorites: Set.of(List<Size>.filled_by(Sim.below(4), _ => rng.below(shot_count))),
+    favorites: Favorites {
+      shots: Set.of(List<Size>.filled_by(Sim.below(4), _ => rng.below(shot_count))),
+    },
     batch_size: sim.one_of([1, 7, 256]),
   }
 }
@@ -107,7 +111,7 @@ fn search_both_ways<S: Scores>(
 }
 
 test "the search makes the same moves as a plain one" (seed: u16) {
-  puzzle = with_any_pins(crowded_puzzle(seed, 1 + Sim.below(90)))
+  puzzle = with_any_pins(with_any_sizes(crowded_puzzle(seed, 1 + Sim.below(90))))
   _ = search_both_ways(puzzle, puzzle, sim.one_of([1, 2, 1000]))
 }
 
@@ -142,7 +146,11 @@ test "it does so on real scores, whether they're kept or worked out again" {
     screenshot_of(_ => two_tone(edit rng, if dark.has(shot) { 0 } else { 50 }))
   })
 
-  plain = Puzzle { ..grid(6, plain_scores(cells, screenshots), 2, 1), favorites: Set.of([300]) }
+  plain = Puzzle {
+    ..grid(6, plain_scores(cells, screenshots), 2, 1),
+    favorites: Favorites { shots: Set.of([300]) },
+  }
+
   puzzle = Puzzle {
     areas: plain.areas,
     importance: plain.importance,

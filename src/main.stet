@@ -9,6 +9,7 @@ import system
 import ./board { Limits, Uses }
 import ./cells { Cell }
 import ./copies { Copies }
+import ./favorites { Favorites }
 import ./fill { NoFit }
 import ./gallery { Gallery }
 import ./geometry { Offset, Side }
@@ -178,7 +179,7 @@ fn explain_pins(puzzle: Puzzle<Matcher>, names: [Text]) -> List<Text> {
 }
 
 fn explain_favorites(puzzle: Puzzle<Matcher>) -> Text {
-  "{puzzle.favorites.size} favorites can't fit in {count_tiles(puzzle.areas.size - puzzle.pins.size)}"
+  "{puzzle.favorites.shots.size} favorites can't fit in {count_tiles(puzzle.roomy_count())}"
 }
 
 fn explain(reason: NoFit, puzzle: Puzzle<Matcher>, names: [Text]) -> Failure {
@@ -254,7 +255,7 @@ fn arrange(
   screenshots: [Screenshot],
   names: [Text],
   pinned: [Size],
-  favorites: Set<Size>,
+  favorites: Favorites,
   options: Options,
 ) -> (List<Tile>, Int) {
   claim if succeeds {
@@ -268,7 +269,7 @@ fn arrange(
   }
 
   claim if succeeds {
-    every shot in favorites { tiles.show(result.0, shot) }
+    every shot in favorites.shots { tiles.show(result.0, shot, favorites.size) }
   }
 
   claim if succeeds {
@@ -392,7 +393,8 @@ fn run(options: Options) {
   favorites = find_favorites(options.favorites.map(name => found.key_name(name)), names)
     .difference(Set.of(pinned))
 
-  (all_tiles, swaps) = arrange(all_cells, shots.screenshots, names, pinned, favorites, options)
+  (all_tiles, swaps) =
+    arrange(all_cells, shots.screenshots, names, pinned, Favorites { shots: favorites }, options)
   mosaic = shots.into_plan(folder, all_tiles).draw(folder, options.width, options.height)
   key_bytes = tiles.key(all_tiles, names)
 

@@ -1,6 +1,7 @@
 // Small puzzles, and the spec's rules worked out the slow way, without the program's own code.
 import sim
 import ./board { Board, Limits }
+import ./favorites { Favorites }
 import ./geometry { Rect }
 import ./puzzle { Puzzle }
 import ./scores { Scores, Table }
@@ -40,7 +41,6 @@ pub fn grid(
     importance: List.filled_by(cell_count, i => cell_count - i),
     scores: Given { rows: rows_of_scores },
     limits: Limits { max_uses, distance },
-    favorites: Set(),
   }
 }
 
@@ -51,7 +51,27 @@ pub fn any_puzzle() -> Puzzle<Given> {
   importance = rows.map(_ => 1 + Sim.below(4))
   favorites = Set.of(List<Size>.filled_by(Sim.below(4), _ => Sim.below(shot_count)))
   puzzle = grid(columns, rows, 1 + Sim.below(5), Sim.below(3))
-  Puzzle { ..puzzle, importance, favorites, batch_size: 1 + Sim.below(9) }
+  Puzzle {
+    ..puzzle,
+    importance,
+    favorites: Favorites { shots: favorites },
+    batch_size: 1 + Sim.below(9),
+  }
+}
+
+// Half of the time, spreads out a grid's cells, makes some larger, and wants the favorites in
+// those.
+pub fn with_any_sizes(take puzzle: Puzzle<Given>) -> Puzzle<Given> {
+  if Sim.below(2) == 0 { return puzzle }
+
+  for edit area in puzzle.areas {
+    (width, height) = sim.one_of([(1, 2), (2, 1), (2, 2), (2, 2)])
+    area = Rect { x: 2 * area.x, y: 2 * area.y, width, height }
+  }
+
+  puzzle.limits.distance *= 2
+  puzzle.favorites.size = 2
+  puzzle
 }
 
 // Pins up to three of a puzzle's cells, which may break its limits.
@@ -60,7 +80,7 @@ pub fn with_any_pins(take puzzle: Puzzle<Given>) -> Puzzle<Given> {
     shot = Sim.below(puzzle.scores.shot_count())
     puzzle.areas.swap(cell, cell + Sim.below(puzzle.areas.size - cell))
     puzzle.pins.push(shot)
-    _ = puzzle.favorites.swap_remove(shot)
+    _ = puzzle.favorites.shots.swap_remove(shot)
   }
 
   puzzle
@@ -77,7 +97,9 @@ pub fn keeps_limits(puzzle: Puzzle<Given>, shots: [Int]) -> Bool {
     if shots.count(other => other == shot) > puzzle.limits.max_uses { return false }
     for b in 0..a {
       (p, q) = (puzzle.areas[a], puzzle.areas[b])
-      is_close = (p.x - q.x).pow(2) + (p.y - q.y).pow(2) <= puzzle.limits.distance.pow(2)
+      across = max(0, max(p.x - (q.x + q.width - 1), q.x - (p.x + p.width - 1)))
+      down = max(0, max(p.y - (q.y + q.height - 1), q.y - (p.y + p.height - 1)))
+      is_close = across.pow(2) + down.pow(2) <= puzzle.limits.distance.pow(2)
       if shots[b] == shot and is_close { return false }
     }
   }
@@ -85,8 +107,17 @@ pub fn keeps_limits(puzzle: Puzzle<Given>, shots: [Int]) -> Bool {
   true
 }
 
+pub fn roomy_cells(puzzle: Puzzle<Given>) -> List<Size> {
+  List<Size>.filled_by(puzzle.areas.size, cell => cell).filter(cell => {
+    area = puzzle.areas[cell]
+    cell >= puzzle.pins.size and min(area.width, area.height) >= puzzle.favorites.size
+  })
+}
+
 pub fn keeps_rules(puzzle: Puzzle<Given>, shots: [Int]) -> Bool {
-  keeps_limits(puzzle, shots) and puzzle.favorites.all(favorite => shots.has(favorite))
+  roomy = roomy_cells(puzzle)
+  keeps_limits(puzzle, shots)
+    and puzzle.favorites.shots.all(favorite => roomy.any(cell => shots[cell] == favorite))
 }
 
 // Tries every way to finish an arrangement that starts with `shots`.

@@ -1,5 +1,6 @@
 // All that the searches know about a mosaic. Cells and screenshots are just numbers here.
 import ./board { Limits }
+import ./favorites { Favorites }
 import ./geometry { Rect }
 import ./scores { Scores }
 
@@ -13,7 +14,7 @@ pub data Puzzle<S: Scores> {
   scores: S,
   limits: Limits,
   pins: List<Size> = [],  // the screenshots that the first cells always show
-  favorites: Set<Size>,   // other screenshots that have to appear
+  favorites: Favorites = Favorites {},
   batch_size: BatchSize = 256,
 }
 
@@ -22,6 +23,11 @@ pub fn Puzzle.cells_by_importance(self) -> List<Size> {
   List<Size>
     .filled_by(@areas.size - @pins.size, i => @pins.size + i)
     .sorted_by(cell => -@importance[cell])
+}
+
+// How many favorites would fit.
+pub fn Puzzle.roomy_count(self) -> Size {
+  @areas[@pins.size..].count(area => area.is_at_least(@favorites.size))
 }
 
 pub fn Puzzle.is_pinned_too_often(self, shot: Size) -> Bool {

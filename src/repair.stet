@@ -2,9 +2,11 @@
 //
 // Whether that can be done at all is a graph coloring problem, so this is a local search that may
 // give up. It puts a screenshot in an empty cell, clears the tiles that forbid it, and goes on with
-// those. A tile is only cleared for another of the same screenshot, so no favorite is lost.
+// those. It never clears a pin, or leaves a favorite without a roomy tile.
 import random
 import ./board { Board }
+import ./favorites { Favorites }
+import ./geometry { Side }
 
 // The search gives up if this many tries don't reach its next goal.
 const usual_patience = 50_000
@@ -54,8 +56,8 @@ fn least_blocked(board: Board, cell: Size, edit rng: random.Rng) -> Size {
 // Takes a screenshot out of some of its cells, and puts it in an empty one.
 fn displace(edit board: Board, from: [Size], to: Size, shot: Size) {
   proved require every cell in from { cell < board.shots.size and board.shots[cell] == shot }
-  claim every other: Size {
-    if (old board).shows(other) { board.shows(other) }
+  claim every other: Size, size: Side {
+    if other != shot and (old board).shows(other, size) { board.shows(other, size) }
   }
 
   claim board.shots.size == old board.shots.size
@@ -72,10 +74,6 @@ fn displace(edit board: Board, from: [Size], to: Size, shot: Size) {
         or (board.shots[i] is none and (old board).shots[i] == shot and from.has(i))
     }
 
-    invariant every other: Size {
-      if other != shot and (old board).shows(other) { board.shows(other) }
-    }
-
     board.clear(cell)
   }
 
@@ -86,11 +84,12 @@ fn displace(edit board: Board, from: [Size], to: Size, shot: Size) {
 // `tries` counts the moves that were considered, whether or not they were made.
 pub data Outcome { is_full: Bool, tries: Size }
 
-pub fn fill_gaps(edit board: Board, patience: Size = usual_patience) -> Outcome {
-  claim every shot: Size {
-    if (old board).shows(shot) { board.shows(shot) }
-  }
-
+pub fn fill_gaps(
+  edit board: Board,
+  favorites: Favorites,
+  patience: Size = usual_patience,
+) -> Outcome {
+  claim if favorites.are_shown(old board) { favorites.are_shown(board) }
   claim if result.is_full { board.is_full() }
 
   var rng = random.new(0)  // The same pictures always make the same mosaic.
@@ -115,6 +114,7 @@ pub fn fill_gaps(edit board: Board, patience: Size = usual_patience) -> Outcome 
     cleared = blockers(board, gaps[at], shot, edit rng)
     if cleared.size > 1 and not is_bold { continue }
     if cleared.any(cell => board.is_pinned(cell)) { continue }
+    if not favorites.allow_move(board, shot, cleared, gaps[at]) { continue }
 
     displace(edit board, cleared, gaps.swap_remove(at), shot)
     prove every cell, held in board.shots {

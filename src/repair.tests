@@ -34,7 +34,7 @@ test "a search that stays far from a full board soon gives up" (
   patience = 100
   var board = first_fit(columns, rows, 1 + Sim.below(distance * distance), distance, seed)
   gaps_before = gap_count(board)
-  tries = fill_gaps(edit board, patience).tries
+  tries = fill_gaps(edit board, Favorites {}, patience).tries
 
   // Unless it closed a quarter of the gaps, a few times its patience was enough to tell.
   if gap_count(board) * 4 > gaps_before * 3 { expect tries <= 5 * patience }
@@ -43,6 +43,6 @@ test "a search that stays far from a full board soon gives up" (
 test "a search that keeps gaining goes on, however long it takes" {
   patience = 100
   var board = first_fit(24, 24, 7, 2, 1)
-  outcome = fill_gaps(edit board, patience)
+  outcome = fill_gaps(edit board, Favorites {}, patience)
   expect outcome.is_full and outcome.tries > 2 * patience
 }

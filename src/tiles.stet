@@ -4,7 +4,7 @@ import parallel
 import system
 import ./board { Board, Limits }
 import ./cells { Cell, cover_count }
-import ./geometry { Rect }
+import ./geometry { Rect, Side }
 import ./scaler { View }
 import ./screenshot { Screenshot }
 import ./thumbnail
@@ -26,8 +26,11 @@ pub spec fn keep_limits(tiles: [Tile], limits: Limits) -> Bool {
     }
 }
 
-pub spec fn show(tiles: [Tile], shot: Int) -> Bool {
-  any tile in tiles { tile.shot == shot }
+// Whether some tile that's at least `size` wide and high has the screenshot.
+pub spec fn show(tiles: [Tile], shot: Int, size: Side) -> Bool {
+  any tile in tiles {
+    tile.shot == shot and tile.area.width >= size and tile.area.height >= size
+  }
 }
 
 // Whether the tile is this cell's, and has its screenshot's best crop and that crop's plain score.
@@ -80,8 +83,8 @@ pub fn list(board: Board, scores: [i32], cells: [Cell], screenshots: [Screenshot
   proved require board.is_full(), board.areas == cells.map(cell => cell.area)
   claim every x: Int, y: Int { count_at(result, x, y) == cover_count(cells, x, y) }
   claim keep_limits(result, board.limits)
-  claim every shot: Size {
-    if board.shows(shot) { show(result, shot) }
+  claim every shot: Size, size: Side {
+    if board.shows(shot, size) { show(result, shot, size) }
   }
 
   claim every tile in result {
