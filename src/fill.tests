@@ -61,6 +61,17 @@ test "a cell that's left with no allowed screenshot gets one by moving others" {
   expect keeps_rules(puzzle, shots_of(filled(puzzle)))
 }
 
+test "a favorite moves to another roomy cell if its first leaves a cell with no screenshot" {
+  // The first cell is pinned. Between it and the favorite's best cell, neither screenshot is
+  // allowed.
+  var puzzle = grid(1, [[0, 0], [0, 0], [0, 0], [0, 9]], 2, 1)
+  puzzle.areas =
+    [(0, 1), (1, 1), (2, 2), (4, 2)].map(((x, side)) => Rect { x, y: 0, width: side, height: side })
+  puzzle.pins = [0]
+  puzzle.favorites = Favorites { shots: Set.of([1]), size: 2 }
+  expect shots_of(filled(puzzle)) == [0, 1, 0, 1]
+}
+
 test "a board is filled when it takes every use of every screenshot" {
   scores = List.filled_by(200, cell => List.filled_by(50, shot => i32((cell / 4 - shot).abs())))
   puzzle = Puzzle { ..grid(20, scores, 4, 4), favorites: Favorites { shots: Set.of([0, 49]) } }

@@ -81,6 +81,28 @@ fn displace(edit board: Board, from: [Size], to: Size, shot: Size) {
   board.put(to, shot)
 }
 
+// Moves a favorite from its roomy cell to any other, which may leave new gaps. If that one has a
+// favorite too, they trade.
+fn reseat(edit board: Board, favorites: Favorites, from: Size, edit rng: random.Rng) {
+  roomy = cells_where(board, cell => board.is_roomy(cell, favorites.size))
+  to = rng.choice(roomy) else panic("the favorite's own cell is roomy")
+  (shot, evicted) = (board.shot_in(from), board.shots[to])
+  if evicted == shot { return }
+
+  board.clear(from)
+  board.clear(to)
+  displace(edit board, blockers(board, to, shot, edit rng), to, shot)
+  if evicted is some(other) and favorites.shots.has(other) {
+    displace(edit board, blockers(board, from, other, edit rng), from, other)
+  }
+}
+
+fn cells_where(board: Board, keep: fn(Size) -> Bool) -> List<Size> {
+  List<Size>.filled_by(board.shots.size, cell => cell).filter(cell => keep(cell))
+}
+
+fn find_gaps(board: Board) -> List<Size> { cells_where(board, cell => board.shots[cell] is none) }
+
 // `tries` counts the moves that were considered, whether or not they were made.
 pub data Outcome { is_full: Bool, tries: Size }
 
@@ -93,8 +115,7 @@ pub fn fill_gaps(
   claim if result.is_full { board.is_full() }
 
   var rng = random.new(0)  // The same pictures always make the same mosaic.
-  var gaps = List<Size>.filled_by(board.shots.size, cell => cell)
-  gaps.retain(cell => board.shots[cell] is none)
+  var gaps = find_gaps(board)
   var goal = next_goal(gaps.size), tries_left = patience, tries: Size = 0
   while not gaps.is_empty() and tries_left > 0 {
     invariant every cell, held in board.shots {
@@ -114,7 +135,16 @@ pub fn fill_gaps(
     cleared = blockers(board, gaps[at], shot, edit rng)
     if cleared.size > 1 and not is_bold { continue }
     if cleared.any(cell => board.is_pinned(cell)) { continue }
-    if not favorites.allow_move(board, shot, cleared, gaps[at]) { continue }
+    if not favorites.allow_move(board, shot, cleared, gaps[at]) {
+      // Otherwise a favorite that started in the wrong roomy cell could be in the way for good.
+      if is_bold
+          and cleared.first_where(cell => board.is_roomy(cell, favorites.size)) is some(seat) {
+        reseat(edit board, favorites, seat, edit rng)
+        gaps = find_gaps(board)
+      }
+
+      continue
+    }
 
     displace(edit board, cleared, gaps.swap_remove(at), shot)
     prove every cell, held in board.shots {
