@@ -72,6 +72,18 @@ test "a favorite moves to another roomy cell if its first leaves a cell with no 
   expect shots_of(filled(puzzle)) == [0, 1, 0, 1]
 }
 
+test "a board is filled when a pin needs all the other cells to change" {
+  areas = [(0, 0, 1), (4, 2, 1), (0, 2, 1), (4, 0, 2), (2, 2, 1), (2, 0, 2), (6, 0, 1)]
+  puzzle = Puzzle {
+    ..grid(1, [[1, 6], [4, 1], [8, 4], [7, 2], [0, 0], [0, 4], [2, 7]], 5, 1),
+    areas: areas.map(((x, y, height)) => Rect { x, y, width: 2, height }),
+    pins: [0],
+    favorites: Favorites { shots: Set.of([1]) },
+  }
+
+  expect shots_of(filled(puzzle)) == [0, 1, 1, 0, 0, 1, 1]
+}
+
 test "a board is filled when it takes every use of every screenshot" {
   scores = List.filled_by(200, cell => List.filled_by(50, shot => i32((cell / 4 - shot).abs())))
   puzzle = Puzzle { ..grid(20, scores, 4, 4), favorites: Favorites { shots: Set.of([0, 49]) } }

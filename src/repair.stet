@@ -18,6 +18,9 @@ fn next_goal(gap_count: Size) -> Size { gap_count - gap_count.ceil_div(10) }
 // A move that leaves more cells empty is made once in this many tries, to get out of a dead end.
 const setback_odds = 200
 
+// A gap can't get away through a pin, so such a move is likelier just after one was in the way.
+const odds_after_pin = 4
+
 // The cells to clear so that the screenshot is allowed in an empty one.
 fn blockers(board: Board, cell: Size, shot: Size, edit rng: random.Rng) -> List<Size> {
   claim every blocker in result { board.holders[shot].has(blocker) }
@@ -115,7 +118,7 @@ pub fn fill_gaps(
   claim if result.is_full { board.is_full() }
 
   var rng = random.new(0)  // The same pictures always make the same mosaic.
-  var gaps = find_gaps(board)
+  var gaps = find_gaps(board), odds = setback_odds
   var goal = next_goal(gaps.size), tries_left = patience, tries: Size = 0
   while not gaps.is_empty() and tries_left > 0 {
     invariant every cell, held in board.shots {
@@ -125,7 +128,7 @@ pub fn fill_gaps(
     tries_left -= 1
     tries += 1
     at = rng.below(gaps.size)
-    is_bold = rng.below(setback_odds) == 0
+    is_bold = rng.below(replace(edit odds, setback_odds)) == 0
     shot = if is_bold {
       rng.below(board.holders.size)
     } else {
@@ -134,7 +137,11 @@ pub fn fill_gaps(
 
     cleared = blockers(board, gaps[at], shot, edit rng)
     if cleared.size > 1 and not is_bold { continue }
-    if cleared.any(cell => board.is_pinned(cell)) { continue }
+    if cleared.any(cell => board.is_pinned(cell)) {
+      odds = odds_after_pin
+      continue
+    }
+
     if not favorites.allow_move(board, shot, cleared, gaps[at]) {
       // Otherwise a favorite that started in the wrong roomy cell could be in the way for good.
       if is_bold
