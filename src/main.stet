@@ -7,7 +7,7 @@ import file_details
 import io
 import system
 import ./board { Limits, Uses }
-import ./cells { Cell }
+import ./cells { Cell, Division }
 import ./copies { Copies }
 import ./favorites { Favorites }
 import ./fill { NoFit }
@@ -231,11 +231,9 @@ fn save(options: Options, mosaic: Picture, key_bytes: [u8]) {
   }
 }
 
-fn read_cells(all_pins: [Pin], options: Options) -> List<Cell> {
+fn read_cells(all_pins: [Pin], options: Options) -> Division {
   claim if succeeds {
-    every x: Int, y: Int {
-      cells.cover_count(result, x, y) == Int(options.has_pixel(x, y))
-    }
+    every x: Int, y: Int { result.count_at(x, y) == Int(options.has_pixel(x, y)) }
   }
 
   target = reader.read_picture(options.target.path(), "{options.target}")
@@ -382,7 +380,7 @@ fn run(options: Options) {
   if files.is_empty() { fail bad_input("{options.folder} has no PPM or PGM files") }
   _ = find_favorites(wanted, files)  // A mistyped name is reported without a wait.
 
-  all_cells = read_cells(all_pins, options)
+  all_cells = read_cells(all_pins, options).cells()
   to_cut = precut.choose(all_cells.map(cell => cell.area), files.size, options.max_uses)
   var shots = Gallery.read(folder, files, to_cut)
   report_skipped(shots, wanted, options)
