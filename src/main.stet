@@ -32,18 +32,19 @@ import ./tiles { Tile }
 data Options {
   target: cli.File,
   folder: cli.File,
-  out: cli.File,           // where to save the mosaic, as a PPM
-  key: cli.File,           // where to save the list of tiles, as a CSV
-  favorites: List<Text>,   // the file name of a screenshot that has to appear
-  pins: List<Text>,        // show NAME in SPAN by SPAN cells, from the one that holds pixel X,Y
-  width: Side = 5120,      // the screen's width in pixels
-  height: Side = 1440,     // the screen's height in pixels
-  tile: Side = 160,        // about how wide the largest tiles are, in pixels
-  splits: Size = 2,        // how many times a tile may be quartered
-  calm: Detail = 6,        // tiles with more detail than this are quartered
-  max_uses: Uses = 3,      // how often one screenshot may appear
-  distance: Offset = 320,  // repeats are more than this many pixels apart
-  rounds: Size = 20,       // the most rounds of swaps to make
+  out: cli.File,            // where to save the mosaic, as a PPM
+  key: cli.File,            // where to save the list of tiles, as a CSV
+  favorites: List<Text>,    // the file name of a screenshot that has to appear
+  favorite_size: Side = 1,  // each favorite gets a tile that's at least this wide and high
+  pins: List<Text>,         // show NAME in SPAN by SPAN cells, from the one that holds pixel X,Y
+  width: Side = 5120,       // the screen's width in pixels
+  height: Side = 1440,      // the screen's height in pixels
+  tile: Side = 160,         // about how wide the largest tiles are, in pixels
+  splits: Size = 2,         // how many times a tile may be quartered
+  calm: Detail = 6,         // tiles with more detail than this are quartered
+  max_uses: Uses = 3,       // how often one screenshot may appear
+  distance: Offset = 320,   // repeats are more than this many pixels apart
+  rounds: Size = 20,        // the most rounds of swaps to make
 }
 
 Options is cli.Cli {
@@ -179,7 +180,13 @@ fn explain_pins(puzzle: Puzzle<Matcher>, names: [Text]) -> List<Text> {
 }
 
 fn explain_favorites(puzzle: Puzzle<Matcher>) -> Text {
-  "{puzzle.favorites.shots.size} favorites can't fit in {count_tiles(puzzle.roomy_count())}"
+  (count, size, room) = (puzzle.favorites.shots.size, puzzle.favorites.size, puzzle.roomy_count())
+  if size == 1 and puzzle.pins.is_empty() {
+    return "{count} favorites can't fit in {count_tiles(room)}"
+  }
+
+  place = if puzzle.pins.is_empty() { "" } else { " outside the pins" }
+  "the favorites can't fit{place} at --favorite-size {size}: {room} of {count} would"
 }
 
 fn explain(reason: NoFit, puzzle: Puzzle<Matcher>, names: [Text]) -> Failure {
@@ -242,6 +249,7 @@ fn read_cells(all_pins: [Pin], options: Options) -> Division {
     splits: options.splits,
     calm: options.calm,
     pins: all_pins.map(pin => pin.area),
+    favorite_size: options.favorite_size,
   }
 
   cells.divide(target.fitted(options.width, options.height), settings)
@@ -380,19 +388,20 @@ fn run(options: Options) {
   if files.is_empty() { fail bad_input("{options.folder} has no PPM or PGM files") }
   _ = find_favorites(wanted, files)  // A mistyped name is reported without a wait.
 
-  all_cells = read_cells(all_pins, options).cells()
-  to_cut = precut.choose(all_cells.map(cell => cell.area), files.size, options.max_uses)
+  var division = read_cells(all_pins, options)
+  to_cut = precut.choose(division.cells().map(cell => cell.area), files.size, options.max_uses)
   var shots = Gallery.read(folder, files, to_cut)
   report_skipped(shots, wanted, options)
   found = copies.find(folder, shots.names, shots.screenshots, wanted)
   shots.drop_extras(found)
   names = copy shots.names
   pinned = all_pins.map(pin => find_favorite(found.key_name(pin.name), names))
-  favorites = find_favorites(options.favorites.map(name => found.key_name(name)), names)
-    .difference(Set.of(pinned))
+  named = find_favorites(options.favorites.map(name => found.key_name(name)), names)
+  favorites = Favorites { shots: named.difference(Set.of(pinned)), size: options.favorite_size }
+  division.make_room(favorites.shots.size)
 
   (all_tiles, swaps) =
-    arrange(all_cells, shots.screenshots, names, pinned, Favorites { shots: favorites }, options)
+    arrange(division.cells(), shots.screenshots, names, pinned, favorites, options)
   mosaic = shots.into_plan(folder, all_tiles).draw(folder, options.width, options.height)
   key_bytes = tiles.key(all_tiles, names)
 

@@ -273,7 +273,7 @@ test "a pin is one tile with the middle crop, though another matches better" wit
         ("cave.pgm", "P2 1 1 255 30"),
         ("dusk.pgm", fog),
       ],
-      "--width 6 --height 4 --tile 2 -f 'boss, final.pgm' --pin '3,1,2,boss, final.pgm'",
+      "--width 6 --height 4 --tile 2 --favorite-size 5 -f 'boss, final.pgm' --pin '3,1,2,boss, final.pgm'",
     )
 
     expect rows == [
@@ -369,6 +369,82 @@ test "a pin that's missing or unreadable stops the run, as a favorite does" with
   })
 }
 
+// The left half is calm, and the right half is quartered.
+fn two_halves(options: Str) -> (CommandResult, List<Text>) {
+  key_rows(
+    "P2 4 2 255 100 100 10 200 100 100 200 200",
+    [("boss.pgm", cave), ("fog.pgm", "P2 1 1 255 100"), ("snow.pgm", "P2 1 1 255 200")],
+    "--width 4 --height 2 --distance 0 {options}",
+  )
+}
+
+test "a favorite gets a roomy tile, and may have small ones too" with scenarios {
+  with_pictures(() => {
+    expect two_halves("--favorite-size 2 -f boss.pgm").1 == [
+      "0,0,2,2,boss.pgm,0,0,1,1555200",
+      "2,0,1,1,boss.pgm,0,0,1,0",
+      "3,0,1,1,snow.pgm,0,0,1,0",
+      "2,1,1,1,snow.pgm,0,0,1,0",
+      "3,1,1,1,snow.pgm,0,0,1,0",
+    ]
+  })
+}
+
+test "the first cell with the least detail is made whole for a favorite" with scenarios {
+  with_pictures(() => {
+    (_, rows) = key_rows(
+      "P2 6 2 255 0 200 60 100 60 100 0 200 60 100 60 100",
+      [("boss.pgm", "P2 1 1 255 70"), ("cave.pgm", "P2 1 1 255 0"), ("snow.pgm", "P2 1 1 255 160")],
+      "--width 6 --height 2 --max-uses 9 --distance 0 --favorite-size 2 -f boss.pgm",
+    )
+
+    expect rows == [
+      "0,0,1,1,cave.pgm,0,0,1,0",
+      "1,0,1,1,snow.pgm,0,0,1,307200",
+      "2,0,2,2,boss.pgm,0,0,1,96000",
+      "4,0,1,1,boss.pgm,0,0,1,19200",
+      "5,0,1,1,boss.pgm,0,0,1,172800",
+      "0,1,1,1,cave.pgm,0,0,1,0",
+      "1,1,1,1,snow.pgm,0,0,1,307200",
+      "4,1,1,1,boss.pgm,0,0,1,19200",
+      "5,1,1,1,boss.pgm,0,0,1,172800",
+    ]
+  })
+}
+
+test "no room is made for a favorite's copy, or for one that's pinned" with scenarios {
+  with_pictures(() => {
+    write_file("s/zz.pgm", cave)
+    options = each("-f boss.pgm -f zz.pgm", "-f boss.pgm --pin 0,0,1,zz.pgm")
+    expect two_halves("--favorite-size 2 {options}").1.size == 5
+  })
+}
+
+test "favorites that can't fit are refused, with how many would" with scenarios {
+  with_pictures(() => {
+    expect two_halves("--favorite-size 2 -f fog.pgm -f snow.pgm --pin 0,0,1,boss.pgm")
+      == (
+        failure(1, "the favorites can't fit outside the pins at --favorite-size 2: 1 of 2 would"),
+        [],
+      )
+    expect two_halves("--favorite-size 2 -f fog.pgm -f snow.pgm -f boss.pgm")
+      == (failure(1, "the favorites can't fit at --favorite-size 2: 2 of 3 would"), [])
+    expect two_halves("--favorite-size 1000000 -f fog.pgm")
+      == (failure(1, "the favorites can't fit at --favorite-size 1000000: 0 of 1 would"), [])
+    for size in [0, 1_000_001] { expect two_halves("--favorite-size {size}").0.exit_code == 2 }
+    expect two_halves("--favorite-size 1000000").1.size == 5
+  })
+}
+
+test "if the pins break a limit and the favorites can't fit, both are said" with scenarios {
+  with_pictures(() => {
+    too_often = "boss.pgm is pinned more often than --max-uses allows"
+    no_room = "the favorites can't fit outside the pins at --favorite-size 1: 0 of 1 would"
+    expect two_halves("--max-uses 1 --pin 0,0,1,boss.pgm --pin 2,0,1,boss.pgm -f fog.pgm")
+      == (failure(1, "{too_often}; {no_room}"), [])
+  })
+}
+
 // The dark ones have the same pixels, so they tie in every cell, but no two have the same bytes.
 table Shot    | contents: Str {
   dark        | "P6 1 1 255\n!!!a"
@@ -435,11 +511,13 @@ test "a folder gives what it would without its extra copies and bad files" (
   entries: Entries,
   max_uses: FewUses,
   are_apart: Bool,
+  are_large: Bool,
 ) with scenarios {
   with_pictures(() => {
     io.make_folders("messy")
     io.make_folders("tidy")
-    limits = "--max-uses {max_uses} --distance {Int(are_apart)}"
+    limits =
+      "--max-uses {max_uses} --distance {Int(are_apart)} --favorite-size {1 + Int(are_large)}"
     var messy_options = copy limits, tidy_options = copy limits, skipped = ""
     for number, entry in entries {
       if entry.junk_before is some(junk) {
