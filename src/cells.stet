@@ -1,6 +1,6 @@
 // Divides the target into cells, which are large where it's calm and small where it has detail.
 import ./geometry { Rect, Side }
-import ./grid { Grid }
+import ./grid { Grid, has_all_or_none }
 import ./picture { Picture }
 import ./thumbnail { Detail, Thumbnail }
 
@@ -99,7 +99,24 @@ pub spec fn Division.count_at(self, x: Int, y: Int) -> Int {
   cover_count(@pinned, x, y) + pieces_at(@pieces, x, y)
 }
 
+spec fn is_free(pins: [Rect], x: Int, y: Int) -> Bool {
+  every pin in pins { not pin.has_pixel(x, y) }
+}
+
+proof fn one_pin_at_most(pinned: [Cell], x: Int, y: Int) {
+  require every i, cell in pinned {
+    every j in 0..i { not pinned[j].area.overlaps(cell.area) }
+  }
+
+  claim cover_count(pinned, x, y) == Int(any cell in pinned { cell.area.has_pixel(x, y) })
+
+  if pinned.size > 0 { one_pin_at_most(pinned[..pinned.size - 1], x, y) }
+}
+
 pub fn divide(target: Picture, settings: Settings) -> Division {
+  proved require Grid.new(target.width, target.height, settings.tile).are_blocks(settings.pins)
+  claim result.pinned.map(cell => cell.area) == settings.pins
+
   // Each of the target's pixels is in exactly one cell, and no cell reaches outside it.
   claim every x: Int, y: Int {
     result.count_at(x, y) == Int(0 <= x < target.width and 0 <= y < target.height)
@@ -108,14 +125,37 @@ pub fn divide(target: Picture, settings: Settings) -> Division {
   grid = Grid.new(target.width, target.height, settings.tile)
   var pieces = List<Piece>()
   for row in 0..grid.rows {
+    invariant every x: Int, y: Int {
+      pieces_at(pieces, x, y)
+        == Int(0 <= x < target.width and 0 <= y < grid.top(row) and is_free(settings.pins, x, y))
+    }
+
     for column in 0..grid.columns {
+      invariant every x: Int, y: Int {
+        pieces_at(pieces, x, y) == Int(
+          is_free(settings.pins, x, y)
+            and ((0 <= x < target.width and 0 <= y < grid.top(row))
+              or (0 <= x < grid.left(column) and grid.top(row) <= y < grid.top(row + 1)))
+        )
+      }
+
       area = grid.area(column, row)
+      prove every pin in settings.pins { pin.encloses(area) or not pin.overlaps(area) } by {
+        has_all_or_none(grid, pin, column, row, area)
+      }
+
       if settings.pins.any(pin => pin.encloses(area)) { continue }
       add_pieces(edit pieces, target, area, settings.splits, settings)
     }
   }
 
   pinned = settings.pins.map(area => Cell.of(target, area))
+  prove every x: Int, y: Int {
+    cover_count(pinned, x, y) == Int(not is_free(settings.pins, x, y))
+  } by {
+    one_pin_at_most(pinned, x, y)
+  }
+
   Division { pinned, pieces, favorite_size: settings.favorite_size }
 }
 
@@ -138,9 +178,14 @@ pub fn Division.make_room(edit self, favorite_count: Size) {
 // The pins' cells come first.
 pub fn Division.cells(self) -> List<Cell> {
   claim every x: Int, y: Int { cover_count(result, x, y) == @count_at(x, y) }
+  claim result.size >= @pinned.size and every i, cell in @pinned { result[i] == cell }
 
   var cells = copy @pinned
-  for piece in @pieces {
+  for i, piece in @pieces {
+    invariant every x: Int, y: Int {
+      cover_count(cells, x, y) == cover_count(@pinned, x, y) + pieces_at(@pieces[..i], x, y)
+    }
+
     if piece.parts.is_empty() { cells.push(piece.cell) } else { cells.extend(piece.parts) }
   }
 

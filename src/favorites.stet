@@ -9,8 +9,17 @@ pub spec fn Favorites.are_shown(self, board: Board) -> Bool {
   every shot in @shots { board.shows(shot, @size) }
 }
 
+// Whether a screenshot is no favorite, or has a large enough tile outside these cells.
+pub spec fn Favorites.can_spare(self, board: Board, shot: Size, cells: [Size]) -> Bool {
+  not @shots.has(shot) or any cell in 0..board.shots.size {
+    board.shots[cell] == shot and board.areas[cell].is_at_least(@size) and not cells.has(cell)
+  }
+}
+
 // Whether a screenshot is a favorite that has no roomy tile but in these cells.
 pub fn Favorites.needs(self, board: Board, shot: Size, cells: [Size]) -> Bool {
+  claim result or @can_spare(board, shot, cells)
+
   @shots.has(shot)
     and not board.holders[shot].any(
       holder => board.is_roomy(holder, @size) and not cells.has(holder)

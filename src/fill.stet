@@ -63,7 +63,15 @@ fn place_favorites<S: Scores>(edit board: Board, puzzle: Puzzle<S>) {
 
   var free =
     puzzle.cells_by_importance().filter(cell => board.is_roomy(cell, puzzle.favorites.size))
-  for shot in puzzle.favorites.shots.keys().sorted() {
+  in_order = puzzle.favorites.shots.keys().sorted()
+  for i, shot in in_order {
+    invariant board.areas == old board.areas
+    invariant every cell in free {
+      cell < board.areas.size and board.areas[cell].is_at_least(puzzle.favorites.size)
+    }
+
+    invariant every done in in_order[..i] { board.shows(done, puzzle.favorites.size) }
+
     at = puzzle.scores.of_shot(shot, free).find_min_by(score => score)
       else panic("the favorites fit")
 
@@ -77,7 +85,10 @@ fn place_favorites<S: Scores>(edit board: Board, puzzle: Puzzle<S>) {
 pub fn fill<S: Scores>(puzzle: Puzzle<S>, edit shortlists: [Shortlist]) -> Board {
   claim if succeeds { puzzle.favorites.are_shown(result) }
   claim if succeeds {
-    result.is_full() and result.areas == puzzle.areas and result.limits == puzzle.limits
+    result.is_full()
+      and result.areas == puzzle.areas
+      and result.limits == puzzle.limits
+      and result.pins == puzzle.pins
   }
 
   claim (fails NoFit.too_many_favorites) == (puzzle.favorites.shots.size > puzzle.roomy_count())

@@ -148,11 +148,13 @@ fn can_move(board: Board, shot: Size, from: Size, to: Size) -> Bool {
 // Neither screenshot loses a roomy tile that it needs.
 spec fn keeps_favorites(swap: Swap, board: Board, favorites: Favorites, cell: Size) -> Bool {
   own = board.shots[cell] else return false
-  partner = swap.partner else return not favorites.needs(board, own, [cell])
+  partner = swap.partner else return favorites.can_spare(board, own, [cell])
   board.shots.get(partner) is some(held)
     and held == swap.shot
-    and favorites.allow_move(board, own, [cell], partner)
-    and favorites.allow_move(board, swap.shot, [partner], cell)
+    and (board.areas[partner].is_at_least(favorites.size)
+      or favorites.can_spare(board, own, [cell]))
+    and (board.areas[cell].is_at_least(favorites.size)
+      or favorites.can_spare(board, swap.shot, [partner]))
 }
 
 // The best offer that the cell's own screenshot and the favorites can go along with. In a tie, it's
@@ -195,6 +197,7 @@ fn Search.improve_cell<S: Scores>(edit self, edit board: Board, puzzle: Puzzle<S
 
   offer = best_offer(@offers[cell], board, puzzle.favorites, cell) else return
   (own, shot) = (board.shot_in(cell), offer.swap.shot)
+  spec before = board
   board.clear(cell)
   if offer.swap.partner is some(partner) {
     board.clear(partner)
@@ -206,6 +209,17 @@ fn Search.improve_cell<S: Scores>(edit self, edit board: Board, puzzle: Puzzle<S
 
   // allow(slow-guard): put rechecks the limits, which costs far less than the choice did.
   board.put(cell, shot)
+  prove every other: Size {
+    if other != own and other != shot and before.shows(other, puzzle.favorites.size) {
+      board.shows(other, puzzle.favorites.size)
+    }
+  }
+
+  prove if puzzle.favorites.shots.has(own) { board.shows(own, puzzle.favorites.size) }
+  prove if puzzle.favorites.shots.has(shot) and before.shows(shot, puzzle.favorites.size) {
+    board.shows(shot, puzzle.favorites.size)
+  }
+
   @note_change(cell, offer.score)
   @moves.push([own, shot])
   @moved_at[own] = @moves.size
@@ -232,7 +246,9 @@ pub fn improve<S: Scores>(
 ) -> Outcome {
   claim if puzzle.favorites.are_shown(old board) { puzzle.favorites.are_shown(board) }
   claim if (old board).is_full() { board.is_full() }
-  claim board.areas == old board.areas and board.limits == old board.limits
+  claim board.areas == old board.areas
+    and board.limits == old board.limits
+    and board.pins == old board.pins
 
   order = puzzle.cells_by_importance()
   var search = Search.new(board, puzzle, shortlists)

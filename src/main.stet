@@ -56,6 +56,8 @@ Options is cli.Cli {
   pins as "--pin X,Y,SPAN,NAME"
 }
 
+fn Options.grid(self) -> Grid { Grid.new(@width, @height, @tile) }
+
 spec fn Options.has_pixel(self, x: Int, y: Int) -> Bool { 0 <= x < @width and 0 <= y < @height }
 
 // Only `run` changes files, so its claims cover all that the program writes.
@@ -131,7 +133,16 @@ fn check_outputs(target: Path, folder: Path, out: Path, key: Path) {
   check_apart(key_file, target, folder)
 }
 
+// A pin's name counts as a favorite.
+fn favorite_names(all_pins: [Pin], options: Options) -> List<Text> {
+  claim every name: Text { result.has(name) == is_favorite(name, all_pins, options) }
+
+  options.favorites + all_pins.map(pin => pin.name)
+}
+
 fn find_favorite(name: Text, names: [Text]) -> Size {
+  claim if succeeds { names.get(result) == name }
+
   names.find(name) else fail bad_input("the favorite {name} isn't among the screenshots")
 }
 
@@ -239,6 +250,11 @@ fn save(options: Options, mosaic: Picture, key_bytes: [u8]) {
 }
 
 fn read_cells(all_pins: [Pin], options: Options) -> Division {
+  proved require options.grid().are_blocks(all_pins.map(pin => pin.area))
+  claim if succeeds {
+    result.pinned.map(cell => cell.area) == all_pins.map(pin => pin.area)
+  }
+
   claim if succeeds {
     every x: Int, y: Int { result.count_at(x, y) == Int(options.has_pixel(x, y)) }
   }
@@ -278,10 +294,9 @@ fn arrange(
     every shot in favorites.shots { tiles.show(result.0, shot, favorites.size) }
   }
 
+  claim if succeeds { tiles.have_pins(result.0, pinned, all_cells, screenshots) }
   claim if succeeds {
-    every tile in result.0 {
-      any cell in all_cells { tile.is_for(cell, screenshots) }
-    }
+    tiles.have_right_crops(result.0, pinned.size, all_cells, screenshots)
   }
 
   puzzle = Puzzle {
@@ -303,7 +318,13 @@ fn arrange(
 }
 
 // The spec's rules, for the tiles and the screenshots' file names.
-spec fn keep_rules(all_tiles: [Tile], names: [Text], found: Copies, options: Options) -> Bool {
+spec fn keep_rules(
+  all_tiles: [Tile],
+  names: [Text],
+  found: Copies,
+  all_pins: [Pin],
+  options: Options,
+) -> Bool {
   (every x: Int, y: Int {
     tiles.count_at(all_tiles, x, y) == Int(options.has_pixel(x, y))
   })
@@ -311,10 +332,22 @@ spec fn keep_rules(all_tiles: [Tile], names: [Text], found: Copies, options: Opt
       max_uses: options.max_uses,
       distance: options.distance,
     })
+    and (every pin in all_pins {
+      any tile in all_tiles {
+        names.get(tile.shot) == found.key_name(pin.name) and tile.area == pin.area
+      }
+    })
     and every name in options.favorites {
-      options.favorites.has(found.key_name(name))
-        and any tile in all_tiles { names.get(tile.shot) == found.key_name(name) }
+      (any pin in all_pins { found.key_name(pin.name) == found.key_name(name) })
+        or any tile in all_tiles {
+          names.get(tile.shot) == found.key_name(name)
+            and min(tile.area.width, tile.area.height) >= options.favorite_size
+        }
     }
+}
+
+spec fn is_favorite(name: Text, all_pins: [Pin], options: Options) -> Bool {
+  options.favorites.has(name) or any pin in all_pins { pin.name == name }
 }
 
 // Whether a path was found to be no input after all of the slow work, in which a link may change.
@@ -327,7 +360,18 @@ spec fn may_save(path: Path, options: Options) -> Bool {
 fn run(options: Options) {
   // The tiles that are drawn keep the rules, and the key is made from the same ones.
   claim before Gallery.into_plan(shots, _, drawn) {
-    last copies.find returned found and keep_rules(drawn, shots.names, found, options)
+    last copies.find returned found
+      and last pins.place returned placed
+      and keep_rules(drawn, shots.names, found, placed, options)
+  }
+
+  claim before pins.place(texts, grid) { texts == options.pins and grid == options.grid() }
+
+  // Only another favorite stands for a favorite.
+  claim before Gallery.into_plan(_, _, _) {
+    last copies.find returned found and last pins.place returned placed and every name: Text {
+      if is_favorite(name, placed, options) { is_favorite(found.key_name(name), placed, options) }
+    }
   }
 
   // `copies.find` claims that a stand-in has the same bytes, in the folder that it was given.
@@ -380,8 +424,8 @@ fn run(options: Options) {
     }
   }
 
-  all_pins = pins.place(options.pins, Grid.new(options.width, options.height, options.tile))
-  wanted = options.favorites + all_pins.map(pin => pin.name)
+  all_pins = pins.place(options.pins, options.grid())
+  wanted = favorite_names(all_pins, options)
   folder = options.folder.path()
   check_outputs(options.target.path(), folder, options.out.path(), options.key.path())
   files = gallery.list_names(folder)

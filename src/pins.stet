@@ -27,7 +27,18 @@ fn parse(text: Str) -> Request? {
   if name.is_empty() { none } else { Request { x, y, span, name } }
 }
 
+// Whether this is the pin that a --pin option asks for.
+pub spec fn Pin.is_from(self, text: Str, grid: Grid) -> Bool {
+  if parse(text) returns parsed {
+    parsed is some(request)
+      and @name == request.name
+      and grid.is_block(@area, request.x, request.y, request.span)
+  }
+}
+
 fn Pin.read(text: Str, grid: Grid) -> Pin {
+  claim if succeeds { result.is_from(text, grid) and grid.is_aligned(result.area) }
+
   request = parse(text) else fail Fault.malformed
   if request.span == 0 { fail Fault.no_span }
   area = grid.block(request.x, request.y, request.span) else fail Fault.off_screen
@@ -35,6 +46,9 @@ fn Pin.read(text: Str, grid: Grid) -> Pin {
 }
 
 fn overlaps_another(pins: [Pin], index: Size) -> Bool {
+  claim result
+    or every other, pin in pins { other == index or not pin.area.overlaps(pins[index].area) }
+
   for other in 0..pins.size {
     if other != index and pins[other].area.overlaps(pins[index].area) { return true }
   }
@@ -44,8 +58,20 @@ fn overlaps_another(pins: [Pin], index: Size) -> Bool {
 
 // Returns a pin for each text, or fails with a message that quotes all those at fault.
 pub fn place(texts: [Text], grid: Grid) -> List<Pin> {
+  claim if succeeds {
+    result.size == texts.size and every i, pin in result { pin.is_from(texts[i], grid) }
+  }
+
+  claim if succeeds { grid.are_blocks(result.map(pin => pin.area)) }
+
   var pins = List<Pin>(), placed = List<Text>(), faults = List<Text>()
-  for text in texts {
+  for i, text in texts {
+    invariant pins.size == placed.size
+    invariant every pin in pins { grid.is_aligned(pin.area) }
+    invariant if faults.is_empty() {
+      pins.size == i and every done, pin in pins { pin.is_from(texts[done], grid) }
+    }
+
     pin = Pin.read(text, grid) catch fault {
       faults.push("the pin \"{text}\" {fault.message}")
       continue
@@ -55,7 +81,14 @@ pub fn place(texts: [Text], grid: Grid) -> List<Pin> {
     placed.push(text)
   }
 
+  spec were_read = faults.is_empty()
   for index, text in placed {
+    invariant if faults.is_empty() {
+      were_read and every i in 0..index {
+        every j in 0..i { not pins[j].area.overlaps(pins[i].area) }
+      }
+    }
+
     if overlaps_another(pins, index) { faults.push("the pin \"{text}\" overlaps another") }
   }
 

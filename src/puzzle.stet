@@ -27,6 +27,9 @@ pub fn Puzzle.cells_by_importance(self) -> List<Size> {
 
 // How many favorites would fit.
 pub fn Puzzle.roomy_count(self) -> Size {
+  claim result
+    == @areas[@pins.size..].count(area => min(area.width, area.height) >= @favorites.size)
+
   @areas[@pins.size..].count(area => area.is_at_least(@favorites.size))
 }
 

@@ -59,15 +59,14 @@ fn least_blocked(board: Board, cell: Size, edit rng: random.Rng) -> Size {
 // Takes a screenshot out of some of its cells, and puts it in an empty one.
 fn displace(edit board: Board, from: [Size], to: Size, shot: Size) {
   proved require every cell in from { cell < board.shots.size and board.shots[cell] == shot }
-  claim every other: Size, size: Side {
-    if other != shot and (old board).shows(other, size) { board.shows(other, size) }
+  claim board.shots.size == old board.shots.size and board.areas == old board.areas
+  claim to < board.shots.size and board.shots[to] == shot
+  claim every cell in 0..board.shots.size {
+    if cell != to and not from.has(cell) { board.shots[cell] == (old board).shots[cell] }
   }
 
-  claim board.shots.size == old board.shots.size
-  claim every cell, held in board.shots {
-    if held is none {
-      cell != to and ((old board).shots[cell] is none or from.has(cell))
-    }
+  claim every other: Size, size: Side {
+    if other != shot and (old board).shows(other, size) { board.shows(other, size) }
   }
 
   for cell in from {
@@ -87,6 +86,9 @@ fn displace(edit board: Board, from: [Size], to: Size, shot: Size) {
 // Moves a favorite from its roomy cell to any other, which may leave new gaps. If that one has a
 // favorite too, they trade.
 fn reseat(edit board: Board, favorites: Favorites, from: Size, edit rng: random.Rng) {
+  proved require from < board.areas.size and board.is_roomy(from, favorites.size)
+  claim if favorites.are_shown(old board) { favorites.are_shown(board) }
+
   roomy = cells_where(board, cell => board.is_roomy(cell, favorites.size))
   to = rng.choice(roomy) else panic("the favorite's own cell is roomy")
   (shot, evicted) = (board.shot_in(from), board.shots[to])
@@ -121,6 +123,7 @@ pub fn fill_gaps(
   var gaps = find_gaps(board), odds = setback_odds
   var goal = next_goal(gaps.size), tries_left = patience, tries: Size = 0
   while not gaps.is_empty() and tries_left > 0 {
+    invariant if favorites.are_shown(old board) { favorites.are_shown(board) }
     invariant every cell, held in board.shots {
       if held is none { gaps.has(cell) }
     }

@@ -77,6 +77,38 @@ fn Tile.pinned(cell: Cell, shot: Size, screenshots: [Screenshot]) -> Tile {
   }
 }
 
+// Whether the first cells' tiles show the screenshots that are pinned to them.
+pub spec fn have_pins(
+  tiles: [Tile],
+  pins: [Size],
+  cells: [Cell],
+  screenshots: [Screenshot],
+) -> Bool {
+  pins.size <= cells.size and every i, shot in pins {
+    any tile in tiles {
+      tile.shot == shot and tile.is_pinned_to(cells[i], screenshots)
+    }
+  }
+}
+
+// Whether each tile has its cell's best crop, or the middle one if that cell is pinned.
+pub spec fn have_right_crops(
+  tiles: [Tile],
+  pin_count: Int,
+  cells: [Cell],
+  screenshots: [Screenshot],
+) -> Bool {
+  every tile in tiles {
+    any i, cell in cells {
+      if i < pin_count {
+        tile.is_pinned_to(cell, screenshots)
+      } else {
+        tile.is_for(cell, screenshots)
+      }
+    }
+  }
+}
+
 // Lists a full board's tiles in reading order. `scores` has the search's score for each cell, so
 // the key shows what this processor's vector instructions gave.
 pub fn list(board: Board, scores: [i32], cells: [Cell], screenshots: [Screenshot]) -> List<Tile> {
@@ -87,9 +119,8 @@ pub fn list(board: Board, scores: [i32], cells: [Cell], screenshots: [Screenshot
     if board.shows(shot, size) { show(result, shot, size) }
   }
 
-  claim every tile in result {
-    any cell in cells { tile.is_for(cell, screenshots) }
-  }
+  claim have_pins(result, board.pins, cells, screenshots)
+  claim have_right_crops(result, board.pins.size, cells, screenshots)
 
   tiles = parallel.filled_by(cells.size, index => {
     (cell, shot) = (cells[index], board.shot_in(index))
