@@ -98,19 +98,12 @@ pub fn Grid.block(self, x: Int, y: Int, span: Int) -> Rect? {
   (column, row) = (((x + 1) * @columns - 1) / @width, ((y + 1) * @rows - 1) / @height)
   if span > @columns - column or span > @rows - row { return none }
 
-  proof part_holds(x, column, @columns, @width)
-  proof part_holds(y, row, @rows, @height)
   proof parts_are_in_or_out(column, span, @columns, @width)
   proof parts_are_in_or_out(row, span, @rows, @height)
   block = @area(column, row, span)
   prove is_span(column, span, @columns, @width, x, block.x, block.right())
   prove is_span(row, span, @rows, @height, y, block.y, block.bottom())
   block
-}
-
-proof fn part_holds(at: Int, part: Int, count: Side, length: Side) {
-  require 0 <= at < length, part == ((at + 1) * count - 1) / length
-  claim 0 <= part < count and part * length / count <= at < (part + 1) * length / count
 }
 
 proof fn edges_grow(a: Int, b: Int, count: Side, length: Side) {
@@ -128,10 +121,11 @@ proof fn parts_are_in_or_out(first: Int, span: Int, count: Side, length: Side) {
       (first + span) * length / count,
     )
   } by {
-    edges_grow(first, part, count, length)
+    // The part comes before the span, is in it, or comes after it.
     edges_grow(part + 1, first, count, length)
-    edges_grow(first + span, part, count, length)
+    edges_grow(first, part, count, length)
     edges_grow(part + 1, first + span, count, length)
+    edges_grow(first + span, part, count, length)
   }
 }
 
