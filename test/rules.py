@@ -101,3 +101,16 @@ def make_mosaic(width, height, max_uses, distance, *options, favorites=(), cores
     check_repeats(tiles, max_uses, distance, favorites)
     check_pixels(tiles, mosaic)
     return tiles, mosaic
+
+
+def check_pin(tiles, name, area):
+    """One tile has just this area, and shows the largest square in the screenshot's middle."""
+    [tile] = [tile for tile in tiles if tile[:4] == area]
+    width, height, _ = read_picture(f"shots/{name}")
+    side = min(width, height)
+    assert (tile.screenshot, crop_of(tile)) == (name, ((width - side) // 2, (height - side) // 2, side, side)), tile
+
+
+def check_sizes(tiles, favorites, size):
+    large = {tile.screenshot for tile in tiles if min(tile.width, tile.height) >= size}
+    assert large >= set(favorites), f"{set(favorites) - large} have no tile of {size} pixels"
