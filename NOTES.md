@@ -40,7 +40,7 @@ None.
 - A pin's X, Y and SPAN are plain digits, and X and Y count from 0. A pin with no NAME is malformed. The
   same pin twice is an overlap. A block that isn't wholly on the screen isn't compared with the others.
 - Every pin at fault is quoted, and every screenshot whose pins break a limit is named. If the favorites
-  can't fit either, the message says both. When either is refused, nothing is written.
+  can't fit either, the message says both. None of these refusals writes anything.
 - Favorites take their first roomy cells in the order of their names. Their other tiles may be any size.
   If the limits leave a cell with no screenshot, a favorite may be moved to another roomy cell to fill it.
 - The distance between repeats is taken between their nearest pixels, in a straight line.
