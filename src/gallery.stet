@@ -2,7 +2,6 @@
 // up in the mosaic are read a second time, unless their tiles were cut the first time.
 import cores
 import io
-import ./copies { Copies }
 import ./geometry { Rect, Side }
 import ./links
 import ./picture { Picture, channels }
@@ -47,11 +46,13 @@ pub fn has_file(folder: Path, file: io.Stat) -> Bool {
 // Where a screenshot's precut tiles start, and how its file was when they were cut.
 data Cutting { start: Size, stamp: Stamp }
 
+pub data Skipped { name: Text, message: Text }
+
 // A screenshot's number is its place in `names`, which is sorted. So is `skipped`.
 pub type Gallery {
   pub readonly names: List<Text> = [],
   pub readonly screenshots: List<Screenshot> = [],
-  pub readonly skipped: List<Unreadable> = [],
+  pub readonly skipped: List<Skipped> = [],
   precut: Precut?,
   cuttings: List<Cutting?> = [],
   cut_pixels: List<u8> = [],
@@ -74,7 +75,7 @@ fn Gallery.add(edit self, name: Str, seen: Seen, shot_count: Size) {
   for tile in cut { @cut_pixels.extend(tile.pixels) }
 }
 
-type Reading = picture(name: Text, Seen) | skipped(Unreadable)
+type Reading = picture(name: Text, Seen) | skipped(Skipped)
 
 fn read_some(folder: Path, names: [Text], precut: Precut?) -> List<Reading> {
   var reader = Reader.new()
@@ -83,7 +84,7 @@ fn read_some(folder: Path, names: [Text], precut: Precut?) -> List<Reading> {
       views = screenshot.crop_views(width, height)
       if precut is some(plan) { views + plan.views(width, height) } else { views }
     }) catch Unreadable(file) {
-      return Reading.skipped(file)
+      return Reading.skipped(Skipped { name, message: file.message })
     }
 
     Reading.picture(name, seen)
@@ -109,11 +110,11 @@ pub fn Gallery.read(folder: Path, names: [Text], precut: Precut?) -> Gallery {
   )
 }
 
-// Leaves the gallery of a folder that never had the extra copies.
-pub fn Gallery.drop_extras(edit self, copies: Copies) {
+// Leaves the gallery of a folder that never had the files with the other names.
+pub fn Gallery.retain(edit self, is_kept: fn(Text) -> Bool) {
   var kept: Size = 0
   for shot in 0..@names.size {
-    if copies.is_extra(@names[shot]) { continue }
+    if not is_kept(@names[shot]) { continue }
     @names.swap(kept, shot)
     @screenshots.swap(kept, shot)
     @cuttings.swap(kept, shot)

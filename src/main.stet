@@ -9,6 +9,7 @@ import system
 import ./board { Limits, Uses }
 import ./cells { Cell, Division }
 import ./copies { Copies }
+import ./exclusions { Unmatched }
 import ./favorites { Favorites }
 import ./fill { NoFit }
 import ./gallery { Gallery }
@@ -37,6 +38,7 @@ data Options {
   favorites: List<Text>,    // the file name of a screenshot that has to appear
   favorite_size: Side = 1,  // each favorite gets a tile that's at least this wide and high
   pins: List<Text>,         // show NAME in SPAN by SPAN cells, from the one that holds pixel X,Y
+  patterns: List<Text>,     // leave out the screenshots whose names match, where * is any text
   width: Side = 5120,       // the screen's width in pixels
   height: Side = 1440,      // the screen's height in pixels
   tile: Side = 160,         // about how wide the largest tiles are, in pixels
@@ -53,7 +55,8 @@ Options is cli.Cli {
   out as "-o --out",
   key as "-k --key",
   favorites as "-f --favorite NAME",
-  pins as "--pin X,Y,SPAN,NAME"
+  pins as "--pin X,Y,SPAN,NAME",
+  patterns as "--exclude PATTERN"
 }
 
 fn Options.grid(self) -> Grid { Grid.new(@width, @height, @tile) }
@@ -162,9 +165,23 @@ fn find_favorites(wanted: [Text], names: [Text]) -> Set<Size> {
   favorites
 }
 
+// Fails if the run can't do without the files that are excluded.
+fn check_excluded(names: [Text], wanted: [Text], is_excluded: fn(Text) -> Bool) {
+  if names.all(is_excluded) { fail bad_input("the screenshots are all excluded") }
+  if wanted.first_where(is_excluded) is some(name) {
+    fail bad_input("the favorite {name} can't appear, since it or a copy of it is excluded")
+  }
+}
+
+fn explain_unmatched(patterns: [Text], options: Options) -> Failure {
+  quoted = patterns.map(pattern => "\"{pattern}\"")
+  bad_input("no screenshot in {options.folder} matches --exclude {quoted.join(" or ")}")
+}
+
 // Names each file that was skipped, and fails if the run can't do without them.
-fn report_skipped(shots: Gallery, wanted: [Text], options: Options) {
+fn report_skipped(shots: Gallery, wanted: [Text], matched: Set<Text>, options: Options) {
   for file in shots.skipped {
+    if matched.has(file.name) { continue }
     Log.line("mosaic: skipped {system.unquoted_line(file.message)}")
   }
 
@@ -429,15 +446,23 @@ fn run(options: Options) {
   folder = options.folder.path()
   check_outputs(options.target.path(), folder, options.out.path(), options.key.path())
   files = gallery.list_names(folder)
+  matched = exclusions.matching_names(options.patterns, files)
   if files.is_empty() { fail bad_input("{options.folder} has no PPM or PGM files") }
-  _ = find_favorites(wanted, files)  // A mistyped name is reported without a wait.
+
+  // What the names alone show is reported without a wait.
+  check_excluded(files, wanted, name => matched.has(name))
+  _ = find_favorites(wanted, files)
 
   var division = read_cells(all_pins, options)
   to_cut = precut.choose(division.cells().map(cell => cell.area), files.size, options.max_uses)
   var shots = Gallery.read(folder, files, to_cut)
-  report_skipped(shots, wanted, options)
+  report_skipped(shots, wanted, matched, options)
   found = copies.find(folder, shots.names, shots.screenshots, wanted)
-  shots.drop_extras(found)
+
+  // A screenshot is excluded if any of its names is, which is why the excluded files were read too.
+  excluded = Set.of(matched.map(name => found.key_name(name)))
+  check_excluded(shots.names, wanted, name => excluded.has(found.key_name(name)))
+  shots.retain(name => not found.is_extra(name) and not excluded.has(name))
   names = copy shots.names
   pinned = all_pins.map(pin => find_favorite(found.key_name(pin.name), names))
   named = find_favorites(options.favorites.map(name => found.key_name(name)), names)
@@ -465,6 +490,7 @@ fn main() -> u8 {
     failure = match e {
       Failure(failure) => failure
       FaultyPins(faults) => bad_input(faults.message)
+      Unmatched(unmatched) => explain_unmatched(unmatched.patterns, options)
       Unreadable(file) => bad_input(file.message)
       io.Error(reason) => bad_input(reason.unquoted())
     }

@@ -445,6 +445,148 @@ test "if the pins break a limit and the favorites can't fit, both are said" with
   })
 }
 
+// Runs the command on a row of grays, with a screenshot of one gray for each name.
+fn gray_row(target: [Int], shots: [(Str, Int)], options: Str) -> (CommandResult, List<Text>) {
+  for (name, gray) in shots { write_file("s/{name}", "P2 1 1 255 {gray}\n") }
+  grays = target.map(gray => "{gray}").join(" ")
+  key_rows("P2 {target.size} 1 255 {grays}\n", [], "--width {target.size} --height 1 {options}")
+}
+
+fn beside_chat(options: Str) -> (CommandResult, List<Text>) {
+  gray_row([10, 200], [("cave.pgm", 30), ("chat.pgm", 10), ("snow.pgm", 200)], options)
+}
+
+const two_of_two = "tiles: 2, screenshots used: 2 of 2, swaps: 0\n"
+const without_chat: List<Text> = ["0,0,1,1,cave.pgm,0,0,1,76800", "1,0,1,1,snow.pgm,0,0,1,0"]
+
+test "an excluded screenshot gets no tile, and counts in no total" with scenarios {
+  with_pictures(() => {
+    expect beside_chat("--exclude chat.pgm") == (CommandResult { stderr: two_of_two }, without_chat)
+  })
+}
+
+test "excluding any copy of a screenshot excludes them all" with scenarios {
+  with_pictures(() => {
+    other = each("a.pgm", "zz.pgm")
+    write_file("s/{other}", "P2 1 1 255 10\n")
+    expect beside_chat("--exclude {each("chat.pgm", other)}")
+      == (CommandResult { stderr: two_of_two }, without_chat)
+  })
+}
+
+test "a pattern matches a whole name, in its own case" with scenarios {
+  with_pictures(() => {
+    shots: List<(Str, Int)> = [
+      ("load.pgm", 10),
+      ("load_12.pgm", 60),
+      ("a_menu_2.pgm", 200),
+      ("reload.pgm", 14),
+      ("Load3.pgm", 65),
+      ("snow.pgm", 190),
+    ]
+
+    expect gray_row([10, 60, 200], shots, "--exclude 'load*.pgm' --exclude '*menu*'").1 == [
+      "0,0,1,1,reload.pgm,0,0,1,3072",
+      "1,0,1,1,Load3.pgm,0,0,1,4800",
+      "2,0,1,1,snow.pgm,0,0,1,19200",
+    ]
+  })
+}
+
+test "only a star is special in a pattern" with scenarios {
+  with_pictures(() => {
+    shots: List<(Str, Int)> = [
+      ("shot[1]?.pgm", 10),
+      ("shot1a.pgm", 12),
+      ("shot[1]a.pgm", 63),
+      ("map.pgm.old.pgm", 200),
+      ("map.pgm.pnm", 196),
+    ]
+
+    expect gray_row([10, 60, 200], shots, "--exclude 'shot[1]?.pgm' --exclude 'map*.pgm'").1 == [
+      "0,0,1,1,shot1a.pgm,0,0,1,768",
+      "1,0,1,1,shot[1]a.pgm,0,0,1,1728",
+      "2,0,1,1,map.pgm.pnm,0,0,1,3072",
+    ]
+  })
+}
+
+test "an excluded file that can't be read is a match, and gets no warning" with scenarios {
+  with_pictures(() => {
+    write_file("s/torn.pgm", "P2 2 2 255 1\n")
+    (ended, rows) = gray_row(
+      [10, 200],
+      [("cave.pgm", 30), ("load1.pgm", 10), ("snow.pgm", 199)],
+      "--exclude 'load*' --exclude load1.pgm --exclude torn.pgm",
+    )
+
+    expect rows == ["0,0,1,1,cave.pgm,0,0,1,76800", "1,0,1,1,snow.pgm,0,0,1,192"]
+    expect ended == CommandResult { stderr: two_of_two }
+  })
+}
+
+test "favorites and pins keep their pictures when others are excluded" with scenarios {
+  with_pictures(() => {
+    shots: List<(Str, Int)> = [
+      ("a_chat.pgm", 90),
+      ("boss.pgm", 80),
+      ("cave.pgm", 48),
+      ("dusk.pgm", 70),
+      ("fog.pgm", 88),
+      ("menu.pgm", 91),
+    ]
+
+    options = "-f cave.pgm --pin 0,0,1,boss.pgm --exclude 'a_*' --exclude menu.pgm"
+    _ = gray_row([65, 70, 90], shots, options)
+    expect read_file("w.ppm") == "P6\n3 1\n255\nPPP000XXX"
+  })
+}
+
+test "patterns that match no screenshot are quoted before any is read" with scenarios {
+  with_pictures(() => {
+    write_file("s/broken.pgm", broken)
+    for name in ["menu.pgm", "notes.txt", ".hidden.pgm"] { write_file("s/{name}", dusk) }
+    expect beside_chat("--exclude 'chat*' --exclude menu")
+      == (failure(2, `no screenshot in s matches --exclude "menu"`), [])
+    expect beside_chat("--exclude notes.txt --exclude '*' --exclude '.h*' --exclude ''")
+      == (failure(2, `no screenshot in s matches --exclude "notes.txt" or ".h*" or ""`), [])
+  })
+}
+
+test "the run stops if every screenshot is excluded" with scenarios {
+  with_pictures(() => {
+    refused = failure(2, "the screenshots are all excluded")
+    expect beside_chat("--exclude '*'") == (refused, [])
+    expect beside_chat("--exclude '*' -f cave.pgm") == (refused, [])
+
+    // What's left is a copy, and then a file that's no picture too.
+    write_file("s/zz.pgm", "P2 1 1 255 10\n")
+    expect beside_chat("--exclude 'c*' --exclude 's*'") == (refused, [])
+    write_file("s/broken.pgm", broken)
+    expect beside_chat("--exclude 'c*' --exclude 's*'")
+      == (CommandResult { ..refused, stderr: skipped_broken + refused.stderr }, [])
+  })
+}
+
+test "too few screenshots may be left to fill the tiles" with scenarios {
+  with_pictures(() => {
+    shots: List<(Str, Int)> = [("cave.pgm", 30), ("chat.pgm", 10), ("snow.pgm", 200)]
+    too_few = "too few screenshots for 3 tiles: raise --max-uses to 2, or use larger tiles"
+    expect gray_row([10, 60, 200], shots, "--max-uses 1 --exclude chat.pgm")
+      == (failure(1, too_few), [])
+  })
+}
+
+test "a favorite or a pin that's excluded under any name stops the run" with scenarios {
+  with_pictures(() => {
+    for name in ["a.pgm", "zz.pgm"] { write_file("s/{name}", "P2 1 1 255 10\n") }
+    options =
+      "{each("-f ", "--pin 0,0,1,")}chat.pgm --exclude {each("a.pgm", "chat.pgm", "zz.pgm")}"
+    reason = "the favorite chat.pgm can't appear, since it or a copy of it is excluded"
+    expect beside_chat(options) == (failure(2, reason), [])
+  })
+}
+
 // The dark ones have the same pixels, so they tie in every cell, but no two have the same bytes.
 table Shot    | contents: Str {
   dark        | "P6 1 1 255\n!!!a"
