@@ -689,3 +689,46 @@ test "a folder gives what it would without its extra copies and bad files" (
     if ended.exit_code == 0 { expect ended.stderr.contains(" of {shot_count},") }
   })
 }
+
+// Each pick is the place of an entry to exclude, and of any junk before it.
+type Picks = List<Size> where 1 <= it.size <= 3
+
+test "a folder gives what it would without the screenshots that are excluded" (
+  entries: Entries,
+  picks: Picks,
+  max_uses: FewUses,
+  are_apart: Bool,
+) with scenarios {
+  with_pictures(() => {
+    io.make_folders("messy")
+    io.make_folders("tidy")
+    picked = picks.map(pick => pick % entries.size)
+    unwanted = picked.map(number => entries[number].shot)
+    var options = "--max-uses {max_uses} --distance {Int(are_apart)}", skipped = ""
+    for number, entry in entries {
+      if entry.junk_before is some(junk) {
+        add_junk("{10 + number}-junk.ppm", junk)
+        if not picked.has(number) {
+          skipped.add("mosaic: skipped {10 + number}-junk.ppm: {junk.reason}\n")
+        }
+      }
+
+      name = "{10 + number}.ppm"
+      add_entry(name, entry)
+      if unwanted.has(entry.shot) { continue }
+      write_file("tidy/{name}", entry.shot.contents)
+      if entry.is_favorite { options.add(" -f {name}") }
+    }
+
+    patterns = picked.map(number => "--exclude '{10 + number}*'").join(" ")
+    (ended, key, picture) = outcome("messy", "{options} {patterns}")
+    (tidy, tidy_key, tidy_picture) = if entries.all(entry => unwanted.has(entry.shot)) {
+      (failure(2, "the screenshots are all excluded"), none, none)
+    } else {
+      outcome("tidy", options)
+    }
+
+    expect ended == CommandResult { ..tidy, stderr: skipped + tidy.stderr }
+    expect key == tidy_key and picture == tidy_picture
+  })
+}

@@ -83,11 +83,20 @@ ln -s ../outside.pgm shots/linked.pgm
 expect_exit 2 "$PROGRAM" target.pgm shots -o outside.pgm -k key.csv --width 2 --height 1
 echo "mosaic: linked.pgm: it's a link that leads out of the folder" | diff - err
 cmp shots/cave.pgm outside.pgm
+
+# Such a link stops the run even if it's excluded.
+expect_exit 2 "$PROGRAM" target.pgm shots -o wall.ppm -k key.csv --width 2 --height 1 --exclude 'link*'
+echo "mosaic: linked.pgm: it's a link that leads out of the folder" | diff - err
 rm shots/linked.pgm
 
 # Standard output is written in place, so it can't be a screenshot under another name.
 ln shots/cave.pgm hard-link
 expect_exit 2 sh -c '"$PROGRAM" target.pgm shots -o wall.ppm -k /dev/stdout --width 2 --height 1 >> hard-link'
+expect_text err 'overwrite a screenshot'
+cmp shots/cave.pgm outside.pgm
+
+# Excluding it doesn't change that.
+expect_exit 2 sh -c '"$PROGRAM" target.pgm shots -o /dev/stdout -k key.csv --width 1 --height 1 --exclude cave.pgm >> hard-link'
 expect_text err 'overwrite a screenshot'
 cmp shots/cave.pgm outside.pgm
 
@@ -103,3 +112,4 @@ test ! -e new.ppm
 
 expect_exit 0 "$PROGRAM" --help
 expect_text out usage
+expect_text out '--exclude PATTERN'
