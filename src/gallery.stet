@@ -112,6 +112,8 @@ pub fn Gallery.read(folder: Path, names: [Text], precut: Precut?) -> Gallery {
 
 // Leaves the gallery of a folder that never had the files with the other names.
 pub fn Gallery.retain(edit self, is_kept: fn(Text) -> Bool) {
+  claim every name in @names { (old @names).has(name) and is_kept(name) }
+
   var kept: Size = 0
   for shot in 0..@names.size {
     if not is_kept(@names[shot]) { continue }

@@ -391,6 +391,20 @@ fn run(options: Options) {
     }
   }
 
+  // No tile has a name that a pattern matches, or the name that stands for such a file.
+  claim before Gallery.into_plan(shots, _, drawn) {
+    last gallery.list_names returned listed
+      and last copies.find returned found
+      and every name in listed {
+        if any pattern in options.patterns { exclusions.matches(pattern, name) } {
+          every tile in drawn {
+            shots.names.get(tile.shot) != name
+              and shots.names.get(tile.shot) != found.key_name(name)
+          }
+        }
+      }
+  }
+
   // `copies.find` claims that a stand-in has the same bytes, in the folder that it was given.
   claim before copies.find(searched, _, _, _) { searched == options.folder.path() }
 
