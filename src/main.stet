@@ -391,15 +391,16 @@ fn run(options: Options) {
     }
   }
 
-  // No tile has a name that a pattern matches, or the name that stands for such a file.
+  // No tile shows a file that a pattern matches, or one that was found to be a copy of it.
   claim before Gallery.into_plan(shots, _, drawn) {
     last gallery.list_names returned listed
       and last copies.find returned found
       and every name in listed {
         if any pattern in options.patterns { exclusions.matches(pattern, name) } {
           every tile in drawn {
-            shots.names.get(tile.shot) != name
-              and shots.names.get(tile.shot) != found.key_name(name)
+            if shots.names.get(tile.shot) is some(shown) {
+              found.key_name(shown) != found.key_name(name)
+            }
           }
         }
       }
@@ -476,7 +477,7 @@ fn run(options: Options) {
   // A screenshot is excluded if any of its names is, which is why the excluded files were read too.
   excluded = Set.of(matched.map(name => found.key_name(name)))
   check_excluded(shots.names, wanted, name => excluded.has(found.key_name(name)))
-  shots.retain(name => not found.is_extra(name) and not excluded.has(name))
+  shots.retain(name => not found.is_extra(name) and not excluded.has(found.key_name(name)))
   names = copy shots.names
   pinned = all_pins.map(pin => find_favorite(found.key_name(pin.name), names))
   named = find_favorites(options.favorites.map(name => found.key_name(name)), names)
