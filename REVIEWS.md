@@ -58,3 +58,41 @@ The first five are gaps that README.md or NOTES.md names. I saw each one happen.
 - **`-o /dev/stdout > wall.ppm 2>&1` can give a file that's no picture, and exit with 0.** A line about a
   skipped file comes before the header, and the totals follow the pixels. NOTES.md says that the mosaic
   can't go to standard error. Should that cover a standard output that goes to the same place?
+
+## 2027-01-09, at a9a96b8
+I looked where the review above didn't, and found no new bug. The code hasn't changed since, so its two
+bugs stand.
+
+**What I tried,** on the program from `stet build` or `stet release`:
+- 1,000 random folders with pictures of mixed sizes, copies, patterns, pins and favorites. 715 made a
+  mosaic, and 320 of those were sized to have tiles cut at the first reading. A separate model agreed on
+  the cells, the undone quarterings, each crop, score and pixel, and when the favorites can't fit. In the
+  632 with up to 150 cells, given enough rounds, no swap that would help was left.
+- 744 full-size runs with pins and favorites taken from an arrangement that's known to fit. One gave up.
+- Two mosaics under valgrind, which has no AVX-512. They had the same bytes as the usual runs of both builds.
+- 30,000 screenshots, a time-lapse, near-copies, 8,000 favorites and screens up to 11520 by 2160. The
+  slowest at the default tile size took 12 s. With 30,000 screenshots and 57,000 to 74,000 tiles, runs
+  took up to 35 s and 3.9 GB. README.md warns of that memory.
+- Each byte in a name, as a favorite, a pin and a pattern. 20,000 faulty pins or patterns and 50,000
+  skipped files, which were all named. Chains of up to 70 links, and odd headers.
+- A target from a pipe, outputs to sockets and non-blocking pipes, and pipes that stall for two minutes.
+  Stop signals throughout a run, a limit on file size, and two runs at once.
+
+I couldn't try a screenshots' folder that's mounted in two places. `stet doc io.is_within` says that it
+counts as two, so an output by the other path may not be refused.
+
+### For the owner to decide
+I saw each of these happen. `demo` and `noise.ppm` are as above, and `s16` has the first 16 screenshots.
+- **Two runs at once can leave one's key beside the other's mosaic, and both exit with 0.** I started
+  `mosaic demo/target.ppm demo/shots -o w.ppm -k k.csv` together with the same command plus `--calm 7`.
+  The two files didn't belong together after 19 of 200 tries. NOTES.md only excuses that after a crash or
+  a disk error. Should a run wait for another that has the same outputs, or is that the user's mistake?
+- **`-k /dev/fd/3 3>> keys.csv` loses what keys.csv held,** and exits with 0. Many programs treat that
+  path so, but `-k /dev/stdout >> keys.csv` does append. Should the two agree?
+- **A binary picture whose header has Windows line endings gets the wrong colors, with no warning.**
+  `P6\r\n4 4\r\n255\r\n` followed by 16 red pixels gives a green tile. The format does make the last `\n`
+  a pixel's byte, so the file is at fault. Should it be skipped, or read as it was meant?
+- **Whether the search gives up can depend on which screenshot is a favorite.**
+  `noise.ppm s16 --tile 480 --splits 1 --calm 0 --distance 640 --max-uses 1000` "found no way", and so it
+  does with `-f 0004.ppm`. With `-f 0005.ppm` it makes a mosaic that has all 16. NOTES.md allows giving up,
+  but this took only 132 tiles. Should a small board get a few fresh starts first?
