@@ -732,3 +732,28 @@ test "a folder gives what it would without the screenshots that are excluded" (
     expect key == tidy_key and picture == tidy_picture
   })
 }
+
+test "of a screenshot's names, the key has the one with the first bytes" with scenarios {
+  with_pictures(() => {
+    latin1 = concat([[0xe9], ".pgm"])
+    for name in [system.decode_file_name(latin1), "한.pgm"] { write_file("s/{name}", cave) }
+    write_file("t.pgm", cave)
+    expect run_command("t.pgm s -o w.ppm -k k.csv --width 1 --height 1").exit_code == 0
+    expect read_file_bytes("k.csv") is some(key) and key.contains(concat([",", latin1, ","]))
+  })
+}
+
+test "names that are UTF-8 sort by their bytes too" with scenarios {
+  with_pictures(() => {
+    shots: List<(Str, Int)> = [
+      ("é.pgm", 11),
+      ("z.pgm", 11),
+      ("😀.pgm", 102),
+      ("～.pgm", 102),
+      ("한.pgm", 203),
+      ("ü.pgm", 203),
+    ]
+    expect gray_row([10, 100, 200], shots, "").1
+      == ["0,0,1,1,z.pgm,0,0,1,192", "1,0,1,1,～.pgm,0,0,1,768", "2,0,1,1,ü.pgm,0,0,1,1728"]
+  })
+}
