@@ -43,8 +43,9 @@
   back. It can miss a second change within a tick of the disk's clock, and on a FAT disk a change has
   to show in the size or the modification time. A file that can't be read again to be compared with
   one that looks the same stops the run too.
-- Names sort by their bytes, so "0010 (1).ppm" comes before "0010.ppm". Of a screenshot's names, the
-  extra ones are all but the one in the key, which also settles its ties with other screenshots.
+- Names sort by their bytes, even if they aren't UTF-8, so "0010 (1).ppm" comes before "0010.ppm". Of a
+  screenshot's names, the extra ones are all but the one in the key, which also settles its ties with
+  other screenshots.
 - A favorite's name has to match exactly, and so has a pin's. A favorite keeps to the same limits as the
   others. If any copy of it is pinned, it needs no other tile, though it may get more.
 - A pin's X, Y and SPAN are plain digits, and X and Y count from 0. A pin with no NAME is malformed. The

@@ -2,6 +2,7 @@
 // up in the mosaic are read a second time, unless their tiles were cut the first time.
 import cores
 import io
+import system
 import ./geometry { Rect, Side }
 import ./links
 import ./picture { Picture, channels }
@@ -23,9 +24,12 @@ fn is_picture_name(name: Str) -> Bool {
     and [".ppm", ".pgm", ".pnm"].any(ending => name.lower_ascii().ends_with(ending))
 }
 
-// The names in the folder that a screenshot could have, sorted.
+// The names in the folder that a screenshot could have, sorted by their bytes. As text, a byte
+// that isn't UTF-8 would come after every letter.
 pub fn list_names(folder: Path) -> List<Text> {
-  names = io.list_names(folder).filter(name => is_picture_name(name))
+  names = io.list_names(folder)
+    .filter(name => is_picture_name(name))
+    .sorted_by(name => system.raw_name_bytes(name))
   top = io.Folder.open_to_read(folder)
   if names.first_where(name => links.leads_out(folder, top, name)) is some(name) {
     fail Unreadable { message: "{name}: it's a link that leads out of the folder" }
