@@ -525,6 +525,41 @@ test "an excluded file that can't be read is a match, and gets no warning" with 
   })
 }
 
+test "excluded files that may not be read stop the run, and each is named" with scenarios {
+  with_pictures(() => {
+    for name in ["chat.pgm", "copy.pgm", "menu.pgm", "other.pgm"] { write_file("s/{name}", cave) }
+    for name in ["chat.pgm", "menu.pgm", "other.pgm"] { file_details.chmod("s/{name}", 0) }
+    stderr = """
+      mosaic: skipped other.pgm: access is denied
+      mosaic: can't tell which files are copies of these excluded ones: chat.pgm: access is denied; menu.pgm: access is denied
+
+      """
+    expect two_tiles([("snow.pgm", snow)], "--exclude chat.pgm --exclude 'm*'")
+      == (CommandResult { exit_code: 2, stderr }, [])
+  })
+}
+
+test "an excluded file that's no picture stops nothing" with scenarios {
+  with_pictures(() => {
+    write_file("s/chat1.pgm", "P2 2 2 255 10\n")
+    write_file("s/chat2.pgm/note.txt", "hello\n")
+    expect gray_row([10, 200], [("cave.pgm", 30), ("snow.pgm", 198)], "--exclude 'chat*'")
+      == (
+        CommandResult { stderr: two_of_two },
+        ["0,0,1,1,cave.pgm,0,0,1,76800", "1,0,1,1,snow.pgm,0,0,1,768"],
+      )
+  })
+}
+
+test "a picture that was saved again isn't excluded with its original" with scenarios {
+  with_pictures(() => {
+    write_file("s/saved.pgm", "P2\n1 1\n255\n10\n")
+    shots: List<(Str, Int)> = [("chat.pgm", 10), ("a_copy.pgm", 10), ("snow.pgm", 197)]
+    expect gray_row([10, 200], shots, "--exclude chat.pgm").1
+      == ["0,0,1,1,saved.pgm,0,0,1,0", "1,0,1,1,snow.pgm,0,0,1,1728"]
+  })
+}
+
 test "favorites and pins keep their pictures when others are excluded" with scenarios {
   with_pictures(() => {
     shots: List<(Str, Int)> = [
