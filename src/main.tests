@@ -539,6 +539,30 @@ test "excluded files that may not be read stop the run, and each is named" with 
   })
 }
 
+// More than a run on three screenshots makes.
+const most_calls = 150
+
+test "whichever calls to the disk fail, an excluded picture doesn't appear" with scenarios {
+  with_pictures(() => {
+    write_file("t.pgm", cave)
+    for name in ["chat.pgm", "copy.pgm"] { write_file("s/{name}", cave) }
+    write_file("s/snow.pgm", snow)
+    (passing, failing) = (each(0..=most_calls), each(1, 2))
+    scenarios.main_host()
+      .edit_disk(disk => { disk.failing_calls = [passing] + List.filled(failing - 1, 0) })
+
+    ended = run_command("t.pgm s -o w.ppm -k k.csv --width 1 --height 1 --exclude chat.pgm")
+    scenarios.main_host().edit_disk(disk => {
+      if passing == most_calls { expect disk.failing_calls.size == failing }
+      disk.failing_calls = []
+    })
+
+    if ended.exit_code == 0 or passing == most_calls or read_file_bytes("w.ppm") is not none {
+      expect read_file_bytes("w.ppm") == concat(["P6\n1 1\n255\n", [255, 255, 255]])
+    }
+  })
+}
+
 test "an excluded file that's no picture stops nothing" with scenarios {
   with_pictures(() => {
     write_file("s/chat1.pgm", "P2 2 2 255 10\n")
@@ -632,16 +656,24 @@ table Shot    | contents: Str {
   white       | "P2 1 1 255 255"
 }
 
-table Junk      | reason: Str {
-  empty         | "it isn't a PPM or PGM picture"
-  png           | "it isn't a PPM or PGM picture"
-  cut_short     | "it ends before its last pixel"
-  bad_sample    | "it has an invalid color value"
-  forbidden     | "access is denied"
-  folder        | "it's a folder"
-  pipe          | "it's a pipe, a socket or a device that can't be used here"
-  dangling_link | "no such file or folder"
-  looping_link  | "the path or the operation is invalid"
+table Junk         | may_be_picture: Bool | reason: Str {
+  empty            | false                | "it isn't a PPM or PGM picture"
+  png              | false                | "it isn't a PPM or PGM picture"
+  cut_short        | false                | "it ends before its last pixel"
+  bad_sample       | false                | "it has an invalid color value"
+  forbidden        | true                 | "access is denied"
+  forbidden_way    | true                 | "access is denied"
+  folder           | false                | "it's a folder"
+  forbidden_folder | false                | "access is denied"
+  pipe             | false                | "it's a pipe, a socket or a device that can't be used here"
+  forbidden_pipe   | false                | "access is denied"
+  dangling_link    | false                | "no such file or folder"
+  link_below_file  | false                | "it isn't a folder"
+  looping_link     | false                | "the path or the operation is invalid"
+}
+
+fn add_link(name: Str, to: Str) {
+  file_details.make_symlink_below(io.Folder.open_to_edit("messy"), name, to)
 }
 
 fn add_junk(name: Str, junk: Junk) {
@@ -655,10 +687,22 @@ fn add_junk(name: Str, junk: Junk) {
       io.save(path, "P2 1 1 255 0")
       file_details.chmod(path, 0)
     }
+    :forbidden_way => {
+      io.make_folders("messy/.{name}")
+      io.save("messy/.{name}/a.pgm", "P2 1 1 255 0")
+      add_link(name, ".{name}/a.pgm")
+      file_details.chmod("messy/.{name}", 0)
+    }
     :folder => io.make_folders(path)
+    :forbidden_folder => file_details.make_folder(path, 0)
     :pipe => file_details.make_pipe(path, 0o600)
+    :forbidden_pipe => file_details.make_pipe(path, 0)
     :dangling_link => file_details.make_symlink("missing.ppm", path)
-    :looping_link => file_details.make_symlink_below(io.Folder.open_to_edit("messy"), name, name)
+    :link_below_file => {
+      io.save("messy/.{name}", "")
+      add_link(name, ".{name}/a.pgm")
+    }
+    :looping_link => add_link(name, name)
   }
 }
 
@@ -673,7 +717,7 @@ fn add_entry(name: Str, entry: Entry) {
   match entry.way {
     :copied => io.save("messy/{name}", entry.shot.contents)
     :hard_link => file_details.make_hard_link("messy/{hidden}", "messy/{name}")
-    :link => file_details.make_symlink_below(io.Folder.open_to_edit("messy"), name, hidden)
+    :link => add_link(name, hidden)
   }
 }
 
@@ -740,11 +784,14 @@ test "a folder gives what it would without the screenshots that are excluded" (
     picked = picks.map(pick => pick % entries.size)
     unwanted = picked.map(number => entries[number].shot)
     var options = "--max-uses {max_uses} --distance {Int(are_apart)}", skipped = ""
+    var unread = List<Text>()
     for number, entry in entries {
       if entry.junk_before is some(junk) {
         add_junk("{10 + number}-junk.ppm", junk)
         if not picked.has(number) {
           skipped.add("mosaic: skipped {10 + number}-junk.ppm: {junk.reason}\n")
+        } else if junk.may_be_picture {
+          unread.push("{10 + number}-junk.ppm: {junk.reason}")
         }
       }
 
@@ -757,7 +804,11 @@ test "a folder gives what it would without the screenshots that are excluded" (
 
     patterns = picked.map(number => "--exclude '{10 + number}*'").join(" ")
     (ended, key, picture) = outcome("messy", "{options} {patterns}")
-    (tidy, tidy_key, tidy_picture) = if entries.all(entry => unwanted.has(entry.shot)) {
+    are_all_matched = Set.of(picked).size == entries.size
+    (tidy, tidy_key, tidy_picture) = if not unread.is_empty() and not are_all_matched {
+      message = "can't tell which files are copies of these excluded ones: {unread.join("; ")}"
+      (failure(2, message), none, none)
+    } else if entries.all(entry => unwanted.has(entry.shot)) {
       (failure(2, "the screenshots are all excluded"), none, none)
     } else {
       outcome("tidy", options)
