@@ -1,10 +1,7 @@
 # Notes
 
 ## Open questions
-- What if a favorite or a pin is also excluded? The ticket doesn't say, and either choice would break
-  rule 4 or rule 9. So the run stops with 2, names it and writes nothing.
-- Should excluding one copy of a screenshot exclude them all? It does, since they're one screenshot, and a
-  private chat mustn't come back under another name. So `--exclude '* (1).ppm'` drops the originals too.
+None.
 
 ## Rules that must always hold
 1. Every pixel of my wallpaper belongs to exactly one tile.
@@ -28,15 +25,16 @@
 - A link that leads out of the folder stops the run before any picture is read, even if it dangles, or
   comes back as ../shots/a.ppm does. The first is named. An absolute link is within the folder if it
   starts with the folder's real path, or with an absolute path that the command was given for it.
-- A file that I may not read, a link that loops and a file on a failing disk are skipped too. Running
-  out of open files stops the run, since that's no fault of a file's.
+- A file that I may not read, a link that loops and a file on a failing disk are skipped too, unless
+  they're excluded. Running out of open files stops the run, since that's no fault of a file's.
 - A faulty pin, a refused output, a link out of the folder, a favorite that isn't there or a damaged
   target stops the run before the screenshots are read, so no skipped files are named. So do patterns
   that match a favorite's name, a pin's or every name.
 - A pattern that only matches hidden files or other files matches no screenshot. Such patterns are
   reported first, then that every screenshot is excluded, and then the first excluded favorite or pin.
-- Excluded files are still read, to find their copies. One that can't be read as a picture has none, so
-  only its own name is left out. If all that can be read are excluded, they're said to be all excluded.
+- An excluded link into a folder that I may not enter stops the run, as a file that I may not read does.
+  An excluded folder or pipe never does, whatever its mode. If all that can be read are excluded, they're
+  said to be all excluded.
 - A screenshot that's in the mosaic stops the run if it can't be read again to be drawn, or if its
   crops then look different. One whose tiles were cut at the first reading is only read again if the
   system says that something was done to its file, which it does even if the modification time was put

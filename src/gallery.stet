@@ -50,7 +50,7 @@ pub fn has_file(folder: Path, file: io.Stat) -> Bool {
 // Where a screenshot's precut tiles start, and how its file was when they were cut.
 data Cutting { start: Size, stamp: Stamp }
 
-pub data Skipped { name: Text, message: Text }
+pub data Skipped { name: Text, why: Unreadable }
 
 // A screenshot's number is its place in `names`, which is sorted. So is `skipped`.
 pub type Gallery {
@@ -87,8 +87,8 @@ fn read_some(folder: Path, names: [Text], precut: Precut?) -> List<Reading> {
     seen = reader.read_views("{folder}/{name}", name, (width, height) => {
       views = screenshot.crop_views(width, height)
       if precut is some(plan) { views + plan.views(width, height) } else { views }
-    }) catch Unreadable(file) {
-      return Reading.skipped(Skipped { name, message: file.message })
+    }) catch Unreadable(why) {
+      return Reading.skipped(Skipped { name, why })
     }
 
     Reading.picture(name, seen)

@@ -28,12 +28,14 @@ test "a screenshot that changes after it was matched isn't drawn" {
   io.save("shots/a.pgm", each("P2 1 1 255 8", "P2 2 1 255 7 7", "P6 1 1 255 abc"))
   expect gallery.into_plan("shots", one_tile).draw("shots", 1, 1) fails Unreadable {
     message: "a.pgm: it changed while the mosaic was being made",
+    ..,
   }
 
   // It's too late to skip one.
   io.save("shots/a.pgm", "P2 1 1 255")
   expect gallery.into_plan("shots", one_tile).draw("shots", 1, 1) fails Unreadable {
     message: "a.pgm: it ends before its last pixel",
+    ..,
   }
 }
 
@@ -51,6 +53,7 @@ test "a change in place is noticed, even if the file's size and time stay the sa
   overwrite("shots/a.ppm", "P6 1 1 255 xyz")
   expect gallery.into_plan("shots", one_tile).draw("shots", 1, 1) fails Unreadable {
     message: "a.ppm: it changed while the mosaic was being made",
+    ..,
   }
 }
 
@@ -62,7 +65,7 @@ test "of several damaged screenshots, each is named in order" {
 
   gallery = Gallery.read("shots", list_names("shots"), none)
   expect gallery.names == List.filled_by(7, shot => "{10 + shot}.pgm")
-  expect gallery.skipped.map(file => file.message)
+  expect gallery.skipped.map(file => file.why.message)
     == List.filled_by(13, shot => "{17 + shot}.pgm: it isn't a PPM or PGM picture")
 }
 

@@ -182,7 +182,13 @@ fn explain_unmatched(patterns: [Text], options: Options) -> Failure {
 fn report_skipped(shots: Gallery, wanted: [Text], matched: Set<Text>, options: Options) {
   for file in shots.skipped {
     if matched.has(file.name) { continue }
-    Log.line("mosaic: skipped {system.unquoted_line(file.message)}")
+    Log.line("mosaic: skipped {system.unquoted_line(file.why.message)}")
+  }
+
+  unread = shots.skipped.filter(file => matched.has(file.name) and file.why.may_be_picture)
+  if not unread.is_empty() {
+    reasons = unread.map(file => file.why.message).join("; ")
+    fail bad_input("can't tell which files are copies of these excluded ones: {reasons}")
   }
 
   if wanted.first_where(name => not shots.names.has(name)) is some(name) {
@@ -402,6 +408,18 @@ fn run(options: Options) {
               found.key_name(shown) != found.key_name(name)
             }
           }
+        }
+      }
+  }
+
+  // Copies aren't looked for if a file that a pattern matches was skipped, but may be a picture.
+  claim before copies.find(_, _, _, _) {
+    last gallery.list_names returned listed
+      and last Gallery.read returned gathered
+      and every file in gathered.skipped {
+        if listed.has(file.name)
+            and any pattern in options.patterns { exclusions.matches(pattern, file.name) } {
+          not file.why.may_be_picture
         }
       }
   }

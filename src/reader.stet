@@ -13,9 +13,17 @@ const usual_piece_size = 256 * 1024
 // A file with a longer header is read whole.
 const max_header_size = 1024
 
-pub data Unreadable { message: Text }
+// `read_views` sets `may_be_picture` if access or the disk kept it from seeing what the file holds.
+pub data Unreadable { message: Text, may_be_picture: Bool = false }
 
 fn unreadable(name: Str, reason: Str) -> Unreadable { Unreadable { message: "{name}: {reason}" } }
+
+// Why a path couldn't be opened doesn't tell, since access to a folder or a pipe can be denied too.
+fn may_be_plain_file(path: Path) -> Bool {
+  // These are a link that loops, and one that takes a file for a folder.
+  stat = io.stat(path) catch e { return e.reason is not :invalid | :not_folder }
+  stat?.kind == :file
+}
 
 // Reads a whole picture. `name` is what to call it in a message.
 pub fn read_picture(path: Path, name: Str) -> Picture {
@@ -94,7 +102,10 @@ pub fn Reader.read_views(
       Problem(problem) => fail unreadable(name, problem.message)
       io.Error(error) => {
         if error.reason is :too_many | :canceled { fail error }
-        fail unreadable(name, "{error.reason}")
+        fail Unreadable {
+          ..unreadable(name, "{error.reason}"),
+          may_be_picture: may_be_plain_file(path),
+        }
       }
     }
   }
