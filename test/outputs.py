@@ -77,6 +77,15 @@ def check_same_bytes():
     check(shell(f"{COMMAND} -o pipe -k /dev/stdout > key.csv & cat pipe > got; wait $!"), read("got"))
 
 
+def check_descriptor_3():
+    assert shell(f"{COMMAND} -o wall.ppm -k key.csv").returncode == 0
+    mosaic, key = read("wall.ppm"), read("key.csv")
+    run = shell(f"{COMMAND} -o wall.ppm -k /dev/fd/3 3>> key.csv")
+    assert (run.returncode, read("key.csv")) == (0, b"old" + key), run
+    run = shell(f"{COMMAND} -o /dev/fd/3 -k key.csv 3> got")
+    assert (run.returncode, read("got"), read("key.csv")) == (0, mosaic, key), run
+
+
 def check_old_key_stays():
     """A mosaic that isn't all written exits with 3, and one place for both outputs with 2."""
     for code, line in [
@@ -116,5 +125,6 @@ os.mkfifo("shots/pipe")
 
 check_inputs_are_safe()
 check_same_bytes()
+check_descriptor_3()
 check_old_key_stays()
 check_key_that_is_turned()
