@@ -86,6 +86,28 @@ def check_descriptor_3():
     assert (run.returncode, read("got"), read("key.csv")) == (0, mosaic, key), run
 
 
+def check_nothing_is_lost():
+    """Whichever output goes to whichever descriptor, its file gets just those bytes at its end."""
+    assert shell(f"{COMMAND} -o wall.ppm -k key.csv").returncode == 0
+    mosaic, key = read("wall.ppm"), read("key.csv")
+    for (outputs, added, saved), number, (mode, kept), beside in itertools.product(
+            [("-o {} -k other", mosaic, key), ("-o other -k {}", key, mosaic),
+             ("-o /dev/fd/4 -k {} 4> other", key, mosaic)],
+            [0, 3, 9, 200], [(">>", b"before"), ("<>", b"before"), (">", b"")], ["", "1<> got"]):
+        line = f"{COMMAND} {outputs.format(f'/dev/fd/{number}')} {number}{mode} got {beside}"
+        run = shell(f"printf before > got; rm -f other; {line}")
+        assert (run.returncode, read("got"), read("other")) == (0, kept + added, saved), line
+
+    # Other programs may give it a file that has no name.
+    for outputs, added in [("-o /dev/fd/3 -k key.csv", mosaic), ("-o wall.ppm -k /dev/fd/3", key)]:
+        run = shell(f"exec 3>> gone; rm gone; printf before >&3; {COMMAND} {outputs} && cat /dev/fd/3")
+        assert (run.returncode, run.stdout) == (0, b"before" + added), outputs
+
+    # Several runs add to one file at once.
+    run = shell(f"for n in $(seq 12); do {COMMAND} -o /dev/null -k /dev/fd/3 3>> key.csv & done")
+    assert read("key.csv") == b"old" + 12 * key, run
+
+
 def check_old_key_stays():
     """A mosaic that isn't all written exits with 3, and one place for both outputs with 2."""
     for code, line in [
@@ -93,17 +115,25 @@ def check_old_key_stays():
         (3, "-o /dev/stdout -k key.csv > /dev/full"),
         (3, "-o /dev/stdout -k key.csv 1< wall.ppm"),
         (3, "-o pipe -k key.csv & head -c 1 pipe; wait $!"),
+        (3, "-o /dev/fd/3 -k key.csv 3< got"),
+        (3, "-o wall.ppm -k /dev/fd/3 3< key.csv"),
         (3, "-o /dev/stderr -k key.csv"),
         *((2, f"-o {out} -k /dev/stdout {ending}") for out in STANDARD_OUTPUTS
           for ending in ["| cat > got", "> got"]),
         (2, "-o /dev/stdout -k key.csv >> key.csv"),
         (2, "-o /dev/stdout -k /dev/stderr 2>&1 | cat"),
+        *((2, f"-o /dev/fd/3 -k {key} 3>> got") for key in ["/dev/fd/3", "/dev/fd/4 4>> got", "got"]),
+        (2, "-o got -k /dev/fd/3 3>> got"),
         (2, "-o pipe -k pipe"),
         (2, "-o pipe -k /dev/stdout 1<> pipe"),
         (2, "-o shots/pipe -k key.csv"),
     ]:
         run = shell(f"{COMMAND} {line}")
         assert (run.returncode, read("key.csv"), read("got")) == (code, b"old", b""), run
+
+    # The file can't grow past 1,000 KB, which leaves room for the key.
+    run = shell(f"ulimit -f 1000; {COMMAND} -o /dev/fd/3 -k key.csv 3> got")
+    assert (run.returncode, read("key.csv")) == (3, b"old"), run
 
 
 def check_key_that_is_turned():
@@ -126,5 +156,6 @@ os.mkfifo("shots/pipe")
 check_inputs_are_safe()
 check_same_bytes()
 check_descriptor_3()
+check_nothing_is_lost()
 check_old_key_stays()
 check_key_that_is_turned()
