@@ -76,10 +76,10 @@ data Failure { trouble: Trouble, message: Text }
 
 fn bad_input(message: Str) -> Failure { Failure { trouble: :bad_input, message } }
 
-// This compares where the paths lead, since the files may not exist yet. A stream always exists,
-// but may have no path.
+// This compares where the paths lead, since the files may not exist yet. A stream or a
+// descriptor always exists, but may have no path.
 fn check_distinct(out: Path, key: Path) {
-  are_same = if stream.of(out) is none {
+  are_same = if stream.of(out) is none and not stream.is_descriptor(key) {
     io.is_within(out, key) and io.is_within(key, out)
   } else {
     io.is_same_file(out, key)
@@ -239,6 +239,14 @@ fn explain(reason: NoFit, puzzle: Puzzle<Matcher>, names: [Text]) -> Failure {
   Failure { trouble: :no_fit, message }
 }
 
+fn save_key(path: Path, bytes: [u8]) {
+  claim never uses files except [files.read, io.save, stream.append]
+  claim before io.save(saved, _, _) { saved == path }
+  claim before stream.append(added_to, _) { added_to == path }
+
+  if stream.is_descriptor(path) { stream.append(path, bytes) } else { io.save(path, bytes) }
+}
+
 // The key is saved while the mosaic is a draft that's all on the disk, so that a full disk or a
 // mistake in either path leaves both of the old files as they were. A stream has no draft, so the
 // key is saved after it.
@@ -250,21 +258,21 @@ fn save(options: Options, mosaic: Picture, key_bytes: [u8]) {
 
       // Its reader may have taken any time, in which a link may have changed.
       check_outputs(options.target.path(), options.folder.path(), out, key)
-      io.save(key, key_bytes)
+      save_key(key, key_bytes)
       return
     }
 
     // /dev/null can't have a draft. It drops the mosaic, and any other device is refused.
     if io.stat(out)?.kind == :char_device {
       io.save_with(out, add => netpbm.write(mosaic, add))
-      io.save(key, key_bytes)
+      save_key(key, key_bytes)
       return
     }
 
     file_changes.save_by_writer(out, draft => {
       netpbm.write(mosaic, piece => draft.add(piece))
       draft.sync()
-      io.save(key, key_bytes)
+      save_key(key, key_bytes)
       check_distinct(out, key)  // On a disk that ignores case, this only shows once one exists.
     })
   } catch io.Error(e) {
@@ -452,7 +460,7 @@ fn run(options: Options) {
   // Nothing is saved over an input.
   claim never uses files except [
     files.read,
-    io.save,
+    save_key,
     io.save_with,
     file_changes.save_by_writer,
     Writer.add,
@@ -460,13 +468,13 @@ fn run(options: Options) {
     stream.send,
   ]
   claim before file_changes.save_by_writer(path, _, _) { may_save(path, options) }
-  claim before io.save(path, _, _) { may_save(path, options) }
+  claim before save_key(path, _) { may_save(path, options) }
   claim before io.save_with(path, _, _) { may_save(path, options) }
   claim before stream.send(_, path, _) { may_save(path, options) }
 
   // The key isn't saved until all of a streamed mosaic has been written, and is checked again then.
-  claim before stream.send(_, _, _) { io.save never called }
-  claim before io.save(path, _, _) {
+  claim before stream.send(_, _, _) { save_key never called }
+  claim before save_key(path, _) {
     if stream.send called {
       stream.send returned _ and after stream.send returned _ {
         is_no_input(path, options.target.path(), options.folder.path())

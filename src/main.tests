@@ -540,7 +540,7 @@ test "excluded files that may not be read stop the run, and each is named" with 
 }
 
 // More than a run on three screenshots makes.
-const most_calls = 150
+const most_calls = 250
 
 test "whichever calls to the disk fail, an excluded picture doesn't appear" with scenarios {
   with_pictures(() => {
