@@ -19,6 +19,7 @@ INPUTS = {
 # This mosaic is more than a pipe holds.
 COMMAND = '"$PROGRAM" target.pgm shots --width 1000 --height 500 --tile 500 --splits 0'
 STANDARD_OUTPUTS = ["/dev/stdout", "/dev/fd/1", "/proc/self/fd/1", "to-stdout"]
+SHARED = b"mosaic: the mosaic can't go to --out, since standard error goes there\n"
 
 
 def shell(line, stdout=subprocess.PIPE):
@@ -136,6 +137,12 @@ def check_old_key_stays():
     assert (run.returncode, read("key.csv")) == (3, b"old"), run
 
 
+def check_shared_with_messages():
+    for ending in ["> got 2>&1", "2>&1 | cat > got"]:
+        run = shell(f"{COMMAND} -o /dev/stdout -k key.csv {ending}")
+        assert (run.returncode, read("key.csv"), read("got")) == (2, b"old", SHARED), ending
+
+
 def check_key_that_is_turned():
     """A pipe's reader can take any time, in which the key's link may be turned to a screenshot."""
     os.symlink("key.csv", "turned")
@@ -158,4 +165,5 @@ check_same_bytes()
 check_descriptor_3()
 check_nothing_is_lost()
 check_old_key_stays()
+check_shared_with_messages()
 check_key_that_is_turned()
