@@ -457,6 +457,12 @@ fn run(options: Options) {
   claim never uses Console except [stream.send]
   claim never uses Stdout except [stream.send]
 
+  // The mosaic doesn't go where the messages do, and that's known before any screenshot is read.
+  claim before Gallery.read(_, _, _) { stream.gets_messages(options.out.path()) returned false }
+  claim before save(_, _, _) {
+    after gallery.Plan.draw returned _ { stream.gets_messages(options.out.path()) returned false }
+  }
+
   // Nothing is saved over an input.
   claim never uses files except [
     files.read,

@@ -50,6 +50,14 @@ pub fn of(path: Path) -> Stream? {
   }
 }
 
+// Whether this leads to /dev/null, which drops all that it's sent.
+pub fn is_null(path: Path) -> Bool { io.is_same_file(path, "/dev/null") }
+
+// Whether what's sent here would be mixed with the program's messages.
+pub fn gets_messages(path: Path) -> Bool {
+  io.is_same_file(path, "/dev/stderr") and not is_null(path)
+}
+
 // Whether this leads to something that's in no folder, as a shell's pipe is.
 pub fn has_no_name(path: Path) -> Bool {
   _ = io.real_path(path) catch io.Error { reason: :missing, .. } {

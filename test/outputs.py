@@ -118,7 +118,7 @@ def check_old_key_stays():
         (3, "-o pipe -k key.csv & head -c 1 pipe; wait $!"),
         (3, "-o /dev/fd/3 -k key.csv 3< got"),
         (3, "-o wall.ppm -k /dev/fd/3 3< key.csv"),
-        (3, "-o /dev/stderr -k key.csv"),
+        (2, "-o /dev/stderr -k key.csv"),
         *((2, f"-o {out} -k /dev/stdout {ending}") for out in STANDARD_OUTPUTS
           for ending in ["| cat > got", "> got"]),
         (2, "-o /dev/stdout -k key.csv >> key.csv"),
@@ -141,6 +141,41 @@ def check_shared_with_messages():
     for ending in ["> got 2>&1", "2>&1 | cat > got"]:
         run = shell(f"{COMMAND} -o /dev/stdout -k key.csv {ending}")
         assert (run.returncode, read("key.csv"), read("got")) == (2, b"old", SHARED), ending
+
+
+def check_no_message_in_mosaic():
+    """Wherever standard error goes, and by whichever name the mosaic would join it, it's refused before
+    a screenshot is read. Only /dev/null takes both, and the key may go with the messages."""
+    assert shell(f"{COMMAND} -o wall.ppm -k key.csv").returncode == 0
+    mosaic, key = read("wall.ppm"), read("key.csv")
+    os.symlink("got", "to-got")
+    os.symlink("/dev/stderr", "to-stderr")
+    descriptors = [*STANDARD_OUTPUTS, "/dev/stderr", "/dev/fd/2", "/dev/fd/3", "to-stderr"]
+    for line in [
+        *(f"-o {out} {ending}" for out in descriptors for ending in [
+            "> got 2>&1 3>&1", ">> got 2>> got 3>> got", "2>&1 3>&1 | cat > got",
+            "> pipe 2>&1 3>&1 & cat pipe > got; wait $!"]),
+        *(f"-o {out} 2> got" for out in ["got", "to-got", "/dev/stderr"]),
+        "-o pipe 2> pipe & cat pipe > got; wait $!",
+    ]:
+        run = shell(f"{COMMAND} -k key.csv {line}")
+        assert (run.returncode, read("key.csv"), read("got")) == (2, b"old", SHARED), line
+
+    ours, theirs = socket.socketpair()
+    with ours, theirs:
+        run = shell(f"{COMMAND} -o /dev/stdout -k key.csv 2>&1", theirs)
+        assert (run.returncode, read("key.csv"), ours.recv(1000)) == (2, b"old", SHARED)
+
+    for out in [*STANDARD_OUTPUTS, "/dev/null", "/dev/stderr", "/dev/fd/3"]:
+        run = shell(f"{COMMAND} -o {out} -k key.csv > /dev/null 2>&1 3>&1")
+        assert (run.returncode, read("key.csv")) == (0, key), out
+
+    for name, ending in itertools.product(["/dev/stdout", "/dev/stderr", "/dev/fd/3"],
+                                          ["> got 2>&1 3>&1", ">> got 2>> got 3>> got"]):
+        run = shell(f"{COMMAND} -o wall.ppm -k {name} {ending}")
+        before, _, after = read("got").partition(key)
+        assert (run.returncode, read("wall.ppm")) == (0, mosaic), (name, ending)
+        assert before.count(b"mosaic: skipped") == 2 and after.startswith(b"tiles: "), (name, ending)
 
 
 def check_key_that_is_turned():
@@ -166,4 +201,5 @@ check_descriptor_3()
 check_nothing_is_lost()
 check_old_key_stays()
 check_shared_with_messages()
+check_no_message_in_mosaic()
 check_key_that_is_turned()
