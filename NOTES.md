@@ -18,7 +18,8 @@ None.
 8. Extra copies and skipped files change nothing: the mosaic and the key are those of the folder
    without them. A name that I exclude isn't an extra one.
 9. No tile shows a screenshot that I excluded, under any of its names.
-10. If a run exits with 0, a file that I appended an output to has lost nothing.
+10. If a run exits with 0, my mosaic has no message in it, and a file that I appended an output to
+    has lost nothing.
 
 ## Other rules
 - The screenshots are the files directly in the folder that end in .ppm, .pgm or .pnm, in any case.
@@ -69,8 +70,8 @@ None.
 - Two files are both written in full before either is replaced. The key is replaced first, so a crash or
   a disk error just then can leave a new key beside the old mosaic.
 - A mosaic that's streamed goes before its key, so it's been sent even if the key then can't be saved.
-  A named pipe waits for its reader. The mosaic can't go to a terminal or to standard error, and the
-  key can't go to a named pipe.
+  A named pipe waits for its reader. The mosaic can't go to a terminal, and the key can't go to a named
+  pipe.
 - A descriptor other than 1 and 2 has its file opened again, so I have to be allowed to write that file,
   and the descriptor's own position doesn't move. One that's only open for reading exits with 3. An
   output that fails partway leaves that part at the file's end. A link to such a descriptor is refused.

@@ -128,6 +128,10 @@ fn check_outputs(target: Path, folder: Path, out: Path, key: Path) {
     is_no_input(out, target, folder) and is_no_input(key, target, folder)
   }
 
+  if stream.gets_messages(out) {
+    fail bad_input("the mosaic can't go to --out, since standard error goes there")
+  }
+
   // A save follows a link even to a file that isn't there yet, but these comparisons wouldn't.
   out_file = if stream.of(out) is none { file_details.resolve_link(out) } else { out }
   key_file = file_details.resolve_link(key)
@@ -262,9 +266,8 @@ fn save(options: Options, mosaic: Picture, key_bytes: [u8]) {
       return
     }
 
-    // /dev/null can't have a draft. It drops the mosaic, and any other device is refused.
-    if io.stat(out)?.kind == :char_device {
-      io.save_with(out, add => netpbm.write(mosaic, add))
+    // /dev/null can't have a draft, and would only drop the mosaic. Any other device is refused.
+    if stream.is_null(out) {
       save_key(key, key_bytes)
       return
     }
@@ -467,7 +470,6 @@ fn run(options: Options) {
   claim never uses files except [
     files.read,
     save_key,
-    io.save_with,
     file_changes.save_by_writer,
     Writer.add,
     Writer.sync,
@@ -475,7 +477,6 @@ fn run(options: Options) {
   ]
   claim before file_changes.save_by_writer(path, _, _) { may_save(path, options) }
   claim before save_key(path, _) { may_save(path, options) }
-  claim before io.save_with(path, _, _) { may_save(path, options) }
   claim before stream.send(_, path, _) { may_save(path, options) }
 
   // The key isn't saved until all of a streamed mosaic has been written, and is checked again then.

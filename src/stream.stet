@@ -35,19 +35,14 @@ pub fn append(path: Path, bytes: [u8]) {
   file_details.append(path, bytes, 0o666)
 }
 
-// Returns none for any other place. Pixels would garble a terminal, and messages would garble them
-// on standard error.
+// Returns none for any other place. Pixels would garble a terminal.
 pub fn of(path: Path) -> Stream? {
   if is_descriptor(path) { return :descriptor }
   if io.stat_no_follow(path)?.kind == :link and io.is_same_file(path, "/dev/stdout") {
     return if Terminal.is_terminal(:output) { none } else { :standard_output }
   }
 
-  if io.stat(path)?.kind == :pipe and not io.is_same_file(path, "/dev/stderr") {
-    :pipe
-  } else {
-    none
-  }
+  if io.stat(path)?.kind == :pipe { :pipe } else { none }
 }
 
 // Whether this leads to /dev/null, which drops all that it's sent.
