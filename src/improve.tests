@@ -115,6 +115,28 @@ test "the search makes the same moves as a plain one" (seed: u16) {
   _ = search_both_ways(puzzle, puzzle, sim.one_of([1, 2, 1000]))
 }
 
+// A few screenshots fill up to 150 cells, with about as many uses as that takes.
+fn puzzle_with_many_uses(seed: Int) -> Puzzle<Given> {
+  var rng = random.new(seed)
+  (shot_count, cell_count) = (2 + Sim.below(14), 20 + Sim.below(131))
+  max_uses = cell_count.ceil_div(shot_count) + sim.one_of([0, 1, 5, 1000])
+  spread = sim.one_of([2, 10, 1000])
+  flaws = List.filled_by(shot_count, _ => rng.below(spread))
+  rows = List.filled_by(cell_count, _ => flaws.map(flaw => i32(flaw + rng.below(spread))))
+  Puzzle {
+    ..grid(1 + Sim.below(16), rows, max_uses, Sim.below(1 + shot_count / 6)),
+    importance: rows.map(_ => 1 + rng.below(4)),
+    favorites: Favorites {
+      shots: Set.of(List<Size>.filled_by(Sim.below(6), _ => rng.below(shot_count))),
+    },
+  }
+}
+
+test "it does so when each screenshot has many tiles" (seed: u16) {
+  puzzle = with_any_pins(with_any_sizes(puzzle_with_many_uses(seed)))
+  _ = search_both_ways(puzzle, puzzle, sim.one_of([1, 2, 1000]))
+}
+
 test "it does so across a table's pages and a shortlist's sections" (seed: u16) {
   puzzle = crowded_puzzle(seed, sim.one_of([208, 209, 256, 257, 417, 513, 200 + Sim.below(900)]))
   _ = search_both_ways(puzzle, puzzle, sim.one_of([1, 2, 1000]))

@@ -459,6 +459,46 @@ fn beside_chat(options: Str) -> (CommandResult, List<Text>) {
 const two_of_two = "tiles: 2, screenshots used: 2 of 2, swaps: 0\n"
 const without_chat: List<Text> = ["0,0,1,1,cave.pgm,0,0,1,76800", "1,0,1,1,snow.pgm,0,0,1,0"]
 
+test "with many uses each, the screenshots go where they gain the most" with scenarios {
+  with_pictures(() => {
+    shots: List<(Str, Int)> = [("dark.pgm", 60), ("light.pgm", 200)]
+    (_, rows) =
+      gray_row([90, 95, 80, 85, 70, 10, 20, 30, 5, 15], shots, "--max-uses 5 --distance 0")
+    expect rows == [
+      "0,0,1,1,light.pgm,0,0,1,2323200",
+      "1,0,1,1,light.pgm,0,0,1,2116800",
+      "2,0,1,1,light.pgm,0,0,1,2764800",
+      "3,0,1,1,light.pgm,0,0,1,2539200",
+      "4,0,1,1,light.pgm,0,0,1,3244800",
+      "5,0,1,1,dark.pgm,0,0,1,480000",
+      "6,0,1,1,dark.pgm,0,0,1,307200",
+      "7,0,1,1,dark.pgm,0,0,1,172800",
+      "8,0,1,1,dark.pgm,0,0,1,580800",
+      "9,0,1,1,dark.pgm,0,0,1,388800",
+    ]
+  })
+}
+
+test "a pinned screenshot's other tiles are swapped" with scenarios {
+  with_pictures(() => {
+    shots: List<(Str, Int)> = [("dark.pgm", 40), ("light.pgm", 200), ("boss.pgm", 120)]
+    (_, rows) = gray_row(
+      [60, 70, 50, 20, 80, 10, 55],
+      shots,
+      "--max-uses 3 --distance 0 --pin 3,0,1,boss.pgm",
+    )
+    expect rows == [
+      "0,0,1,1,boss.pgm,0,0,1,691200",
+      "1,0,1,1,boss.pgm,0,0,1,480000",
+      "2,0,1,1,dark.pgm,0,0,1,19200",
+      "3,0,1,1,boss.pgm,0,0,1,1920000",
+      "4,0,1,1,light.pgm,0,0,1,2764800",
+      "5,0,1,1,dark.pgm,0,0,1,172800",
+      "6,0,1,1,dark.pgm,0,0,1,43200",
+    ]
+  })
+}
+
 test "an excluded screenshot gets no tile, and counts in no total" with scenarios {
   with_pictures(() => {
     expect beside_chat("--exclude chat.pgm") == (CommandResult { stderr: two_of_two }, without_chat)

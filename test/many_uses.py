@@ -4,6 +4,7 @@ import hashlib
 import math
 import os
 import pathlib
+import random
 import resource
 import subprocess
 import sys
@@ -48,3 +49,12 @@ for count, options, checksum in [
 ]:
     make_quickly("target.ppm", count, options)
     assert hashlib.sha256(pathlib.Path("key.csv").read_bytes()).hexdigest().startswith(checksum), options
+
+# Other sizes and limits, with a pin, favorites, and a target in which no two cells are alike.
+rng = random.Random(0)
+pathlib.Path("noise.ppm").write_bytes(b"P6 640 180 255\n" + rng.randbytes(640 * 180 * 3))
+for target, tile, tile_count in [("target.ppm", 20, 22_700), ("noise.ppm", 80, 18_500)] * 5:
+    count = rng.choice([12, 40, 150, 400])
+    uses = math.ceil(tile_count / count * rng.choice([1.01, 1.5, 10]))
+    options = f"--tile {tile} --max-uses {uses} --distance {rng.choice([0, 1, count // 10])}"
+    make_quickly(target, count, options + rng.choice(["", " --pin 0,0,8,0001.ppm -f 0002.ppm -f 0003.ppm"]))
