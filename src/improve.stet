@@ -2,18 +2,16 @@
 // importance.
 import parallel
 import ./board { Board }
+import ./crowd { Crowd }
 import ./favorites { Favorites }
+import ./offer { Offer, Swap }
 import ./puzzle { Puzzle }
 import ./scores { Match, Scores, Table }
 import ./shortlist { Shortlist }
 
-// A cell takes `shot`, and gives its own screenshot to `partner`, which had `shot`. With no partner
-// it takes one of that screenshot's spare uses.
-data Swap { shot: Size, partner: Size? }
-
-// A swap that lowers the total by `gain`, and that the limits on its `shot` allow. That stays so
-// until the cell changes or that screenshot moves. The scores are those after the swap.
-data Offer { swap: Swap, gain: Int, score: i32, partner_score: i32 = 0 }
+// A board is a crowd if the average tile's screenshot has this many tiles. With fewer, it's about
+// as quick to try them all as partners. The number makes no difference to the mosaic.
+const usual_crowd_size = 32
 
 // What's remembered between swaps. Times are counts of the swaps made so far.
 type Search {
@@ -24,6 +22,7 @@ type Search {
   moved_at: List<Int>,          // when each screenshot's tiles last changed
   moves: List<[Size; 2]> = [],  // the screenshots that each swap moved
   worsened: Set<Size> = Set(),  // the cells that may have outgrown their shortlists
+  crowd: Crowd?,                // finds the offers instead, if the board is one
   table: Table = Table.new(),   // scratch space
 }
 
@@ -31,14 +30,17 @@ fn Search.new<S: Scores>(
   board: Board,
   puzzle: Puzzle<S>,
   take shortlists: List<Shortlist>,
+  crowd_size: Size,
 ) -> Search {
   cell_count = board.shots.size
+  is_crowded = board.holders.sum(cells => cells.size * cells.size) >= crowd_size * cell_count
   var search = Search {
     own_scores: List.filled(cell_count, 0),
     shortlists,
     offers: List.filled(cell_count, List<Offer>()),
     searched_at: List.filled(cell_count, -1),
     moved_at: List.filled(board.holders.size, 0),
+    crowd: if is_crowded { Crowd.new(board) } else { none },
   }
 
   for shot, cells in board.holders {
@@ -133,9 +135,23 @@ fn Search.update_offers(edit self, cell: Size, new_offers: [Offer]) {
   @searched_at[cell] = @moves.size
 }
 
+// Brings one cell's offers up to date. A crowd only gives its best.
+fn Search.find_offers<S: Scores>(edit self, board: Board, puzzle: Puzzle<S>, cell: Size) {
+  @extend_shortlists(puzzle, [cell])
+  if edit @crowd is some(crowd) {
+    best = crowd.best_offer(board, puzzle, @own_scores, cell, @shortlists[cell])
+    @offers[cell] = if best is some(offer) { [offer] } else { [] }
+    @searched_at[cell] = @moves.size
+  } else {
+    @update_offers(cell, @new_offers(board, puzzle, cell))
+  }
+}
+
 // Does most of the work of these cells' turns ahead of time, on all cores.
 fn Search.prepare<S: Scores>(edit self, board: Board, puzzle: Puzzle<S>, cells: [Size]) {
   @extend_shortlists(puzzle, cells)
+  if @crowd is not none { return }  // Its turns are too short to be worth sharing out.
+
   found = parallel.map(cells, cell => @new_offers(board, puzzle, cell))
   for i, cell in cells { @update_offers(cell, found[i]) }
 }
@@ -190,10 +206,7 @@ fn Search.improve_cell<S: Scores>(edit self, edit board: Board, puzzle: Puzzle<S
   claim if puzzle.favorites.are_shown(old board) { puzzle.favorites.are_shown(board) }
   claim if (old board).is_full() { board.is_full() }
 
-  if @searched_at[cell] < @moves.size {
-    @extend_shortlists(puzzle, [cell])
-    @update_offers(cell, @new_offers(board, puzzle, cell))
-  }
+  if @searched_at[cell] < @moves.size { @find_offers(board, puzzle, cell) }
 
   offer = best_offer(@offers[cell], board, puzzle.favorites, cell) else return
   (own, shot) = (board.shot_in(cell), offer.swap.shot)
@@ -221,6 +234,11 @@ fn Search.improve_cell<S: Scores>(edit self, edit board: Board, puzzle: Puzzle<S
   }
 
   @note_change(cell, offer.score)
+  if edit @crowd is some(crowd) {
+    if offer.swap.partner is some(partner) { crowd.note_change(board, partner, shot) }
+    crowd.note_change(board, cell, own)
+  }
+
   @moves.push([own, shot])
   @moved_at[own] = @moves.size
   @moved_at[shot] = @moves.size
@@ -243,6 +261,7 @@ pub fn improve<S: Scores>(
   puzzle: Puzzle<S>,
   take shortlists: List<Shortlist>,
   rounds: Size,
+  crowd_size: Size = usual_crowd_size,
 ) -> Outcome {
   claim if puzzle.favorites.are_shown(old board) { puzzle.favorites.are_shown(board) }
   claim if (old board).is_full() { board.is_full() }
@@ -251,7 +270,7 @@ pub fn improve<S: Scores>(
     and board.pins == old board.pins
 
   order = puzzle.cells_by_importance()
-  var search = Search.new(board, puzzle, shortlists)
+  var search = Search.new(board, puzzle, shortlists, crowd_size)
   for _ in 0..rounds {
     swaps_before = search.moves.size
     for cells in order.chunks(puzzle.batch_size) {

@@ -12,7 +12,7 @@ import ./thumbnail { Thumbnail }
 fn improved(puzzle: Puzzle<Given>, rounds: Size = 1000) -> List<Int> {
   var shortlists = empty_shortlists(puzzle)
   var board = fill(puzzle, edit shortlists)
-  _ = improve(edit board, puzzle, shortlists, rounds)
+  _ = improve(edit board, puzzle, shortlists, rounds, crowd_size: Sim.below(4))
   shots_of(board)
 }
 
@@ -103,11 +103,17 @@ fn search_both_ways<S: Scores>(
 
   var expected = plain_fill(plain) else panic("only the plain search failed")
   expect board.holders == expected.holders
-  Outcome { swaps, scores } = improve(edit board, puzzle, shortlists, rounds)
-  expect plain_improve(edit expected, plain, rounds) == swaps
-  expect board.holders == expected.holders
-  for cell, shot in shots_of(board) { expect scores[cell] == plain.scores.get(cell, shot) }
-  (board, swaps)
+  expected_swaps = plain_improve(edit expected, plain, rounds)
+
+  // Any board is a crowd by the first size, and none is by the second.
+  for crowd_size in [0, board.shots.size + 1] {
+    var changed = copy board
+    Outcome { swaps, scores } = improve(edit changed, puzzle, shortlists, rounds, crowd_size)
+    expect swaps == expected_swaps and changed.holders == expected.holders
+    for cell, shot in shots_of(changed) { expect scores[cell] == plain.scores.get(cell, shot) }
+  }
+
+  (expected, expected_swaps)
 }
 
 test "the search makes the same moves as a plain one" (seed: u16) {
