@@ -22,8 +22,8 @@ import ./pins { FaultyPins, Pin }
 import ./precut
 import ./puzzle { Puzzle }
 import ./reader { Unreadable }
-import ./scores { Matcher }
 import ./screenshot { Screenshot }
+import ./shared_scores { SharedScores }
 import ./shortlist { Shortlist }
 import ./stream
 import ./thumbnail { Detail }
@@ -207,7 +207,7 @@ fn report_skipped(shots: Gallery, wanted: [Text], matched: Set<Text>, options: O
 fn count_tiles(count: Int) -> Text { count.with_noun("tile", "tiles") }
 
 // A complaint about each screenshot whose pins alone break a limit.
-fn explain_pins(puzzle: Puzzle<Matcher>, names: [Text]) -> List<Text> {
+fn explain_pins(puzzle: Puzzle<SharedScores>, names: [Text]) -> List<Text> {
   puzzle.overpinned().map(shot => {
     if puzzle.is_pinned_too_often(shot) {
       "{names[shot]} is pinned more often than --max-uses allows"
@@ -217,7 +217,7 @@ fn explain_pins(puzzle: Puzzle<Matcher>, names: [Text]) -> List<Text> {
   })
 }
 
-fn explain_favorites(puzzle: Puzzle<Matcher>) -> Text {
+fn explain_favorites(puzzle: Puzzle<SharedScores>) -> Text {
   (count, size, room) = (puzzle.favorites.shots.size, puzzle.favorites.size, puzzle.roomy_count())
   if size == 1 and puzzle.pins.is_empty() {
     return "{count} favorites can't fit in {count_tiles(room)}"
@@ -227,7 +227,7 @@ fn explain_favorites(puzzle: Puzzle<Matcher>) -> Text {
   "the favorites can't fit{place} at --favorite-size {size}: {room} of {count} would"
 }
 
-fn explain(reason: NoFit, puzzle: Puzzle<Matcher>, names: [Text]) -> Failure {
+fn explain(reason: NoFit, puzzle: Puzzle<SharedScores>, names: [Text]) -> Failure {
   cell_count = puzzle.areas.size
   message = match reason {
     :too_many_favorites => (explain_pins(puzzle, names) + [explain_favorites(puzzle)]).join("; ")
@@ -336,7 +336,7 @@ fn arrange(
   puzzle = Puzzle {
     areas: all_cells.map(cell => cell.area),
     importance: all_cells.map(cell => cell.importance()),
-    scores: Matcher.new(all_cells.map(cell => cell.thumbnail), screenshots),
+    scores: SharedScores.new(all_cells.map(cell => cell.thumbnail), screenshots),
     limits: Limits { max_uses: options.max_uses, distance: options.distance },
     pins: pinned,
     favorites,

@@ -512,7 +512,7 @@ simd fn score_shot(
 
 // With this few screenshots, each has many tiles and moves all the time, so the swaps ask for the
 // same scores again and again. Keeping them all takes just 2 KB a cell.
-const few_shots = 512
+pub const few_shots = 512
 
 // Works out scores from the thumbnails.
 pub type Matcher {
@@ -539,6 +539,7 @@ pub fn Matcher.new(
   screenshots: [Screenshot],
   few: Size = few_shots,
 ) -> Matcher {
+  from screenshots
   claim result.screenshots == screenshots
   claim every cell in 0..cells.size {
     every shot, screenshot in screenshots {
