@@ -275,7 +275,14 @@ pub fn improve<S: Scores>(
     swaps_before = search.moves.size
     for cells in order.chunks(puzzle.batch_size) {
       search.prepare(board, puzzle, cells)
-      for cell in cells { search.improve_cell(edit board, puzzle, cell) }
+      for i, cell in cells {
+        // A crowd goes through each cell's whole shortlist.
+        if search.crowd is not none and cells.get(i + 1) is some(next) {
+          search.shortlists[next].prefetch()
+        }
+
+        search.improve_cell(edit board, puzzle, cell)
+      }
     }
 
     if search.moves.size == swaps_before { break }

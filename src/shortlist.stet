@@ -93,6 +93,12 @@ pub simd fn Shortlist.of(table: Table, row: Size, limit: i32) -> Shortlist {
 
 pub fn Shortlist.count(self) -> Size { @entries.size }
 
+// Starts to load it into the processor's cache, which takes 16 entries at a time.
+pub fn Shortlist.prefetch(self) {
+  @starts.prefetch(0)
+  for at in 0..@entries.size by 16 { @entries.prefetch(at) }
+}
+
 fn Shortlist.section(self, number: Size) -> [u32] { @entries[@starts[number]..@starts[number + 1]] }
 
 fn unpack(section: Size, entry: u32) -> Match {
