@@ -1,7 +1,9 @@
 # Notes
 
 ## Open questions
-None.
+- Does `-k log 2>> log` count as appending to log? It doesn't now. The key may share standard error, and
+  an output that's named by its own path replaces that file, so what log held is lost. `-k /dev/stderr`
+  keeps it.
 
 ## Rules that must always hold
 1. Every pixel of my wallpaper belongs to exactly one tile.
