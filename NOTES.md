@@ -77,5 +77,6 @@
 - A descriptor other than 1 and 2 has its file opened again, so I have to be allowed to write that file,
   and the descriptor's own position doesn't move. One that's only open for reading exits with 3. An
   output that fails partway leaves that part at the file's end. A link to such a descriptor is refused.
+  Standard output and standard error are written where they stand, so `1<> file` overwrites its start.
 - The key has file names as they are, with no guard against a spreadsheet reading one as a formula.
 - No side of a picture or a screen may be over 1,000,000 pixels.

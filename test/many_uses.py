@@ -1,5 +1,8 @@
 #!/usr/bin/env python3
-"""Checks that swaps stay quick and small when each screenshot has hundreds of tiles."""
+"""Checks that swaps stay quick and small when each screenshot has hundreds of tiles.
+
+It takes about 20 s under `stet test --thorough --scripts`, but minutes on the slow build that's used
+without `--thorough`."""
 import hashlib
 import math
 import os
