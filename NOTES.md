@@ -1,10 +1,5 @@
 # Notes
 
-## Open questions
-- Does `-k log 2>> log` count as appending to log? It doesn't now. The key may share standard error, and
-  an output that's named by its own path replaces that file, so what log held is lost. `-k /dev/stderr`
-  keeps it.
-
 ## Rules that must always hold
 1. Every pixel of my wallpaper belongs to exactly one tile.
 2. No picture is used more often than I allowed, however many exact copies of it I have. Pinned tiles
@@ -69,6 +64,8 @@
   the cells that were still empty. It then says that it found no way, and never bends a limit.
 - The same files and options always give the same mosaic, on any number of cores.
 - Neither output may be in the screenshots' folder, or be a descriptor that's open on a screenshot.
+- An output that's named by its own path replaces that file, even with `-k log 2>> log`. That isn't
+  appending, as `-k /dev/stderr 2>> log` is.
 - Two files are both written in full before either is replaced. The key is replaced first, so a crash or
   a disk error just then can leave a new key beside the old mosaic.
 - A mosaic that's streamed goes before its key, so it's been sent even if the key then can't be saved.
