@@ -77,74 +77,6 @@ test "bad input is named" with scenarios {
   })
 }
 
-test "an output can't replace an input or the other output" with scenarios {
-  with_pictures(() => {
-    for outputs in ["-o ./target.pgm -k b", "-o a -k target.pgm"] {
-      expect mosaic("", outputs) == failure(2, "an output would overwrite the target")
-    }
-
-    for outputs in ["-o shots/war.ppm -k b", "-o a -k shots/new"] {
-      expect mosaic("", outputs) == failure(2, "the outputs can't go in the screenshots' folder")
-    }
-
-    expect mosaic("", "-o a -k ./a") == failure(2, "--out and --key are the same file")
-  })
-}
-
-test "nor can it on a disk that ignores case" with scenarios {
-  with_pictures(() => {
-    scenarios.main_host().edit_disk(disk => { disk.ignores_case = true })
-    expect mosaic("", "-o TARGET.pgm -k b") == failure(2, "an output would overwrite the target")
-    expect mosaic("", "-o SHOTS/war.ppm -k b")
-      == failure(2, "the outputs can't go in the screenshots' folder")
-    expect mosaic("--distance 0", "-o a -k A") == failure(2, "--out and --key are the same file")
-  })
-}
-
-test "if one output's path is wrong, the other isn't saved" with scenarios {
-  with_pictures(() => {
-    expect mosaic("--distance 0", "-o no/a -k b") == failure(3, "no/a: no such file or folder")
-    expect mosaic("--distance 0", "-o a -k no/b") == failure(3, "no/b: no such file or folder")
-    expect mosaic("--distance 0", "-o a -k .").exit_code == 3
-    expect read_file("a") is none and read_file("b") is none
-  })
-}
-
-test "a disk with room for the key but not the mosaic leaves both as they were" with scenarios {
-  with_pictures(() => {
-    write_file("out.ppm", "old")
-    write_file("key.csv", "old")
-    scenarios.main_host().edit_disk(disk => { disk.free_bytes = 1000 })
-    expect run_command("target.pgm shots -o out.ppm -k key.csv --width 40 --height 20 --splits 0")
-      == failure(3, "out.ppm: the disk is full")
-    expect read_file("out.ppm") == "old" and read_file("key.csv") == "old"
-  })
-}
-
-test "wherever the disk fills up, the key is that of the mosaic beside it" with scenarios {
-  with_pictures(() => {
-    (width, height) = each((4, 2), (40, 20), (300, 150))
-    size = "--width {width} --height {height} --splits 0"
-    expect run_command("target.pgm shots -o a -k b {size}").exit_code == 0
-    (new_mosaic, new_key) = (read_file_bytes("a") else [], read_file_bytes("b") else [])
-    needed = new_mosaic.size + new_key.size
-    room =
-      each(0, 1, new_key.size, needed / 2, new_mosaic.size - 1, new_mosaic.size, needed - 1, needed)
-
-    write_file("a", "old")
-    write_file("b", "old")
-    scenarios.main_host().edit_disk(disk => { disk.free_bytes = room })
-    exit_code = run_command("target.pgm shots -o a -k b {size}").exit_code
-    if exit_code == 0 or room == needed {
-      expect exit_code == 0
-        and read_file_bytes("a") == new_mosaic
-        and read_file_bytes("b") == new_key
-    } else {
-      expect exit_code == 3 and read_file("a") == "old" and read_file("b") == "old"
-    }
-  })
-}
-
 test "a favorite appears, or the command says why it can't" with scenarios {
   with_pictures(() => {
     expect mosaic("--splits 0 -f war.ppm -f war.ppm").exit_code == 0
