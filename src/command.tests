@@ -41,6 +41,9 @@ pub fn refusal(exit_code: u8, message: Str, warnings: Str = "") -> Outcome {
   Outcome { ended: failure(exit_code, message, warnings) }
 }
 
+// The name and the contents of each file in the screenshots' folder.
+pub type Shots = List<(Text, Text)>
+
 // A picture of one gray pixel.
 pub fn gray(shade: Int) -> Text { "P2 1 1 255 {shade}\n" }
 
@@ -48,7 +51,7 @@ pub fn add_shot(name: Str, contents: Str) { write_file("shots/{name}", contents)
 
 // Starts a machine that has a target with these rows of grays, and these files in the screenshots'
 // folder. The scene's command is for a screen of the target's size.
-pub fn with_pictures(target: [List<Int>], shots: [(Str, Text)], scene: fn(Command)) {
+pub fn with_pictures(target: [List<Int>], shots: Shots, scene: fn(Command)) {
   (width, height) = (target[0].size, target.size)
   shades = target.flat_map(row => row.map(shade => "{shade}")).join(" ")
   scenarios.run(main.main, autostart: false, () => {
@@ -60,7 +63,7 @@ pub fn with_pictures(target: [List<Int>], shots: [(Str, Text)], scene: fn(Comman
 
 // The target is 4 by 2. Its left half is dark, and its right half is a checkerboard.
 pub fn with_checkerboard(scene: fn(Command)) {
-  shots: List<(Str, Text)> = [
+  shots: Shots = [
     ("cave.pgm", gray(9)),
     ("night.PPM", "P3 1 1 255 0 0 1"),
     ("snow.pnm", gray(255)),

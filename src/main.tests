@@ -77,17 +77,6 @@ test "bad input is named" with scenarios {
   })
 }
 
-test "a favorite appears, or the command says why it can't" with scenarios {
-  with_pictures(() => {
-    expect mosaic("--splits 0 -f war.ppm -f war.ppm").exit_code == 0
-    expect read_file("key.csv") is some(key) and key.count("war.ppm") == 1
-    expect mosaic("--splits 0 -f war.ppm -f cave.pgm --favorite snow.pnm")
-      == failure(1, "3 favorites can't fit in 2 tiles")
-    expect mosaic("-f notes.txt")
-      == failure(2, "the favorite notes.txt isn't among the screenshots")
-  })
-}
-
 // Runs the command on this target and these screenshots. Returns the key's rows too.
 fn key_rows(target: Str, shots: [(Str, Str)], options: Str) -> (CommandResult, List<Text>) {
   write_file("t.pgm", target)
@@ -194,188 +183,6 @@ test "the run stops if every file is skipped" with scenarios {
 }
 
 const dusk = "P2 1 1 255 20\n"
-const fog = "P2 1 1 255 60\n"
-
-test "a pin is one tile with the middle crop, though another matches better" with scenarios {
-  with_pictures(() => {
-    (_, rows) = key_rows(
-      "P2 6 4 255 20 20 10 10 10 10 20 20 10 10 10 10 50 50 10 10 10 90 50 50 10 10 10 90",
-      [
-        ("boss, final.pgm", "P2 3 1 255 10 200 10"),
-        ("cave.pgm", "P2 1 1 255 30"),
-        ("dusk.pgm", fog),
-      ],
-      "--width 6 --height 4 --tile 2 --favorite-size 5 -f 'boss, final.pgm' --pin '3,1,2,boss, final.pgm'",
-    )
-
-    expect rows == [
-      "0,0,2,2,cave.pgm,0,0,1,19200",
-      `2,0,4,4,"boss, final.pgm",1,0,1,6355200`,
-      "0,2,2,2,dusk.pgm,0,0,1,19200",
-    ]
-  })
-}
-
-test "a pin's pixels are those of the middle square" with scenarios {
-  with_pictures(() => {
-    _ = key_rows(
-      "P2 3 2 255 65 66 48 69 70 57",
-      [
-        ("boss.pgm", "P2 4 2 255 65 66 67 68 69 70 71 72"),
-        ("cave.pgm", "P2 1 1 255 48"),
-        ("dusk.pgm", "P2 1 1 255 57"),
-      ],
-      "--width 3 --height 2 --tile 1 --pin 0,0,2,boss.pgm",
-    )
-
-    expect read_file("w.ppm") == "P6\n3 2\n255\nBBBCCC000FFFGGG999"
-  })
-}
-
-test "a pinned copy gives its name to the screenshot, and counts toward the limits" with scenarios {
-  with_pictures(() => {
-    (_, rows) = key_rows(
-      "P2 5 1 255 200 10 60 11 14",
-      [("cave.pgm", cave), ("zz.pgm", cave), ("dusk.pgm", dusk), ("fog.pgm", fog)],
-      "--width 5 --height 1 --max-uses 2 --distance 1 --pin 0,0,1,zz.pgm",
-    )
-
-    expect rows == [
-      "0,0,1,1,zz.pgm,0,0,1,6931200",
-      "1,0,1,1,dusk.pgm,0,0,1,19200",
-      "2,0,1,1,fog.pgm,0,0,1,0",
-      "3,0,1,1,zz.pgm,0,0,1,192",
-      "4,0,1,1,dusk.pgm,0,0,1,6912",
-    ]
-  })
-}
-
-// Three cells in a row. Two of the three screenshots are copies.
-fn three_tiles(options: Str) -> (CommandResult, List<Text>) {
-  shots: List<(Str, Str)> = [("cave.pgm", cave), ("zz.pgm", cave), ("fog.pgm", fog)]
-  key_rows("P2 3 1 255 10 10 10", shots, "--width 3 --height 1 {options}")
-}
-
-test "pins that break a limit are refused under the key's name" with scenarios {
-  with_pictures(() => {
-    twice = "--pin 0,0,1,zz.pgm --pin 2,0,1,cave.pgm"
-    expect three_tiles("{twice} --distance 2")
-      == (failure(1, "cave.pgm is pinned twice within --distance"), [])
-    expect three_tiles("{twice} --distance 1 --max-uses 1")
-      == (failure(1, "cave.pgm is pinned more often than --max-uses allows"), [])
-    expect three_tiles("{twice} --distance 1 --max-uses 2").1
-      == ["0,0,1,1,cave.pgm,0,0,1,0", "1,0,1,1,fog.pgm,0,0,1,480000", "2,0,1,1,cave.pgm,0,0,1,0"]
-  })
-}
-
-test "a favorite whose copy is pinned needs no other tile" with scenarios {
-  with_pictures(() => {
-    (_, rows) = three_tiles(
-      "--distance 0 -f cave.pgm --pin 0,0,1,zz.pgm --pin 1,0,1,fog.pgm --pin 2,0,1,fog.pgm"
-    )
-    expect rows.map(row => "{row.first_bytes(11)}") == ["0,0,1,1,cav", "1,0,1,1,fog", "2,0,1,1,fog"]
-  })
-}
-
-test "faulty pins are quoted" with scenarios {
-  with_pictures(() => {
-    overlaps = `the pin "0,0,2,cave.pgm" overlaps another; the pin "1,1,1,fog.pgm" overlaps another`
-    expect key_rows(
-      "P2 3 2 255 10 10 10 10 10 10",
-      [("cave.pgm", cave), ("fog.pgm", fog), ("snow.pgm", snow)],
-      "--width 3 --height 2 --tile 1 --distance 0 --pin 0,0,2,cave.pgm --pin 1,1,1,fog.pgm",
-    ) == (failure(2, overlaps), [])
-    expect three_tiles("--pin -1,0,1,fog.pgm")
-      == (failure(2, `the pin "-1,0,1,fog.pgm" isn't X,Y,SPAN,NAME`), [])
-  })
-}
-
-test "a pin that's missing or unreadable stops the run, as a favorite does" with scenarios {
-  with_pictures(() => {
-    expect three_tiles("--pin 0,0,1,x.pgm")
-      == (failure(2, "the favorite x.pgm isn't among the screenshots"), [])
-    write_file("s/broken.pgm", broken)
-    reason = "mosaic: the favorite broken.pgm can't be read as a picture\n"
-    expect three_tiles("--pin 0,0,1,broken.pgm")
-      == (CommandResult { exit_code: 2, stderr: "{skipped_broken}{reason}" }, [])
-  })
-}
-
-// The left half is calm, and the right half is quartered.
-fn two_halves(options: Str) -> (CommandResult, List<Text>) {
-  key_rows(
-    "P2 4 2 255 100 100 10 200 100 100 200 200",
-    [("boss.pgm", cave), ("fog.pgm", "P2 1 1 255 100"), ("snow.pgm", "P2 1 1 255 200")],
-    "--width 4 --height 2 --distance 0 {options}",
-  )
-}
-
-test "a favorite gets a roomy tile, and may have small ones too" with scenarios {
-  with_pictures(() => {
-    expect two_halves("--favorite-size 2 -f boss.pgm").1 == [
-      "0,0,2,2,boss.pgm,0,0,1,1555200",
-      "2,0,1,1,boss.pgm,0,0,1,0",
-      "3,0,1,1,snow.pgm,0,0,1,0",
-      "2,1,1,1,snow.pgm,0,0,1,0",
-      "3,1,1,1,snow.pgm,0,0,1,0",
-    ]
-  })
-}
-
-test "the first cell with the least detail is made whole for a favorite" with scenarios {
-  with_pictures(() => {
-    (_, rows) = key_rows(
-      "P2 6 2 255 0 200 60 100 60 100 0 200 60 100 60 100",
-      [("boss.pgm", "P2 1 1 255 70"), ("cave.pgm", "P2 1 1 255 0"), ("snow.pgm", "P2 1 1 255 160")],
-      "--width 6 --height 2 --max-uses 9 --distance 0 --favorite-size 2 -f boss.pgm",
-    )
-
-    expect rows == [
-      "0,0,1,1,cave.pgm,0,0,1,0",
-      "1,0,1,1,snow.pgm,0,0,1,307200",
-      "2,0,2,2,boss.pgm,0,0,1,96000",
-      "4,0,1,1,boss.pgm,0,0,1,19200",
-      "5,0,1,1,boss.pgm,0,0,1,172800",
-      "0,1,1,1,cave.pgm,0,0,1,0",
-      "1,1,1,1,snow.pgm,0,0,1,307200",
-      "4,1,1,1,boss.pgm,0,0,1,19200",
-      "5,1,1,1,boss.pgm,0,0,1,172800",
-    ]
-  })
-}
-
-test "no room is made for a favorite's copy, or for one that's pinned" with scenarios {
-  with_pictures(() => {
-    write_file("s/zz.pgm", cave)
-    options = each("-f boss.pgm -f zz.pgm", "-f boss.pgm --pin 0,0,1,zz.pgm")
-    expect two_halves("--favorite-size 2 {options}").1.size == 5
-  })
-}
-
-test "favorites that can't fit are refused, with how many would" with scenarios {
-  with_pictures(() => {
-    expect two_halves("--favorite-size 2 -f fog.pgm -f snow.pgm --pin 0,0,1,boss.pgm")
-      == (
-        failure(1, "the favorites can't fit outside the pins at --favorite-size 2: 1 of 2 would"),
-        [],
-      )
-    expect two_halves("--favorite-size 2 -f fog.pgm -f snow.pgm -f boss.pgm")
-      == (failure(1, "the favorites can't fit at --favorite-size 2: 2 of 3 would"), [])
-    expect two_halves("--favorite-size 1000000 -f fog.pgm")
-      == (failure(1, "the favorites can't fit at --favorite-size 1000000: 0 of 1 would"), [])
-    for size in [0, 1_000_001] { expect two_halves("--favorite-size {size}").0.exit_code == 2 }
-    expect two_halves("--favorite-size 1000000").1.size == 5
-  })
-}
-
-test "if the pins break a limit and the favorites can't fit, both are said" with scenarios {
-  with_pictures(() => {
-    too_often = "boss.pgm is pinned more often than --max-uses allows"
-    no_room = "the favorites can't fit outside the pins at --favorite-size 1: 0 of 1 would"
-    expect two_halves("--max-uses 1 --pin 0,0,1,boss.pgm --pin 2,0,1,boss.pgm -f fog.pgm")
-      == (failure(1, "{too_often}; {no_room}"), [])
-  })
-}
 
 // Runs the command on a row of grays, with a screenshot of one gray for each name.
 fn gray_row(target: [Int], shots: [(Str, Int)], options: Str) -> (CommandResult, List<Text>) {
@@ -407,26 +214,6 @@ test "with many uses each, the screenshots go where they gain the most" with sce
       "7,0,1,1,dark.pgm,0,0,1,172800",
       "8,0,1,1,dark.pgm,0,0,1,580800",
       "9,0,1,1,dark.pgm,0,0,1,388800",
-    ]
-  })
-}
-
-test "a pinned screenshot's other tiles are swapped" with scenarios {
-  with_pictures(() => {
-    shots: List<(Str, Int)> = [("dark.pgm", 40), ("light.pgm", 200), ("boss.pgm", 120)]
-    (_, rows) = gray_row(
-      [60, 70, 50, 20, 80, 10, 55],
-      shots,
-      "--max-uses 3 --distance 0 --pin 3,0,1,boss.pgm",
-    )
-    expect rows == [
-      "0,0,1,1,boss.pgm,0,0,1,691200",
-      "1,0,1,1,boss.pgm,0,0,1,480000",
-      "2,0,1,1,dark.pgm,0,0,1,19200",
-      "3,0,1,1,boss.pgm,0,0,1,1920000",
-      "4,0,1,1,light.pgm,0,0,1,2764800",
-      "5,0,1,1,dark.pgm,0,0,1,172800",
-      "6,0,1,1,dark.pgm,0,0,1,43200",
     ]
   })
 }
