@@ -20,10 +20,8 @@ pub fn Command.run(self, options: Str = "") -> Outcome {
     "{@target} {@folder} -o {@out} -k {@key} --width {@width} --height {@height} {options}"
   )
 
-  Outcome { ended, mosaic: saved_at(@out), key: saved_at(@key) }
+  Outcome { ended, mosaic: read_file_bytes(@out), key: read_file_bytes(@key) }
 }
-
-fn saved_at(path: Str) -> List<u8>? { read_file_bytes(path) }
 
 // The key's rows, without its heading.
 pub fn Outcome.rows(self) -> List<Text> {

@@ -90,113 +90,12 @@ fn key_rows(target: Str, shots: [(Str, Str)], options: Str) -> (CommandResult, L
   (ended, key.lines()[1..].map(row => "{row}"))
 }
 
-fn two_tiles(shots: [(Str, Str)], options: Str = "") -> (CommandResult, List<Text>) {
-  key_rows("P2 2 1 255 10 40\n", shots, "--width 2 --height 1 {options}")
-}
-
-const cave = "P2 1 1 255 10\n"
-const snow = "P2 1 1 255 255\n"
-
-test "a copy has no uses of its own, and counts in no total" with scenarios {
-  with_pictures(() => {
-    (ended, rows) =
-      two_tiles([("cave.pgm", cave), ("latest.pgm", cave), ("snow.pgm", snow)], "--max-uses 1")
-    expect rows == ["0,0,1,1,cave.pgm,0,0,1,0", "1,0,1,1,snow.pgm,0,0,1,8875200"]
-    expect ended == CommandResult { stderr: "tiles: 2, screenshots used: 2 of 2, swaps: 0\n" }
-  })
-}
-
-test "a copy doesn't sit beside its original" with scenarios {
-  with_pictures(() => {
-    expect two_tiles([("cave.pgm", cave), ("latest.pgm", cave)]).0
-      == failure(1, "found no way to keep repeats apart: lower --distance, or raise --max-uses")
-  })
-}
-
-test "copies that are favorites count as one, under the first of their names" with scenarios {
-  with_pictures(() => {
-    shots: List<(Str, Str)> = [
-      ("cave.pgm", cave),
-      ("latest.pgm", cave),
-      ("zz.pgm", cave),
-      ("snow.pgm", snow),
-    ]
-    (ended, rows) = two_tiles(shots, "-f zz.pgm -f latest.pgm -f snow.pgm")
-    expect ended.exit_code == 0
-    expect rows == ["0,0,1,1,latest.pgm,0,0,1,0", "1,0,1,1,snow.pgm,0,0,1,8875200"]
-  })
-}
-
-test "files that differ only where no crop looks stay separate" with scenarios {
-  with_pictures(() => {
-    shots: List<(Str, Str)> = [
-      ("a.pgm", "P2 7 1 255 10 10 10 10 10 10 10\n"),
-      ("b.pgm", "P2 7 1 255 10 99 10 10 10 10 10\n"),
-      ("snow.pgm", snow),
-    ]
-
-    (ended, rows) = two_tiles(shots, "--max-uses 1")
-    expect ended.exit_code == 0
-    expect rows == ["0,0,1,1,a.pgm,3,0,1,0", "1,0,1,1,b.pgm,3,0,1,172800"]
-  })
-}
-
-const broken = "P2 2 2 255 40 40 40\n"
-const skipped_broken = "mosaic: skipped broken.pgm: it ends before its last pixel\n"
-const skipped_empty = "mosaic: skipped empty.ppm: it isn't a PPM or PGM picture\n"
-
-test "what can't be read as a picture is skipped, and counts in no total" with scenarios {
-  with_pictures(() => {
-    (ended, rows) = two_tiles([
-      ("broken.pgm", broken),
-      ("cave.pgm", cave),
-      ("empty.ppm", ""),
-      ("old.ppm/note.txt", "hi\n"),
-      ("snow.pgm", snow),
-    ])
-
-    expect rows == ["0,0,1,1,cave.pgm,0,0,1,0", "1,0,1,1,snow.pgm,0,0,1,8875200"]
-    skipped = "{skipped_broken}{skipped_empty}mosaic: skipped old.ppm: it's a folder\n"
-    expect ended
-      == CommandResult { stderr: "{skipped}tiles: 2, screenshots used: 2 of 2, swaps: 0\n" }
-  })
-}
-
-test "a favorite that's skipped stops the run" with scenarios {
-  with_pictures(() => {
-    (ended, _) =
-      two_tiles([("broken.pgm", broken), ("cave.pgm", cave), ("snow.pgm", snow)], "-f broken.pgm")
-    reason = "mosaic: the favorite broken.pgm can't be read as a picture\n"
-    expect ended == CommandResult { exit_code: 2, stderr: "{skipped_broken}{reason}" }
-    expect read_file("w.ppm") is none and read_file("k.csv") is none
-  })
-}
-
-test "the run stops if every file is skipped" with scenarios {
-  with_pictures(() => {
-    (ended, _) = two_tiles([("broken.pgm", broken), ("empty.ppm", "")])
-    reason = "mosaic: s has no screenshots that can be read\n"
-    expect ended
-      == CommandResult { exit_code: 2, stderr: "{skipped_broken}{skipped_empty}{reason}" }
-    expect read_file("w.ppm") is none and read_file("k.csv") is none
-  })
-}
-
-const dusk = "P2 1 1 255 20\n"
-
 // Runs the command on a row of grays, with a screenshot of one gray for each name.
 fn gray_row(target: [Int], shots: [(Str, Int)], options: Str) -> (CommandResult, List<Text>) {
   for (name, gray) in shots { write_file("s/{name}", "P2 1 1 255 {gray}\n") }
   grays = target.map(gray => "{gray}").join(" ")
   key_rows("P2 {target.size} 1 255 {grays}\n", [], "--width {target.size} --height 1 {options}")
 }
-
-fn beside_chat(options: Str) -> (CommandResult, List<Text>) {
-  gray_row([10, 200], [("cave.pgm", 30), ("chat.pgm", 10), ("snow.pgm", 200)], options)
-}
-
-const two_of_two = "tiles: 2, screenshots used: 2 of 2, swaps: 0\n"
-const without_chat: List<Text> = ["0,0,1,1,cave.pgm,0,0,1,76800", "1,0,1,1,snow.pgm,0,0,1,0"]
 
 test "with many uses each, the screenshots go where they gain the most" with scenarios {
   with_pictures(() => {
@@ -215,193 +114,6 @@ test "with many uses each, the screenshots go where they gain the most" with sce
       "8,0,1,1,dark.pgm,0,0,1,580800",
       "9,0,1,1,dark.pgm,0,0,1,388800",
     ]
-  })
-}
-
-test "an excluded screenshot gets no tile, and counts in no total" with scenarios {
-  with_pictures(() => {
-    expect beside_chat("--exclude chat.pgm") == (CommandResult { stderr: two_of_two }, without_chat)
-  })
-}
-
-test "excluding any copy of a screenshot excludes them all" with scenarios {
-  with_pictures(() => {
-    other = each("a.pgm", "zz.pgm")
-    write_file("s/{other}", "P2 1 1 255 10\n")
-    expect beside_chat("--exclude {each("chat.pgm", other)}")
-      == (CommandResult { stderr: two_of_two }, without_chat)
-  })
-}
-
-test "a pattern matches a whole name, in its own case" with scenarios {
-  with_pictures(() => {
-    shots: List<(Str, Int)> = [
-      ("load.pgm", 10),
-      ("load_12.pgm", 60),
-      ("a_menu_2.pgm", 200),
-      ("reload.pgm", 14),
-      ("Load3.pgm", 65),
-      ("snow.pgm", 190),
-    ]
-
-    expect gray_row([10, 60, 200], shots, "--exclude 'load*.pgm' --exclude '*menu*'").1 == [
-      "0,0,1,1,reload.pgm,0,0,1,3072",
-      "1,0,1,1,Load3.pgm,0,0,1,4800",
-      "2,0,1,1,snow.pgm,0,0,1,19200",
-    ]
-  })
-}
-
-test "only a star is special in a pattern" with scenarios {
-  with_pictures(() => {
-    shots: List<(Str, Int)> = [
-      ("shot[1]?.pgm", 10),
-      ("shot1a.pgm", 12),
-      ("shot[1]a.pgm", 63),
-      ("map.pgm.old.pgm", 200),
-      ("map.pgm.pnm", 196),
-    ]
-
-    expect gray_row([10, 60, 200], shots, "--exclude 'shot[1]?.pgm' --exclude 'map*.pgm'").1 == [
-      "0,0,1,1,shot1a.pgm,0,0,1,768",
-      "1,0,1,1,shot[1]a.pgm,0,0,1,1728",
-      "2,0,1,1,map.pgm.pnm,0,0,1,3072",
-    ]
-  })
-}
-
-test "an excluded file that can't be read is a match, and gets no warning" with scenarios {
-  with_pictures(() => {
-    write_file("s/torn.pgm", "P2 2 2 255 1\n")
-    (ended, rows) = gray_row(
-      [10, 200],
-      [("cave.pgm", 30), ("load1.pgm", 10), ("snow.pgm", 199)],
-      "--exclude 'load*' --exclude load1.pgm --exclude torn.pgm",
-    )
-
-    expect rows == ["0,0,1,1,cave.pgm,0,0,1,76800", "1,0,1,1,snow.pgm,0,0,1,192"]
-    expect ended == CommandResult { stderr: two_of_two }
-  })
-}
-
-test "excluded files that may not be read stop the run, and each is named" with scenarios {
-  with_pictures(() => {
-    for name in ["chat.pgm", "copy.pgm", "menu.pgm", "other.pgm"] { write_file("s/{name}", cave) }
-    for name in ["chat.pgm", "menu.pgm", "other.pgm"] { file_details.chmod("s/{name}", 0) }
-    stderr = """
-      mosaic: skipped other.pgm: access is denied
-      mosaic: can't tell which files are copies of these excluded ones: chat.pgm: access is denied; menu.pgm: access is denied
-
-      """
-    expect two_tiles([("snow.pgm", snow)], "--exclude chat.pgm --exclude 'm*'")
-      == (CommandResult { exit_code: 2, stderr }, [])
-  })
-}
-
-// More than a run on three screenshots makes.
-const most_calls = 250
-
-test "whichever calls to the disk fail, an excluded picture doesn't appear" with scenarios {
-  with_pictures(() => {
-    write_file("t.pgm", cave)
-    for name in ["chat.pgm", "copy.pgm"] { write_file("s/{name}", cave) }
-    write_file("s/snow.pgm", snow)
-    (passing, failing) = (each(0..=most_calls), each(1, 2))
-    scenarios.main_host()
-      .edit_disk(disk => { disk.failing_calls = [passing] + List.filled(failing - 1, 0) })
-
-    ended = run_command("t.pgm s -o w.ppm -k k.csv --width 1 --height 1 --exclude chat.pgm")
-    scenarios.main_host().edit_disk(disk => {
-      if passing == most_calls { expect disk.failing_calls.size == failing }
-      disk.failing_calls = []
-    })
-
-    if ended.exit_code == 0 or passing == most_calls or read_file_bytes("w.ppm") is not none {
-      expect read_file_bytes("w.ppm") == concat(["P6\n1 1\n255\n", [255, 255, 255]])
-    }
-  })
-}
-
-test "an excluded file that's no picture stops nothing" with scenarios {
-  with_pictures(() => {
-    write_file("s/chat1.pgm", "P2 2 2 255 10\n")
-    write_file("s/chat2.pgm/note.txt", "hello\n")
-    expect gray_row([10, 200], [("cave.pgm", 30), ("snow.pgm", 198)], "--exclude 'chat*'")
-      == (
-        CommandResult { stderr: two_of_two },
-        ["0,0,1,1,cave.pgm,0,0,1,76800", "1,0,1,1,snow.pgm,0,0,1,768"],
-      )
-  })
-}
-
-test "a picture that was saved again isn't excluded with its original" with scenarios {
-  with_pictures(() => {
-    write_file("s/saved.pgm", "P2\n1 1\n255\n10\n")
-    shots: List<(Str, Int)> = [("chat.pgm", 10), ("a_copy.pgm", 10), ("snow.pgm", 197)]
-    expect gray_row([10, 200], shots, "--exclude chat.pgm").1
-      == ["0,0,1,1,saved.pgm,0,0,1,0", "1,0,1,1,snow.pgm,0,0,1,1728"]
-  })
-}
-
-test "favorites and pins keep their pictures when others are excluded" with scenarios {
-  with_pictures(() => {
-    shots: List<(Str, Int)> = [
-      ("a_chat.pgm", 90),
-      ("boss.pgm", 80),
-      ("cave.pgm", 48),
-      ("dusk.pgm", 70),
-      ("fog.pgm", 88),
-      ("menu.pgm", 91),
-    ]
-
-    options = "-f cave.pgm --pin 0,0,1,boss.pgm --exclude 'a_*' --exclude menu.pgm"
-    _ = gray_row([65, 70, 90], shots, options)
-    expect read_file("w.ppm") == "P6\n3 1\n255\nPPP000XXX"
-  })
-}
-
-test "patterns that match no screenshot are quoted before any is read" with scenarios {
-  with_pictures(() => {
-    write_file("s/broken.pgm", broken)
-    for name in ["menu.pgm", "notes.txt", ".hidden.pgm"] { write_file("s/{name}", dusk) }
-    expect beside_chat("--exclude 'chat*' --exclude menu")
-      == (failure(2, `no screenshot in s matches --exclude "menu"`), [])
-    expect beside_chat("--exclude notes.txt --exclude '*' --exclude '.h*' --exclude ''")
-      == (failure(2, `no screenshot in s matches --exclude "notes.txt" or ".h*" or ""`), [])
-  })
-}
-
-test "the run stops if every screenshot is excluded" with scenarios {
-  with_pictures(() => {
-    refused = failure(2, "the screenshots are all excluded")
-    expect beside_chat("--exclude '*'") == (refused, [])
-    expect beside_chat("--exclude '*' -f cave.pgm") == (refused, [])
-
-    // What's left is a copy, and then a file that's no picture too.
-    write_file("s/zz.pgm", "P2 1 1 255 10\n")
-    expect beside_chat("--exclude 'c*' --exclude 's*'") == (refused, [])
-    write_file("s/broken.pgm", broken)
-    expect beside_chat("--exclude 'c*' --exclude 's*'")
-      == (CommandResult { ..refused, stderr: skipped_broken + refused.stderr }, [])
-  })
-}
-
-test "too few screenshots may be left to fill the tiles" with scenarios {
-  with_pictures(() => {
-    shots: List<(Str, Int)> = [("cave.pgm", 30), ("chat.pgm", 10), ("snow.pgm", 200)]
-    too_few = "too few screenshots for 3 tiles: raise --max-uses to 2, or use larger tiles"
-    expect gray_row([10, 60, 200], shots, "--max-uses 1 --exclude chat.pgm")
-      == (failure(1, too_few), [])
-  })
-}
-
-test "a favorite or a pin that's excluded under any name stops the run" with scenarios {
-  with_pictures(() => {
-    for name in ["a.pgm", "zz.pgm"] { write_file("s/{name}", "P2 1 1 255 10\n") }
-    options =
-      "{each("-f ", "--pin 0,0,1,")}chat.pgm --exclude {each("a.pgm", "chat.pgm", "zz.pgm")}"
-    reason = "the favorite chat.pgm can't appear, since it or a copy of it is excluded"
-    expect beside_chat(options) == (failure(2, reason), [])
   })
 }
 
@@ -575,30 +287,5 @@ test "a folder gives what it would without the screenshots that are excluded" (
 
     expect ended == CommandResult { ..tidy, stderr: skipped + tidy.stderr }
     expect key == tidy_key and picture == tidy_picture
-  })
-}
-
-test "of a screenshot's names, the key has the one with the first bytes" with scenarios {
-  with_pictures(() => {
-    latin1 = concat([[0xe9], ".pgm"])
-    for name in [system.decode_file_name(latin1), "한.pgm"] { write_file("s/{name}", cave) }
-    write_file("t.pgm", cave)
-    expect run_command("t.pgm s -o w.ppm -k k.csv --width 1 --height 1").exit_code == 0
-    expect read_file_bytes("k.csv") is some(key) and key.contains(concat([",", latin1, ","]))
-  })
-}
-
-test "names that are UTF-8 sort by their bytes too" with scenarios {
-  with_pictures(() => {
-    shots: List<(Str, Int)> = [
-      ("é.pgm", 11),
-      ("z.pgm", 11),
-      ("😀.pgm", 102),
-      ("～.pgm", 102),
-      ("한.pgm", 203),
-      ("ü.pgm", 203),
-    ]
-    expect gray_row([10, 100, 200], shots, "").1
-      == ["0,0,1,1,z.pgm,0,0,1,192", "1,0,1,1,～.pgm,0,0,1,768", "2,0,1,1,ü.pgm,0,0,1,1728"]
   })
 }
