@@ -59,7 +59,10 @@ pub fn with_pictures(target: [List<Int>], shots: Shots, scene: fn(Command)) {
   })
 }
 
-// The target is 4 by 2. Its left half is dark, and its right half is a checkerboard.
+// A target whose left half is dark, and whose right half is a checkerboard.
+pub const checkerboard: List<List<Int>> = [[10, 10, 0, 250], [10, 10, 250, 0]]
+
+// That target, with four screenshots and two other files.
 pub fn with_checkerboard(scene: fn(Command)) {
   shots: Shots = [
     ("cave.pgm", gray(9)),
@@ -70,5 +73,5 @@ pub fn with_checkerboard(scene: fn(Command)) {
     ("._cave.pgm", "no picture"),
   ]
 
-  with_pictures([[10, 10, 0, 250], [10, 10, 250, 0]], shots, scene)
+  with_pictures(checkerboard, shots, scene)
 }

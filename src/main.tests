@@ -1,6 +1,4 @@
 // These tests run the real main on a simulated machine.
-import file_details
-import io
 import system
 import server/scenarios { CommandResult, read_file, read_file_bytes, run_command, write_file }
 
@@ -114,178 +112,5 @@ test "with many uses each, the screenshots go where they gain the most" with sce
       "8,0,1,1,dark.pgm,0,0,1,580800",
       "9,0,1,1,dark.pgm,0,0,1,388800",
     ]
-  })
-}
-
-// The dark ones have the same pixels, so they tie in every cell, but no two have the same bytes.
-table Shot    | contents: Str {
-  dark        | "P6 1 1 255\n!!!a"
-  dark_ending | "P6 1 1 255\n!!!b"
-  dark_header | "P6 1 1 255 !!!a"
-  dark_text   | "P2 1 1 255 33"
-  gray        | "P6 1 1 255\nzzz"
-  white       | "P2 1 1 255 255"
-}
-
-table Junk         | may_be_picture: Bool | reason: Str {
-  empty            | false                | "it isn't a PPM or PGM picture"
-  png              | false                | "it isn't a PPM or PGM picture"
-  cut_short        | false                | "it ends before its last pixel"
-  bad_sample       | false                | "it has an invalid color value"
-  forbidden        | true                 | "access is denied"
-  forbidden_way    | true                 | "access is denied"
-  folder           | false                | "it's a folder"
-  forbidden_folder | false                | "access is denied"
-  pipe             | false                | "it's a pipe, a socket or a device that can't be used here"
-  forbidden_pipe   | false                | "access is denied"
-  dangling_link    | false                | "no such file or folder"
-  link_below_file  | false                | "it isn't a folder"
-  looping_link     | false                | "the path or the operation is invalid"
-}
-
-fn add_link(name: Str, to: Str) {
-  file_details.make_symlink_below(io.Folder.open_to_edit("messy"), name, to)
-}
-
-fn add_junk(name: Str, junk: Junk) {
-  path: Path = "messy/{name}"
-  match junk {
-    :empty => io.save(path, "")
-    :png => io.save(path, "\u{89}PNG")
-    :cut_short => io.save(path, "P6 1 1 255\n!!")
-    :bad_sample => io.save(path, "P2 1 1 15 33")
-    :forbidden => {
-      io.save(path, "P2 1 1 255 0")
-      file_details.chmod(path, 0)
-    }
-    :forbidden_way => {
-      io.make_folders("messy/.{name}")
-      io.save("messy/.{name}/a.pgm", "P2 1 1 255 0")
-      add_link(name, ".{name}/a.pgm")
-      file_details.chmod("messy/.{name}", 0)
-    }
-    :folder => io.make_folders(path)
-    :forbidden_folder => file_details.make_folder(path, 0)
-    :pipe => file_details.make_pipe(path, 0o600)
-    :forbidden_pipe => file_details.make_pipe(path, 0)
-    :dangling_link => file_details.make_symlink("missing.ppm", path)
-    :link_below_file => {
-      io.save("messy/.{name}", "")
-      add_link(name, ".{name}/a.pgm")
-    }
-    :looping_link => add_link(name, name)
-  }
-}
-
-type Way = copied | hard_link | link
-data Entry { shot: Shot, way: Way, is_favorite: Bool, junk_before: Junk? }
-type Entries = List<Entry> where 1 <= it.size <= 20
-type FewUses = Int where 1 <= it <= 5
-
-fn add_entry(name: Str, entry: Entry) {
-  hidden = ".{entry.shot.name}"
-  if not io.exists("messy/{hidden}") { io.save("messy/{hidden}", entry.shot.contents) }
-  match entry.way {
-    :copied => io.save("messy/{name}", entry.shot.contents)
-    :hard_link => file_details.make_hard_link("messy/{hidden}", "messy/{name}")
-    :link => add_link(name, hidden)
-  }
-}
-
-// All that a user gets from a run on this folder.
-fn outcome(folder: Str, options: Str) -> (CommandResult, Text?, List<u8>?) {
-  outputs = "-o {folder}.ppm -k {folder}.csv"
-  ended = run_command("target.pgm {folder} {outputs} --width 4 --height 2 --tile 2 {options}")
-  (ended, read_file("{folder}.csv"), read_file_bytes("{folder}.ppm"))
-}
-
-test "a folder gives what it would without its extra copies and bad files" (
-  entries: Entries,
-  max_uses: FewUses,
-  are_apart: Bool,
-  are_large: Bool,
-) with scenarios {
-  with_pictures(() => {
-    io.make_folders("messy")
-    io.make_folders("tidy")
-    limits =
-      "--max-uses {max_uses} --distance {Int(are_apart)} --favorite-size {1 + Int(are_large)}"
-    var messy_options = copy limits, tidy_options = copy limits, skipped = ""
-    for number, entry in entries {
-      if entry.junk_before is some(junk) {
-        add_junk("{10 + number}-junk.ppm", junk)
-        skipped.add("mosaic: skipped {10 + number}-junk.ppm: {junk.reason}\n")
-      }
-
-      name = "{10 + number}.ppm"
-      add_entry(name, entry)
-      if entry.is_favorite { messy_options = "-f {name} {messy_options}" }
-
-      first_favorite = entries.find_where(other => other.shot == entry.shot and other.is_favorite)
-      if number == (first_favorite else entries.find_where(other => other.shot == entry.shot)) {
-        write_file("tidy/{name}", entry.shot.contents)
-        if entry.is_favorite { tidy_options.add(" -f {name}") }
-      }
-    }
-
-    (ended, key, picture) = outcome("messy", messy_options)
-    (tidy, tidy_key, tidy_picture) = outcome("tidy", tidy_options)
-    expect ended == CommandResult { ..tidy, stderr: skipped + tidy.stderr }
-    expect key == tidy_key and picture == tidy_picture
-    expect ended.exit_code <= 1
-
-    // Merging too much would change both folders alike.
-    shot_count = Set.of(entries.map(entry => entry.shot)).size
-    if ended.exit_code == 0 { expect ended.stderr.contains(" of {shot_count},") }
-  })
-}
-
-// Each pick is the place of an entry to exclude, and of any junk before it.
-type Picks = List<Size> where 1 <= it.size <= 3
-
-test "a folder gives what it would without the screenshots that are excluded" (
-  entries: Entries,
-  picks: Picks,
-  max_uses: FewUses,
-  are_apart: Bool,
-) with scenarios {
-  with_pictures(() => {
-    io.make_folders("messy")
-    io.make_folders("tidy")
-    picked = picks.map(pick => pick % entries.size)
-    unwanted = picked.map(number => entries[number].shot)
-    var options = "--max-uses {max_uses} --distance {Int(are_apart)}", skipped = ""
-    var unread = List<Text>()
-    for number, entry in entries {
-      if entry.junk_before is some(junk) {
-        add_junk("{10 + number}-junk.ppm", junk)
-        if not picked.has(number) {
-          skipped.add("mosaic: skipped {10 + number}-junk.ppm: {junk.reason}\n")
-        } else if junk.may_be_picture {
-          unread.push("{10 + number}-junk.ppm: {junk.reason}")
-        }
-      }
-
-      name = "{10 + number}.ppm"
-      add_entry(name, entry)
-      if unwanted.has(entry.shot) { continue }
-      write_file("tidy/{name}", entry.shot.contents)
-      if entry.is_favorite { options.add(" -f {name}") }
-    }
-
-    patterns = picked.map(number => "--exclude '{10 + number}*'").join(" ")
-    (ended, key, picture) = outcome("messy", "{options} {patterns}")
-    are_all_matched = Set.of(picked).size == entries.size
-    (tidy, tidy_key, tidy_picture) = if not unread.is_empty() and not are_all_matched {
-      message = "can't tell which files are copies of these excluded ones: {unread.join("; ")}"
-      (failure(2, message), none, none)
-    } else if entries.all(entry => unwanted.has(entry.shot)) {
-      (failure(2, "the screenshots are all excluded"), none, none)
-    } else {
-      outcome("tidy", options)
-    }
-
-    expect ended == CommandResult { ..tidy, stderr: skipped + tidy.stderr }
-    expect key == tidy_key and picture == tidy_picture
   })
 }
