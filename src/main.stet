@@ -10,13 +10,16 @@ import ./board { Limits, Uses }
 import ./cells { Cell, Division }
 import ./copies { Copies }
 import ./exclusions { Unmatched }
+import ./failure { Failure, bad_input }
 import ./favorites { Favorites }
-import ./fill { NoFit }
+import ./fill
 import ./gallery { Gallery }
 import ./geometry { Offset, Side }
 import ./grid { Grid }
 import ./improve
 import ./netpbm
+import ./no_fit
+import ./options { Options }
 import ./picture { Picture }
 import ./pins { FaultyPins, Pin }
 import ./precut
@@ -29,52 +32,8 @@ import ./stream
 import ./thumbnail { Detail }
 import ./tiles { Tile }
 
-// Rebuilds the TARGET picture from the screenshots in FOLDER. Pictures are PPM or PGM files.
-data Options {
-  target: cli.File,
-  folder: cli.File,
-  out: cli.File,            // where to save the mosaic, as a PPM
-  key: cli.File,            // where to save the list of tiles, as a CSV
-  favorites: List<Text>,    // the file name of a screenshot that has to appear
-  favorite_size: Side = 1,  // each favorite gets a tile that's at least this wide and high
-  pins: List<Text>,         // show NAME in SPAN by SPAN cells, from the one that holds pixel X,Y
-  patterns: List<Text>,     // leave out the screenshots whose names match, where * is any text
-  width: Side = 5120,       // the screen's width in pixels
-  height: Side = 1440,      // the screen's height in pixels
-  tile: Side = 160,         // about how wide the largest tiles are, in pixels
-  splits: Size = 2,         // how many times a tile may be quartered
-  calm: Detail = 6,         // tiles with more detail than this are quartered
-  max_uses: Uses = 3,       // how often one screenshot may appear
-  distance: Offset = 320,   // repeats are more than this many pixels apart
-  rounds: Size = 20,        // the most rounds of swaps to make
-}
-
-Options is cli.Cli {
-  target as "TARGET",
-  folder as "FOLDER",
-  out as "-o --out",
-  key as "-k --key",
-  favorites as "-f --favorite NAME",
-  pins as "--pin X,Y,SPAN,NAME",
-  patterns as "--exclude PATTERN"
-}
-
-fn Options.grid(self) -> Grid { Grid.new(@width, @height, @tile) }
-
-spec fn Options.has_pixel(self, x: Int, y: Int) -> Bool { 0 <= x < @width and 0 <= y < @height }
-
 // Only `run` changes files, so its claims cover all that the program writes.
 claim never uses files except [files.read, run]
-
-table Trouble | exit_code: u8 {
-  no_fit      | 1
-  bad_input   | 2
-  lost_output | 3
-}
-
-data Failure { trouble: Trouble, message: Text }
-
-fn bad_input(message: Str) -> Failure { Failure { trouble: :bad_input, message } }
 
 // This compares where the paths lead, since the files may not exist yet. A stream or a
 // descriptor always exists, but may have no path.
@@ -204,45 +163,6 @@ fn report_skipped(shots: Gallery, wanted: [Text], matched: Set<Text>, options: O
   }
 }
 
-fn count_tiles(count: Int) -> Text { count.with_noun("tile", "tiles") }
-
-// A complaint about each screenshot whose pins alone break a limit.
-fn explain_pins(puzzle: Puzzle<SharedScores>, names: [Text]) -> List<Text> {
-  puzzle.overpinned().map(shot => {
-    if puzzle.is_pinned_too_often(shot) {
-      "{names[shot]} is pinned more often than --max-uses allows"
-    } else {
-      "{names[shot]} is pinned twice within --distance"
-    }
-  })
-}
-
-fn explain_favorites(puzzle: Puzzle<SharedScores>) -> Text {
-  (count, size, room) = (puzzle.favorites.shots.size, puzzle.favorites.size, puzzle.roomy_count())
-  if size == 1 and puzzle.pins.is_empty() {
-    return "{count} favorites can't fit in {count_tiles(room)}"
-  }
-
-  place = if puzzle.pins.is_empty() { "" } else { " outside the pins" }
-  "the favorites can't fit{place} at --favorite-size {size}: {room} of {count} would"
-}
-
-fn explain(reason: NoFit, puzzle: Puzzle<SharedScores>, names: [Text]) -> Failure {
-  cell_count = puzzle.areas.size
-  message = match reason {
-    :too_many_favorites => (explain_pins(puzzle, names) + [explain_favorites(puzzle)]).join("; ")
-    :pins_break_limits => explain_pins(puzzle, names).join("; ")
-    :too_few_screenshots => {
-      needed = cell_count.ceil_div(puzzle.scores.shot_count())
-      "too few screenshots for {count_tiles(cell_count)}: raise --max-uses to {needed}, or use larger tiles"
-    }
-    :repeats_too_close =>
-      "found no way to keep repeats apart: lower --distance, or raise --max-uses"
-  }
-
-  Failure { trouble: :no_fit, message }
-}
-
 fn save_key(path: Path, bytes: [u8]) {
   claim never uses files except [files.read, io.save, stream.append]
   claim before io.save(saved, _, _) { saved == path }
@@ -344,7 +264,7 @@ fn arrange(
 
   var shortlists = List.filled(all_cells.size, Shortlist.empty())
   var board = fill.fill(puzzle, edit shortlists) catch reason {
-    fail explain(reason, puzzle, names)
+    fail no_fit.explain(reason, puzzle, names)
   }
 
   outcome = improve.improve(edit board, puzzle, shortlists, options.rounds)
