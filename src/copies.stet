@@ -3,6 +3,7 @@
 import cores
 import crc
 import io
+import ./listing { path_of }
 import ./screenshot { Screenshot }
 
 // How much of two files is compared at a time.
@@ -40,8 +41,6 @@ fn have_same_bytes(first: io.File, second: io.File) -> Bool {
 
   true
 }
-
-fn path_of(folder: Path, name: Str) -> Path { "{folder}/{name}" }
 
 fn open(folder: Path, name: Str) -> io.File { io.open(path_of(folder, name)) }
 

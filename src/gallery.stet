@@ -4,7 +4,7 @@ import cores
 import io
 import system
 import ./geometry { Rect, Side }
-import ./links
+import ./listing { path_of }
 import ./picture { Picture, channels }
 import ./precut { Precut }
 import ./reader { Reader, Seen, Unreadable }
@@ -17,35 +17,6 @@ const files_at_once = 8
 
 // It takes fewer to draw, since their tiles wait in memory until they're pasted.
 const jobs_at_once = 3
-
-// Hidden files are left out, since a Mac puts a ._NAME.ppm that's no picture beside each one.
-fn is_picture_name(name: Str) -> Bool {
-  not name.starts_with(".")
-    and [".ppm", ".pgm", ".pnm"].any(ending => name.lower_ascii().ends_with(ending))
-}
-
-// The names in the folder that a screenshot could have, sorted by their bytes. As text, a byte
-// that isn't UTF-8 would come after every letter.
-pub fn list_names(folder: Path) -> List<Text> {
-  names = io.list_names(folder)
-    .filter(name => is_picture_name(name))
-    .sorted_by(name => system.raw_name_bytes(name))
-  top = io.Folder.open_to_read(folder)
-  if names.first_where(name => links.leads_out(folder, top, name)) is some(name) {
-    fail Unreadable { message: "{name}: it's a link that leads out of the folder" }
-  }
-
-  names
-}
-
-// Whether one of those names leads to this file.
-pub fn has_file(folder: Path, file: io.Stat) -> Bool {
-  list_names(folder).any(name => {
-    // These are a link that loops, and one into a subfolder that's closed to us.
-    found = io.stat("{folder}/{name}") catch io.Error { reason: :invalid | :denied, .. } { none }
-    found is some(other) and other.is_same_file(file)
-  })
-}
 
 // Where a screenshot's precut tiles start, and how its file was when they were cut.
 data Cutting { start: Size, stamp: Stamp }
@@ -84,7 +55,7 @@ type Reading = picture(name: Text, Seen) | skipped(Skipped)
 fn read_some(folder: Path, names: [Text], precut: Precut?) -> List<Reading> {
   var reader = Reader.new()
   names.map(name => {
-    seen = reader.read_views("{folder}/{name}", name, (width, height) => {
+    seen = reader.read_views(path_of(folder, name), name, (width, height) => {
       views = screenshot.crop_views(width, height)
       if precut is some(plan) { views + plan.views(width, height) } else { views }
     }) catch Unreadable(why) {
@@ -196,7 +167,7 @@ pub fn Gallery.into_plan(take self, folder: Path, tiles: [Tile]) -> Plan {
 
   groups = group_by_shot(tiles)
   are_cut =
-    cores.map(groups, group => @has_cut("{folder}/{@names[group.key]}", group.key, group.value))
+    cores.map(groups, group => @has_cut(path_of(folder, @names[group.key]), group.key, group.value))
   var plan = Plan {}
   plan.jobs.reserve_exact(are_cut.count(is_cut => not is_cut))
   for index, group in groups {
@@ -222,7 +193,7 @@ fn Job.draw(self, folder: Path, edit reader: Reader, edit patches: List<Patch>) 
     }
   }
 
-  var seen = reader.read_views("{folder}/{@name}", @name, (width, height) => {
+  var seen = reader.read_views(path_of(folder, @name), @name, (width, height) => {
     views = screenshot.crop_views(width, height)
     has_same_crops = views.map(view => view.area) == @matched.crops.map(crop => crop.area)
     if has_same_crops { views + @tiles.map(tile => tile.view()) } else { views }

@@ -17,6 +17,7 @@ import ./gallery { Gallery }
 import ./geometry { Offset, Side }
 import ./grid { Grid }
 import ./improve
+import ./listing { LinkOut }
 import ./netpbm
 import ./no_fit
 import ./options { Options }
@@ -67,7 +68,7 @@ spec fn is_no_input(path: Path, target: Path, folder: Path) -> Bool {
 // /dev/stdout. Any other link has been resolved by now.
 fn is_open_screenshot(file: Path, folder: Path) -> Bool {
   if io.stat_no_follow(file)?.kind != :link { return false }
-  io.stat(file) is some(output) and output.kind is :file and gallery.has_file(folder, output)
+  io.stat(file) is some(output) and output.kind is :file and listing.has_file(folder, output)
 }
 
 // An output among the screenshots could replace one, or be taken for one by the next run.
@@ -330,7 +331,7 @@ fn run(options: Options) {
 
   // No tile shows a file that a pattern matches, or one that was found to be a copy of it.
   claim before Gallery.into_plan(shots, _, drawn) {
-    last gallery.list_names returned listed
+    last listing.list_names returned listed
       and last copies.find returned found
       and every name in listed {
         if any pattern in options.patterns { exclusions.matches(pattern, name) } {
@@ -345,7 +346,7 @@ fn run(options: Options) {
 
   // Copies aren't looked for if a file that a pattern matches was skipped, but may be a picture.
   claim before copies.find(_, _, _, _) {
-    last gallery.list_names returned listed
+    last listing.list_names returned listed
       and last Gallery.read returned gathered
       and every file in gathered.skipped {
         if listed.has(file.name)
@@ -413,7 +414,7 @@ fn run(options: Options) {
   wanted = favorite_names(all_pins, options)
   folder = options.folder.path()
   check_outputs(options.target.path(), folder, options.out.path(), options.key.path())
-  files = gallery.list_names(folder)
+  files = listing.list_names(folder)
   matched = exclusions.matching_names(options.patterns, files)
   if files.is_empty() { fail bad_input("{options.folder} has no PPM or PGM files") }
 
@@ -459,6 +460,7 @@ fn main() -> u8 {
       Failure(failure) => failure
       FaultyPins(faults) => bad_input(faults.message)
       Unmatched(unmatched) => explain_unmatched(unmatched.patterns, options)
+      LinkOut(link) => bad_input("{link.name}: it's a link that leads out of the folder")
       Unreadable(file) => bad_input(file.message)
       io.Error(reason) => bad_input(reason.unquoted())
     }
