@@ -9,6 +9,7 @@ import system
 import ./board { Limits, Uses }
 import ./cells { Cell, Division }
 import ./copies { Copies }
+import ./drawing { Changed, Plan }
 import ./exclusions { Unmatched }
 import ./failure { Failure, bad_input }
 import ./favorites { Favorites }
@@ -307,14 +308,15 @@ spec fn is_favorite(name: Text, all_pins: [Pin], options: Options) -> Bool {
 
 // Whether a path was found to be no input after all of the slow work, in which a link may change.
 spec fn may_save(path: Path, options: Options) -> Bool {
-  gallery.Plan.draw returned _ and after gallery.Plan.draw returned _ {
-    is_no_input(path, options.target.path(), options.folder.path())
-  }
+  Plan.draw returned _
+    and after Plan.draw returned _ {
+      is_no_input(path, options.target.path(), options.folder.path())
+    }
 }
 
 fn run(options: Options) {
   // The tiles that are drawn keep the rules, and the key is made from the same ones.
-  claim before Gallery.into_plan(shots, _, drawn) {
+  claim before Plan.new(shots, _, drawn) {
     last copies.find returned found
       and last pins.place returned placed
       and keep_rules(drawn, shots.names, found, placed, options)
@@ -323,14 +325,14 @@ fn run(options: Options) {
   claim before pins.place(texts, grid) { texts == options.pins and grid == options.grid() }
 
   // Only another favorite stands for a favorite.
-  claim before Gallery.into_plan(_, _, _) {
+  claim before Plan.new(_, _, _) {
     last copies.find returned found and last pins.place returned placed and every name: Text {
       if is_favorite(name, placed, options) { is_favorite(found.key_name(name), placed, options) }
     }
   }
 
   // No tile shows a file that a pattern matches, or one that was found to be a copy of it.
-  claim before Gallery.into_plan(shots, _, drawn) {
+  claim before Plan.new(shots, _, drawn) {
     last listing.list_names returned listed
       and last copies.find returned found
       and every name in listed {
@@ -359,12 +361,10 @@ fn run(options: Options) {
   // `copies.find` claims that a stand-in has the same bytes, in the folder that it was given.
   claim before copies.find(searched, _, _, _) { searched == options.folder.path() }
 
-  claim before Gallery.into_plan(_, _, drawn) {
-    last arrange returned arranged and arranged.0 == drawn
-  }
+  claim before Plan.new(_, _, drawn) { last arrange returned arranged and arranged.0 == drawn }
 
   claim before tiles.key(keyed, listed) {
-    last Gallery.into_plan(shots, _, drawn) returned _ and drawn == keyed and shots.names == listed
+    last Plan.new(shots, _, drawn) returned _ and drawn == keyed and shots.names == listed
   }
 
   // What's saved is that key, and a picture that has had each pixel pasted over exactly once.
@@ -372,7 +372,7 @@ fn run(options: Options) {
     picture.width == options.width
       and picture.height == options.height
       and (last tiles.key returned keyed and keyed == bytes)
-      and last gallery.Plan.draw returned canvas
+      and last Plan.draw returned canvas
       and canvas.picture == picture
       and every x: Int, y: Int { canvas.count_at(x, y) == Int(options.has_pixel(x, y)) }
   }
@@ -384,7 +384,7 @@ fn run(options: Options) {
   // The mosaic doesn't go where the messages do, and that's known before any screenshot is read.
   claim before Gallery.read(_, _, _) { stream.gets_messages(options.out.path()) returned false }
   claim before save(_, _, _) {
-    after gallery.Plan.draw returned _ { stream.gets_messages(options.out.path()) returned false }
+    after Plan.draw returned _ { stream.gets_messages(options.out.path()) returned false }
   }
 
   // Nothing is saved over an input.
@@ -440,7 +440,7 @@ fn run(options: Options) {
 
   (all_tiles, swaps) =
     arrange(division.cells(), shots.screenshots, names, pinned, favorites, options)
-  mosaic = shots.into_plan(folder, all_tiles).draw(folder, options.width, options.height)
+  mosaic = Plan.new(shots, folder, all_tiles).draw(folder, options.width, options.height)
   key_bytes = tiles.key(all_tiles, names)
 
   // The first check saves the user a wait, but a link may have changed since.
@@ -462,6 +462,7 @@ fn main() -> u8 {
       Unmatched(unmatched) => explain_unmatched(unmatched.patterns, options)
       LinkOut(link) => bad_input("{link.name}: it's a link that leads out of the folder")
       Unreadable(file) => bad_input(file.message)
+      Changed(file) => bad_input(file.message)
       io.Error(reason) => bad_input(reason.unquoted())
     }
 
