@@ -1,7 +1,7 @@
 stet 55 sha384:26ddffcae810c9e652173bd82c143449b901fbec22662ef3d37be99e9c436ea6b13803723d2f2c6d0cbd96cded67af8a
 
 // All that this program may access. If its code needs more, stet check says what to add.
-// The paths in /dev are only listed so that src/stream.stet can tell whether --out is one of them.
+// The paths in /dev are only listed so that src/outputs.stet can tell whether an output is one of them.
 limits src/main.stet
   may read $1, $2, /dev/stdout, /dev/stderr, /dev/null
   may edit $--out, $--key

@@ -2,8 +2,6 @@
 //
 // Rebuilds the target picture from the screenshots in a folder.
 import cli
-import file_changes { Writer }
-import file_details
 import io
 import system
 import ./board { Limits, Uses }
@@ -19,10 +17,9 @@ import ./geometry { Offset, Side }
 import ./grid { Grid }
 import ./improve
 import ./listing { LinkOut }
-import ./netpbm
 import ./no_fit
 import ./options { Options }
-import ./picture { Picture }
+import ./outputs
 import ./pins { FaultyPins, Pin }
 import ./precut
 import ./puzzle { Puzzle }
@@ -36,70 +33,6 @@ import ./tiles { Tile }
 
 // Only `run` changes files, so its claims cover all that the program writes.
 claim never uses files except [files.read, run]
-
-// This compares where the paths lead, since the files may not exist yet. A stream or a
-// descriptor always exists, but may have no path.
-fn check_distinct(out: Path, key: Path) {
-  are_same = if stream.of(out) is none and not stream.is_descriptor(key) {
-    io.is_within(out, key) and io.is_within(key, out)
-  } else {
-    io.is_same_file(out, key)
-  }
-
-  if are_same { fail bad_input("--out and --key are the same file") }
-}
-
-// Whether the system has said that this file isn't the target, and isn't in the screenshots'
-// folder.
-spec fn is_apart(file: Path, target: Path, folder: Path) -> Bool {
-  io.is_same_file(file, target) returned false
-    and (io.is_within(file, folder) returned false or stream.has_no_name(file) returned true)
-    and is_open_screenshot(file, folder) returned false
-}
-
-// The same, for a stream, or the file that the system has said a save of this path would write.
-spec fn is_no_input(path: Path, target: Path, folder: Path) -> Bool {
-  (stream.of(path) returned some(_) and is_apart(path, target, folder))
-    or any file_details.resolve_link(named) returned file {
-      named == path and is_apart(file, target, folder)
-    }
-}
-
-// A save replaces a hard link, but writes in place through a link to a descriptor, such as
-// /dev/stdout. Any other link has been resolved by now.
-fn is_open_screenshot(file: Path, folder: Path) -> Bool {
-  if io.stat_no_follow(file)?.kind != :link { return false }
-  io.stat(file) is some(output) and output.kind is :file and listing.has_file(folder, output)
-}
-
-// An output among the screenshots could replace one, or be taken for one by the next run.
-fn check_apart(file: Path, target: Path, folder: Path) {
-  claim if succeeds { is_apart(file, target, folder) }
-
-  if io.is_same_file(file, target) { fail bad_input("an output would overwrite the target") }
-  if not stream.has_no_name(file) and io.is_within(file, folder) {
-    fail bad_input("the outputs can't go in the screenshots' folder")
-  }
-
-  if is_open_screenshot(file, folder) { fail bad_input("an output would overwrite a screenshot") }
-}
-
-fn check_outputs(target: Path, folder: Path, out: Path, key: Path) {
-  claim if succeeds {
-    is_no_input(out, target, folder) and is_no_input(key, target, folder)
-  }
-
-  if stream.gets_messages(out) {
-    fail bad_input("the mosaic can't go to --out, since standard error goes there")
-  }
-
-  // A save follows a link even to a file that isn't there yet, but these comparisons wouldn't.
-  out_file = if stream.of(out) is none { file_details.resolve_link(out) } else { out }
-  key_file = file_details.resolve_link(key)
-  check_distinct(out_file, key_file)
-  check_apart(out_file, target, folder)
-  check_apart(key_file, target, folder)
-}
 
 // A pin's name counts as a favorite.
 fn favorite_names(all_pins: [Pin], options: Options) -> List<Text> {
@@ -162,46 +95,6 @@ fn report_skipped(shots: Gallery, wanted: [Text], matched: Set<Text>, options: O
 
   if shots.names.is_empty() {
     fail bad_input("{options.folder} has no screenshots that can be read")
-  }
-}
-
-fn save_key(path: Path, bytes: [u8]) {
-  claim never uses files except [files.read, io.save, stream.append]
-  claim before io.save(saved, _, _) { saved == path }
-  claim before stream.append(added_to, _) { added_to == path }
-
-  if stream.is_descriptor(path) { stream.append(path, bytes) } else { io.save(path, bytes) }
-}
-
-// The key is saved while the mosaic is a draft that's all on the disk, so that a full disk or a
-// mistake in either path leaves both of the old files as they were. A stream has no draft, so the
-// key is saved after it.
-fn save(options: Options, mosaic: Picture, key_bytes: [u8]) {
-  (out, key) = (options.out.path(), options.key.path())
-  {
-    if stream.of(out) is some(kind) {
-      stream.send(kind, out, mosaic)
-
-      // Its reader may have taken any time, in which a link may have changed.
-      check_outputs(options.target.path(), options.folder.path(), out, key)
-      save_key(key, key_bytes)
-      return
-    }
-
-    // /dev/null can't have a draft, and would only drop the mosaic. Any other device is refused.
-    if stream.is_null(out) {
-      save_key(key, key_bytes)
-      return
-    }
-
-    file_changes.save_by_writer(out, draft => {
-      netpbm.write(mosaic, piece => draft.add(piece))
-      draft.sync()
-      save_key(key, key_bytes)
-      check_distinct(out, key)  // On a disk that ignores case, this only shows once one exists.
-    })
-  } catch io.Error(e) {
-    fail Failure { trouble: :lost_output, message: e.unquoted() }
   }
 }
 
@@ -306,14 +199,6 @@ spec fn is_favorite(name: Text, all_pins: [Pin], options: Options) -> Bool {
   options.favorites.has(name) or any pin in all_pins { pin.name == name }
 }
 
-// Whether a path was found to be no input after all of the slow work, in which a link may change.
-spec fn may_save(path: Path, options: Options) -> Bool {
-  Plan.draw returned _
-    and after Plan.draw returned _ {
-      is_no_input(path, options.target.path(), options.folder.path())
-    }
-}
-
 fn run(options: Options) {
   // The tiles that are drawn keep the rules, and the key is made from the same ones.
   claim before Plan.new(shots, _, drawn) {
@@ -368,7 +253,7 @@ fn run(options: Options) {
   }
 
   // What's saved is that key, and a picture that has had each pixel pasted over exactly once.
-  claim before save(_, picture, bytes) {
+  claim before outputs.save(_, picture, bytes) {
     picture.width == options.width
       and picture.height == options.height
       and (last tiles.key returned keyed and keyed == bytes)
@@ -382,38 +267,16 @@ fn run(options: Options) {
   claim never uses Stdout except [stream.send]
 
   // The mosaic doesn't go where the messages do, and that's known before any screenshot is read.
-  claim before Gallery.read(_, _, _) { stream.gets_messages(options.out.path()) returned false }
-  claim before save(_, _, _) {
-    after Plan.draw returned _ { stream.gets_messages(options.out.path()) returned false }
-  }
+  claim before Gallery.read(_, _, _) { outputs.avoids_messages(options) }
 
-  // Nothing is saved over an input.
-  claim never uses files except [
-    files.read,
-    save_key,
-    file_changes.save_by_writer,
-    Writer.add,
-    Writer.sync,
-    stream.send,
-  ]
-  claim before file_changes.save_by_writer(path, _, _) { may_save(path, options) }
-  claim before save_key(path, _) { may_save(path, options) }
-  claim before stream.send(_, path, _) { may_save(path, options) }
-
-  // The key isn't saved until all of a streamed mosaic has been written, and is checked again then.
-  claim before stream.send(_, _, _) { save_key never called }
-  claim before save_key(path, _) {
-    if stream.send called {
-      stream.send returned _ and after stream.send returned _ {
-        is_no_input(path, options.target.path(), options.folder.path())
-      }
-    }
-  }
+  // Only `outputs.save` changes files, and it claims to spare the inputs that it's told of.
+  claim never uses files except [files.read, outputs.save]
+  claim before outputs.save(given, _, _) { given == options }
 
   all_pins = pins.place(options.pins, options.grid())
   wanted = favorite_names(all_pins, options)
   folder = options.folder.path()
-  check_outputs(options.target.path(), folder, options.out.path(), options.key.path())
+  outputs.check(options)  // The save checks again, but this spares the user a wait.
   files = listing.list_names(folder)
   matched = exclusions.matching_names(options.patterns, files)
   if files.is_empty() { fail bad_input("{options.folder} has no PPM or PGM files") }
@@ -443,9 +306,7 @@ fn run(options: Options) {
   mosaic = Plan.new(shots, folder, all_tiles).draw(folder, options.width, options.height)
   key_bytes = tiles.key(all_tiles, names)
 
-  // The first check saves the user a wait, but a link may have changed since.
-  check_outputs(options.target.path(), folder, options.out.path(), options.key.path())
-  save(options, mosaic.picture, key_bytes)
+  outputs.save(options, mosaic.picture, key_bytes)
 
   used = Set.of(all_tiles.map(tile => tile.shot)).size
   io.print_error(
