@@ -17,6 +17,16 @@ pub fn Copies.is_extra(self, name: Str) -> Bool { @stand_ins.has(name) }
 // The name that the key gives to this file's screenshot.
 pub fn Copies.key_name(self, name: Str) -> Text { @stand_ins.get(name) else name }
 
+// Those of the names that are among the originals, or are copies of one.
+pub fn Copies.same_as_any(self, originals: Set<Text>, names: [Text]) -> Set<Text> {
+  claim every name in names {
+    result.has(name) == any original in originals { @key_name(original) == @key_name(name) }
+  }
+
+  key_names = Set.of(originals.map(name => @key_name(name)))
+  Set.of(names.filter(name => key_names.has(@key_name(name))))
+}
+
 fn have_same_bytes(first: io.File, second: io.File) -> Bool {
   claim never uses files except [files.read]
   claim every a: List<u8>, b: List<u8> {

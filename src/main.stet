@@ -4,7 +4,7 @@
 import cli
 import io
 import system
-import ./board { Limits, Uses }
+import ./board { Limits }
 import ./cells { Cell, Division }
 import ./copies { Copies }
 import ./drawing { Changed, Plan }
@@ -13,8 +13,6 @@ import ./failure { Failure, bad_input }
 import ./favorites { Favorites }
 import ./fill
 import ./gallery { Gallery }
-import ./geometry { Offset, Side }
-import ./grid { Grid }
 import ./improve
 import ./listing { LinkOut }
 import ./no_fit
@@ -25,77 +23,18 @@ import ./precut
 import ./puzzle { Puzzle }
 import ./reader { Unreadable }
 import ./screenshot { Screenshot }
+import ./selection { Selection, is_favorite }
 import ./shared_scores { SharedScores }
 import ./shortlist { Shortlist }
 import ./stream
-import ./thumbnail { Detail }
 import ./tiles { Tile }
 
 // Only `run` changes files, so its claims cover all that the program writes.
 claim never uses files except [files.read, run]
 
-// A pin's name counts as a favorite.
-fn favorite_names(all_pins: [Pin], options: Options) -> List<Text> {
-  claim every name: Text { result.has(name) == is_favorite(name, all_pins, options) }
-
-  options.favorites + all_pins.map(pin => pin.name)
-}
-
-fn find_favorite(name: Text, names: [Text]) -> Size {
-  claim if succeeds { names.get(result) == name }
-
-  names.find(name) else fail bad_input("the favorite {name} isn't among the screenshots")
-}
-
-fn find_favorites(wanted: [Text], names: [Text]) -> Set<Size> {
-  claim if succeeds {
-    every name in wanted {
-      any shot in result { names.get(shot) == name }
-    }
-  }
-
-  claim if succeeds {
-    every shot in result { names.get(shot) is some(name) and wanted.has(name) }
-  }
-
-  var favorites = Set<Size>()
-  for name in wanted { favorites.add(find_favorite(name, names)) }
-  favorites
-}
-
-// Fails if the run can't do without the files that are excluded.
-fn check_excluded(names: [Text], wanted: [Text], is_excluded: fn(Text) -> Bool) {
-  if names.all(is_excluded) { fail bad_input("the screenshots are all excluded") }
-  if wanted.first_where(is_excluded) is some(name) {
-    fail bad_input("the favorite {name} can't appear, since it or a copy of it is excluded")
-  }
-}
-
 fn explain_unmatched(patterns: [Text], options: Options) -> Failure {
   quoted = patterns.map(pattern => "\"{pattern}\"")
   bad_input("no screenshot in {options.folder} matches --exclude {quoted.join(" or ")}")
-}
-
-// Names each file that was skipped, and fails if the run can't do without them.
-fn report_skipped(shots: Gallery, wanted: [Text], matched: Set<Text>, options: Options) {
-  for file in shots.skipped {
-    if matched.has(file.name) { continue }
-    Log.line("mosaic: skipped {system.unquoted_line(file.why.message)}")
-  }
-
-  unread = shots.skipped.filter(file => matched.has(file.name) and file.why.may_be_picture)
-  if not unread.is_empty() {
-    reasons = unread.map(file => file.why.message).join("; ")
-    fail bad_input("can't tell which files are copies of these excluded ones: {reasons}")
-  }
-
-  if wanted.first_where(name => not shots.names.has(name)) is some(name) {
-    fail bad_input("the favorite {name} can't be read as a picture")
-  }
-
-  if shots.names.is_empty() {
-    fail bad_input("{options.folder} has no screenshots that can be read")
-  }
 }
 
 fn read_cells(all_pins: [Pin], options: Options) -> Division {
@@ -166,6 +105,13 @@ fn arrange(
   (tiles.list(board, outcome.scores, all_cells, screenshots), outcome.swaps)
 }
 
+fn print_totals(all_tiles: [Tile], shot_count: Size, swaps: Int) {
+  used = Set.of(all_tiles.map(tile => tile.shot)).size
+  io.print_error(
+    "tiles: {all_tiles.size}, screenshots used: {used} of {shot_count}, swaps: {swaps}"
+  )
+}
+
 // The spec's rules, for the tiles and the screenshots' file names.
 spec fn keep_rules(
   all_tiles: [Tile],
@@ -193,10 +139,6 @@ spec fn keep_rules(
             and min(tile.area.width, tile.area.height) >= options.favorite_size
         }
     }
-}
-
-spec fn is_favorite(name: Text, all_pins: [Pin], options: Options) -> Bool {
-  options.favorites.has(name) or any pin in all_pins { pin.name == name }
 }
 
 fn run(options: Options) {
@@ -274,44 +216,23 @@ fn run(options: Options) {
   claim before outputs.save(given, _, _) { given == options }
 
   all_pins = pins.place(options.pins, options.grid())
-  wanted = favorite_names(all_pins, options)
-  folder = options.folder.path()
   outputs.check(options)  // The save checks again, but this spares the user a wait.
-  files = listing.list_names(folder)
-  matched = exclusions.matching_names(options.patterns, files)
-  if files.is_empty() { fail bad_input("{options.folder} has no PPM or PGM files") }
-
-  // What the names alone show is reported without a wait.
-  check_excluded(files, wanted, name => matched.has(name))
-  _ = find_favorites(wanted, files)
+  candidates = selection.find_candidates(all_pins, options)
 
   var division = read_cells(all_pins, options)
-  to_cut = precut.choose(division.cells().map(cell => cell.area), files.size, options.max_uses)
-  var shots = Gallery.read(folder, files, to_cut)
-  report_skipped(shots, wanted, matched, options)
-  found = copies.find(folder, shots.names, shots.screenshots, wanted)
-
-  // A screenshot is excluded if any of its names is, which is why the excluded files were read too.
-  excluded = Set.of(matched.map(name => found.key_name(name)))
-  check_excluded(shots.names, wanted, name => excluded.has(found.key_name(name)))
-  shots.retain(name => not found.is_extra(name) and not excluded.has(found.key_name(name)))
-  names = copy shots.names
-  pinned = all_pins.map(pin => find_favorite(found.key_name(pin.name), names))
-  named = find_favorites(options.favorites.map(name => found.key_name(name)), names)
-  favorites = Favorites { shots: named.difference(Set.of(pinned)), size: options.favorite_size }
+  areas = division.cells().map(cell => cell.area)
+  to_cut = precut.choose(areas, candidates.names.size, options.max_uses)
+  Selection { shots, pinned, favorites } = selection.select(candidates, all_pins, to_cut, options)
   division.make_room(favorites.shots.size)
 
+  names = copy shots.names
   (all_tiles, swaps) =
     arrange(division.cells(), shots.screenshots, names, pinned, favorites, options)
+
+  folder = options.folder.path()
   mosaic = Plan.new(shots, folder, all_tiles).draw(folder, options.width, options.height)
-  key_bytes = tiles.key(all_tiles, names)
-
-  outputs.save(options, mosaic.picture, key_bytes)
-
-  used = Set.of(all_tiles.map(tile => tile.shot)).size
-  io.print_error(
-    "tiles: {all_tiles.size}, screenshots used: {used} of {names.size}, swaps: {swaps}"
-  )
+  outputs.save(options, mosaic.picture, tiles.key(all_tiles, names))
+  print_totals(all_tiles, names.size, swaps)
 }
 
 fn main() -> u8 {
