@@ -6,7 +6,7 @@ import io
 import system
 import ./board { Limits }
 import ./cells { Cell, Division }
-import ./copies { Copies }
+import ./copies
 import ./drawing { Changed, Plan }
 import ./exclusions { Unmatched }
 import ./failure { Failure, bad_input }
@@ -22,8 +22,9 @@ import ./pins { FaultyPins, Pin }
 import ./precut
 import ./puzzle { Puzzle }
 import ./reader { Unreadable }
+import ./rules
 import ./screenshot { Screenshot }
-import ./selection { Selection, is_favorite }
+import ./selection { Selection }
 import ./shared_scores { SharedScores }
 import ./shortlist { Shortlist }
 import ./stream
@@ -112,108 +113,39 @@ fn print_totals(all_tiles: [Tile], shot_count: Size, swaps: Int) {
   )
 }
 
-// The spec's rules, for the tiles and the screenshots' file names.
-spec fn keep_rules(
-  all_tiles: [Tile],
-  names: [Text],
-  found: Copies,
-  all_pins: [Pin],
-  options: Options,
-) -> Bool {
-  (every x: Int, y: Int {
-    tiles.count_at(all_tiles, x, y) == Int(options.has_pixel(x, y))
-  })
-    and tiles.keep_limits(all_tiles, Limits {
-      max_uses: options.max_uses,
-      distance: options.distance,
-    })
-    and (every pin in all_pins {
-      any tile in all_tiles {
-        names.get(tile.shot) == found.key_name(pin.name) and tile.area == pin.area
-      }
-    })
-    and every name in options.favorites {
-      (any pin in all_pins { found.key_name(pin.name) == found.key_name(name) })
-        or any tile in all_tiles {
-          names.get(tile.shot) == found.key_name(name)
-            and min(tile.area.width, tile.area.height) >= options.favorite_size
-        }
-    }
-}
-
 fn run(options: Options) {
-  // The tiles that are drawn keep the rules, and the key is made from the same ones.
-  claim before Plan.new(shots, _, drawn) {
-    last copies.find returned found
-      and last pins.place returned placed
-      and keep_rules(drawn, shots.names, found, placed, options)
-  }
-
+  // The pins and the copies come from these options, and no excluded picture's copies are missed
+  // because it couldn't be read.
   claim before pins.place(texts, grid) { texts == options.pins and grid == options.grid() }
-
-  // Only another favorite stands for a favorite.
-  claim before Plan.new(_, _, _) {
-    last copies.find returned found and last pins.place returned placed and every name: Text {
-      if is_favorite(name, placed, options) { is_favorite(found.key_name(name), placed, options) }
-    }
-  }
-
-  // No tile shows a file that a pattern matches, or one that was found to be a copy of it.
-  claim before Plan.new(shots, _, drawn) {
-    last listing.list_names returned listed
-      and last copies.find returned found
-      and every name in listed {
-        if any pattern in options.patterns { exclusions.matches(pattern, name) } {
-          every tile in drawn {
-            if shots.names.get(tile.shot) is some(shown) {
-              found.key_name(shown) != found.key_name(name)
-            }
-          }
-        }
-      }
-  }
-
-  // Copies aren't looked for if a file that a pattern matches was skipped, but may be a picture.
-  claim before copies.find(_, _, _, _) {
-    last listing.list_names returned listed
-      and last Gallery.read returned gathered
-      and every file in gathered.skipped {
-        if listed.has(file.name)
-            and any pattern in options.patterns { exclusions.matches(pattern, file.name) } {
-          not file.why.may_be_picture
-        }
-      }
-  }
-
-  // `copies.find` claims that a stand-in has the same bytes, in the folder that it was given.
   claim before copies.find(searched, _, _, _) { searched == options.folder.path() }
+  claim before copies.find(_, _, _, _) { rules.excluded_pictures_were_read(options) }
 
+  // The tiles that are drawn keep the rules, and the key is made from the same ones.
   claim before Plan.new(_, _, drawn) { last arrange returned arranged and arranged.0 == drawn }
+  claim before Plan.new(shots, _, drawn) { rules.are_kept_by(drawn, shots.names, options) }
+  claim before Plan.new(_, _, _) { rules.stand_ins_are_favorites(options) }
+  claim before Plan.new(shots, _, drawn) {
+    rules.nothing_excluded_is_in(drawn, shots.names, options)
+  }
 
   claim before tiles.key(keyed, listed) {
     last Plan.new(shots, _, drawn) returned _ and drawn == keyed and shots.names == listed
   }
 
-  // What's saved is that key, and a picture that has had each pixel pasted over exactly once.
-  claim before outputs.save(_, picture, bytes) {
-    picture.width == options.width
-      and picture.height == options.height
-      and (last tiles.key returned keyed and keyed == bytes)
-      and last Plan.draw returned canvas
-      and canvas.picture == picture
-      and every x: Int, y: Int { canvas.count_at(x, y) == Int(options.has_pixel(x, y)) }
+  // Only `outputs.save` changes files, and it claims to spare the inputs that these options name.
+  claim never uses files except [files.read, outputs.save]
+  claim before outputs.save(given, picture, bytes) {
+    given == options
+      and rules.is_whole_mosaic(picture, options)
+      and last tiles.key returned keyed
+      and keyed == bytes
   }
 
-  // An output may be standard output, so nothing else is printed there.
+  // An output may be standard output, so nothing else is printed there. A mosaic that would share
+  // standard error is refused before any screenshot is read.
   claim never uses Console except [stream.send]
   claim never uses Stdout except [stream.send]
-
-  // The mosaic doesn't go where the messages do, and that's known before any screenshot is read.
   claim before Gallery.read(_, _, _) { outputs.avoids_messages(options) }
-
-  // Only `outputs.save` changes files, and it claims to spare the inputs that it's told of.
-  claim never uses files except [files.read, outputs.save]
-  claim before outputs.save(given, _, _) { given == options }
 
   all_pins = pins.place(options.pins, options.grid())
   outputs.check(options)  // The save checks again, but this spares the user a wait.
