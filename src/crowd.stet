@@ -8,8 +8,8 @@ import ./ceilings { Ceiling, Ceilings }
 import ./offer { Offer, Swap }
 import ./puzzle { Puzzle }
 import ./scores { Match, Scores }
-import ./shortlist { Shortlist }
 import ./spacing { Close, Spacing }
+import ./standings { Standings }
 
 // Times are counts of the changes to cells so far.
 pub type Crowd {
@@ -50,23 +50,18 @@ pub fn Crowd.note_change(edit self, board: Board, cell: Size, before: Size) {
 type Turn<S: Scores> {
   board: read Board,
   puzzle: read Puzzle<S>,
-  own_scores: [i32],
+  standings: read Standings,
   cell: Size,
   own: Size,
   is_needed: Bool,  // whether its screenshot is a favorite that has no other roomy tile
   best: Offer? = none,
 }
 
-// What a cell would gain by a screenshot with this score.
-fn Turn.gain_at(self, cell: Size, score: i32) -> Int {
-  @puzzle.importance[cell] * (Int(@own_scores[cell]) - score)
-}
-
 // What the partner has to gain more than, for this match to be the best. In a tie, the first
 // screenshot wins.
 fn Turn.gain_to_beat(self, found: Match) -> Int {
   total = if @best is some(best) { best.gain - Int(found.shot < best.swap.shot) } else { 0 }
-  total - @gain_at(@cell, found.score)
+  total - @standings.gain_at(@cell, found.score)
 }
 
 // Whether the cell would do best by a spare use of this match, as long as none of its tiles is
@@ -77,7 +72,7 @@ fn Turn.wants_spare(self, found: Match) -> Bool {
 
 fn Turn.offer_spare(edit self, found: Match) {
   swap = Swap { shot: found.shot, partner: none }
-  @best = Offer { swap, gain: @gain_at(@cell, found.score), score: found.score }
+  @best = Offer { swap, gain: @standings.gain_at(@cell, found.score), score: found.score }
 }
 
 // The trade has to keep its distances, and beat the best so far. A pin or a favorite may forbid it.
@@ -87,7 +82,7 @@ fn Turn.offer_trade(edit self, found: Match, partner: Size, partner_score: i32) 
   if @is_needed and not @board.is_roomy(partner, favorites.size) { return }
   if not favorites.allow_move(@board, found.shot, [partner], @cell) { return }
 
-  gain = @gain_at(@cell, found.score) + @gain_at(partner, partner_score)
+  gain = @standings.gain_at(@cell, found.score) + @standings.gain_at(partner, partner_score)
   @best = Offer {
     swap: Swap { shot: found.shot, partner },
     gain,
@@ -117,7 +112,7 @@ fn Crowd.raise<S: Scores>(self, edit ceilings: Ceilings, turn: Turn<S>, matches:
   }
 
   for i, score in turn.puzzle.scores.of_shot(turn.own, newcomers) {
-    (shot, gain) = (turn.board.shot_in(newcomers[i]), turn.gain_at(newcomers[i], score))
+    (shot, gain) = (turn.board.shot_in(newcomers[i]), turn.standings.gain_at(newcomers[i], score))
     ceiling = ceilings.get(shot)
     if gain > ceiling.clear_gain {
       ceilings.put(shot, Ceiling { ..ceiling, gain: max(ceiling.gain, gain), clear_gain: gain })
@@ -131,7 +126,7 @@ fn Crowd.try_all<S: Scores>(self, edit turn: Turn<S>, found: Match) -> Ceiling {
   partners = turn.board.holders[found.shot]
   var ceiling = Ceiling { time: @time, clear_time: @time }, to_beat = turn.gain_to_beat(found)
   for i, score in turn.puzzle.scores.of_shot(turn.own, partners) {
-    (partner, gain) = (partners[i], turn.gain_at(partners[i], score))
+    (partner, gain) = (partners[i], turn.standings.gain_at(partners[i], score))
     ceiling.gain = max(ceiling.gain, gain)
     if gain > to_beat {
       if turn.board.is_pinned(partner) or @close_to(turn.board, turn.own, partner) is not :nothing {
@@ -152,7 +147,7 @@ fn Crowd.try_all<S: Scores>(self, edit turn: Turn<S>, found: Match) -> Ceiling {
 // partner.
 fn Crowd.try_neighbors<S: Scores>(self, edit turn: Turn<S>, matches: [Match], partners: [Size]) {
   for i, score in turn.puzzle.scores.of_shot(turn.own, partners) {
-    if turn.gain_at(partners[i], score) > turn.gain_to_beat(matches[i])
+    if turn.standings.gain_at(partners[i], score) > turn.gain_to_beat(matches[i])
         and @close_to(turn.board, turn.own, partners[i]) == :one(turn.cell) {
       turn.offer_trade(matches[i], partners[i], score)
     }
@@ -160,29 +155,19 @@ fn Crowd.try_neighbors<S: Scores>(self, edit turn: Turn<S>, matches: [Match], pa
 }
 
 // The matches that may give a swap, or whose ceilings are out of date. That's usually just a few.
-fn Crowd.hopeful<S: Scores>(
-  self,
-  ceilings: Ceilings,
-  turn: Turn<S>,
-  shortlist: Shortlist,
-) -> List<Match> {
-  (own_score, importance, board) =
-    (turn.own_scores[turn.cell], turn.puzzle.importance[turn.cell], turn.board)
-  shortlist.filter(each => {
+fn Crowd.hopeful<S: Scores>(self, ceilings: Ceilings, turn: Turn<S>) -> List<Match> {
+  (board, standings, cell) = (turn.board, turn.standings, turn.cell)
+  own_score = standings.own_scores[cell]
+  standings.shortlists[cell].filter(each => {
     ceiling = ceilings.get(each.shot)
-    may_gain = importance * (Int(own_score) - each.score) + ceiling.gain > 0
+    may_gain = standings.gain_at(cell, each.score) + ceiling.gain > 0
     (each.score < own_score)
       & (may_gain | (@grown_at[each.shot] > ceiling.time) | (not board.is_used_up(each.shot)))
   })
 }
 
-fn Crowd.search<S: Scores>(
-  self,
-  edit ceilings: Ceilings,
-  edit turn: Turn<S>,
-  shortlist: Shortlist,
-) {
-  matches = @hopeful(ceilings, turn, shortlist)
+fn Crowd.search<S: Scores>(self, edit ceilings: Ceilings, edit turn: Turn<S>) {
+  matches = @hopeful(ceilings, turn)
   @raise(edit ceilings, turn, matches)
   var close_matches = List<Match>(), neighbors = List<Size>()
   for found in matches {
@@ -213,28 +198,28 @@ pub fn Crowd.best_offer<S: Scores>(
   edit self,
   board: Board,
   puzzle: Puzzle<S>,
-  own_scores: [i32],
+  standings: Standings,
   cell: Size,
-  shortlist: Shortlist,
 ) -> Offer? {
   own = board.shot_in(cell)
+  (shortlist, own_score) = (standings.shortlists[cell], standings.own_scores[cell])
 
   // Ceilings take memory, and many screenshots are only in cells that want no other.
-  if @ceilings[own] is none and shortlist.filter(each => each.score < own_scores[cell]).is_empty() {
+  if @ceilings[own] is none and shortlist.filter(each => each.score < own_score).is_empty() {
     return none
   }
 
   var turn = Turn {
     board,
     puzzle,
-    own_scores,
+    standings,
     cell,
     own,
     is_needed: puzzle.favorites.needs(board, own, [cell]),
   }
 
   var ceilings = @ceilings[own].take() else Ceilings.new(board.holders.size)
-  @search(edit ceilings, edit turn, shortlist)
+  @search(edit ceilings, edit turn)
   @ceilings[own] = ceilings
   turn.best
 }

@@ -6,8 +6,9 @@ import ./crowd { Crowd }
 import ./favorites { Favorites }
 import ./offer { Offer, Swap }
 import ./puzzle { Puzzle }
-import ./scores { Match, Scores, Table }
+import ./scores { Match, Scores }
 import ./shortlist { Shortlist }
+import ./standings { Standings }
 
 // A board is a crowd if the average tile's screenshot has this many tiles. With fewer, it's about
 // as quick to try them all as partners. The number makes no difference to the mosaic.
@@ -15,15 +16,12 @@ const usual_crowd_size = 32
 
 // What's remembered between swaps. Times are counts of the swaps made so far.
 type Search {
-  own_scores: List<i32>,
-  shortlists: List<Shortlist>,
+  standings: Standings,
   offers: List<List<Offer>>,
   searched_at: List<Int>,       // when each cell's offers were right, or -1 if it has changed since
   moved_at: List<Int>,          // when each screenshot's tiles last changed
   moves: List<[Size; 2]> = [],  // the screenshots that each swap moved
-  worsened: Set<Size> = Set(),  // the cells that may have outgrown their shortlists
   crowd: Crowd?,                // finds the offers instead, if the board is one
-  table: Table = Table.new(),   // scratch space
 }
 
 fn Search.new<S: Scores>(
@@ -32,47 +30,24 @@ fn Search.new<S: Scores>(
   take shortlists: List<Shortlist>,
   crowd_size: Size,
 ) -> Search {
+  from puzzle
+
   cell_count = board.shots.size
   is_crowded = board.holders.sum(cells => cells.size * cells.size) >= crowd_size * cell_count
-  var search = Search {
-    own_scores: List.filled(cell_count, 0),
-    shortlists,
+  Search {
+    standings: Standings.new(board, puzzle, shortlists),
     offers: List.filled(cell_count, List<Offer>()),
     searched_at: List.filled(cell_count, -1),
     moved_at: List.filled(board.holders.size, 0),
     crowd: if is_crowded { Crowd.new(board) } else { none },
-  }
-
-  for shot, cells in board.holders {
-    for i, score in puzzle.scores.of_shot(shot, cells) { search.note_change(cells[i], score) }
-  }
-
-  search
-}
-
-// Whether a cell's score has got so bad that its shortlist may lack a better screenshot.
-fn Search.has_outgrown(self, cell: Size) -> Bool { @own_scores[cell] > @shortlists[cell].limit }
-
-// Makes sure that these cells' shortlists are long enough. If one isn't, all that aren't are made
-// again, since scoring many cells takes little longer than scoring one.
-fn Search.extend_shortlists<S: Scores>(edit self, puzzle: Puzzle<S>, needed: [Size]) {
-  if not needed.any(cell => @has_outgrown(cell)) { return }
-
-  outgrown = @worsened.keys().filter(cell => @has_outgrown(cell))
-  @worsened.clear()
-  for cells in outgrown.chunks(puzzle.batch_size) {
-    puzzle.scores.tabulate(cells, edit @table)
-    var longer =
-      parallel.filled_by(cells.size, row => Shortlist.of(@table, row, @own_scores[cells[row]]))
-
-    for row, cell in cells { swap(edit @shortlists[cell], edit longer[row]) }
   }
 }
 
 // The screenshots that suit a cell better than its own, and have moved since it last looked. That
 // misses nothing, since any other good swap suits the partner, which gets its turn too.
 fn Search.new_matches(self, cell: Size) -> List<Match> {
-  (shortlist, own_score, since) = (@shortlists[cell], @own_scores[cell], @searched_at[cell])
+  (shortlist, own_score) = (@standings.shortlists[cell], @standings.own_scores[cell])
+  since = @searched_at[cell]
 
   // Looking up a move's two screenshots takes about as long as passing over 16 others.
   if since < 0 or (@moves.size - since) * 16 > shortlist.count() {
@@ -104,10 +79,9 @@ fn Search.new_offers<S: Scores>(self, board: Board, puzzle: Puzzle<S>, cell: Siz
   }
 
   partner_scores = puzzle.scores.of_shot(board.shot_in(cell), partners)
-  (importance, own_scores) = (puzzle.importance[..], @own_scores[..])
   var offers = List<Offer>(), start: Size = 0
   for Match { shot, score } in matches {
-    own_gain = importance[cell] * (Int(own_scores[cell]) - score)
+    own_gain = @standings.gain_at(cell, score)
     if board.allows(cell, shot) {
       offers.push(Offer { swap: Swap { shot, partner: none }, gain: own_gain, score })
     }
@@ -115,7 +89,7 @@ fn Search.new_offers<S: Scores>(self, board: Board, puzzle: Puzzle<S>, cell: Siz
     end = start + board.holders[shot].size
     for i in start..end {
       (partner, partner_score) = (partners[i], partner_scores[i])
-      gain = own_gain + importance[partner] * (Int(own_scores[partner]) - partner_score)
+      gain = own_gain + @standings.gain_at(partner, partner_score)
       if gain > 0 and not board.is_pinned(partner) and can_move(board, shot, partner, cell) {
         offers.push(Offer { swap: Swap { shot, partner }, gain, score, partner_score })
       }
@@ -137,9 +111,9 @@ fn Search.update_offers(edit self, cell: Size, new_offers: [Offer]) {
 
 // Brings one cell's offers up to date. A crowd only gives its best.
 fn Search.find_offers<S: Scores>(edit self, board: Board, puzzle: Puzzle<S>, cell: Size) {
-  @extend_shortlists(puzzle, [cell])
+  @standings.extend_shortlists(puzzle, [cell])
   if edit @crowd is some(crowd) {
-    best = crowd.best_offer(board, puzzle, @own_scores, cell, @shortlists[cell])
+    best = crowd.best_offer(board, puzzle, @standings, cell)
     @offers[cell] = if best is some(offer) { [offer] } else { [] }
     @searched_at[cell] = @moves.size
   } else {
@@ -149,7 +123,7 @@ fn Search.find_offers<S: Scores>(edit self, board: Board, puzzle: Puzzle<S>, cel
 
 // Does most of the work of these cells' turns ahead of time, on all cores.
 fn Search.prepare<S: Scores>(edit self, board: Board, puzzle: Puzzle<S>, cells: [Size]) {
-  @extend_shortlists(puzzle, cells)
+  @standings.extend_shortlists(puzzle, cells)
   if @crowd is not none { return }  // Its turns are too short to be worth sharing out.
 
   found = parallel.map(cells, cell => @new_offers(board, puzzle, cell))
@@ -245,10 +219,9 @@ fn Search.improve_cell<S: Scores>(edit self, edit board: Board, puzzle: Puzzle<S
 }
 
 fn Search.note_change(edit self, cell: Size, score: i32) {
-  @own_scores[cell] = score
+  @standings.set_score(cell, score)
   @offers[cell] = []
   @searched_at[cell] = -1
-  if @has_outgrown(cell) { @worsened.add(cell) }
 }
 
 // `scores` has each cell's score in the end, as the search worked it out.
@@ -278,7 +251,7 @@ pub fn improve<S: Scores>(
       for i, cell in cells {
         // A crowd goes through each cell's whole shortlist.
         if search.crowd is not none and cells.get(i + 1) is some(next) {
-          search.shortlists[next].prefetch()
+          search.standings.shortlists[next].prefetch()
         }
 
         search.improve_cell(edit board, puzzle, cell)
@@ -288,5 +261,5 @@ pub fn improve<S: Scores>(
     if search.moves.size == swaps_before { break }
   }
 
-  Outcome { swaps: search.moves.size, scores: take search.own_scores }
+  Outcome { swaps: search.moves.size, scores: search.standings.own_scores }
 }

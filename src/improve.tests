@@ -72,7 +72,7 @@ test "swaps keep the rules, do no harm, and go on until none is left that helps"
 }
 
 // Its cells mostly want the same screenshots, so picks run out and shortlists get long.
-fn crowded_puzzle(seed: Int, shot_count: Size) -> Puzzle<Given> {
+fn contested_puzzle(seed: Int, shot_count: Size) -> Puzzle<Given> {
   var rng = random.new(seed)
   max_uses = 1 + Sim.below(3)
   (spread, cell_count) = (sim.one_of([2, 10, 60]), 1 + Sim.below(min(90, shot_count * max_uses)))
@@ -117,7 +117,7 @@ fn search_both_ways<S: Scores>(
 }
 
 test "the search makes the same moves as a plain one" (seed: u16) {
-  puzzle = with_any_pins(with_any_sizes(crowded_puzzle(seed, 1 + Sim.below(90))))
+  puzzle = with_any_pins(with_any_sizes(contested_puzzle(seed, 1 + Sim.below(90))))
   _ = search_both_ways(puzzle, puzzle, sim.one_of([1, 2, 1000]))
 }
 
@@ -144,7 +144,7 @@ test "it does so when each screenshot has many tiles" (seed: u16) {
 }
 
 test "it does so across a table's pages and a shortlist's sections" (seed: u16) {
-  puzzle = crowded_puzzle(seed, sim.one_of([208, 209, 256, 257, 417, 513, 200 + Sim.below(900)]))
+  puzzle = contested_puzzle(seed, sim.one_of([208, 209, 256, 257, 417, 513, 200 + Sim.below(900)]))
   _ = search_both_ways(puzzle, puzzle, sim.one_of([1, 2, 1000]))
 }
 
