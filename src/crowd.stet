@@ -5,13 +5,15 @@
 // part serves all of their tiles, and it rules out nearly every swap between them.
 import ./board { Board }
 import ./ceilings { Ceiling, Ceilings }
+import ./finder { Finder }
 import ./offer { Offer, Swap }
 import ./puzzle { Puzzle }
 import ./scores { Match, Scores }
 import ./spacing { Close, Spacing }
 import ./standings { Standings }
+import ./turn { Turn }
 
-// Times are counts of the changes to cells so far.
+// Times are counts of the swaps made so far.
 pub type Crowd {
   ceilings: List<Ceilings?>,  // for taking each screenshot, once a cell has wanted to give it up
   spacings: List<Spacing>,
@@ -35,60 +37,13 @@ pub fn Crowd.new(board: Board) -> Crowd {
   }
 }
 
-// This has to follow each change to the board. `before` is the screenshot that the cell had.
-pub fn Crowd.note_change(edit self, board: Board, cell: Size, before: Size) {
-  shot = board.shot_in(cell)
+// Notes that a cell has just given up one screenshot for another.
+fn Crowd.refill(edit self, board: Board, cell: Size, before: Size, after: Size) {
   @spacings[before].remove(cell, board.areas)
-  @spacings[shot].add(cell, board.areas)
-  @time += 1
+  @spacings[after].add(cell, board.areas)
   @filled_at[cell] = @time
-  @grown_at[shot] = @time
+  @grown_at[after] = @time
   @shrunk_at[before] = @time
-}
-
-// One cell's search, and the best offer that it has found so far.
-type Turn<S: Scores> {
-  board: read Board,
-  puzzle: read Puzzle<S>,
-  standings: read Standings,
-  cell: Size,
-  own: Size,
-  is_needed: Bool,  // whether its screenshot is a favorite that has no other roomy tile
-  best: Offer? = none,
-}
-
-// What the partner has to gain more than, for this match to be the best. In a tie, the first
-// screenshot wins.
-fn Turn.gain_to_beat(self, found: Match) -> Int {
-  total = if @best is some(best) { best.gain - Int(found.shot < best.swap.shot) } else { 0 }
-  total - @standings.gain_at(@cell, found.score)
-}
-
-// Whether the cell would do best by a spare use of this match, as long as none of its tiles is
-// close.
-fn Turn.wants_spare(self, found: Match) -> Bool {
-  not @is_needed and not @board.is_used_up(found.shot) and @gain_to_beat(found) < 0
-}
-
-fn Turn.offer_spare(edit self, found: Match) {
-  swap = Swap { shot: found.shot, partner: none }
-  @best = Offer { swap, gain: @standings.gain_at(@cell, found.score), score: found.score }
-}
-
-// The trade has to keep its distances, and beat the best so far. A pin or a favorite may forbid it.
-fn Turn.offer_trade(edit self, found: Match, partner: Size, partner_score: i32) {
-  favorites = @puzzle.favorites
-  if @board.is_pinned(partner) { return }
-  if @is_needed and not @board.is_roomy(partner, favorites.size) { return }
-  if not favorites.allow_move(@board, found.shot, [partner], @cell) { return }
-
-  gain = @standings.gain_at(@cell, found.score) + @standings.gain_at(partner, partner_score)
-  @best = Offer {
-    swap: Swap { shot: found.shot, partner },
-    gain,
-    score: found.score,
-    partner_score,
-  }
 }
 
 fn Crowd.close_to(self, board: Board, shot: Size, cell: Size) -> Close {
@@ -97,13 +52,14 @@ fn Crowd.close_to(self, board: Board, shot: Size, cell: Size) -> Close {
 
 // Raises these matches' ceilings to cover the tiles that they've got since.
 fn Crowd.raise<S: Scores>(self, edit ceilings: Ceilings, turn: Turn<S>, matches: [Match]) {
+  board = turn.board
   var newcomers = List<Size>()
   for Match { shot, .. } in matches {
     ceiling = ceilings.get(shot)
     if @grown_at[shot] <= ceiling.time { continue }
 
     // A board lists a screenshot's tiles in the order that they came.
-    for holder in reverse turn.board.holders[shot] {
+    for holder in reverse board.holders[shot] {
       if @filled_at[holder] <= ceiling.time { break }
       newcomers.push(holder)
     }
@@ -111,8 +67,8 @@ fn Crowd.raise<S: Scores>(self, edit ceilings: Ceilings, turn: Turn<S>, matches:
     ceilings.put(shot, Ceiling { ..ceiling, time: @time })
   }
 
-  for i, score in turn.puzzle.scores.of_shot(turn.own, newcomers) {
-    (shot, gain) = (turn.board.shot_in(newcomers[i]), turn.standings.gain_at(newcomers[i], score))
+  for i, score in turn.partner_scores(newcomers) {
+    (shot, gain) = (board.shot_in(newcomers[i]), turn.standings.gain_at(newcomers[i], score))
     ceiling = ceilings.get(shot)
     if gain > ceiling.clear_gain {
       ceilings.put(shot, Ceiling { ..ceiling, gain: max(ceiling.gain, gain), clear_gain: gain })
@@ -123,18 +79,18 @@ fn Crowd.raise<S: Scores>(self, edit ceilings: Ceilings, turn: Turn<S>, matches:
 // Tries each tile of a match, none of which is close to the cell. Returns the ceiling that it
 // found.
 fn Crowd.try_all<S: Scores>(self, edit turn: Turn<S>, found: Match) -> Ceiling {
-  partners = turn.board.holders[found.shot]
-  var ceiling = Ceiling { time: @time, clear_time: @time }, to_beat = turn.gain_to_beat(found)
-  for i, score in turn.puzzle.scores.of_shot(turn.own, partners) {
+  (board, own) = (turn.board, turn.own)
+  partners = board.holders[found.shot]
+  var ceiling = Ceiling { time: @time, clear_time: @time }
+  var to_beat = turn.partner_gain_to_beat(found)
+  for i, score in turn.partner_scores(partners) {
     (partner, gain) = (partners[i], turn.standings.gain_at(partners[i], score))
     ceiling.gain = max(ceiling.gain, gain)
     if gain > to_beat {
-      if turn.board.is_pinned(partner) or @close_to(turn.board, turn.own, partner) is not :nothing {
-        continue
-      }
+      if board.is_pinned(partner) or @close_to(board, own, partner) is not :nothing { continue }
 
       turn.offer_trade(found, partner, score)
-      to_beat = turn.gain_to_beat(found)
+      to_beat = turn.partner_gain_to_beat(found)
     }
 
     ceiling.clear_gain = max(ceiling.clear_gain, gain)
@@ -146,9 +102,10 @@ fn Crowd.try_all<S: Scores>(self, edit turn: Turn<S>, found: Match) -> Ceiling {
 // Tries matches that have just one tile close to the cell, so that only that one can be the
 // partner.
 fn Crowd.try_neighbors<S: Scores>(self, edit turn: Turn<S>, matches: [Match], partners: [Size]) {
-  for i, score in turn.puzzle.scores.of_shot(turn.own, partners) {
-    if turn.standings.gain_at(partners[i], score) > turn.gain_to_beat(matches[i])
-        and @close_to(turn.board, turn.own, partners[i]) == :one(turn.cell) {
+  (board, own, cell) = (turn.board, turn.own, turn.cell)
+  for i, score in turn.partner_scores(partners) {
+    if turn.standings.gain_at(partners[i], score) > turn.partner_gain_to_beat(matches[i])
+        and @close_to(board, own, partners[i]) == :one(cell) {
       turn.offer_trade(matches[i], partners[i], score)
     }
   }
@@ -167,19 +124,22 @@ fn Crowd.hopeful<S: Scores>(self, ceilings: Ceilings, turn: Turn<S>) -> List<Mat
 }
 
 fn Crowd.search<S: Scores>(self, edit ceilings: Ceilings, edit turn: Turn<S>) {
+  (board, own, cell) = (turn.board, turn.own, turn.cell)
   matches = @hopeful(ceilings, turn)
   @raise(edit ceilings, turn, matches)
   var close_matches = List<Match>(), neighbors = List<Size>()
   for found in matches {
     ceiling = ceilings.get(found.shot)
-    if ceiling.gain <= turn.gain_to_beat(found) and not turn.wants_spare(found) { continue }
+    if ceiling.gain <= turn.partner_gain_to_beat(found) and not turn.wants_spare(found) { continue }
 
-    match @close_to(turn.board, found.shot, turn.cell) {
+    match @close_to(board, found.shot, cell) {
       :nothing => {
         if turn.wants_spare(found) { turn.offer_spare(found) }
-        is_still_clear = @shrunk_at[turn.own] <= ceiling.clear_time
+        is_still_clear = @shrunk_at[own] <= ceiling.clear_time
         most = if is_still_clear { ceiling.clear_gain } else { ceiling.gain }
-        if most > turn.gain_to_beat(found) { ceilings.put(found.shot, @try_all(edit turn, found)) }
+        if most > turn.partner_gain_to_beat(found) {
+          ceilings.put(found.shot, @try_all(edit turn, found))
+        }
       }
       :one(neighbor) => {
         close_matches.push(found)
@@ -192,34 +152,44 @@ fn Crowd.search<S: Scores>(self, edit ceilings: Ceilings, edit turn: Turn<S>) {
   @try_neighbors(edit turn, close_matches, neighbors)
 }
 
-// The swap that gains the most for a cell, of those for the better screenshots in its shortlist. In
-// a tie it's the first screenshot's, and a spare use comes before that one's tiles.
-pub fn Crowd.best_offer<S: Scores>(
-  edit self,
-  board: Board,
-  puzzle: Puzzle<S>,
-  standings: Standings,
-  cell: Size,
-) -> Offer? {
-  own = board.shot_in(cell)
-  (shortlist, own_score) = (standings.shortlists[cell], standings.own_scores[cell])
+pub Crowd is Finder {
+  // Its turns are too short to be worth sharing among the cores.
+  fn prepare<S: Scores>(
+    edit self,
+    _board: Board,
+    _puzzle: Puzzle<S>,
+    _standings: Standings,
+    _cells: [Size],
+  ) {}
 
-  // Ceilings take memory, and many screenshots are only in cells that want no other.
-  if @ceilings[own] is none and shortlist.filter(each => each.score < own_score).is_empty() {
-    return none
+  // A turn goes through the cell's whole shortlist.
+  fn look_ahead(self, standings: Standings, cell: Size) { standings.shortlists[cell].prefetch() }
+
+  fn best_offer<S: Scores>(
+    edit self,
+    board: Board,
+    puzzle: Puzzle<S>,
+    standings: Standings,
+    cell: Size,
+  ) -> Offer? {
+    own = board.shot_in(cell)
+    (shortlist, own_score) = (standings.shortlists[cell], standings.own_scores[cell])
+
+    // Ceilings take memory, and many screenshots are only in cells that want no other.
+    if @ceilings[own] is none and shortlist.filter(each => each.score < own_score).is_empty() {
+      return none
+    }
+
+    var turn = Turn.new(board, puzzle, standings, cell)
+    var ceilings = @ceilings[own].take() else Ceilings.new(board.holders.size)
+    @search(edit ceilings, edit turn)
+    @ceilings[own] = ceilings
+    turn.best
   }
 
-  var turn = Turn {
-    board,
-    puzzle,
-    standings,
-    cell,
-    own,
-    is_needed: puzzle.favorites.needs(board, own, [cell]),
+  fn note_swap(edit self, board: Board, cell: Size, own: Size, swap: Swap) {
+    @time += 1
+    if swap.partner is some(partner) { @refill(board, partner, swap.shot, own) }
+    @refill(board, cell, own, swap.shot)
   }
-
-  var ceilings = @ceilings[own].take() else Ceilings.new(board.holders.size)
-  @search(edit ceilings, edit turn)
-  @ceilings[own] = ceilings
-  turn.best
 }

@@ -1,5 +1,6 @@
 import random
 import sim
+import ./favorites { Favorites }
 import ./fill { fill }
 import ./model {
   Given, any_puzzle, empty_shortlists, grid, keeps_rules, shots_of, with_any_pins, with_any_sizes,

@@ -4,6 +4,5 @@
 // it takes one of that screenshot's spare uses.
 pub data Swap { shot: Size, partner: Size? }
 
-// A swap that lowers the total by `gain`, and that the limits on its `shot` allow. That stays so
-// until the cell changes or that screenshot moves. The scores are those after the swap.
+// A swap that lowers the total by `gain`. The scores are those after the swap.
 pub data Offer { swap: Swap, gain: Int, score: i32, partner_score: i32 = 0 }
