@@ -69,7 +69,8 @@ fn add_quartered(edit found: List<Rect>, area: Rect, cells: [Rect]) {
   for quarter in area.quarters() { add_quartered(edit found, quarter, cells) }
 }
 
-// Undoes one quartering at a time, in the ticket's words.
+// While too few cells are large enough for the favorites, undoes the quartering with the least
+// detail of those that would give one more. In a tie, that's the first in reading order.
 fn plain_make_room(target: Picture, settings: Settings, favorite_count: Int) -> List<Rect> {
   var cells = cells_of(target, Settings { ..settings, favorite_size: 1 }).map(cell => cell.area)
   size = settings.favorite_size

@@ -30,7 +30,8 @@ test "many stars don't make it slow" {
   expect matched_by("*a".repeat(100) + "*b*", ["a".repeat(255)]).is_empty()
 }
 
-// The ticket's words, one character at a time.
+// Goes one character at a time. A star stands for any run of characters, or for none, and every
+// other character for itself.
 fn plainly_matches(pattern: [Char], name: [Char]) -> Bool {
   first = pattern.first() else return name.is_empty()
   if first == '*' {

@@ -50,10 +50,8 @@ def check_inputs_are_safe():
         os.remove("soft")
 
 
-def check_same_bytes():
-    assert shell(f"{COMMAND} -o wall.ppm -k key.csv").returncode == 0
-    mosaic, key = read("wall.ppm"), read("key.csv")
-
+def check_same_bytes(mosaic, key):
+    """A stream gets the bytes that a file would, and nothing else."""
     def check(run, got):
         assert run.returncode == 0 and got == mosaic and read("key.csv") == key, run
 
@@ -78,19 +76,8 @@ def check_same_bytes():
     check(shell(f"{COMMAND} -o pipe -k /dev/stdout > key.csv & cat pipe > got; wait $!"), read("got"))
 
 
-def check_descriptor_3():
-    assert shell(f"{COMMAND} -o wall.ppm -k key.csv").returncode == 0
-    mosaic, key = read("wall.ppm"), read("key.csv")
-    run = shell(f"{COMMAND} -o wall.ppm -k /dev/fd/3 3>> key.csv")
-    assert (run.returncode, read("key.csv")) == (0, b"old" + key), run
-    run = shell(f"{COMMAND} -o /dev/fd/3 -k key.csv 3> got")
-    assert (run.returncode, read("got"), read("key.csv")) == (0, mosaic, key), run
-
-
-def check_nothing_is_lost():
+def check_nothing_is_lost(mosaic, key):
     """Whichever output goes to whichever descriptor, its file gets just those bytes at its end."""
-    assert shell(f"{COMMAND} -o wall.ppm -k key.csv").returncode == 0
-    mosaic, key = read("wall.ppm"), read("key.csv")
     for (outputs, added, saved), number, (mode, kept), beside in itertools.product(
             [("-o {} -k other", mosaic, key), ("-o other -k {}", key, mosaic),
              ("-o /dev/fd/4 -k {} 4> other", key, mosaic)],
@@ -137,17 +124,9 @@ def check_old_key_stays():
     assert (run.returncode, read("key.csv")) == (3, b"old"), run
 
 
-def check_shared_with_messages():
-    for ending in ["> got 2>&1", "2>&1 | cat > got"]:
-        run = shell(f"{COMMAND} -o /dev/stdout -k key.csv {ending}")
-        assert (run.returncode, read("key.csv"), read("got")) == (2, b"old", SHARED), ending
-
-
-def check_no_message_in_mosaic():
+def check_no_message_in_mosaic(mosaic, key):
     """Wherever standard error goes, and by whichever name the mosaic would join it, it's refused before
     a screenshot is read. Only /dev/null takes both, and the key may go with the messages."""
-    assert shell(f"{COMMAND} -o wall.ppm -k key.csv").returncode == 0
-    mosaic, key = read("wall.ppm"), read("key.csv")
     os.symlink("got", "to-got")
     os.symlink("/dev/stderr", "to-stderr")
     descriptors = [*STANDARD_OUTPUTS, "/dev/stderr", "/dev/fd/2", "/dev/fd/3", "to-stderr"]
@@ -195,11 +174,13 @@ os.symlink("/dev/stdout", "to-stdout")
 os.mkfifo("pipe")
 os.mkfifo("shots/pipe")
 
+# What every other kind of place has to get too.
+assert shell(f"{COMMAND} -o wall.ppm -k key.csv").returncode == 0
+mosaic, key = read("wall.ppm"), read("key.csv")
+
 check_inputs_are_safe()
-check_same_bytes()
-check_descriptor_3()
-check_nothing_is_lost()
+check_same_bytes(mosaic, key)
+check_nothing_is_lost(mosaic, key)
 check_old_key_stays()
-check_shared_with_messages()
-check_no_message_in_mosaic()
+check_no_message_in_mosaic(mosaic, key)
 check_key_that_is_turned()
