@@ -40,6 +40,35 @@ def link(target, at):
     os.symlink(target, at)
 
 
+def run(folder, *options, out="/dev/null"):
+    """Returns the exit code and the messages."""
+    ended = subprocess.run(
+        [os.environ["PROGRAM"], "target.pgm", folder, "-o", out, "-k", "/dev/stdout", "--width=2", "--height=1",
+         *options], capture_output=True, text=True, timeout=60)
+    return ended.returncode, ended.stderr
+
+
+def check_each_spelling():
+    folders = ["shots", "alias/", f"{HERE}/alias", "shots2/../shots"]
+    for folder, (place, expected) in itertools.product(folders, PLACES.items()):
+        link(f"../{place}", "shots/sub/next")
+        for target in [place, f".//{place}", f"sub/../{place}", f"down/../../{place}", "sub/next",
+                       f"{HERE}/shots/{place}", f"/{HERE}/./shots/sub/../{place}", f"{HERE / folder}/{place}"]:
+            link(target, "shots/x.pgm")
+            ended = run(folder)
+            # Only the working folder's path could show that these lead to the folder.
+            is_unknown = folder in ["alias/", "shots2/../shots"] and target == f"{HERE / folder}/{place}"
+            assert ended == (LEADS_OUT if is_unknown else expected), (folder, target, ended)
+
+
+def check_screenshot_outside():
+    """A link out of the folder stops the run even if it's excluded, so its file is never overwritten."""
+    link("../shots2/cave.pgm", "shots/x.pgm")
+    assert run("shots", "--exclude=x*") == LEADS_OUT
+    assert run("shots", out="shots2/cave.pgm") == LEADS_OUT
+    assert pathlib.Path("shots2/cave.pgm").read_text() == "P2 1 1 255 10"
+
+
 for name in ["shots/cave.pgm", "shots/sub/cave.pgm", "shots2/cave.pgm"]:
     pathlib.Path(name).parent.mkdir()
     pathlib.Path(name).write_text("P2 1 1 255 10")
@@ -51,14 +80,5 @@ link("shots", "alias")
 link("..", "shots/away")
 link("sub/deep", "shots/down")
 
-for folder, (place, expected) in itertools.product(["shots", "alias/", f"{HERE}/alias", "shots2/../shots"], PLACES.items()):
-    link(f"../{place}", "shots/sub/next")
-    for target in [place, f".//{place}", f"sub/../{place}", f"down/../../{place}", "sub/next",
-                   f"{HERE}/shots/{place}", f"/{HERE}/./shots/sub/../{place}", f"{HERE / folder}/{place}"]:
-        link(target, "shots/x.pgm")
-        run = subprocess.run(
-            [os.environ["PROGRAM"], "target.pgm", folder, "-o", "/dev/null", "-k", "/dev/stdout",
-             "--width=2", "--height=1"], capture_output=True, text=True, timeout=60)
-        # Only the working folder's path could show that these lead to the folder.
-        is_unknown = folder in ["alias/", "shots2/../shots"] and target == f"{HERE / folder}/{place}"
-        assert (run.returncode, run.stderr) == (LEADS_OUT if is_unknown else expected), (target, run)
+check_each_spelling()
+check_screenshot_outside()

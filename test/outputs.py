@@ -1,5 +1,5 @@
 #!/usr/bin/env python3
-"""Sends the outputs to real descriptors and pipes, which the simulated machine doesn't have."""
+"""Sends the outputs to real links, descriptors and pipes. src/outputs.tests has ordinary files."""
 import itertools
 import os
 import pathlib
@@ -20,6 +20,7 @@ INPUTS = {
 COMMAND = '"$PROGRAM" target.pgm shots --width 1000 --height 500 --tile 500 --splits 0'
 STANDARD_OUTPUTS = ["/dev/stdout", "/dev/fd/1", "/proc/self/fd/1", "to-stdout"]
 SHARED = b"mosaic: the mosaic can't go to --out, since standard error goes there\n"
+IN_FOLDER = b"mosaic: the outputs can't go in the screenshots' folder\n"
 
 
 def shell(line, stdout=subprocess.PIPE):
@@ -32,6 +33,60 @@ def shell(line, stdout=subprocess.PIPE):
 
 def read(path):
     return pathlib.Path(path).read_bytes()
+
+
+def expect_refusal(line, message):
+    run = shell(line)
+    assert run.returncode == 2 and run.stderr.endswith(message), run
+    assert all(read(path) == contents for path, contents in INPUTS.items()), run
+
+
+def check_links_to_inputs():
+    """A link doesn't hide an input, or a place in the folder, even one that has no file yet."""
+    os.symlink("shots/dusk.pgm", "to-dusk")
+    os.symlink("target.pgm", "to-target")
+    expect_refusal(f"{COMMAND} -o to-dusk -k key.csv", IN_FOLDER)
+    expect_refusal(f"{COMMAND} -o wall.ppm -k to-target", b"an output would overwrite the target\n")
+
+    os.symlink("shots/wall.ppm", "to-new-shot")
+    os.symlink("../to-new-shot", "links/again")
+    for outputs in ["-o to-new-shot -k key.csv", "-o wall.ppm -k links/again"]:
+        expect_refusal(f"{COMMAND} {outputs}", IN_FOLDER)
+    assert not os.path.exists("shots/wall.ppm")
+
+
+def check_links_to_new_files(mosaic):
+    """A link that leads nowhere yet is followed, unless the other output would go there too."""
+    os.symlink("elsewhere.ppm", "links/wall")
+    run = shell(f"{COMMAND} -o links/wall -k key.csv")
+    assert (run.returncode, read("links/elsewhere.ppm")) == (0, mosaic), run
+
+    os.symlink("new.ppm", "to-new")
+    expect_refusal(f"{COMMAND} -o new.ppm -k to-new", b"--out and --key are the same file\n")
+    assert not os.path.exists("new.ppm")
+
+
+def check_links_that_are_turned():
+    """A link may be turned to a screenshot while the run waits for its target, or for a pipe's reader."""
+    turn = "ln -sf shots/dusk.pgm turned"
+    os.symlink("wall.ppm", "turned")
+    awaiting_target = COMMAND.replace("target.pgm", "pipe")
+    expect_refusal(f"{{ {turn}; cat target.pgm; }} > pipe & {awaiting_target} -o turned -k key.csv", IN_FOLDER)
+
+    os.remove("turned")
+    os.symlink("key.csv", "turned")
+    expect_refusal(f"{COMMAND} -o pipe -k turned & {{ {turn}; cat > got; }} < pipe; wait $!", IN_FOLDER)
+
+
+def check_hard_link_to_screenshot():
+    """Standard output is written in place, so it can't be a screenshot under another name, even an
+    excluded one. An output that's named by that path gets a file of its own."""
+    os.link("shots/noon.pgm", "also-noon")
+    for options in ["-o wall.ppm -k /dev/stdout", "-o /dev/stdout -k key.csv --exclude noon.pgm"]:
+        expect_refusal(f"{COMMAND} {options} >> also-noon", b"an output would overwrite a screenshot\n")
+
+    run = shell(f"{COMMAND} -o also-noon -k key.csv")
+    assert (run.returncode, read("shots/noon.pgm")) == (0, INPUTS["shots/noon.pgm"]), run
 
 
 def check_inputs_are_safe():
@@ -74,6 +129,16 @@ def check_same_bytes(mosaic, key):
         check(run, read("got"))
 
     check(shell(f"{COMMAND} -o pipe -k /dev/stdout > key.csv & cat pipe > got; wait $!"), read("got"))
+
+
+def check_one_output_alone(key):
+    """Standard output has just the output that's sent there, and the mosaic can be dropped."""
+    run = shell(f"{COMMAND} -o wall.ppm -k /dev/stdout > got")
+    assert (run.returncode, read("got")) == (0, key), run
+    run = shell('"$PROGRAM" target.pgm shots --width 2 --height 1 -o /dev/stdout -k key.csv > got')
+    assert (run.returncode, read("got")) == (0, b"P6\n2 1\n255\nAAAzzz"), run
+    run = shell(f"{COMMAND} -o /dev/null -k key.csv")
+    assert (run.returncode, read("key.csv")) == (0, key), run
 
 
 def check_nothing_is_lost(mosaic, key):
@@ -157,15 +222,8 @@ def check_no_message_in_mosaic(mosaic, key):
         assert before.count(b"mosaic: skipped") == 2 and after.startswith(b"tiles: "), (name, ending)
 
 
-def check_key_that_is_turned():
-    """A pipe's reader can take any time, in which the key's link may be turned to a screenshot."""
-    os.symlink("key.csv", "turned")
-    reader = "{ ln -sf shots/dusk.pgm turned; cat > got; } < pipe"
-    run = shell(f"{COMMAND} -o pipe -k turned & {reader}; wait $!")
-    assert run.returncode == 2 and read("shots/dusk.pgm") == INPUTS["shots/dusk.pgm"], run
-
-
 os.makedirs("shots/sub")
+os.mkdir("links")
 for path, contents in INPUTS.items():
     pathlib.Path(path).write_bytes(contents)
 os.symlink("sub/linked.pgm", "shots/linked.pgm")
@@ -178,9 +236,13 @@ os.mkfifo("shots/pipe")
 assert shell(f"{COMMAND} -o wall.ppm -k key.csv").returncode == 0
 mosaic, key = read("wall.ppm"), read("key.csv")
 
+check_links_to_inputs()
+check_links_to_new_files(mosaic)
+check_links_that_are_turned()
+check_hard_link_to_screenshot()
 check_inputs_are_safe()
 check_same_bytes(mosaic, key)
+check_one_output_alone(key)
 check_nothing_is_lost(mosaic, key)
 check_old_key_stays()
 check_no_message_in_mosaic(mosaic, key)
-check_key_that_is_turned()
