@@ -19,42 +19,29 @@
     has lost nothing.
 
 ## Other rules
-- The screenshots are the files directly in the folder that end in .ppm, .pgm or .pnm, in any case.
-  Hidden files and other files are passed over.
-- A link that leads out of the folder stops the run before any picture is read, even if it dangles, or
-  comes back as ../shots/a.ppm does. The first is named. An absolute link is within the folder if it
-  starts with the folder's real path, or with an absolute path that the command was given for it.
-- A file that I may not read, a link that loops and a file on a failing disk are skipped too, unless
-  they're excluded. Running out of open files stops the run, since that's no fault of a file's.
-- A faulty pin, a refused output, a link out of the folder, a favorite that isn't there or a damaged
-  target stops the run before the screenshots are read, so no skipped files are named. So do patterns
-  that match a favorite's name, a pin's or every name.
-- A pattern that only matches hidden files or other files matches no screenshot. Such patterns are
-  reported first, then that every screenshot is excluded, and then the first excluded favorite or pin.
-- An excluded link into a folder that I may not enter stops the run, as a file that I may not read does.
-  An excluded folder or pipe never does, whatever its mode. If all that can be read are excluded, they're
-  said to be all excluded.
-- A screenshot that's in the mosaic stops the run if it can't be read again to be drawn, or if its
-  crops then look different. One whose tiles were cut at the first reading is only read again if the
-  system says that something was done to its file, which it does even if the modification time was put
-  back. It can miss a second change within a tick of the disk's clock, and on a FAT disk a change has
-  to show in the size or the modification time. A file that can't be read again to be compared with
-  one that looks the same stops the run too.
-- Names sort by their bytes, even if they aren't UTF-8, so "0010 (1).ppm" comes before "0010.ppm". Of a
-  screenshot's names, the extra ones are all but the one in the key, which also settles its ties with
+### Screenshots
+- No side of a picture or a screen may be over 1,000,000 pixels.
+- Of a screenshot's names, the extra ones are all but the one in the key, which also settles its ties with
   other screenshots.
-- A favorite's name has to match exactly, and so has a pin's. A favorite keeps to the same limits as the
-  others. If any copy of it is pinned, it needs no other tile, though it may get more.
-- A pin's X, Y and SPAN are plain digits, and X and Y count from 0. A pin with no NAME is malformed. The
-  same pin twice is an overlap. A block that isn't wholly on the screen isn't compared with the others.
-- Every pin at fault is quoted, and every screenshot whose pins break a limit is named. If the favorites
-  can't fit either, the message says both. None of these refusals writes anything.
+- The key has no guard against a spreadsheet reading a file's name as a formula.
+- A file that can't be read again stops the run, whether that's to draw it or to compare it with one that
+  looks the same. So does a screenshot in the mosaic whose crops then look different.
+- A screenshot whose tiles were cut at the first reading is only read again if the system says that
+  something was done to its file, which it does even if the modification time was put back. It can miss a
+  second change within a tick of the disk's clock, and on a FAT disk a change has to show in the size or
+  the modification time.
+
+### Favorites and pins
+- A favorite's name has to match exactly, and so has a pin's. If any copy of a favorite is pinned, it needs
+  no other tile, though it may get more.
 - Favorites take their first roomy cells in the order of their names. Their other tiles may be any size.
   If the limits leave a cell with no screenshot, a favorite may be moved to another roomy cell to fill it.
-- The distance between repeats is taken between their nearest pixels, in a straight line.
+- A pin's X, Y and SPAN are plain digits, and X and Y count from 0. A pin with no NAME is malformed. The
+  same pin twice is an overlap. A block that isn't wholly on the screen isn't compared with the others.
+
+### Cells and the search
 - The cells depend only on the target, the options and the number of favorites that aren't pinned, in
-  which copies count once. They aren't split to make room for favorites, or merged when screenshots run
-  short.
+  which copies count once.
 - If `--tile` doesn't go into the screen's size, the cells share the difference, and the square crops
   are stretched to fit. A `--tile` beyond the screen's shorter side counts as that side.
 - A cell's importance is its detail plus 8, times its width plus its height. Swaps lower the total
@@ -63,17 +50,13 @@
   screenshots on an even grid at `--distance 2`. It does so when 50,000 tries haven't filled a tenth of
   the cells that were still empty. It then says that it found no way, and never bends a limit.
 - The same files and options always give the same mosaic, on any number of cores.
-- Neither output may be in the screenshots' folder, or be a descriptor that's open on a screenshot.
-- An output that's named by its own path replaces that file, even with `-k log 2>> log`. That isn't
-  appending, as `-k /dev/stderr 2>> log` is.
-- Two files are both written in full before either is replaced. The key is replaced first, so a crash or
-  a disk error just then can leave a new key beside the old mosaic.
-- A mosaic that's streamed goes before its key, so it's been sent even if the key then can't be saved.
-  A named pipe waits for its reader. The mosaic can't go to a terminal, and the key can't go to a named
-  pipe.
-- A descriptor other than 1 and 2 has its file opened again, so I have to be allowed to write that file,
-  and the descriptor's own position doesn't move. One that's only open for reading exits with 3. An
-  output that fails partway leaves that part at the file's end. A link to such a descriptor is refused.
-  Standard output and standard error are written where they stand, so `1<> file` overwrites its start.
-- The key has file names as they are, with no guard against a spreadsheet reading one as a formula.
-- No side of a picture or a screen may be over 1,000,000 pixels.
+
+### Refusals
+- A faulty pin, a refused output, a favorite that isn't there or a damaged target stops the run before the
+  screenshots are read, so no skipped files are named. So do patterns that match a favorite's name, a
+  pin's or every name.
+- A pattern that only matches hidden files or other files matches no screenshot. Such patterns are
+  reported first, then that every screenshot is excluded, and then the first excluded favorite or pin. If
+  all that can be read are excluded, they're said to be all excluded.
+- Every pin at fault is quoted, and every screenshot whose pins break a limit is named. If the favorites
+  can't fit either, the message says both. None of these refusals writes anything.
