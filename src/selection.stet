@@ -118,6 +118,13 @@ pub fn select(
     last copies.find returned found and result.has_wanted(found, all_pins, options)
   }
 
+  // No other screenshot is taken for a favorite.
+  claim if succeeds {
+    last copies.find returned found and every shot in result.favorites.shots {
+      any name in options.favorites { result.shots.names.get(shot) == found.key_name(name) }
+    }
+  }
+
   // Only a name that's wanted stands for another that is.
   claim if succeeds {
     last copies.find returned found
